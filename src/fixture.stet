@@ -1,0 +1,33 @@
+// Who plays in a match, and who looks after its book. None of this changes once it's saved.
+import json { Json }
+
+pub type Name = Text where 1 <= it.char_count() <= 80, "must have 1 to 80 characters"
+
+// How many overs a bowler may bowl in an innings.
+pub type Allowance = Int where 0 <= it <= 1_000
+
+// The players are in batting order.
+pub data Team is Json { name: Name, players: Players }
+
+pub type Players = List<Name>
+  where 2 <= it.size <= 30 and Set.of(it).size == it.size, "must have 2 to 30 different names"
+
+// A member's id, and the name that they sign in with.
+pub data Person { id: Text, name: Text }
+
+pub data Fixture {
+  organizer: Person,
+  first_scorer: Person,
+  second_scorer: Person,
+  umpire: Person,
+  bats_first: Team,
+  bats_second: Team,
+  overs_per_bowler: Allowance,
+}
+
+// Someone who held two of these posts could read both sheets, or settle their own difference.
+pub fn Fixture.has_three_officials(self) -> Bool {
+  @first_scorer.id != @second_scorer.id
+    and @umpire.id != @first_scorer.id
+    and @umpire.id != @second_scorer.id
+}

@@ -1,0 +1,88 @@
+// These tests run the real server on a simulated network, disk and clock.
+import json
+import server/access_test { Customer }
+import server/request_search
+import server/scenarios { Reply, TestClient, anonymous, as_user }
+
+fn with_server(scenario: fn()) { scenarios.run(main, scenario) }
+
+fn sign_up(name: Str) -> TestClient {
+  as_user(name).with_login(anonymous().post("/join", "name={name}&password={name}+password", :form))
+}
+
+fn team(name: Str, players: List<Text>) -> Text {
+  json.object().put("name", name).put("players", players).finish()
+}
+
+// Each bowler may bowl two overs.
+fn new_match(first: Str, second: Str, umpire: Str) -> Text {
+  oaks = team("Oaks of {umpire}", ["Amy", "Bea", "Cat", "Dee"])
+  elms = team("Elms of {umpire}", ["Wes", "Xan", "Yul", "Zed"])
+  officials = "\"first_scorer\":\"{first}\",\"second_scorer\":\"{second}\",\"umpire\":\"{umpire}\""
+  "\{{officials},\"bats_first\":{oaks},\"bats_second\":{elms},\"overs_per_bowler\":2}"
+}
+
+// A match, and a client for each of its people.
+data Game {
+  path: Text,
+  organizer: TestClient,
+  first: TestClient,
+  second: TestClient,
+  umpire: TestClient,
+}
+
+fn start_game(club: Str = "club") -> Game {
+  (first, second) = (sign_up("{club}-first"), sign_up("{club}-second"))
+  (umpire, organizer) = (sign_up("{club}-umpire"), sign_up(club))
+  made = organizer.post("/matches", new_match(first.name, second.name, umpire.name))
+  expect made.status() == 201
+  Game { path: "/matches/{made.text_at("id")}", organizer, first, second, umpire }
+}
+
+fn refusal(reply: Reply) -> Text { "{reply.status()} {reply.text_at("error")}" }
+
+test "a match needs three different officials who have joined" with scenarios {
+  with_server(() => {
+    ann = sign_up("ann")
+    _ = (sign_up("bo"), sign_up("cy"))
+    expect anonymous().post("/matches", new_match("ann", "bo", "cy")).status() == 401
+    expect ann.post("/matches", new_match("ann", "bo", "nobody")).text_at("field") == "umpire"
+    for (first, second, umpire) in [("bo", "BO", "cy"), ("bo", "cy", "bo"), ("bo", "cy", "cy")] {
+      expect refusal(ann.post("/matches", new_match(first, second, umpire))) == "400 same_official"
+    }
+
+    expect ann.post("/matches", new_match("ann", "bo", "cy")).text_at("organizer") == "ann"
+  })
+}
+
+test "a team needs two or more players, with different names" with scenarios {
+  with_server(() => {
+    game = start_game()
+    body = new_match(game.first.name, game.second.name, game.umpire.name)
+    for bad in [body.replace("Bea", "Amy"), body.replace(`,"Bea","Cat","Dee"`, "")] {
+      expect game.organizer.post("/matches", bad).text_at("field") == "bats_first.players"
+    }
+  })
+}
+
+// One customer is the people of one match. The next two tests find each route by themselves.
+fn set_up_customer(name: Str) -> Customer {
+  game = start_game(name)
+  Customer { people: [game.organizer, game.umpire, game.first, game.second] }
+}
+
+test "each route keeps matches apart" with scenarios {
+  set_time_limit(5m)
+
+  // An organizer may appoint anyone who has joined.
+  appointments: List<access_test.Exception> = [
+    :shared_input("POST /matches", "first_scorer"),
+    :shared_input("POST /matches", "second_scorer"),
+    :shared_input("POST /matches", "umpire"),
+  ]
+  access_test.run(with_server, set_up_customer, appointments)
+}
+
+test "no sequence of requests breaks a rule" (seed: request_search.Seed) with scenarios {
+  request_search.run(with_server, seed, set_up_customer)
+}

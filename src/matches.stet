@@ -1,0 +1,72 @@
+// The routes for setting up a match.
+import error
+import json { Json }
+import server/http { Created, Request, Response, SignedIn }
+import server/saved_state { Tx }
+import server/verbs { Verbs }
+import ./fixture { Allowance, Fixture, Person, Team }
+import ./state { database }
+
+pub fn add_routes(edit router: http.Router<Text>) { router.write("POST /matches", create) }
+
+// The officials are given by the names that they sign in with.
+data NewMatch is Json {
+  first_scorer: Text,
+  second_scorer: Text,
+  umpire: Text,
+  bats_first: Team,
+  bats_second: Team,
+  overs_per_bowler: Allowance,
+}
+
+data MatchView is Json {
+  id: Text,
+  organizer: Text,
+  first_scorer: Text,
+  second_scorer: Text,
+  umpire: Text,
+  bats_first: Team,
+  bats_second: Team,
+  overs_per_bowler: Allowance,
+}
+
+fn view_of(id: Str, shown: Fixture) -> MatchView {
+  MatchView {
+    id,
+    organizer: shown.organizer.name,
+    first_scorer: shown.first_scorer.name,
+    second_scorer: shown.second_scorer.name,
+    umpire: shown.umpire.name,
+    bats_first: shown.bats_first,
+    bats_second: shown.bats_second,
+    overs_per_bowler: shown.overs_per_bowler,
+  }
+}
+
+fn official(tx: Tx, field: Str, name: Str) -> Person {
+  member = error.check_field(field, tx.members.by_name(name), "nobody has joined with that name")
+  Person { id: member.id, name: member.name }
+}
+
+fn create(caller: SignedIn<Text>, request: Request, new: NewMatch) -> Response {
+  database.write(request, caller, (state, tx) => {
+    organizer = tx.members.get(tx.user_id) else panic("a caller is a member")
+    made = Fixture {
+      organizer: Person { id: tx.user_id, name: organizer.name },
+      first_scorer: official(tx, "first_scorer", new.first_scorer),
+      second_scorer: official(tx, "second_scorer", new.second_scorer),
+      umpire: official(tx, "umpire", new.umpire),
+      bats_first: new.bats_first,
+      bats_second: new.bats_second,
+      overs_per_bowler: new.overs_per_bowler,
+    }
+
+    if not made.has_three_officials() {
+      fail error.bad_request("the scorers and the umpire must be three people", "same_official")
+    }
+
+    id = tx.new_id()
+    state.add_match(id, made)
+    Created(view_of(id, made)).respond()
+  })
+}

@@ -1,0 +1,47 @@
+// The stored data, and the rules that every change to it follows.
+import error
+import server/saved_state { Tx }
+import server/store
+import ./fixture { Fixture }
+
+const max_matches = 10_000  // for each organizer
+
+pub data MatchIndexes { organizer: store.Index<Text> }
+
+pub MatchIndexes is store.Indexes<Text, Fixture> {
+  fn add_keys(edit self, _id: Text, match_fixture: Fixture) {
+    @organizer.add(match_fixture.organizer.id)
+  }
+}
+
+pub type State { matches: store.Table<Text, Fixture, store.InMemory, MatchIndexes> = store.Table() }
+pub State is store.Tables
+
+pub const database = saved_state.Database<State>.new()
+
+pub fn State.add_match(edit self, id: Str, take new: Fixture) {
+  if @matches.count_by(it => it.organizer, new.organizer.id) >= max_matches {
+    fail error.conflict("an organizer can have 10,000 matches", code: "too_many_matches")
+  }
+
+  @matches.insert(id, new)
+}
+
+pub State is saved_state.Stored {
+  keeps_members = true
+
+  // This runs after every change, whichever route made it. If a rule is broken, nothing is saved.
+  fn rules(before: State, after: State, edit tx: Tx) {
+    State { matches } = after
+
+    matches_are_fixed = matches.all_old_rows(before.matches, _ => false)
+    tx.guard_rule("a match's teams and officials never change", matches_are_fixed)
+
+    well_appointed = matches.all_changes(before.matches, (_, _, row) => {
+      new = row else return true
+      new.organizer.id == tx.user_id and new.has_three_officials()
+    })
+
+    tx.guard_rule("a match is made by its organizer, with three officials", well_appointed)
+  }
+}

@@ -1,0 +1,52 @@
+// These tests break each rule in `State.rules` on purpose. The routes never do, so nothing else
+// would notice if a rule were weakened or removed.
+import ./fixture { Person, Team }
+
+fn person(id: Str) -> Person { Person { id, name: id } }
+
+fn sample_fixture() -> Fixture {
+  Fixture {
+    organizer: person("organizer"),
+    first_scorer: person("first"),
+    second_scorer: person("second"),
+    umpire: person("umpire"),
+    bats_first: Team { name: "Oaks", players: ["Amy", "Bea"] },
+    bats_second: Team { name: "Elms", players: ["Wes", "Xan"] },
+    overs_per_bowler: 2,
+  }
+}
+
+// It has one match, whose id is "m".
+fn sample_state() -> State {
+  var state = State {}
+  state.matches.put("m", sample_fixture())
+  state
+}
+
+// Returns whether the rules let `user_id` make this edit to the sample.
+fn is_allowed(user_id: Str, make_edit: fn(edit State)) -> Bool {
+  before = sample_state()
+  var after = copy before, tx = saved_state.fake_tx(user_id, Moment.epoch())
+  make_edit(edit after)
+  saved_state.run_rules(before, after, edit tx)
+  tx.broken_rule is none
+}
+
+test "a match's teams and officials never change" {
+  changed = Fixture { ..sample_fixture(), umpire: person("organizer") }
+  expect not is_allowed("organizer", state => state.matches.put("m", changed))
+  expect not is_allowed("organizer", state => state.matches.remove("m"))
+}
+
+test "a match is made by its organizer, with three officials" {
+  expect is_allowed("organizer", state => state.matches.put("n", sample_fixture()))
+  expect not is_allowed("umpire", state => state.matches.put("n", sample_fixture()))
+  two_officials = Fixture { ..sample_fixture(), umpire: person("first") }
+  expect not is_allowed("organizer", state => state.matches.put("n", two_officials))
+}
+
+test "an organizer can have 10,000 matches" {
+  var state = State {}
+  for number in 0..10_000 { state.add_match("{number}", sample_fixture()) }
+  expect state.add_match("more", sample_fixture()) fails error.Error { status: 409, .. }
+}
