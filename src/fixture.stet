@@ -31,3 +31,7 @@ pub fn Fixture.has_three_officials(self) -> Bool {
     and @umpire.id != @first_scorer.id
     and @umpire.id != @second_scorer.id
 }
+
+pub fn Fixture.people(self) -> List<Text> {
+  [@organizer.id, @first_scorer.id, @second_scorer.id, @umpire.id]
+}

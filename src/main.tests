@@ -65,6 +65,31 @@ test "a team needs two or more players, with different names" with scenarios {
   })
 }
 
+test "only a match's people can find it" with scenarios {
+  with_server(() => {
+    (game, stranger) = (start_game(), sign_up("stranger"))
+    for person in [game.organizer, game.first, game.second, game.umpire] {
+      expect person.get(game.path).text_at("bats_second.players.0") == "Wes"
+      expect person.get("/matches").int_at("matches.size") == 1
+    }
+
+    expect stranger.get(game.path).status() == 404
+    expect stranger.get("/matches").int_at("matches.size") == 0
+  })
+}
+
+test "matches are listed in pages, newest first" with scenarios {
+  with_server(() => {
+    game = start_game()
+    body = new_match(game.first.name, game.second.name, game.umpire.name)
+    newer = game.umpire.post("/matches", body).text_at("id")
+    page = game.umpire.get("/matches?limit=1")
+    expect page.text_at("matches.0.id") == newer
+    rest = game.umpire.get("/matches?from={page.text_at("next")}")
+    expect rest.int_at("matches.size") == 1 and game.path.ends_with(rest.text_at("matches.0.id"))
+  })
+}
+
 // One customer is the people of one match. The next two tests find each route by themselves.
 fn set_up_customer(name: Str) -> Customer {
   game = start_game(name)

@@ -1,4 +1,4 @@
-// The routes for setting up a match.
+// The routes for setting up a match, and finding it again.
 import error
 import json { Json }
 import server/http { Created, Request, Response, SignedIn }
@@ -7,7 +7,11 @@ import server/verbs { Verbs }
 import ./fixture { Allowance, Fixture, Person, Team }
 import ./state { database }
 
-pub fn add_routes(edit router: http.Router<Text>) { router.write("POST /matches", create) }
+pub fn add_routes(edit router: http.Router<Text>) {
+  router.write("POST /matches", create)
+  router.read("GET /matches", list)
+  router.read("GET /matches/:id", show)
+}
 
 // The officials are given by the names that they sign in with.
 data NewMatch is Json {
@@ -69,4 +73,19 @@ fn create(caller: SignedIn<Text>, request: Request, new: NewMatch) -> Response {
     state.add_match(id, made)
     Created(view_of(id, made)).respond()
   })
+}
+
+type PageSize = Int where 1 <= it <= 200
+data Wanted is http.Query { from: Text = "", limit: PageSize = 50 }
+data MatchList is Json { matches: List<MatchView>, next: Text? }
+
+fn list(caller: SignedIn<Text>, request: Request, wanted: Wanted) -> MatchList {
+  database.read(request, state => {
+    page = state.matches_of(caller.id, wanted.from, wanted.limit)
+    MatchList { matches: page.items.map(((id, row)) => view_of(id, row)), next: page.next }
+  })
+}
+
+fn show(caller: SignedIn<Text>, request: Request, id: Str) -> MatchView {
+  database.read(request, state => view_of(id, state.viewer(caller.id, id).fixture))
 }

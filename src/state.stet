@@ -1,4 +1,7 @@
-// The stored data, and the rules that every change to it follows.
+// The stored data, and the rules that every change to it follows. The tables are private, so
+// other modules reach them only through a Viewer (access.stet).
+part access
+
 import error
 import server/saved_state { Tx }
 import server/store
@@ -6,11 +9,12 @@ import ./fixture { Fixture }
 
 const max_matches = 10_000  // for each organizer
 
-pub data MatchIndexes { organizer: store.Index<Text> }
+pub data MatchIndexes { organizer: store.Index<Text>, person: store.Index<Text> }
 
 pub MatchIndexes is store.Indexes<Text, Fixture> {
   fn add_keys(edit self, _id: Text, match_fixture: Fixture) {
     @organizer.add(match_fixture.organizer.id)
+    for id in Set.of(match_fixture.people()) { @person.add(id) }
   }
 }
 

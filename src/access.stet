@@ -1,0 +1,24 @@
+// Who may see and do what.
+part of state
+
+// One of a match's people, who is asking about that match.
+pub check Viewer {
+  pub readonly user: Text,
+  pub readonly match_id: Text,
+  pub readonly fixture: Fixture,
+}
+
+// Anyone else gets 404, as if the match didn't exist.
+pub fn State.viewer(self, user: Str, match_id: Str) -> Viewer {
+  found = error.found(@matches.get(match_id))
+  if not found.people().has(user) { fail error.not_found() }
+  Viewer { user, match_id, fixture: found }
+}
+
+// A page of the matches that a user has a part in, newest first.
+pub fn State.matches_of(self, user: Str, cursor: Str, limit: Int) -> store.Page<(Text, Fixture)> {
+  @matches
+    .all_with_key(it => it.person, user)
+    .reversed()
+    .page(cursor, limit, (id, row) => (id, row))
+}
