@@ -42,6 +42,9 @@ pub fn Batting.is_all_out(self) -> Bool { @wickets + 1 >= @batters.size }
 // The over that the next delivery belongs to, counting from 1.
 pub fn Batting.over(self) -> Int { @legal_balls / balls_per_over + 1 }
 
+// Its place in that over, from 1 to 6.
+pub fn Batting.ball_in_over(self) -> Int { @legal_balls % balls_per_over + 1 }
+
 // The overs bowled so far, as in "3.2" for three overs and two legal deliveries.
 pub fn Batting.overs(self) -> Text {
   "{@legal_balls / balls_per_over}.{@legal_balls % balls_per_over}"

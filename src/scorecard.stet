@@ -1,0 +1,96 @@
+// Replays an innings from its first delivery. Nothing here is stored, so after a correction the
+// strike, the overs and the flags can't be out of date.
+import json { Json }
+import ./batting { Batting }
+import ./bowling { Bowler, Flag, Problem }
+import ./delivery { Delivery }
+import ./fixture { Allowance, Players }
+
+// A delivery in the official book. Its id stays the same whatever is added or removed before it.
+pub data Line is Json { id: Int, delivery: Delivery }
+
+// A line, with what the replay worked out for it. `over` and `ball` count from 1, and an illegal
+// delivery has the same `ball` as the one after it.
+pub data Played is Json {
+  line: Int,
+  over: Int,
+  ball: Int,
+  striker: Text,
+  non_striker: Text,
+  delivery: Delivery,
+}
+
+pub type Scorecard {
+  pub readonly batting: Batting,
+  pub readonly bowlers: Map<Text, Bowler>,
+  pub readonly played: List<Played> = [],
+
+  // Lines that come after the last wicket, as when a correction adds an earlier one.
+  pub readonly uncounted: List<Line> = [],
+}
+  // The total is exactly what was scored off the deliveries that count.
+  claim @batting.total == @played.sum(each => each.delivery.total())
+
+  // Only the legal ones count toward an over.
+  claim @batting.legal_balls == @played.count(each => each.delivery.illegal is none)
+
+  // Each of them is counted toward its bowler's limits.
+  claim every each in @played {
+    @bowlers.get(each.delivery.bowler) is some(bowler) and bowler.overs.has(each.over)
+  }
+
+// `allowances` has everyone in the fielding team.
+pub fn replay(batters: Players, allowances: Map<Text, Allowance>, lines: [Line]) -> Scorecard {
+  // Every line is on the card, in order.
+  claim result.played.size + result.uncounted.size == lines.size
+  claim every at, each in result.played {
+    each.line == lines[at].id and each.delivery == lines[at].delivery
+  }
+
+  claim result.uncounted.is_empty() or result.batting.is_all_out()
+
+  var bowlers = Map<Text, Bowler>()
+  for name, allowance in allowances { bowlers[name] = Bowler(allowance) }
+  var card = Scorecard { batting: Batting(batters), bowlers }
+  for line in lines { card.play(line) }
+  card
+}
+
+fn Scorecard.play(edit self, line: Line) {
+  if @batting.is_all_out() { return @uncounted.push(line) }
+
+  over = @batting.over()
+  @played.push(Played {
+    line: line.id,
+    over,
+    ball: @batting.ball_in_over(),
+    striker: @batting.batters[@batting.striker].name,
+    non_striker: @batting.batters[@batting.non_striker].name,
+    delivery: line.delivery,
+  })
+
+  edit bowler = @bowlers.get(line.delivery.bowler) else panic("a bowler is in the fielding team")
+  bowler.bowl(line.id, over, line.delivery)
+  @batting.play(line.delivery)
+}
+
+// All that the umpire should look at, in the order of the overs.
+pub fn Scorecard.flags(self) -> List<Flag> {
+  claim every _, bowler in @bowlers {
+    every flag in bowler.flags { result.has(flag) }
+  }
+
+  var flags = List<Flag>()
+  for _, bowler in @bowlers { flags.extend(bowler.flags) }
+  flags.sort_by(flag => flag.over)
+  for line in @uncounted {
+    flags.push(Flag {
+      problem: :after_all_out,
+      line: line.id,
+      bowler: line.delivery.bowler,
+      over: @batting.over(),
+    })
+  }
+
+  flags
+}
