@@ -22,3 +22,25 @@ pub fn State.matches_of(self, user: Str, cursor: Str, limit: Int) -> store.Page<
     .reversed()
     .page(cursor, limit, (id, row) => (id, row))
 }
+
+pub type Action = score
+
+// The organizer may also be one of the officials.
+fn Viewer.may(self, action: Action) -> Bool {
+  match action {
+    :score => @fixture.is_scorer(@user)
+  }
+}
+
+pub fn Viewer.permit(self, action: Action) {
+  if not @may(action) {
+    fail error.forbidden("that isn't your job in this match", "not_allowed")
+  }
+}
+
+// A delivery has to be bowled by one of the fielding team.
+pub fn Viewer.check_bowler(self, innings: Innings, bowler: Name) {
+  if not @fixture.fielding(innings).players.has(bowler) {
+    fail error.bad_request("the bowler isn't in the fielding team", "unknown_bowler")
+  }
+}

@@ -12,6 +12,9 @@ pub data Team is Json { name: Name, players: Players }
 pub type Players = List<Name>
   where 2 <= it.size <= 30 and Set.of(it).size == it.size, "must have 2 to 30 different names"
 
+// Each team bats once.
+pub type Innings = Int where 1 <= it <= 2
+
 // A member's id, and the name that they sign in with.
 pub data Person { id: Text, name: Text }
 
@@ -34,4 +37,12 @@ pub fn Fixture.has_three_officials(self) -> Bool {
 
 pub fn Fixture.people(self) -> List<Text> {
   [@organizer.id, @first_scorer.id, @second_scorer.id, @umpire.id]
+}
+
+pub fn Fixture.is_scorer(self, user: Str) -> Bool {
+  user == @first_scorer.id or user == @second_scorer.id
+}
+
+pub fn Fixture.fielding(self, innings: Innings) -> read Team {
+  if innings == 1 { @bats_second } else { @bats_first }
 }

@@ -11,11 +11,13 @@ import server/members
 import server/saved_state
 import ./accounts
 import ./matches
+import ./scoring
 import ./state { database }
 
 fn add_routes(edit router: http.Router<Text>) {
   accounts.add_routes(edit router)
   matches.add_routes(edit router)
+  scoring.add_routes(edit router)
   router.health("/healthz", () => true)
 }
 

@@ -90,9 +90,52 @@ test "matches are listed in pages, newest first" with scenarios {
   })
 }
 
+// The address of something in the first innings.
+fn Game.at(self, rest: Str) -> Text { "{@path}/innings/1/{rest}" }
+
+fn ball(runs: Int, bowler: Str = "Wes") -> Text { "\{\"bowler\":\"{bowler}\",\"runs\":{runs}}" }
+
+fn Game.enter(self, scorer: TestClient, number: Int, delivery: Str) -> Reply {
+  scorer.put(@at("entries/{number}"), "\{\"delivery\":{delivery}}")
+}
+
+test "a scorer's entries go in order, may be sent again, and can't be changed" with scenarios {
+  with_server(() => {
+    game = start_game()
+    expect game.enter(game.first, 1, ball(4)).status() == 201
+    expect game.enter(game.first, 1, ball(4)).status() == 200
+    expect refusal(game.enter(game.first, 1, ball(6))) == "409 already_entered"
+    for number in [0, 3] {
+      expect refusal(game.enter(game.first, number, ball(1))) == "409 out_of_order"
+    }
+
+    expect game.first.put(game.at("entries/2"), `{"missed":true}`).status() == 201
+
+    sheet = game.first.get(game.at("entries"))
+    expect sheet.int_at("entries.size") == 2 and sheet.int_at("entries.0.delivery.runs") == 4
+    expect game.second.get(game.at("entries")).int_at("entries.size") == 0
+  })
+}
+
+test "an entry needs a scorer, and a bowler from the fielding team" with scenarios {
+  with_server(() => {
+    game = start_game()
+    for other in [game.umpire, game.organizer] {
+      expect refusal(game.enter(other, 1, ball(0))) == "403 not_allowed"
+    }
+
+    expect refusal(game.enter(game.first, 1, ball(0, "Amy"))) == "400 unknown_bowler"
+    expect game.first.put(game.at("entries/1"), "\{}").status() == 400
+    amy = `{"delivery":{"bowler":"Amy"}}`
+    expect game.first.put("{game.path}/innings/2/entries/1", amy).status() == 201
+    expect game.first.put("{game.path}/innings/3/entries/1", amy).status() == 404
+  })
+}
+
 // One customer is the people of one match. The next two tests find each route by themselves.
 fn set_up_customer(name: Str) -> Customer {
   game = start_game(name)
+  expect game.enter(game.first, 1, ball(1)).status() == 201
   Customer { people: [game.organizer, game.umpire, game.first, game.second] }
 }
 

@@ -1,11 +1,12 @@
 // The stored data, and the rules that every change to it follows. The tables are private, so
 // other modules reach them only through a Viewer (access.stet).
-part access
+part access, sheets
 
 import error
 import server/saved_state { Tx }
 import server/store
-import ./fixture { Fixture }
+import ./delivery { Delivery }
+import ./fixture { Fixture, Innings, Name }
 
 const max_matches = 10_000  // for each organizer
 
@@ -18,7 +19,13 @@ pub MatchIndexes is store.Indexes<Text, Fixture> {
   }
 }
 
-pub type State { matches: store.Table<Text, Fixture, store.InMemory, MatchIndexes> = store.Table() }
+pub type State {
+  matches: store.Table<Text, Fixture, store.InMemory, MatchIndexes> = store.Table(),
+
+  // By match, innings, scorer, and number on that scorer's sheet.
+  entries: store.Table<(Text, Int, Text, Int), Entry> = store.Table(),
+}
+
 pub State is store.Tables
 
 pub const database = saved_state.Database<State>.new()
@@ -36,7 +43,7 @@ pub State is saved_state.Stored {
 
   // This runs after every change, whichever route made it. If a rule is broken, nothing is saved.
   fn rules(before: State, after: State, edit tx: Tx) {
-    State { matches } = after
+    State { matches, entries } = after
 
     matches_are_fixed = matches.all_old_rows(before.matches, _ => false)
     tx.guard_rule("a match's teams and officials never change", matches_are_fixed)
@@ -47,5 +54,14 @@ pub State is saved_state.Stored {
     })
 
     tx.guard_rule("a match is made by its organizer, with three officials", well_appointed)
+
+    entries_are_fixed = entries.all_old_rows(before.entries, _ => false)
+    tx.guard_rule("an entry is never changed or removed", entries_are_fixed)
+
+    on_own_sheet = entries.all_changes(before.entries, ((id, _, scorer, _), _, _) => {
+      scorer == tx.user_id and matches.get(id) is some(found) and found.is_scorer(scorer)
+    })
+
+    tx.guard_rule("only a scorer makes an entry, and only on their own sheet", on_own_sheet)
   }
 }

@@ -16,10 +16,15 @@ fn sample_fixture() -> Fixture {
   }
 }
 
-// It has one match, whose id is "m".
+fn single() -> Entry {
+  Entry { delivery: Delivery { bowler: "Wes", runs: 1 }, at: Moment.epoch() }
+}
+
+// It has one match, whose id is "m", and one entry by the first scorer.
 fn sample_state() -> State {
   var state = State {}
   state.matches.put("m", sample_fixture())
+  state.entries.put(("m", 1, "first", 1), single())
   state
 }
 
@@ -49,4 +54,27 @@ test "an organizer can have 10,000 matches" {
   var state = State {}
   for number in 0..10_000 { state.add_match("{number}", sample_fixture()) }
   expect state.add_match("more", sample_fixture()) fails error.Error { status: 409, .. }
+}
+
+test "an entry is never changed or removed" {
+  key: (Text, Int, Text, Int) = ("m", 1, "first", 1)
+  expect not is_allowed("first", state => state.entries.put(key, Entry {
+    ..single(),
+    delivery: none,
+  }))
+
+  expect not is_allowed("first", state => state.entries.remove(key))
+}
+
+test "only a scorer makes an entry, and only on their own sheet" {
+  expect is_allowed("second", state => state.entries.put(("m", 1, "second", 1), single()))
+  expect not is_allowed("first", state => state.entries.put(("m", 1, "second", 1), single()))
+  expect not is_allowed("umpire", state => state.entries.put(("m", 1, "umpire", 1), single()))
+}
+
+test "a sheet holds 3,000 entries" {
+  var state = sample_state()
+  viewer = state.viewer("second", "m")
+  for number in 1..=3_000 { expect state.add_entry(viewer, 1, number, single()) }
+  expect state.add_entry(viewer, 1, 3_001, single()) fails error.Error { status: 409, .. }
 }

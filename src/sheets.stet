@@ -1,0 +1,43 @@
+// Each scorer's own sheet of entries for an innings. This is the only file that reads them.
+part of state
+
+const max_entries = 3_000  // on one sheet. The longest innings in a Test match had about 2,000.
+
+// `delivery` is none if the scorer knows that there was one, but missed it.
+pub data Entry { delivery: Delivery?, at: Moment }
+
+// The viewer's own entries, the first of which is number 1.
+pub fn State.own_sheet(self, viewer: Viewer, innings: Innings) -> List<Entry> {
+  @entries.all().under((viewer.match_id, innings, viewer.user)).values()
+}
+
+// Adds the viewer's next entry. Returns false if they had already sent the same one, so that a
+// client that got no reply can safely send it again.
+pub fn State.add_entry(
+  edit self,
+  viewer: Viewer,
+  innings: Innings,
+  number: Int,
+  take entry: Entry,
+) -> Bool {
+  viewer.permit(:score)
+  if entry.delivery is some(ball) { viewer.check_bowler(innings, ball.bowler) }
+
+  key = (viewer.match_id, innings, viewer.user, number)
+  if @entries.get(key) is some(earlier) {
+    if earlier.delivery == entry.delivery { return false }
+    fail error.conflict("an entry can't be changed once it's sent", "already_entered")
+  }
+
+  next = @entries.count_under((viewer.match_id, innings, viewer.user)) + 1
+  if number != next {
+    fail error.conflict("your next entry is number {next}", "out_of_order")
+  }
+
+  if number > max_entries {
+    fail error.conflict("this sheet is full", "too_many_entries")
+  }
+
+  @entries.insert(key, entry)
+  true
+}
