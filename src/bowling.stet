@@ -1,11 +1,12 @@
 // One bowler's overs, and the two limits on them. Any part of an over counts as an over.
+import json { Json }
 import ./delivery { Delivery }
 import ./fixture { Allowance }
 
 pub type Problem = two_in_a_row | over_allowance | after_all_out
 
 // Something in the book that the umpire should look at. `line` is the delivery where it begins.
-pub data Flag { problem: Problem, line: Int, bowler: Text, over: Int }
+pub data Flag is Json { problem: Problem, line: Int, bowler: Text, over: Int }
 
 pub type Bowler {
   pub readonly allowance: Allowance,

@@ -46,3 +46,7 @@ pub fn Fixture.is_scorer(self, user: Str) -> Bool {
 pub fn Fixture.fielding(self, innings: Innings) -> read Team {
   if innings == 1 { @bats_second } else { @bats_first }
 }
+
+pub fn Fixture.batting(self, innings: Innings) -> read Team {
+  if innings == 1 { @bats_first } else { @bats_second }
+}

@@ -11,6 +11,7 @@ import server/members
 import server/saved_state
 import ./accounts
 import ./matches
+import ./reading
 import ./scoring
 import ./state { database }
 
@@ -18,6 +19,7 @@ fn add_routes(edit router: http.Router<Text>) {
   accounts.add_routes(edit router)
   matches.add_routes(edit router)
   scoring.add_routes(edit router)
+  reading.add_routes(edit router)
   router.health("/healthz", () => true)
 }
 

@@ -132,10 +132,66 @@ test "an entry needs a scorer, and a bowler from the fielding team" with scenari
   })
 }
 
+fn Game.book(self) -> Reply { @organizer.get("{@path}/innings/1") }
+
+// As in "5/1 (0.3) Amy", for five runs and one wicket after three balls, with Amy on strike.
+fn Game.score(self) -> Text {
+  book = @book()
+  "{book.int_at("total")}/{book.int_at("wickets")} ({book.text_at("overs")}) {book.text_at("striker")}"
+}
+
+fn Game.enter_next(self, scorer: TestClient, deliveries: [Text]) {
+  made = scorer.get(@at("entries")).int_at("entries.size")
+  for index, delivery in deliveries {
+    expect @enter(scorer, made + index + 1, delivery).status() == 201
+  }
+}
+
+fn Game.both_enter(self, deliveries: [Text]) {
+  for scorer in [@first, @second] { @enter_next(scorer, deliveries) }
+}
+
+fn dots(bowler: Str, count: Size = 6) -> List<Text> { List.filled(count, ball(0, bowler)) }
+
+test "a delivery joins the book once both scorers have recorded it" with scenarios {
+  with_server(() => {
+    game = start_game()
+    game.enter_next(game.first, [ball(1), ball(4), `{"bowler":"Wes","illegal":"wide"}`])
+    expect game.score() == "0/0 (0.0) Amy"
+    game.enter_next(game.second, [ball(1), ball(4)])
+    expect game.score() == "5/0 (0.2) Bea"
+    game.enter_next(game.second, [`{"illegal":"wide","byes":0,"bowler":"Wes"}`])
+    expect game.score() == "6/0 (0.2) Bea"
+
+    book = game.book()
+    expect book.int_at("batters.1.runs") == 4 and book.int_at("extras.wides") == 1
+    expect book.text_at("deliveries.1.striker") == "Bea"
+      and book.json_at("awaits_umpire") == "false"
+    expect game.first.get("{game.path}/innings/2").text_at("striker") == "Wes"
+  })
+}
+
+test "a difference holds up every later delivery" with scenarios {
+  with_server(() => {
+    game = start_game()
+    game.enter_next(game.first, [ball(1), ball(4)])
+    game.enter_next(game.second, [ball(2), ball(4)])
+    expect game.score() == "0/0 (0.0) Amy" and game.book().json_at("awaits_umpire") == "true"
+  })
+}
+
+test "matching entries that break a bowler's limit wait for the umpire" with scenarios {
+  with_server(() => {
+    game = start_game()
+    game.both_enter(dots("Wes", 7))
+    expect game.score() == "0/0 (1.0) Bea" and game.book().json_at("awaits_umpire") == "true"
+  })
+}
+
 // One customer is the people of one match. The next two tests find each route by themselves.
 fn set_up_customer(name: Str) -> Customer {
   game = start_game(name)
-  expect game.enter(game.first, 1, ball(1)).status() == 201
+  game.both_enter([ball(1)])
   Customer { people: [game.organizer, game.umpire, game.first, game.second] }
 }
 

@@ -56,7 +56,14 @@ pub fn replay(batters: Players, allowances: Map<Text, Allowance>, lines: [Line])
   card
 }
 
-fn Scorecard.play(edit self, line: Line) {
+// What the next line would be flagged for, if it were this delivery.
+pub fn Scorecard.problems_with(self, ball: Delivery) -> List<Problem> {
+  if @batting.is_all_out() { return [:after_all_out] }
+  bowler = @bowlers.get(ball.bowler) else panic("a bowler is in the fielding team")
+  bowler.problems_in(@batting.over())
+}
+
+pub fn Scorecard.play(edit self, line: Line) {
   if @batting.is_all_out() { return @uncounted.push(line) }
 
   over = @batting.over()

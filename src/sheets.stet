@@ -39,5 +39,41 @@ pub fn State.add_entry(
   }
 
   @entries.insert(key, entry)
+  var current = @book(viewer, innings)
+  @book_matching_entries(viewer, innings, edit current, entry.at)
   true
+}
+
+// The two entries that are compared next, once both have been made.
+fn State.next_pair(self, viewer: Viewer, innings: Innings, current: Book) -> (Entry, Entry)? {
+  Fixture { first_scorer, second_scorer, .. } = viewer.fixture
+  first = try @entries.get((viewer.match_id, innings, first_scorer.id, current.next_first))
+  second = try @entries.get((viewer.match_id, innings, second_scorer.id, current.next_second))
+  (first, second)
+}
+
+// Moves matching entries into the book, until a sheet runs out or a pair needs the umpire. Every
+// change to an innings ends with this.
+fn State.book_matching_entries(
+  edit self,
+  viewer: Viewer,
+  innings: Innings,
+  edit current: Book,
+  now: Moment,
+) {
+  var card = current.scorecard()
+  loop {
+    (first, second) = @next_pair(viewer, innings, current) else return
+    ball = first.delivery else return
+    if second.delivery != some(ball) or not card.problems_with(ball).is_empty() { return }
+
+    agreement = Agreement { first: current.next_first, second: current.next_second, delivery: ball }
+    @record(viewer, innings, edit current, :agreed(agreement), now)
+    card.play(Line { id: current.last_event, delivery: ball })
+  }
+}
+
+// A pair that didn't join the book by itself is the umpire's to settle.
+pub fn State.awaits_umpire(self, viewer: Viewer, innings: Innings, current: Book) -> Bool {
+  @next_pair(viewer, innings, current) is not none
 }

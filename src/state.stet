@@ -1,12 +1,14 @@
 // The stored data, and the rules that every change to it follows. The tables are private, so
 // other modules reach them only through a Viewer (access.stet).
-part access, sheets
+part access, history, sheets
 
 import error
 import server/saved_state { Tx }
 import server/store
+import ./book { Agreement, Book, Event }
 import ./delivery { Delivery }
 import ./fixture { Fixture, Innings, Name }
+import ./scorecard { Line }
 
 const max_matches = 10_000  // for each organizer
 
@@ -24,6 +26,9 @@ pub type State {
 
   // By match, innings, scorer, and number on that scorer's sheet.
   entries: store.Table<(Text, Int, Text, Int), Entry> = store.Table(),
+
+  // By match, innings, and the event's number.
+  history: store.Table<(Text, Int, Int), Record> = store.Table(),
 }
 
 pub State is store.Tables
@@ -43,7 +48,7 @@ pub State is saved_state.Stored {
 
   // This runs after every change, whichever route made it. If a rule is broken, nothing is saved.
   fn rules(before: State, after: State, edit tx: Tx) {
-    State { matches, entries } = after
+    State { matches, entries, history } = after
 
     matches_are_fixed = matches.all_old_rows(before.matches, _ => false)
     tx.guard_rule("a match's teams and officials never change", matches_are_fixed)
@@ -63,5 +68,26 @@ pub State is saved_state.Stored {
     })
 
     tx.guard_rule("only a scorer makes an entry, and only on their own sheet", on_own_sheet)
+
+    history_is_fixed = history.all_old_rows(before.history, _ => false)
+    tx.guard_rule("an innings' history is never changed or removed", history_is_fixed)
+
+    has_authority = history.all_changes(before.history, ((id, innings, _), _, row) => {
+      new = row else return true
+      after.has_authority(tx.user_id, id, innings, new.event)
+    })
+
+    tx.guard_rule("only both scorers together, or the umpire, can change the book", has_authority)
+  }
+}
+
+// Whether a change that's made for `user` may add this event to an innings' history.
+fn State.has_authority(self, _user: Str, id: Str, innings: Int, event: Event) -> Bool {
+  found = @matches.get(id) else return false
+  match event {
+    :agreed(Agreement { first, second, delivery }) => {
+      @entries.get((id, innings, found.first_scorer.id, first))?.delivery == some(delivery)
+        and @entries.get((id, innings, found.second_scorer.id, second))?.delivery == some(delivery)
+    }
   }
 }

@@ -78,3 +78,26 @@ test "a sheet holds 3,000 entries" {
   for number in 1..=3_000 { expect state.add_entry(viewer, 1, number, single()) }
   expect state.add_entry(viewer, 1, 3_001, single()) fails error.Error { status: 409, .. }
 }
+
+fn add_event(edit state: State, take event: Event) {
+  state.history.put(("m", 1, state.history.size() + 1), Record {
+    event,
+    by: "",
+    at: Moment.epoch(),
+  })
+}
+
+test "an agreement needs the same delivery on both sheets" {
+  runs: delivery.Runs = each(1, 2)
+  agreed =
+    Event.agreed(Agreement { first: 1, second: 1, delivery: Delivery { bowler: "Wes", runs } })
+  expect not is_allowed("second", state => add_event(edit state, agreed))
+  expect (runs == 1) == is_allowed("second", state => {
+    state.entries.put(("m", 1, "second", 1), Entry {
+      ..single(),
+      delivery: Delivery { bowler: "Wes", runs },
+    })
+
+    add_event(edit state, agreed)
+  })
+}

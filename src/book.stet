@@ -1,0 +1,42 @@
+// The official book of one innings. It isn't stored, but is built from the innings' history, which
+// is a list of events that only ever grows.
+import ./delivery { Delivery }
+import ./fixture { Allowance, Fixture, Innings, Players }
+import ./scorecard { Line, Scorecard }
+
+// An entry from each scorer's sheet, by its number, and the delivery that both recorded.
+pub data Agreement { first: Int, second: Int, delivery: Delivery }
+
+pub type Event = agreed(Agreement)
+
+pub type Book {
+  batters: Players,
+  pub readonly allowances: Map<Text, Allowance>,
+
+  // A line's id is the number of the event that added it.
+  pub readonly lines: List<Line> = [],
+  pub readonly last_event: Int = 0,
+
+  // The entry on each sheet that's compared next.
+  pub readonly next_first: Int = 1,
+  pub readonly next_second: Int = 1,
+}
+
+pub fn Book.new(of: Fixture, innings: Innings) -> Book {
+  var allowances = Map<Text, Allowance>()
+  for name in of.fielding(innings).players { allowances[name] = of.overs_per_bowler }
+  Book { batters: of.batting(innings).players, allowances }
+}
+
+pub fn Book.apply(edit self, event: Event) {
+  @last_event += 1
+  match event {
+    :agreed(agreement) => {
+      @next_first += 1
+      @next_second += 1
+      @lines.push(Line { id: @last_event, delivery: agreement.delivery })
+    }
+  }
+}
+
+pub fn Book.scorecard(self) -> Scorecard { scorecard.replay(@batters, @allowances, @lines) }
