@@ -23,12 +23,13 @@ pub fn State.matches_of(self, user: Str, cursor: Str, limit: Int) -> store.Page<
     .page(cursor, limit, (id, row) => (id, row))
 }
 
-pub type Action = score
+pub type Action = score | adjudicate
 
 // The organizer may also be one of the officials.
 fn Viewer.may(self, action: Action) -> Bool {
   match action {
     :score => @fixture.is_scorer(@user)
+    :adjudicate => @user == @fixture.umpire.id
   }
 }
 

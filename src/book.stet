@@ -7,7 +7,12 @@ import ./scorecard { Line, Scorecard }
 // An entry from each scorer's sheet, by its number, and the delivery that both recorded.
 pub data Agreement { first: Int, second: Int, delivery: Delivery }
 
-pub type Event = agreed(Agreement)
+// How the umpire settled a difference. `first` and `second` are the entries that this uses up. If
+// one is none, that scorer has no entry for this delivery, and theirs is kept for the next, which
+// realigns the sheets. `delivery` is none if the entries were for a delivery that wasn't bowled.
+pub data Ruling { first: Int?, second: Int?, delivery: Delivery? }
+
+pub type Event = agreed(Agreement) | ruled(Ruling)
 
 pub type Book {
   batters: Players,
@@ -35,6 +40,11 @@ pub fn Book.apply(edit self, event: Event) {
       @next_first += 1
       @next_second += 1
       @lines.push(Line { id: @last_event, delivery: agreement.delivery })
+    }
+    :ruled(ruling) => {
+      if ruling.first is not none { @next_first += 1 }
+      if ruling.second is not none { @next_second += 1 }
+      if ruling.delivery is some(ball) { @lines.push(Line { id: @last_event, delivery: ball }) }
     }
   }
 }

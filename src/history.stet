@@ -26,3 +26,31 @@ fn State.record(
     at: now,
   })
 }
+
+// Settles the difference that's holding up the book, and returns the ruling's number.
+pub fn State.settle(
+  edit self,
+  viewer: Viewer,
+  innings: Innings,
+  take ruling: Ruling,
+  now: Moment,
+) -> Int {
+  viewer.permit(:adjudicate)
+  if ruling.delivery is some(ball) { viewer.check_bowler(innings, ball.bowler) }
+
+  // A ruling on one entry alone would show its delivery to a scorer who has yet to record it.
+  var current = @book(viewer, innings)
+  if not @awaits_umpire(viewer, innings, current) {
+    fail error.conflict("there's no difference to settle", "no_difference")
+  }
+
+  (first, second) = (current.next_first, current.next_second)
+  if (ruling.first else first) != first or (ruling.second else second) != second {
+    fail error.conflict("the difference is between entries {first} and {second}", "wrong_entries")
+  }
+
+  @record(viewer, innings, edit current, :ruled(ruling), now)
+  number = current.last_event
+  @book_matching_entries(viewer, innings, edit current, now)
+  number
+}

@@ -14,12 +14,14 @@ import ./matches
 import ./reading
 import ./scoring
 import ./state { database }
+import ./umpiring
 
 fn add_routes(edit router: http.Router<Text>) {
   accounts.add_routes(edit router)
   matches.add_routes(edit router)
   scoring.add_routes(edit router)
   reading.add_routes(edit router)
+  umpiring.add_routes(edit router)
   router.health("/healthz", () => true)
 }
 

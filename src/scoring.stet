@@ -31,23 +31,22 @@ fn enter(
   })
 }
 
-data EntryView is Json { number: Int, delivery: Delivery?, missed: Bool, at: Moment }
+pub data EntryView is Json { number: Int, delivery: Delivery?, missed: Bool, at: Moment }
+
+pub fn entry_view(number: Int, entry: Entry) -> EntryView {
+  EntryView { number, delivery: entry.delivery, missed: entry.delivery is none, at: entry.at }
+}
+
+pub fn entry_views(first_number: Int, entries: [Entry]) -> List<EntryView> {
+  List.filled_by(entries.size, index => entry_view(first_number + index, entries[index]))
+}
+
 data SheetView is Json { entries: List<EntryView> }
 
 fn show_sheet(caller: SignedIn<Text>, request: Request, id: Str, innings: Innings) -> SheetView {
   database.read(request, state => {
     viewer = state.viewer(caller.id, id)
     viewer.permit(:score)
-    var entries = List<EntryView>()
-    for index, entry in state.own_sheet(viewer, innings) {
-      entries.push(EntryView {
-        number: index + 1,
-        delivery: entry.delivery,
-        missed: entry.delivery is none,
-        at: entry.at,
-      })
-    }
-
-    SheetView { entries }
+    SheetView { entries: entry_views(1, state.own_sheet(viewer, innings)) }
   })
 }

@@ -8,7 +8,38 @@ pub data Entry { delivery: Delivery?, at: Moment }
 
 // The viewer's own entries, the first of which is number 1.
 pub fn State.own_sheet(self, viewer: Viewer, innings: Innings) -> List<Entry> {
-  @entries.all().under((viewer.match_id, innings, viewer.user)).values()
+  @sheet_from(viewer.match_id, innings, viewer.user, 1)
+}
+
+// The entries on the first and the second scorer's sheets that the book hasn't reached. Only the
+// umpire may see these.
+pub fn State.waiting_entries(
+  self,
+  viewer: Viewer,
+  innings: Innings,
+  current: Book,
+) -> (List<Entry>, List<Entry>) {
+  claim if succeeds { viewer.user == viewer.fixture.umpire.id }
+
+  viewer.permit(:adjudicate)
+  Fixture { first_scorer, second_scorer, .. } = viewer.fixture
+  (
+    @sheet_from(viewer.match_id, innings, first_scorer.id, current.next_first),
+    @sheet_from(viewer.match_id, innings, second_scorer.id, current.next_second),
+  )
+}
+
+fn State.sheet_from(
+  self,
+  match_id: Str,
+  innings: Innings,
+  scorer: Str,
+  number: Int,
+) -> List<Entry> {
+  @entries.all()
+    .under((match_id, innings, scorer))
+    .from((match_id, innings, scorer, number))
+    .values()
 }
 
 // Adds the viewer's next entry. Returns false if they had already sent the same one, so that a

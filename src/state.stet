@@ -5,7 +5,7 @@ part access, history, sheets
 import error
 import server/saved_state { Tx }
 import server/store
-import ./book { Agreement, Book, Event }
+import ./book { Agreement, Book, Event, Ruling }
 import ./delivery { Delivery }
 import ./fixture { Fixture, Innings, Name }
 import ./scorecard { Line }
@@ -82,12 +82,13 @@ pub State is saved_state.Stored {
 }
 
 // Whether a change that's made for `user` may add this event to an innings' history.
-fn State.has_authority(self, _user: Str, id: Str, innings: Int, event: Event) -> Bool {
+fn State.has_authority(self, user: Str, id: Str, innings: Int, event: Event) -> Bool {
   found = @matches.get(id) else return false
   match event {
     :agreed(Agreement { first, second, delivery }) => {
       @entries.get((id, innings, found.first_scorer.id, first))?.delivery == some(delivery)
         and @entries.get((id, innings, found.second_scorer.id, second))?.delivery == some(delivery)
     }
+    :ruled(_) => user == found.umpire.id
   }
 }

@@ -101,3 +101,22 @@ test "an agreement needs the same delivery on both sheets" {
     add_event(edit state, agreed)
   })
 }
+
+test "only the umpire can rule" {
+  user = each("umpire", "first", "organizer")
+  ruled = Event.ruled(Ruling { first: 1, second: none, delivery: none })
+  expect is_allowed(user, state => add_event(edit state, ruled)) == (user == "umpire")
+}
+
+test "an innings' history is never changed or removed" {
+  var before = sample_state()
+  add_event(edit before, :ruled(Ruling { first: 1, second: none, delivery: none }))
+  var after = copy before, tx = saved_state.fake_tx("umpire", Moment.epoch())
+  after.history.remove(("m", 1, 1))
+  if each(true, false) {
+    add_event(edit after, :ruled(Ruling { first: none, second: 1, delivery: none }))
+  }
+
+  saved_state.run_rules(before, after, edit tx)
+  expect tx.broken_rule is not none
+}
