@@ -23,12 +23,13 @@ pub fn State.matches_of(self, user: Str, cursor: Str, limit: Int) -> store.Page<
     .page(cursor, limit, (id, row) => (id, row))
 }
 
-pub type Action = score | adjudicate
+pub type Action = score | propose | adjudicate
 
 // The organizer may also be one of the officials.
 fn Viewer.may(self, action: Action) -> Bool {
   match action {
     :score => @fixture.is_scorer(@user)
+    :propose => @fixture.official(@user) is not none
     :adjudicate => @user == @fixture.umpire.id
   }
 }

@@ -1,7 +1,8 @@
 // The official book of one innings. It isn't stored, but is built from the innings' history, which
 // is a list of events that only ever grows.
+import ./correction { Change }
 import ./delivery { Delivery }
-import ./fixture { Allowance, Fixture, Innings, Players }
+import ./fixture { Allowance, Fixture, Innings, Person, Players }
 import ./scorecard { Line, Scorecard }
 
 // An entry from each scorer's sheet, by its number, and the delivery that both recorded.
@@ -12,7 +13,16 @@ pub data Agreement { first: Int, second: Int, delivery: Delivery }
 // realigns the sheets. `delivery` is none if the entries were for a delivery that wasn't bowled.
 pub data Ruling { first: Int?, second: Int?, delivery: Delivery? }
 
-pub type Event = agreed(Agreement) | ruled(Ruling)
+pub type Reason = Text where it.size <= 500
+pub data Proposal { change: Change, reason: Reason, by: Person }
+
+// `approved` and `rejected` have the number of a `proposed` event.
+pub type Event =
+  | agreed(Agreement)
+  | ruled(Ruling)
+  | proposed(Proposal)
+  | approved(Int)
+  | rejected(Int)
 
 pub type Book {
   batters: Players,
@@ -25,6 +35,12 @@ pub type Book {
   // The entry on each sheet that's compared next.
   pub readonly next_first: Int = 1,
   pub readonly next_second: Int = 1,
+
+  // The corrections that the umpire has yet to decide, by the number of their event.
+  pub readonly proposals: Map<Int, Proposal> = Map(),
+
+  // How many each member has proposed in all.
+  pub readonly proposal_counts: Map<Text, Int> = Map(),
 }
 
 pub fn Book.new(of: Fixture, innings: Innings) -> Book {
@@ -46,7 +62,18 @@ pub fn Book.apply(edit self, event: Event) {
       if ruling.second is not none { @next_second += 1 }
       if ruling.delivery is some(ball) { @lines.push(Line { id: @last_event, delivery: ball }) }
     }
+    :proposed(proposal) => {
+      @proposals[@last_event] = proposal
+      @proposal_counts.increment(proposal.by.id)
+    }
+    :approved(number) => {
+      proposal = @proposals.swap_remove(number) else panic("only an open proposal is approved")
+      proposal.change.apply_to(edit @lines, @last_event)
+    }
+    :rejected(number) => _ = @proposals.swap_remove(number)
   }
 }
 
 pub fn Book.scorecard(self) -> Scorecard { scorecard.replay(@batters, @allowances, @lines) }
+
+pub fn Book.line(self, id: Int) -> read Line? { @lines.first_where(line => line.id == id) }

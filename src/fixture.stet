@@ -50,3 +50,8 @@ pub fn Fixture.fielding(self, innings: Innings) -> read Team {
 pub fn Fixture.batting(self, innings: Innings) -> read Team {
   if innings == 1 { @bats_first } else { @bats_second }
 }
+
+// Returns none unless the user is a scorer or the umpire.
+pub fn Fixture.official(self, user: Str) -> Person? {
+  [@first_scorer, @second_scorer, @umpire].first_where(person => person.id == user)
+}

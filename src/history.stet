@@ -1,8 +1,9 @@
 // Each innings' history, from which its book is built.
 part of state
 
-// `by` is the member whose request led to the event.
-pub data Record { event: Event, by: Text, at: Moment }
+const max_proposals = 500  // by one official, in one innings
+
+pub data Record { event: Event, at: Moment }
 
 pub fn State.book(self, viewer: Viewer, innings: Innings) -> Book {
   var built = Book(viewer.fixture, innings)
@@ -20,11 +21,7 @@ fn State.record(
   now: Moment,
 ) {
   current.apply(event)
-  @history.insert((viewer.match_id, innings, current.last_event), Record {
-    event,
-    by: viewer.user,
-    at: now,
-  })
+  @history.insert((viewer.match_id, innings, current.last_event), Record { event, at: now })
 }
 
 // Settles the difference that's holding up the book, and returns the ruling's number.
@@ -53,4 +50,67 @@ pub fn State.settle(
   number = current.last_event
   @book_matching_entries(viewer, innings, edit current, now)
   number
+}
+
+// Puts a correction before the umpire, and returns its number.
+pub fn State.propose(
+  edit self,
+  viewer: Viewer,
+  innings: Innings,
+  take change: Change,
+  reason: Reason,
+  now: Moment,
+) -> Int {
+  viewer.permit(:propose)
+  by = viewer.fixture.official(viewer.user) else panic("only an official may propose")
+  if change.delivery() is some(ball) { viewer.check_bowler(innings, ball.bowler) }
+
+  var current = @book(viewer, innings)
+  check_line(current, change)
+  if (current.proposal_counts.get(viewer.user) else 0) >= max_proposals {
+    fail error.conflict(
+      "you've proposed too many corrections to this innings",
+      "too_many_corrections",
+    )
+  }
+
+  @record(viewer, innings, edit current, :proposed(Proposal { change, reason, by }), now)
+  current.last_event
+}
+
+fn check_line(current: Book, change: Change) {
+  if current.line(change.line()) is none {
+    fail error.conflict("the book has no line {change.line()}", "no_such_line")
+  }
+}
+
+// Approves or rejects a correction, and returns the book as that leaves it.
+pub fn State.decide(
+  edit self,
+  viewer: Viewer,
+  innings: Innings,
+  number: Int,
+  approves: Bool,
+  now: Moment,
+) -> Book {
+  viewer.permit(:adjudicate)
+  if @history.get((viewer.match_id, innings, number))?.event is not some(:proposed(_)) {
+    fail error.not_found()
+  }
+
+  var current = @book(viewer, innings)
+  proposal = current.proposals.get(number)
+    else fail error.conflict("that correction has been decided", "already_decided")
+
+  // Another correction may have removed the line since this one was proposed.
+  if approves { check_line(current, proposal.change) }
+  @record(
+    viewer,
+    innings,
+    edit current,
+    if approves { :approved(number) } else { :rejected(number) },
+    now,
+  )
+  @book_matching_entries(viewer, innings, edit current, now)
+  current
 }

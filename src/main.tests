@@ -272,12 +272,113 @@ test "entries after the last wicket wait for the umpire" with scenarios {
   })
 }
 
+fn Game.propose(self, kind: Str, line: Int, delivery: Str = "") -> Reply {
+  rest = if delivery.is_empty() { "" } else { ",\"delivery\":{delivery}" }
+  @first.post(@at("corrections"), "\{\"change\":\{\"type\":\"{kind}\",\"line\":{line}{rest}}}")
+}
+
+fn Game.decide(self, proposed: Reply, approve: Bool) -> Reply {
+  @umpire.post(@at("corrections/{proposed.int_at("id")}/decision"), "\{\"approve\":{approve}}")
+}
+
+fn Game.correct(self, kind: Str, line: Int, delivery: Str = "") -> Reply {
+  decided = @decide(@propose(kind, line, delivery), true)
+  expect decided.status() == 200
+  decided
+}
+
+const wide = `{"bowler":"Wes","illegal":"wide"}`
+
+test "a correction changes nothing until the umpire approves it" with scenarios {
+  with_server(() => {
+    game = start_game()
+    game.both_enter([ball(1)])
+    (two, four) = (game.propose("replace", 1, ball(2)), game.propose("replace", 1, ball(4)))
+    expect game.desk().int_at("corrections.1.change.delivery.runs") == 4
+    expect game.desk().int_at("corrections.1.current.runs") == 1
+    for other in [game.first, game.second, game.organizer] {
+      expect other.post(game.at("corrections/2/decision"), `{"approve":true}`).status() == 403
+    }
+
+    expect game.decide(two, false).status() == 200 and game.score() == "1/0 (0.1) Bea"
+    expect refusal(game.decide(two, true)) == "409 already_decided"
+    expect game.decide(four, true).status() == 200 and game.score() == "4/0 (0.1) Amy"
+    expect game.desk().int_at("corrections.size") == 0
+    expect game.first.get(game.at("entries")).int_at("entries.0.delivery.runs") == 1
+  })
+}
+
+test "a correction needs an official, a line in the book and a fielder" with scenarios {
+  with_server(() => {
+    game = start_game()
+    game.both_enter([ball(1)])
+    removal = `{"change":{"type":"remove","line":1}}`
+    expect game.organizer.post(game.at("corrections"), removal).status() == 403
+    expect refusal(game.propose("insert_before", 2, ball(1))) == "409 no_such_line"
+    expect refusal(game.propose("replace", 1, ball(1, "Amy"))) == "400 unknown_bowler"
+    expect game.umpire.post(game.at("corrections/1/decision"), `{"approve":true}`).status() == 404
+
+    overtaken = game.umpire.post(game.at("corrections"), removal)
+    _ = game.correct("remove", 1)
+    expect refusal(game.decide(overtaken, true)) == "409 no_such_line"
+    expect game.decide(overtaken, false).status() == 200
+  })
+}
+
+test "correcting the first ball moves later runs and wickets to the other batter" with scenarios {
+  with_server(() => {
+    game = start_game()
+    game.both_enter([ball(2), ball(4), `{"bowler":"Wes","out":"striker"}`])
+    expect game.book().json_at("batters.0") == `{"name":"Amy","runs":6,"balls":3,"is_out":true}`
+    _ = game.correct("replace", 1, ball(1))
+    expect game.book().json_at("batters.0") == `{"name":"Amy","runs":1,"balls":1,"is_out":false}`
+    expect game.book().json_at("batters.1") == `{"name":"Bea","runs":4,"balls":2,"is_out":true}`
+  })
+}
+
+test "a correction that moves the overs flags the limits that this breaks" with scenarios {
+  with_server(() => {
+    game = start_game()
+    game.both_enter([wide] + dots("Wes") + dots("Xan") + dots("Yul", 1))
+    expect game.book().int_at("flags.size") == 0
+
+    // Wes's last ball now starts the second over, and Xan's starts the third.
+    wes = `{"problem":"two_in_a_row","line":7,"bowler":"Wes","over":2}`
+    xan = `{"problem":"two_in_a_row","line":13,"bowler":"Xan","over":3}`
+    expect game.correct("replace", 1, ball(0)).json_at("flags") == "[{wes},{xan}]"
+    expect game.desk().json_at("flags") == "[{wes},{xan}]" and game.score() == "0/0 (2.2) Amy"
+    expect game.correct("remove", 1).json_at("flags") == "[]"
+  })
+}
+
+test "a delivery that both scorers skipped can be put in its place" with scenarios {
+  with_server(() => {
+    game = start_game()
+    game.both_enter([ball(2), ball(4)])
+    _ = game.correct("insert_before", 2, ball(1))
+    expect game.score() == "7/0 (0.3) Bea" and game.book().int_at("batters.1.runs") == 4
+    _ = game.correct("replace", game.book().int_at("deliveries.1.line"), ball(0))
+    expect game.score() == "6/0 (0.3) Amy"
+  })
+}
+
+test "a correction releases entries that were only held because of the mistake" with scenarios {
+  with_server(() => {
+    game = start_game()
+    game.both_enter(dots("Wes", 7))
+    _ = game.correct("replace", 1, wide)
+    expect game.score() == "1/0 (1.0) Bea" and game.book().json_at("awaits_umpire") == "false"
+  })
+}
+
 // One customer is the people of one match. The next two tests find each route by themselves.
 fn set_up_customer(name: Str) -> Customer {
   game = start_game(name)
   game.enter_next(game.first, [ball(1), ball(2), ball(3)])
   game.enter_next(game.second, [ball(1), ball(4), ball(6)])
   expect game.rule(`"first":2,"second":2`, ball(2)).status() == 201
+  _ = game.correct("replace", 1, wide)
+  expect game.propose("remove", 2).status() == 201
   Customer { people: [game.organizer, game.umpire, game.first, game.second] }
 }
 

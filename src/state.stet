@@ -5,7 +5,8 @@ part access, history, sheets
 import error
 import server/saved_state { Tx }
 import server/store
-import ./book { Agreement, Book, Event, Ruling }
+import ./book { Agreement, Book, Event, Proposal, Reason, Ruling }
+import ./correction { Change }
 import ./delivery { Delivery }
 import ./fixture { Fixture, Innings, Name }
 import ./scorecard { Line }
@@ -89,6 +90,7 @@ fn State.has_authority(self, user: Str, id: Str, innings: Int, event: Event) -> 
       @entries.get((id, innings, found.first_scorer.id, first))?.delivery == some(delivery)
         and @entries.get((id, innings, found.second_scorer.id, second))?.delivery == some(delivery)
     }
-    :ruled(_) => user == found.umpire.id
+    :ruled(_) | :approved(_) | :rejected(_) => user == found.umpire.id
+    :proposed(proposal) => found.official(user) == some(proposal.by)
   }
 }

@@ -80,11 +80,7 @@ test "a sheet holds 3,000 entries" {
 }
 
 fn add_event(edit state: State, take event: Event) {
-  state.history.put(("m", 1, state.history.size() + 1), Record {
-    event,
-    by: "",
-    at: Moment.epoch(),
-  })
+  state.history.put(("m", 1, state.history.size() + 1), Record { event, at: Moment.epoch() })
 }
 
 test "an agreement needs the same delivery on both sheets" {
@@ -119,4 +115,32 @@ test "an innings' history is never changed or removed" {
 
   saved_state.run_rules(before, after, edit tx)
   expect tx.broken_rule is not none
+}
+
+test "only the umpire can decide a correction" {
+  user = each("umpire", "first", "organizer")
+  decision = each(Event.approved(1), Event.rejected(1))
+  expect is_allowed(user, state => add_event(edit state, decision)) == (user == "umpire")
+}
+
+test "only an official can propose a correction, and only in their own name" {
+  (user, by) = (each("umpire", "first", "organizer"), each("umpire", "first", "organizer"))
+  proposal = Proposal {
+    change: :remove(correction.Removal { line: 1 }),
+    reason: "",
+    by: person(by),
+  }
+
+  expect is_allowed(user, state => add_event(edit state, :proposed(proposal)))
+    == (user == by and user != "organizer")
+}
+
+test "each official can propose 500 corrections to an innings" {
+  var state = sample_state()
+  (first, second) = (state.viewer("first", "m"), state.viewer("second", "m"))
+  _ = state.add_entry(second, 1, 1, single())
+  change = Change.remove(correction.Removal { line: 1 })
+  for _ in 0..500 { _ = state.propose(first, 1, change, "", Moment.epoch()) }
+  expect state.propose(first, 1, change, "", Moment.epoch()) fails error.Error { status: 409, .. }
+  expect state.propose(second, 1, change, "", Moment.epoch()) == 502
 }

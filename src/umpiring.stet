@@ -1,8 +1,10 @@
-// The routes by which the umpire sees what needs a decision, and settles differences.
+// The routes by which the umpire sees what needs a decision, settles differences and decides
+// corrections, and the one by which any official proposes a correction.
 import json { Json }
 import server/http { Created, Request, Response, SignedIn }
 import server/verbs { Verbs }
-import ./book { Ruling }
+import ./book { Book, Reason, Ruling }
+import ./correction { Change }
 import ./bowling { Flag, Problem }
 import ./delivery { Delivery }
 import ./fixture { Innings }
@@ -13,15 +15,33 @@ import ./state { database }
 pub fn add_routes(edit router: http.Router<Text>) {
   router.read("GET /matches/:id/innings/:innings/desk", show_desk)
   router.write("POST /matches/:id/innings/:innings/rulings", settle)
+  router.write("POST /matches/:id/innings/:innings/corrections", propose)
+  router.write("POST /matches/:id/innings/:innings/corrections/:number/decision", decide)
 }
 
 // The pair of entries that's holding up the book. `problems` says why, if they match.
 data Difference is Json { first: Int, second: Int, problems: List<Problem> }
 
+// `current` is what its line says now, or none if that has been removed.
+data OpenCorrection is Json { id: Int, change: Change, reason: Text, by: Text, current: Delivery? }
+
+fn open_corrections(current: Book) -> List<OpenCorrection> {
+  open = current.proposals.map((id, proposal) => OpenCorrection {
+    id,
+    change: proposal.change,
+    reason: proposal.reason,
+    by: proposal.by.name,
+    current: current.line(proposal.change.line())?.delivery,
+  })
+
+  open.sorted_by(each => each.id)
+}
+
 data Desk is Json {
   difference: Difference?,
   first_waiting: List<EntryView>,
   second_waiting: List<EntryView>,
+  corrections: List<OpenCorrection>,
   flags: List<Flag>,
 }
 
@@ -48,6 +68,7 @@ fn show_desk(caller: SignedIn<Text>, request: Request, id: Str, innings: Innings
       difference: difference_between(first_waiting, second_waiting, card),
       first_waiting,
       second_waiting,
+      corrections: open_corrections(current),
       flags: card.flags(),
     }
   })
@@ -77,5 +98,41 @@ fn settle(
     viewer = state.viewer(tx.user_id, id)
     ruling = Ruling { first: new.first, second: new.second, delivery: new.delivery }
     Created(Recorded { id: state.settle(viewer, innings, ruling, tx.now) }).respond()
+  })
+}
+
+data NewCorrection is Json { change: Change, reason: Reason = "" }
+
+fn propose(
+  caller: SignedIn<Text>,
+  request: Request,
+  id: Str,
+  innings: Innings,
+  new: NewCorrection,
+) -> Response {
+  database.write(request, caller, (state, tx) => {
+    viewer = state.viewer(tx.user_id, id)
+    Created(Recorded { id: state.propose(viewer, innings, new.change, new.reason, tx.now) })
+      .respond()
+  })
+}
+
+data Decision is Json { approve: Bool }
+
+// All that's flagged once the innings has been replayed.
+data Decided is Json { flags: List<Flag> }
+
+fn decide(
+  caller: SignedIn<Text>,
+  request: Request,
+  id: Str,
+  innings: Innings,
+  number: Int,
+  decision: Decision,
+) -> Response {
+  database.write(request, caller, (state, tx) => {
+    viewer = state.viewer(tx.user_id, id)
+    decided = state.decide(viewer, innings, number, decision.approve, tx.now)
+    http.json_of(200, Decided { flags: decided.scorecard().flags() })
   })
 }
