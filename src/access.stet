@@ -23,7 +23,7 @@ pub fn State.matches_of(self, user: Str, cursor: Str, limit: Int) -> store.Page<
     .page(cursor, limit, (id, row) => (id, row))
 }
 
-pub type Action = score | propose | adjudicate
+pub type Action = score | propose | adjudicate | organize
 
 // The organizer may also be one of the officials.
 fn Viewer.may(self, action: Action) -> Bool {
@@ -31,6 +31,7 @@ fn Viewer.may(self, action: Action) -> Bool {
     :score => @fixture.is_scorer(@user)
     :propose => @fixture.official(@user) is not none
     :adjudicate => @user == @fixture.umpire.id
+    :organize => @user == @fixture.organizer.id
   }
 }
 

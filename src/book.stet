@@ -1,8 +1,9 @@
 // The official book of one innings. It isn't stored, but is built from the innings' history, which
 // is a list of events that only ever grows.
+import json { Json }
 import ./correction { Change }
 import ./delivery { Delivery }
-import ./fixture { Allowance, Fixture, Innings, Person, Players }
+import ./fixture { Allowance, Fixture, Innings, Name, Person, Players }
 import ./scorecard { Line, Scorecard }
 
 // An entry from each scorer's sheet, by its number, and the delivery that both recorded.
@@ -16,6 +17,9 @@ pub data Ruling { first: Int?, second: Int?, delivery: Delivery? }
 pub type Reason = Text where it.size <= 500
 pub data Proposal { change: Change, reason: Reason, by: Person }
 
+// The organizer's allowance for one bowler, in place of the match's usual one.
+pub data Grant is Json { bowler: Name, overs: Allowance }
+
 // `approved` and `rejected` have the number of a `proposed` event.
 pub type Event =
   | agreed(Agreement)
@@ -23,10 +27,12 @@ pub type Event =
   | proposed(Proposal)
   | approved(Int)
   | rejected(Int)
+  | granted(Grant)
 
 pub type Book {
   batters: Players,
   pub readonly allowances: Map<Text, Allowance>,
+  pub readonly grant_count: Int = 0,
 
   // A line's id is the number of the event that added it.
   pub readonly lines: List<Line> = [],
@@ -71,6 +77,10 @@ pub fn Book.apply(edit self, event: Event) {
       proposal.change.apply_to(edit @lines, @last_event)
     }
     :rejected(number) => _ = @proposals.swap_remove(number)
+    :granted(grant) => {
+      @allowances[grant.bowler] = grant.overs
+      @grant_count += 1
+    }
   }
 }
 

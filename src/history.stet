@@ -2,6 +2,7 @@
 part of state
 
 const max_proposals = 500  // by one official, in one innings
+const max_grants = 500     // in one innings
 
 pub data Record { event: Event, at: Moment }
 
@@ -113,4 +114,18 @@ pub fn State.decide(
   )
   @book_matching_entries(viewer, innings, edit current, now)
   current
+}
+
+// The allowance applies to the whole innings, including the overs that have been bowled.
+pub fn State.set_allowance(edit self, viewer: Viewer, innings: Innings, grant: Grant, now: Moment) {
+  viewer.permit(:organize)
+  viewer.check_bowler(innings, grant.bowler)
+
+  var current = @book(viewer, innings)
+  if current.grant_count >= max_grants {
+    fail error.conflict("this innings' allowances have changed too often", "too_many_allowances")
+  }
+
+  @record(viewer, innings, edit current, :granted(grant), now)
+  @book_matching_entries(viewer, innings, edit current, now)
 }

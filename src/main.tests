@@ -371,6 +371,41 @@ test "a correction releases entries that were only held because of the mistake" 
   })
 }
 
+fn Game.allow(self, bowler: Str, overs: Int) -> Reply {
+  @organizer.post(
+    @at("allowances"),
+    json.object().put("bowler", bowler).put("overs", overs).finish(),
+  )
+}
+
+test "the organizer sets each bowler's allowance" with scenarios {
+  with_server(() => {
+    game = start_game()
+    for other in [game.first, game.umpire] {
+      expect other.post(game.at("allowances"), `{"bowler":"Wes","overs":9}`).status() == 403
+    }
+
+    expect refusal(game.allow("Amy", 1)) == "400 unknown_bowler"
+    expect game.allow("Wes", 1).status() == 204
+    game.both_enter(dots("Wes") + dots("Xan") + [ball(4)])
+    expect game.desk().json_at("difference.problems") == `["over_allowance"]`
+
+    expect game.allow("Wes", 2).status() == 204 and game.score() == "4/0 (2.1) Amy"
+    expect game.allow("Xan", 0).status() == 204 and game.desk().text_at("flags.0.bowler") == "Xan"
+  })
+}
+
+test "a correction can put a bowler over their allowance" with scenarios {
+  with_server(() => {
+    game = start_game()
+    expect game.allow("Wes", 1).status() == 204
+    game.both_enter(dots("Wes") + dots("Xan") + dots("Yul", 1))
+    flags =
+      game.correct("replace", game.book().int_at("deliveries.12.line"), ball(0)).json_at("flags")
+    expect flags == `[{"problem":"over_allowance","line":14,"bowler":"Wes","over":3}]`
+  })
+}
+
 // One customer is the people of one match. The next two tests find each route by themselves.
 fn set_up_customer(name: Str) -> Customer {
   game = start_game(name)
@@ -379,6 +414,7 @@ fn set_up_customer(name: Str) -> Customer {
   expect game.rule(`"first":2,"second":2`, ball(2)).status() == 201
   _ = game.correct("replace", 1, wide)
   expect game.propose("remove", 2).status() == 201
+  expect game.allow("Wes", 1).status() == 204
   Customer { people: [game.organizer, game.umpire, game.first, game.second] }
 }
 

@@ -4,13 +4,15 @@ import json { Json }
 import server/http { Created, Request, Response, SignedIn }
 import server/saved_state { Tx }
 import server/verbs { Verbs }
-import ./fixture { Allowance, Fixture, Person, Team }
+import ./book { Grant }
+import ./fixture { Allowance, Fixture, Innings, Person, Team }
 import ./state { database }
 
 pub fn add_routes(edit router: http.Router<Text>) {
   router.write("POST /matches", create)
   router.read("GET /matches", list)
   router.read("GET /matches/:id", show)
+  router.write("POST /matches/:id/innings/:innings/allowances", set_allowance)
 }
 
 // The officials are given by the names that they sign in with.
@@ -88,4 +90,17 @@ fn list(caller: SignedIn<Text>, request: Request, wanted: Wanted) -> MatchList {
 
 fn show(caller: SignedIn<Text>, request: Request, id: Str) -> MatchView {
   database.read(request, state => view_of(id, state.viewer(caller.id, id).fixture))
+}
+
+fn set_allowance(
+  caller: SignedIn<Text>,
+  request: Request,
+  id: Str,
+  innings: Innings,
+  grant: Grant,
+) -> Response {
+  database.write(request, caller, (state, tx) => {
+    state.set_allowance(state.viewer(tx.user_id, id), innings, grant, tx.now)
+    http.empty(204)
+  })
 }

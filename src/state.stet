@@ -5,7 +5,7 @@ part access, history, sheets
 import error
 import server/saved_state { Tx }
 import server/store
-import ./book { Agreement, Book, Event, Proposal, Reason, Ruling }
+import ./book { Agreement, Book, Event, Grant, Proposal, Reason, Ruling }
 import ./correction { Change }
 import ./delivery { Delivery }
 import ./fixture { Fixture, Innings, Name }
@@ -78,7 +78,7 @@ pub State is saved_state.Stored {
       after.has_authority(tx.user_id, id, innings, new.event)
     })
 
-    tx.guard_rule("only both scorers together, or the umpire, can change the book", has_authority)
+    tx.guard_rule("each event comes from whoever has the right to it", has_authority)
   }
 }
 
@@ -92,5 +92,6 @@ fn State.has_authority(self, user: Str, id: Str, innings: Int, event: Event) -> 
     }
     :ruled(_) | :approved(_) | :rejected(_) => user == found.umpire.id
     :proposed(proposal) => found.official(user) == some(proposal.by)
+    :granted(_) => user == found.organizer.id
   }
 }

@@ -144,3 +144,19 @@ test "each official can propose 500 corrections to an innings" {
   expect state.propose(first, 1, change, "", Moment.epoch()) fails error.Error { status: 409, .. }
   expect state.propose(second, 1, change, "", Moment.epoch()) == 502
 }
+
+test "only the organizer can set an allowance" {
+  user = each("umpire", "first", "organizer")
+  granted = Event.granted(Grant { bowler: "Wes", overs: 3 })
+  expect is_allowed(user, state => add_event(edit state, granted)) == (user == "organizer")
+}
+
+test "an innings' allowances can be set 500 times" {
+  var state = sample_state()
+  (organizer, grant) = (state.viewer("organizer", "m"), Grant { bowler: "Wes", overs: 3 })
+  for _ in 0..500 { state.set_allowance(organizer, 1, grant, Moment.epoch()) }
+  expect state.set_allowance(organizer, 1, grant, Moment.epoch()) fails error.Error {
+    status: 409,
+    ..,
+  }
+}
