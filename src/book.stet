@@ -29,6 +29,15 @@ pub type Event =
   | rejected(Int)
   | granted(Grant)
 
+// The numbers of the first and the second scorer's entries that it uses up.
+pub fn Event.entries_used(self) -> (Int?, Int?) {
+  match self {
+    :agreed(agreement) => (agreement.first, agreement.second)
+    :ruled(ruling) => (ruling.first, ruling.second)
+    :proposed(_) | :approved(_) | :rejected(_) | :granted(_) => (none, none)
+  }
+}
+
 pub type Book {
   batters: Players,
   pub readonly allowances: Map<Text, Allowance>,

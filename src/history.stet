@@ -12,6 +12,11 @@ pub fn State.book(self, viewer: Viewer, innings: Innings) -> Book {
   built
 }
 
+// Every event with its number, oldest first.
+pub fn State.records(self, viewer: Viewer, innings: Innings) -> List<(Int, Record)> {
+  @history.all().under((viewer.match_id, innings)).map(row => (row.key().2, row.value()))
+}
+
 // Saves an event, and keeps `current` up to date with it.
 fn State.record(
   edit self,

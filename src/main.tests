@@ -3,6 +3,7 @@ import json
 import server/access_test { Customer }
 import server/request_search
 import server/scenarios { Reply, TestClient, anonymous, as_user }
+import server/two_worlds
 
 fn with_server(scenario: fn()) { scenarios.run(main, scenario) }
 
@@ -404,6 +405,96 @@ test "a correction can put a bowler over their allowance" with scenarios {
       game.correct("replace", game.book().int_at("deliveries.12.line"), ball(0)).json_at("flags")
     expect flags == `[{"problem":"over_allowance","line":14,"bowler":"Wes","over":3}]`
   })
+}
+
+test "the history keeps both original entries through a ruling and a correction" with scenarios {
+  with_server(() => {
+    game = start_game()
+    game.enter_next(game.first, [ball(1)])
+    game.enter_next(game.second, [ball(2)])
+    expect game.rule(`"first":1,"second":1`, ball(3)).status() == 201
+    _ = game.correct("replace", 1, ball(4))
+    for person in [game.first, game.second, game.umpire, game.organizer] {
+      shown = person.get(game.at("history"))
+      expect shown.int_at("history.0.event.first.delivery.runs") == 1
+      expect shown.int_at("history.0.event.second.delivery.runs") == 2
+      expect shown.int_at("history.0.event.delivery.runs") == 3
+      expect shown.text_at("history.1.event.by") == game.first.name
+      expect shown.json_at("history.2.event") == `{"type":"approved","correction":2}`
+    }
+  })
+}
+
+test "a scorer isn't shown an entry that they have none to set beside" with scenarios {
+  with_server(() => {
+    game = start_game()
+    game.enter_next(game.first, [ball(1, "Zed")])
+    game.enter_next(game.second, [ball(2)])
+    expect game.umpire.post(game.at("rulings"), `{"first":1,"discard":true}`).status() == 201
+    expect not game.second.get(game.at("history")).contains("Zed")
+    for person in [game.first, game.umpire] {
+      expect person.get(game.at("history")).contains("Zed")
+    }
+
+    expect game.first.get(game.at("entries")).int_at("waiting_from") == 2
+    expect game.second.get(game.at("entries")).int_at("waiting_from") == 1
+  })
+}
+
+// The next two tests each run in two worlds, which differ only in one scorer's entry. The other
+// scorer and the organizer then try every route, and must be sent the same in both. Making an entry
+// is left out, since that's what earns a scorer the right to know.
+const entering = "PUT /matches/:id/innings/:innings/entries/:number"
+
+test "a scorer can't tell whether the other has made an entry" with scenarios {
+  swapped = each(false, true)
+  two_worlds.run(
+    with_server,
+    worlds => {
+      game = start_game()
+      (ahead, behind) = if swapped { (game.second, game.first) } else { (game.first, game.second) }
+      game.both_enter([ball(1)])
+      _ = worlds.secretly(
+        owner: ahead,
+        outsiders: [behind, game.organizer],
+        () => game.enter(ahead, 2, ball(4)),
+      )
+      worlds.also_get([
+        "{game.path}/innings/1",
+        game.at("entries"),
+        game.at("history"),
+        game.at("desk"),
+      ])
+    },
+    except: [entering],
+  )
+}
+
+// The second scorer's entry is compared once, and then turns out to be for a delivery that the
+// first has yet to record. So a difference mustn't show either scorer what the other wrote.
+test "an entry stays hidden through a difference and a realignment" with scenarios {
+  two_worlds.run(
+    with_server,
+    worlds => {
+      game = start_game()
+      game.enter_next(game.first, [ball(1)])
+      _ = worlds.secretly_either(
+        owner: game.second,
+        outsiders: [game.first, game.organizer],
+        () => game.enter(game.second, 1, ball(4)),
+        () => game.enter(game.second, 1, ball(6)),
+      )
+      for page in ["entries", "history", "desk"] { _ = game.first.get(game.at(page)) }
+      expect game.rule(`"first":1`, ball(1)).status() == 201
+      worlds.also_get([
+        "{game.path}/innings/1",
+        game.at("entries"),
+        game.at("history"),
+        game.at("desk"),
+      ])
+    },
+    except: [entering],
+  )
 }
 
 // One customer is the people of one match. The next two tests find each route by themselves.

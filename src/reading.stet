@@ -1,15 +1,19 @@
-// The routes by which any of a match's people read its official book.
+// The routes by which any of a match's people read its official book, and how it came to be.
 import json { Json }
 import server/http { Request, SignedIn }
 import server/verbs { Verbs }
 import ./batting { Batter, Extras }
+import ./book { Event, Grant }
 import ./bowling { Flag }
+import ./correction { Change }
+import ./delivery { Delivery }
 import ./fixture { Innings }
 import ./scorecard { Line, Played }
-import ./state { database }
+import ./state { database, Numbered }
 
 pub fn add_routes(edit router: http.Router<Text>) {
   router.read("GET /matches/:id/innings/:innings", show_book)
+  router.read("GET /matches/:id/innings/:innings/history", show_history)
 }
 
 data BowlerView is Json { name: Text, allowance: Int, overs_used: Int, legal_balls: Int, runs: Int }
@@ -34,11 +38,11 @@ data BookView is Json {
 fn show_book(caller: SignedIn<Text>, request: Request, id: Str, innings: Innings) -> BookView {
   database.read(request, state => {
     viewer = state.viewer(caller.id, id)
-    book = state.book(viewer, innings)
+    current = state.book(viewer, innings)
     view_of(
       viewer.fixture.batting(innings).name,
-      book.scorecard(),
-      state.awaits_umpire(viewer, innings, book),
+      current.scorecard(),
+      state.awaits_umpire(viewer, innings, current),
     )
   })
 }
@@ -76,4 +80,50 @@ fn view_of(team: Str, card: scorecard.Scorecard, awaits_umpire: Bool) -> BookVie
     flags: card.flags(),
     awaits_umpire,
   }
+}
+
+data Paired { first: Numbered?, second: Numbered?, delivery: Delivery? }
+data Proposed { change: Change, reason: Text, by: Text }
+data Decided { correction: Int }
+
+type EventView =
+  | agreed(Paired)
+  | ruled(Paired)
+  | proposed(Proposed)
+  | approved(Decided)
+  | rejected(Decided)
+  | granted(Grant)
+
+EventView is Json { tag = :member("type") }
+
+data RecordView is Json { id: Int, at: Moment, event: EventView }
+data HistoryView is Json { history: List<RecordView> }
+
+fn event_view(event: Event, first: Numbered?, second: Numbered?) -> EventView {
+  match event {
+    :agreed(agreement) => :agreed(Paired { first, second, delivery: agreement.delivery })
+    :ruled(ruling) => :ruled(Paired { first, second, delivery: ruling.delivery })
+    :proposed(proposal) =>
+      :proposed(Proposed { change: proposal.change, reason: proposal.reason, by: proposal.by.name })
+    :approved(number) => :approved(Decided { correction: number })
+    :rejected(number) => :rejected(Decided { correction: number })
+    :granted(grant) => :granted(grant)
+  }
+}
+
+fn show_history(
+  caller: SignedIn<Text>,
+  request: Request,
+  id: Str,
+  innings: Innings,
+) -> HistoryView {
+  database.read(request, state => {
+    viewer = state.viewer(caller.id, id)
+    history = state.records(viewer, innings).map(((number, record)) => {
+      (first, second) = state.originals(viewer, innings, number)
+      RecordView { id: number, at: record.at, event: event_view(record.event, first, second) }
+    })
+
+    HistoryView { history }
+  })
 }

@@ -4,7 +4,7 @@ import server/http { Request, Response, SignedIn }
 import server/verbs { Verbs }
 import ./delivery { Delivery }
 import ./fixture { Innings }
-import ./state { database, Entry }
+import ./state { database, Entry, Numbered }
 
 pub fn add_routes(edit router: http.Router<Text>) {
   router.write("PUT /matches/:id/innings/:innings/entries/:number", enter)
@@ -31,22 +31,18 @@ fn enter(
   })
 }
 
-pub data EntryView is Json { number: Int, delivery: Delivery?, missed: Bool, at: Moment }
-
-pub fn entry_view(number: Int, entry: Entry) -> EntryView {
-  EntryView { number, delivery: entry.delivery, missed: entry.delivery is none, at: entry.at }
-}
-
-pub fn entry_views(first_number: Int, entries: [Entry]) -> List<EntryView> {
-  List.filled_by(entries.size, index => entry_view(first_number + index, entries[index]))
-}
-
-data SheetView is Json { entries: List<EntryView> }
+// `waiting_from` is the number of the first entry that the book hasn't reached.
+data SheetView is Json { entries: List<Numbered>, waiting_from: Int }
 
 fn show_sheet(caller: SignedIn<Text>, request: Request, id: Str, innings: Innings) -> SheetView {
   database.read(request, state => {
     viewer = state.viewer(caller.id, id)
     viewer.permit(:score)
-    SheetView { entries: entry_views(1, state.own_sheet(viewer, innings)) }
+    current = state.book(viewer, innings)
+    is_first = viewer.user == viewer.fixture.first_scorer.id
+    SheetView {
+      entries: state.own_sheet(viewer, innings),
+      waiting_from: if is_first { current.next_first } else { current.next_second },
+    }
   })
 }

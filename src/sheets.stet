@@ -6,8 +6,15 @@ const max_entries = 3_000  // on one sheet. The longest innings in a Test match 
 // `delivery` is none if the scorer knows that there was one, but missed it.
 pub data Entry { delivery: Delivery?, at: Moment }
 
+// An entry as it's shown, with its number on its sheet.
+pub data Numbered is Json { number: Int, delivery: Delivery?, missed: Bool, at: Moment }
+
+fn Entry.numbered(self, number: Int) -> Numbered {
+  Numbered { number, delivery: @delivery, missed: @delivery is none, at: @at }
+}
+
 // The viewer's own entries, the first of which is number 1.
-pub fn State.own_sheet(self, viewer: Viewer, innings: Innings) -> List<Entry> {
+pub fn State.own_sheet(self, viewer: Viewer, innings: Innings) -> List<Numbered> {
   @sheet_from(viewer.match_id, innings, viewer.user, 1)
 }
 
@@ -18,7 +25,7 @@ pub fn State.waiting_entries(
   viewer: Viewer,
   innings: Innings,
   current: Book,
-) -> (List<Entry>, List<Entry>) {
+) -> (List<Numbered>, List<Numbered>) {
   claim if succeeds { viewer.user == viewer.fixture.umpire.id }
 
   viewer.permit(:adjudicate)
@@ -29,17 +36,51 @@ pub fn State.waiting_entries(
   )
 }
 
+// The first and the second scorer's entries that an event of the history used up. A scorer is shown
+// the other's only beside their own.
+pub fn State.originals(
+  self,
+  viewer: Viewer,
+  innings: Innings,
+  event_number: Int,
+) -> (Numbered?, Numbered?) {
+  claim if viewer.user == viewer.fixture.first_scorer.id and result.1 is not none {
+    result.0 is some(own)
+      and @entries.row((viewer.match_id, innings, viewer.user, own.number)) is not none
+  }
+
+  claim if viewer.user == viewer.fixture.second_scorer.id and result.0 is not none {
+    result.1 is some(own)
+      and @entries.row((viewer.match_id, innings, viewer.user, own.number)) is not none
+  }
+
+  record = @history.get((viewer.match_id, innings, event_number)) else return (none, none)
+  (first_number, second_number) = record.event.entries_used()
+  Fixture { first_scorer, second_scorer, .. } = viewer.fixture
+  first = @numbered(viewer.match_id, innings, first_scorer.id, first_number)
+  second = @numbered(viewer.match_id, innings, second_scorer.id, second_number)
+  if viewer.user == first_scorer.id and first is none { return (none, none) }
+  if viewer.user == second_scorer.id and second is none { return (none, none) }
+  (first, second)
+}
+
+fn State.numbered(self, match_id: Str, innings: Innings, scorer: Str, wanted: Int?) -> Numbered? {
+  number = try wanted
+  entry = @entries.get((match_id, innings, scorer, number)) else panic("a used entry is kept")
+  entry.numbered(number)
+}
+
 fn State.sheet_from(
   self,
   match_id: Str,
   innings: Innings,
   scorer: Str,
   number: Int,
-) -> List<Entry> {
+) -> List<Numbered> {
   @entries.all()
     .under((match_id, innings, scorer))
     .from((match_id, innings, scorer, number))
-    .values()
+    .map(row => row.value().numbered(row.key().3))
 }
 
 // Adds the viewer's next entry. Returns false if they had already sent the same one, so that a

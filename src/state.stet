@@ -3,6 +3,7 @@
 part access, history, sheets
 
 import error
+import json { Json }
 import server/saved_state { Tx }
 import server/store
 import ./book { Agreement, Book, Event, Grant, Proposal, Reason, Ruling }

@@ -9,8 +9,7 @@ import ./bowling { Flag, Problem }
 import ./delivery { Delivery }
 import ./fixture { Innings }
 import ./scorecard { Scorecard }
-import ./scoring { EntryView, entry_views }
-import ./state { database }
+import ./state { database, Numbered }
 
 pub fn add_routes(edit router: http.Router<Text>) {
   router.read("GET /matches/:id/innings/:innings/desk", show_desk)
@@ -39,13 +38,13 @@ fn open_corrections(current: Book) -> List<OpenCorrection> {
 
 data Desk is Json {
   difference: Difference?,
-  first_waiting: List<EntryView>,
-  second_waiting: List<EntryView>,
+  first_waiting: List<Numbered>,
+  second_waiting: List<Numbered>,
   corrections: List<OpenCorrection>,
   flags: List<Flag>,
 }
 
-fn difference_between(first: [EntryView], second: [EntryView], card: Scorecard) -> Difference? {
+fn difference_between(first: [Numbered], second: [Numbered], card: Scorecard) -> Difference? {
   (one, other) = (try first.first(), try second.first())
   problems: List<Problem> = if one.delivery is some(ball) and other.delivery == one.delivery {
     card.problems_with(ball)
@@ -60,9 +59,7 @@ fn show_desk(caller: SignedIn<Text>, request: Request, id: Str, innings: Innings
   database.read(request, state => {
     viewer = state.viewer(caller.id, id)
     current = state.book(viewer, innings)
-    (first, second) = state.waiting_entries(viewer, innings, current)
-    first_waiting = entry_views(current.next_first, first)
-    second_waiting = entry_views(current.next_second, second)
+    (first_waiting, second_waiting) = state.waiting_entries(viewer, innings, current)
     card = current.scorecard()
     Desk {
       difference: difference_between(first_waiting, second_waiting, card),
