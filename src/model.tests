@@ -1,0 +1,81 @@
+// A slow, plain version of one innings, written from the spec. It calls none of the real code.
+import ./delivery { Delivery }
+
+pub data Model {
+  batters: List<Text>,
+  allowances: Map<Text, Int>,
+  first: List<Delivery?> = [],  // the entries that the book hasn't reached
+  second: List<Delivery?> = [],
+  book: List<Delivery> = [],
+}
+
+pub data Summary {
+  total: Int = 0,
+  extras: Int = 0,
+  runs: Map<Text, Int> = Map(),
+
+  // For each delivery that counts, as in "2.1 Bea Amy" for its over, ball, striker and partner.
+  balls: List<Text> = [],
+
+  // As in "7 two_in_a_row", with the delivery's place in the book.
+  flags: Set<Text> = Set(),
+}
+
+pub fn Model.has_difference(self) -> Bool { not @first.is_empty() and not @second.is_empty() }
+
+// Matching entries join the book, unless that would raise a flag.
+pub fn Model.match_entries(edit self) {
+  while @has_difference() and @first[0] == @second[0] {
+    ball = @first[0] else return
+    if @summary(@book + [ball]).flags != @summary(@book).flags { return }
+    @book.push(ball)
+    _ = (@first.remove(0), @second.remove(0))
+  }
+}
+
+pub fn Model.summary(self, book: [Delivery]) -> Summary {
+  var summary = Summary { runs: Map.of(@batters, name => (name, 0)) }
+  var ends: List<Text> = [@batters[0], @batters[1]], to_bat = copy @batters[2..]
+  var overs: List<Set<Text>> = [Set()], legal = 0, is_all_out = false
+  for place, ball in book {
+    if is_all_out {
+      summary.flags.add("{place} after_all_out")
+      continue
+    }
+
+    over = overs.size
+    if not overs[over - 1].has(ball.bowler) {
+      overs[over - 1].add(ball.bowler)
+      if over > 1 and overs[over - 2].has(ball.bowler) { summary.flags.add("{place} two_in_a_row") }
+      allowance = @allowances.get(ball.bowler) else panic("an unknown bowler")
+      if overs.count(bowlers => bowlers.has(ball.bowler)) > allowance {
+        summary.flags.add("{place} over_allowance")
+      }
+    }
+
+    summary.balls.push("{over}.{legal + 1} {ends[0]} {ends[1]}")
+    extras = ball.byes + ball.leg_byes + if ball.illegal is none { 0 } else { 1 }
+    summary.runs.get_or_insert(ends[0], 0) += ball.runs
+    summary.extras += extras
+    summary.total += ball.runs + extras
+
+    dismissed = ball.out.map(end => copy ends[if end is :striker { 0 } else { 1 }])
+    for _ in 0..ball.runs + ball.byes + ball.leg_byes { ends.reverse() }
+    if ball.crossed { ends.reverse() }
+    if dismissed is some(name) {
+      is_all_out = to_bat.is_empty()
+      if not is_all_out {
+        ends[if ends[0] == name { 0 } else { 1 }] = to_bat.remove(0)
+      }
+    }
+
+    if ball.illegal is none { legal += 1 }
+    if legal == 6 {
+      ends.reverse()
+      overs.push(Set())
+      legal = 0
+    }
+  }
+
+  summary
+}
