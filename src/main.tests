@@ -1,5 +1,6 @@
 // These tests run the real server on a simulated network, disk and clock.
 import json
+import tasks
 import server/access_test { Customer }
 import server/request_search
 import server/scenarios { Reply, TestClient, anonymous, as_user }
@@ -459,6 +460,10 @@ test "a scorer can't tell whether the other has made an entry" with scenarios {
         outsiders: [behind, game.organizer],
         () => game.enter(ahead, 2, ball(4)),
       )
+      for outsider in [behind, game.organizer] {
+        _ = outsider.post(game.at("rulings"), `{"first":2,"second":2,"discard":true}`)
+      }
+
       worlds.also_get([
         "{game.path}/innings/1",
         game.at("entries"),
@@ -497,15 +502,93 @@ test "an entry stays hidden through a difference and a realignment" with scenari
   )
 }
 
-// One customer is the people of one match. The next two tests find each route by themselves.
-fn set_up_customer(name: Str) -> Customer {
-  game = start_game(name)
-  game.enter_next(game.first, [ball(1), ball(2), ball(3)])
-  game.enter_next(game.second, [ball(1), ball(4), ball(6)])
+// `simulate(only: [], …)` runs many times, with the server's tasks in a different order.
+test "when both scorers enter at once, each delivery joins the book once" with scenarios {
+  with_server(() => {
+    game = start_game()
+    scorers = [game.first, game.second, game.first]
+    simulate(only: [], () => {
+      _ = tasks.map_index(3, who => {
+        for number in 1..=2 {
+          expect game.enter(scorers[who], number, ball(number)).status() is 200 | 201
+        }
+      })
+    })
+
+    expect game.score() == "3/0 (0.2) Bea"
+  })
+}
+
+test "when two rulings or two approvals race, only one of each succeeds" with scenarios {
+  with_server(() => {
+    game = start_game()
+    game.enter_next(game.first, [ball(2), ball(4), ball(0)])
+    game.enter_next(game.second, [ball(2), ball(6), ball(1)])
+    proposed = game.propose("insert_before", 1, ball(1))
+    statuses = simulate(only: [], () => tasks.map_index(4, i => {
+      if i < 2 {
+        game.rule(`"first":2,"second":2`, ball(4)).status()
+      } else {
+        game.decide(proposed, true).status()
+      }
+    }))
+
+    expect statuses.sorted() == [200, 201, 409, 409] and game.score() == "7/0 (0.3) Bea"
+  })
+}
+
+// This runs many times, with a crash, a power loss, a full disk or a failed sync at each write.
+test "whatever fails, an acknowledged entry is kept and a retry doesn't count it twice"
+    with scenarios {
+  with_server(() => {
+    game = start_game()
+    scorers = [game.first, game.second]
+    replies = simulate(() => tasks.map_index(2, who => game.enter(scorers[who], 1, ball(4))))
+    kept = scorers.map(scorer => scorer.get(game.at("entries")).int_at("entries.size"))
+    for who, reply in replies {
+      if reply.end is :status(201) { expect kept[who] == 1 }
+    }
+
+    // The second entry and the book's line are saved together or not at all.
+    expect game.book().int_at("total") == if kept == [1, 1] { 4 } else { 0 }
+    for who, scorer in scorers {
+      expect game.enter(scorer, 1, ball(4)).status() == if kept[who] == 1 { 200 } else { 201 }
+    }
+
+    expect game.score() == "4/0 (0.1) Amy"
+  })
+}
+
+test "rulings, corrections and allowances outlast a power failure" with scenarios {
+  with_server(() => {
+    game = busy_game("club")
+    pages = ["{game.path}/innings/1", game.at("desk"), game.at("history")]
+    before = pages.map(page => game.umpire.get(page).body)
+    scenarios.power_loss()
+    scenarios.start([])
+    expect pages.map(page => game.umpire.get(page).body) == before
+  })
+}
+
+// A match that has had every kind of request, and has a difference and a correction open.
+fn busy_game(club: Str) -> Game {
+  game = start_game(club)
+  run_out = `{"bowler":"Wes","illegal":"no_ball","byes":1,"out":"non_striker","crossed":true}`
+  game.enter_next(game.first, [run_out, `{"bowler":"Wes","leg_byes":1}`, ball(3)])
+  game.enter_next(game.second, [run_out])
+  four = `{"delivery":{"bowler":"Wes","runs":4},"missed":false}`
+  expect game.second.put(game.at("entries/2"), four).status() == 201
+  expect game.second.put(game.at("entries/3"), `{"missed":true}`).status() == 201
   expect game.rule(`"first":2,"second":2`, ball(2)).status() == 201
   _ = game.correct("replace", 1, wide)
-  expect game.propose("remove", 2).status() == 201
+  expect game.propose("insert_before", 2, run_out).status() == 201
   expect game.allow("Wes", 1).status() == 204
+  game
+}
+
+// One customer is the people of one match. The next two tests find each route by themselves.
+fn set_up_customer(name: Str) -> Customer {
+  game = busy_game(name)
   Customer { people: [game.organizer, game.umpire, game.first, game.second] }
 }
 
