@@ -133,6 +133,8 @@ fn State.book_matching_entries(
   edit current: Book,
   now: Moment,
 ) {
+  if @next_pair(viewer, innings, current) is none { return }  // which saves a replay
+
   var card = current.scorecard()
   loop {
     (first, second) = @next_pair(viewer, innings, current) else return

@@ -1,26 +1,116 @@
-// Tries the built server, with real sockets and files.
+// Takes the built server through a full innings with the longest names and reasons, and every
+// correction and allowance that its limits allow. Then it kills the server, and reads it all back.
 import exec
-import json { Json }
+import json
 import settings
 import web
 
-data Login is Json { name: Text, password: Text }
-data Joined is Json { token: Text }
+const deliveries = 3_000
+const proposals_each = 500
+const grants = 500
 
 // Starts the server, and waits until it says that it's ready.
 fn start() -> exec.Child {
   program = settings.program("PROGRAM") else panic("PROGRAM isn't set")
-  options = exec.Start { output: :pipe, error: :inherit, overrides: exec.any_environment() }
+  options = exec.Start { output: :pipe, error: :discard, overrides: exec.any_environment() }
   :started(server) = exec.start(program, options) else panic("the server didn't start")
   if Exec.stream(server, :output)?.next() is none { panic("the server didn't start") }
   server
 }
 
-fn main() {
+// This fails unless the reply's status is 2xx.
+fn send(api: web.Client, method: Literal, path: Url, body: Str) -> json.Doc {
+  reply =
+    api.request(path, web.Request { method, body: :bytes("application/json", copy body.bytes) })
+  json.parse(if reply.body.is_empty() { "null".bytes } else { reply.body })
+}
+
+fn join(name: Str) -> web.Client {
   url = settings.url("URL") else panic("URL isn't set")
-  api = web.Client { site: web.site(url) }
+  var api = web.Client { site: web.site(url) }
+  login = json.object().put("name", name).put("password", "a long password").finish()
+  api.auth = web.bearer_from_secret(send(api, "POST", "/join", login).at("token").text(), url)
+  api
+}
+
+fn player(number: Int) -> Text { "🏏".repeat(78) + number.zero_pad(2) }
+
+fn delivery(over: Int, runs: Int) -> json.Writer {
+  json.object().put("bowler", player(over % 30)).put("runs", runs)
+}
+
+fn main() {
+  var server = start()
+  officials = [join("first"), join("second"), join("umpire")]
+  [first, second, umpire] = officials
+  team = json.object().put("name", player(0)).put("players", List.filled_by(30, player))
+  fixture = json.object()
+    .put("first_scorer", "first")
+    .put("second_scorer", "second")
+    .put("umpire", "umpire")
+    .object("bats_first", team)
+    .object("bats_second", team)
+    .put("overs_per_bowler", 1_000)
+  id = send(umpire, "POST", "/matches", fixture.finish()).at("id").text()
+
+  // The scorers differ on the first delivery, so one ruling lets all of the others into the book.
+  for index in 0..deliveries {
+    for seat, scorer in officials[..2] {
+      runs = if index == 0 { 1 + seat } else { 1 }
+      entry = json.object().object("delivery", delivery(index / 6, runs)).finish()
+      _ = send(scorer, "PUT", "/matches/{id}/innings/1/entries/{index + 1}", entry)
+    }
+  }
+
+  _ = umpire.get("/matches/{id}/innings/1/desk")
+  ruling = json.object().put("first", 1).put("second", 1).object("delivery", delivery(0, 1))
+  _ = send(umpire, "POST", "/matches/{id}/innings/1/rulings", ruling.finish())
+
+  // Each of these adds a line, and moves the overs after it.
+  var proposed = List<Int>()
+  for official in officials {
+    for _ in 0..proposals_each {
+      line = deliveries - proposed.size
+      change = json.object()
+        .put("type", "insert_before")
+        .put("line", line)
+        .object("delivery", delivery(line, 2))
+      body = json.object().object("change", change).put("reason", "x".repeat(500)).finish()
+      proposed.push(
+        send(official, "POST", "/matches/{id}/innings/1/corrections", body).at("id").int()
+      )
+    }
+  }
+
+  _ = umpire.get("/matches/{id}/innings/1/desk")
+  for number in proposed {
+    _ = send(
+      umpire,
+      "POST",
+      "/matches/{id}/innings/1/corrections/{number}/decision",
+      `{"approve":true}`,
+    )
+  }
+
+  for number in 0..grants {
+    grant = json.object().put("bowler", player(number % 30)).put("overs", 0).finish()
+    _ = send(umpire, "POST", "/matches/{id}/innings/1/allowances", grant)
+  }
+
+  _ = exec.stop(server, :kill, 0s)
   server = start()
-  login = Login { name: "ann", password: "a long password" }
-  _ = api.post_json<Joined>("/join", json.encode(login))
+  total = json.parse(first.get("/matches/{id}/innings/1").body).at("total").int()
+  if total != deliveries + 2 * proposed.size { panic("the total is wrong") }
+  history = json.parse(first.get("/matches/{id}/innings/1/history").body)
+  if history.at("history").items().count() != deliveries + 2 * proposed.size + grants {
+    panic("some history is lost")
+  }
+
+  sheet = json.parse(second.get("/matches/{id}/innings/1/entries").body)
+  if sheet.at("entries").item(0).at("delivery").at("runs").int() != 2 {
+    panic("an original is lost")
+  }
+
+  _ = umpire.get("/matches/{id}/innings/1/desk")
   if exec.stop(server, :term, 10s) is not :exited(0) { panic("the server didn't stop cleanly") }
 }
