@@ -10,6 +10,14 @@ pub check Viewer {
 
 // Anyone else gets 404, as if the match didn't exist.
 pub fn State.viewer(self, user: Str, match_id: Str) -> Viewer {
+  claim if succeeds {
+    @matches.row(match_id) is some(row)
+      and (user == row.organizer.id
+        or user == row.umpire.id
+        or user == row.first_scorer.id
+        or user == row.second_scorer.id)
+  }
+
   found = error.found(@matches.get(match_id))
   if not found.people().has(user) { fail error.not_found() }
   Viewer { user, match_id, fixture: found }

@@ -55,6 +55,9 @@ fn view_of(team: Str, card: scorecard.Scorecard, awaits_umpire: Bool) -> BookVie
       + result.extras.byes
       + result.extras.leg_byes
   claim result.total == result.deliveries.sum(each => each.delivery.total())
+  claim every _, bowler in card.bowlers {
+    every flag in bowler.flags { result.flags.has(flag) }
+  }
 
   side = card.batting
   is_all_out = side.is_all_out()

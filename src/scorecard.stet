@@ -34,6 +34,11 @@ pub type Scorecard {
   // Only the legal ones count toward an over.
   claim @batting.legal_balls == @played.count(each => each.delivery.illegal is none)
 
+  // A delivery's over follows from how many legal ones came before it.
+  claim every at, each in @played {
+    each.over == @played[..at].count(earlier => earlier.delivery.illegal is none) / 6 + 1
+  }
+
   // Each of them is counted toward its bowler's limits.
   claim every each in @played {
     @bowlers.get(each.delivery.bowler) is some(bowler) and bowler.overs.has(each.over)
@@ -48,6 +53,9 @@ pub fn replay(batters: Players, allowances: Map<Text, Allowance>, lines: [Line])
   }
 
   claim result.uncounted.is_empty() or result.batting.is_all_out()
+
+  // Each bowler is held to the allowance that they were given.
+  claim every name, bowler in result.bowlers { allowances.get(name) == some(bowler.allowance) }
 
   var bowlers = Map<Text, Bowler>()
   for name, allowance in allowances { bowlers[name] = Bowler(allowance) }

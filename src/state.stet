@@ -53,33 +53,45 @@ pub State is saved_state.Stored {
     State { matches, entries, history } = after
 
     matches_are_fixed = matches.all_old_rows(before.matches, _ => false)
-    tx.guard_rule("a match's teams and officials never change", matches_are_fixed)
+    kept_matches_are_fixed =
+      tx.keeps_rule("a match's teams and officials never change", matches_are_fixed)
+    proved require kept_matches_are_fixed
 
     well_appointed = matches.all_changes(before.matches, (_, _, row) => {
       new = row else return true
       new.organizer.id == tx.user_id and new.has_three_officials()
     })
 
-    tx.guard_rule("a match is made by its organizer, with three officials", well_appointed)
+    kept_well_appointed =
+      tx.keeps_rule("a match is made by its organizer, with three officials", well_appointed)
+    proved require kept_well_appointed
 
     entries_are_fixed = entries.all_old_rows(before.entries, _ => false)
-    tx.guard_rule("an entry is never changed or removed", entries_are_fixed)
+    kept_entries_are_fixed =
+      tx.keeps_rule("an entry is never changed or removed", entries_are_fixed)
+    proved require kept_entries_are_fixed
 
     on_own_sheet = entries.all_changes(before.entries, ((id, _, scorer, _), _, _) => {
       scorer == tx.user_id and matches.get(id) is some(found) and found.is_scorer(scorer)
     })
 
-    tx.guard_rule("only a scorer makes an entry, and only on their own sheet", on_own_sheet)
+    kept_on_own_sheet =
+      tx.keeps_rule("only a scorer makes an entry, and only on their own sheet", on_own_sheet)
+    proved require kept_on_own_sheet
 
     history_is_fixed = history.all_old_rows(before.history, _ => false)
-    tx.guard_rule("an innings' history is never changed or removed", history_is_fixed)
+    kept_history_is_fixed =
+      tx.keeps_rule("an innings' history is never changed or removed", history_is_fixed)
+    proved require kept_history_is_fixed
 
     has_authority = history.all_changes(before.history, ((id, innings, _), _, row) => {
       new = row else return true
       after.has_authority(tx.user_id, id, innings, new.event)
     })
 
-    tx.guard_rule("each event comes from whoever has the right to it", has_authority)
+    kept_has_authority =
+      tx.keeps_rule("each event comes from whoever has the right to it", has_authority)
+    proved require kept_has_authority
   }
 }
 
