@@ -14,3 +14,19 @@
 5. Batters swap after running an odd number of runs and after six legal deliveries, and a corrected innings reads as if it had been scored that way from the start.
 6. No bowler goes over their allowance, or bowls two overs in a row, without the umpire being told.
 7. Only a match's organizer and officials can see or change it.
+
+## Other rules
+- The scorers and the umpire are three different members, and the organizer may be one of them. Any member can be appointed without being asked. Accounts and matches can't be deleted.
+- The teams, their batting orders and who bats first are fixed when the match is set up. Either innings can be scored at any time.
+- Deliveries join the book in order, so a difference holds up all that come after it. The scorers can go on entering meanwhile.
+- An entry can't be changed, even before it's compared. A slip is mended by a ruling or a correction.
+- The umpire can rule only when both scorers have an entry waiting. So a scorer who missed the last delivery has to say so, and a missed delivery always goes to the umpire.
+- A scorer sees the other's entry only once an agreement or a ruling has paired it with their own. During a difference it stays hidden, since it may turn out to be for a later delivery.
+- An entry doesn't name the batters. After a correction, runs and wickets go to whoever the replay puts at that end.
+- A correction can't add to the end of the book, or be approved once its line has been removed. If two replace the same line, the one that's approved last stands.
+- A bowler may be changed during an over, which then counts for both.
+- An allowance applies to the whole innings, so changing it can raise or clear flags, or release waiting entries.
+- A flag stays for as long as the book breaks that limit, and stops nothing.
+- Matching entries after the last wicket wait for the umpire. Lines that a correction or a ruling leaves after it are listed as `uncounted` and flagged, and count again if a wicket is taken back.
+- There are no five-run penalties, retirements or ways of being out.
+- Limits: 2 to 30 players in a team, 80 characters in a name, 99 runs from a delivery, 1,000 overs in an allowance and 500 bytes in a reason. In each innings, 3,000 entries for a scorer, 500 proposed corrections for an official, and 500 changes of allowance. 10,000 matches for an organizer.
