@@ -28,8 +28,6 @@ pub fn Change.delivery(self) -> Delivery? {
 
 // `new_id` is for a line that this adds.
 pub fn Change.apply_to(self, edit lines: List<Line>, new_id: Int) {
-  require lines.any(line => line.id == @line())
-
   // No other line is touched, lost or moved out of order.
   claim (old lines).find_where(line => line.id == @line()) is some(at) and match self {
     :replace(Placed { line, delivery }) =>

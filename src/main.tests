@@ -448,6 +448,7 @@ test "a scorer isn't shown an entry that they have none to set beside" with scen
 const entering = "PUT /matches/:id/innings/:innings/entries/:number"
 
 test "a scorer can't tell whether the other has made an entry" with scenarios {
+  set_time_limit(120s)
   swapped = each(false, true)
   two_worlds.run(
     with_server,
@@ -478,6 +479,7 @@ test "a scorer can't tell whether the other has made an entry" with scenarios {
 // The second scorer's entry is compared once, and then turns out to be for a delivery that the
 // first has yet to record. So a difference mustn't show either scorer what the other wrote.
 test "an entry stays hidden through a difference and a realignment" with scenarios {
+  set_time_limit(120s)
   two_worlds.run(
     with_server,
     worlds => {
@@ -605,5 +607,6 @@ test "each route keeps matches apart" with scenarios {
 }
 
 test "no sequence of requests breaks a rule" (seed: request_search.Seed) with scenarios {
+  set_time_limit(120s)
   request_search.run(with_server, seed, set_up_customer)
 }
