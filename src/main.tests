@@ -442,66 +442,107 @@ test "a scorer isn't shown an entry that they have none to set beside" with scen
   })
 }
 
-// The next two tests each run in two worlds, which differ only in one scorer's entry. The other
-// scorer and the organizer then try every route, and must be sent the same in both. Making an entry
-// is left out, since that's what earns a scorer the right to know.
-const entering = "PUT /matches/:id/innings/:innings/entries/:number"
+// A match that's organized by one of its own scorers.
+fn start_scorers_game(by_first: Bool) -> Game {
+  (first, second, umpire) = (sign_up("club-first"), sign_up("club-second"), sign_up("club-umpire"))
+  organizer = if by_first { first } else { second }
+  made = organizer.post("/matches", new_match(first.name, second.name, umpire.name))
+  expect made.status() == 201
+  Game { path: "/matches/{made.text_at("id")}", organizer, first, second, umpire }
+}
 
+fn Game.pages(self) -> List<Text> {
+  ["{@path}/innings/1", @at("entries"), @at("history"), @at("desk")]
+}
+
+// Sends every kind of entry that adds nothing to the sheet of a scorer who has entered one single.
+// Some of them guess that the other scorer has recorded a four.
+fn Game.enter_in_vain(self, scorer: TestClient) {
+  expect @enter(scorer, 1, ball(1)).status() == 200
+  expect refusal(@enter(scorer, 1, ball(4))) == "409 already_entered"
+  for number in [0, 3] {
+    expect refusal(@enter(scorer, number, ball(4))) == "409 out_of_order"
+  }
+
+  expect refusal(@enter(scorer, 2, ball(4, "Amy"))) == "400 unknown_bowler"
+}
+
+// The next two tests each run in two worlds, which differ only in one scorer's entry. The other
+// scorer and the organizer, who may be the same person, then try every route, and must be sent the
+// same in both.
 test "a scorer can't tell whether the other has made an entry" with scenarios {
-  set_time_limit(120s)
-  swapped = each(false, true)
+  set_time_limit(5m)
+  (swapped, organizes) = (each(false, true), each(false, true))
   two_worlds.run(
     with_server,
     worlds => {
-      game = start_game()
+      game = if organizes { start_scorers_game(by_first: swapped) } else { start_game() }
       (ahead, behind) = if swapped { (game.second, game.first) } else { (game.first, game.second) }
+      outsiders: List<TestClient> = if organizes { [behind] } else { [behind, game.organizer] }
       game.both_enter([ball(1)])
-      _ = worlds.secretly(
-        owner: ahead,
-        outsiders: [behind, game.organizer],
-        () => game.enter(ahead, 2, ball(4)),
-      )
-      for outsider in [behind, game.organizer] {
+      _ = worlds.secretly(owner: ahead, outsiders, () => game.enter(ahead, 2, ball(4)))
+      for outsider in outsiders {
         _ = outsider.post(game.at("rulings"), `{"first":2,"second":2,"discard":true}`)
       }
 
-      worlds.also_get([
-        "{game.path}/innings/1",
-        game.at("entries"),
-        game.at("history"),
-        game.at("desk"),
-      ])
+      game.enter_in_vain(behind)
+      expect game.allow("Wes", 1).status() == 204
+      worlds.also_get(game.pages())
     },
-    except: [entering],
+    // After a new entry, the book rightly shows that both have made one. So the scene sends the
+    // other kinds itself, and the test after the next has the reply to a new one.
+    except: ["PUT /matches/:id/innings/:innings/entries/:number"],
   )
 }
 
 // The second scorer's entry is compared once, and then turns out to be for a delivery that the
 // first has yet to record. So a difference mustn't show either scorer what the other wrote.
 test "an entry stays hidden through a difference and a realignment" with scenarios {
-  set_time_limit(120s)
-  two_worlds.run(
-    with_server,
-    worlds => {
-      game = start_game()
-      game.enter_next(game.first, [ball(1)])
-      _ = worlds.secretly_either(
-        owner: game.second,
-        outsiders: [game.first, game.organizer],
-        () => game.enter(game.second, 1, ball(4)),
-        () => game.enter(game.second, 1, ball(6)),
-      )
-      for page in ["entries", "history", "desk"] { _ = game.first.get(game.at(page)) }
-      expect game.rule(`"first":1`, ball(1)).status() == 201
-      worlds.also_get([
-        "{game.path}/innings/1",
-        game.at("entries"),
-        game.at("history"),
-        game.at("desk"),
-      ])
-    },
-    except: [entering],
-  )
+  set_time_limit(5m)
+  organizes = each(false, true)
+  two_worlds.run(with_server, worlds => {
+    game = if organizes { start_scorers_game(by_first: true) } else { start_game() }
+    game.enter_next(game.first, [ball(1)])
+    _ = worlds.secretly_either(
+      owner: game.second,
+      outsiders: if organizes { [game.first] } else { [game.first, game.organizer] },
+      () => game.enter(game.second, 1, ball(4)),
+      () => game.enter(game.second, 1, ball(6)),
+    )
+    for page in game.pages() { _ = game.first.get(page) }
+    game.enter_in_vain(game.first)
+    expect game.rule(`"first":1`, ball(1)).status() == 201
+    game.enter_in_vain(game.first)
+    worlds.also_get(game.pages())
+  })
+}
+
+test "the reply to a new entry doesn't say what the other scorer has entered" with scenarios {
+  with_server(() => {
+    game = start_game()
+    if each(true, false) {
+      others = each("\{\"delivery\":{ball(4)}}", "\{\"delivery\":{ball(6)}}", `{"missed":true}`)
+      expect game.second.put(game.at("entries/1"), others).status() == 201
+    }
+
+    reply = game.enter(game.first, 1, ball(4))
+    expect reply.status() == 201 and reply.body == `{"number":1}`
+  })
+}
+
+test "organizing the match doesn't show a scorer the other's entry" with scenarios {
+  with_server(() => {
+    by_first = each(true, false)
+    game = start_scorers_game(by_first)
+    (other, seat) = if by_first { (game.second, "second") } else { (game.first, "first") }
+    game.enter_next(other, [ball(1, "Zed"), ball(2, "Zed")])
+    game.enter_next(game.organizer, [ball(4)])
+    expect game.umpire.post(game.at("rulings"), "\{\"{seat}\":1,\"discard\":true}").status() == 201
+    expect refusal(game.organizer.get(game.at("desk"))) == "403 not_allowed"
+    for page in ["entries", "history"] {
+      expect not game.organizer.get(game.at(page)).contains("Zed")
+    }
+  })
 }
 
 // `simulate(only: [], …)` runs many times, with the server's tasks in a different order.
