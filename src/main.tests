@@ -408,6 +408,48 @@ test "a correction can put a bowler over their allowance" with scenarios {
   })
 }
 
+test "the second innings has its own sheets, book, corrections and allowances" with scenarios {
+  with_server(() => {
+    game = start_game()
+    game.both_enter([ball(4)])
+    first_innings = game.pages().map(page => game.umpire.get(page).body)
+
+    second = "{game.path}/innings/2"
+    for (scorer, number, runs) in [
+      (game.first, 1, 1),
+      (game.second, 1, 1),
+      (game.first, 2, 2),
+      (game.second, 2, 6),
+    ] {
+      entry = "\{\"delivery\":{ball(runs, "Amy")}}"
+      expect scorer.put("{second}/entries/{number}", entry).status() == 201
+    }
+
+    expect game.first.get(second).int_at("total") == 1
+    expect game.umpire.get("{second}/desk").int_at("second_waiting.0.delivery.runs") == 6
+    ruling = `{"first":2,"second":2,"delivery":{"bowler":"Amy","runs":2}}`
+    expect game.umpire.post("{second}/rulings", ruling).status() == 201
+    expect game.first.get(second).json_at("batters.1")
+      == `{"name":"Xan","runs":2,"balls":1,"is_out":false}`
+
+    removal = `{"change":{"type":"remove","line":1}}`
+    expect game.second.post("{second}/corrections", removal).int_at("id") == 3
+    expect game.umpire.post("{second}/corrections/3/decision", `{"approve":true}`).status() == 200
+    expect game.organizer.post("{second}/allowances", `{"bowler":"Amy","overs":0}`).status() == 204
+
+    book = game.first.get(second)
+    expect book.text_at("batting").starts_with("Elms") and book.int_at("batters.0.runs") == 2
+    expect book.text_at("striker") == "Wes" and book.text_at("non_striker") == "Xan"
+    expect book.json_at("bowlers.0")
+      == `{"name":"Amy","allowance":0,"overs_used":1,"legal_balls":1,"runs":2}`
+    expect book.json_at("flags")
+      == `[{"problem":"over_allowance","line":2,"bowler":"Amy","over":1}]`
+    expect game.first.get("{second}/history").int_at("history.1.event.second.delivery.runs") == 6
+    expect game.first.get("{second}/entries").int_at("waiting_from") == 3
+    expect game.pages().map(page => game.umpire.get(page).body) == first_innings
+  })
+}
+
 test "the history keeps both original entries through a ruling and a correction" with scenarios {
   with_server(() => {
     game = start_game()

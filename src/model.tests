@@ -7,7 +7,14 @@ pub data Model {
   first: List<Delivery?> = [],  // the entries that the book hasn't reached
   second: List<Delivery?> = [],
   book: List<Delivery> = [],
+
+  // The corrections that the umpire has yet to decide, oldest first.
+  open: List<Correction> = [],
 }
+
+// Takes the delivery at `place` out of the book, puts `ball` there, or both. `place` follows that
+// delivery as others come and go, and is none once it has been removed.
+pub data Correction { place: Int?, removes: Bool, ball: Delivery? }
 
 pub data Summary {
   total: Int = 0,
@@ -17,7 +24,10 @@ pub data Summary {
   // For each delivery that counts, as in "2.1 Bea Amy" for its over, ball, striker and partner.
   balls: List<Text> = [],
 
-  // As in "7 two_in_a_row", with the delivery's place in the book.
+  // The striker and their partner for the next delivery, or nobody once the side is all out.
+  ends: List<Text> = [],
+
+  // As in "7 two_in_a_row Wes 2", with the delivery's place in the book, its bowler and its over.
   flags: Set<Text> = Set(),
 }
 
@@ -33,23 +43,40 @@ pub fn Model.match_entries(edit self) {
   }
 }
 
+// Makes a correction that's no longer open.
+pub fn Model.correct(edit self, approved: Correction) {
+  place = approved.place else panic("its delivery has been removed")
+  if approved.removes { _ = @book.remove(place) }
+  if approved.ball is some(ball) { @book.insert(place, ball) }
+
+  for edit other in @open {
+    at = other.place else continue
+    if not approved.removes and at >= place { other.place = at + 1 }
+    if approved.ball is none and at > place { other.place = at - 1 }
+    if approved.ball is none and at == place { other.place = none }
+  }
+}
+
 pub fn Model.summary(self, book: [Delivery]) -> Summary {
   var summary = Summary { runs: Map.of(@batters, name => (name, 0)) }
   var ends: List<Text> = [@batters[0], @batters[1]], to_bat = copy @batters[2..]
   var overs: List<Set<Text>> = [Set()], legal = 0, is_all_out = false
   for place, ball in book {
+    over = overs.size
     if is_all_out {
-      summary.flags.add("{place} after_all_out")
+      summary.flags.add("{place} after_all_out {ball.bowler} {over}")
       continue
     }
 
-    over = overs.size
     if not overs[over - 1].has(ball.bowler) {
       overs[over - 1].add(ball.bowler)
-      if over > 1 and overs[over - 2].has(ball.bowler) { summary.flags.add("{place} two_in_a_row") }
+      if over > 1 and overs[over - 2].has(ball.bowler) {
+        summary.flags.add("{place} two_in_a_row {ball.bowler} {over}")
+      }
+
       allowance = @allowances.get(ball.bowler) else panic("an unknown bowler")
       if overs.count(bowlers => bowlers.has(ball.bowler)) > allowance {
-        summary.flags.add("{place} over_allowance")
+        summary.flags.add("{place} over_allowance {ball.bowler} {over}")
       }
     }
 
@@ -77,5 +104,6 @@ pub fn Model.summary(self, book: [Delivery]) -> Summary {
     }
   }
 
+  if not is_all_out { summary.ends = ends }
   summary
 }

@@ -1,7 +1,7 @@
 // Most of these tests break a rule in `State.rules` on purpose. The routes never do, so nothing
-// else would notice if a rule were weakened or removed. The last compares an innings with a model.
+// else would notice if a rule were weakened or removed. The rest compare a match with a model.
 import ./fixture { Person, Team }
-import ./model { Model, Summary }
+import ./model { Correction, Model, Summary }
 
 fn person(id: Str) -> Person { Person { id, name: id } }
 
@@ -168,10 +168,13 @@ type Fielder = Int where 0 <= it <= 2
 type Kind = off_the_bat | byes | leg_byes | wide | no_ball | bowled | run_out(delivery.End, Bool)
 data Sample { fielder: Fielder, kind: Kind, runs: Few }
 
-const fielders: List<Text> = ["Wes", "Xan", "Yul"]
+// Who bats in each innings. They bowl in the other.
+const batters: List<List<Text>> = [["Amy", "Bea", "Cat", "Dee", "Eve"], ["Wes", "Xan", "Yul"]]
 
-fn Sample.ball(self) -> Delivery {
-  dot = Delivery { bowler: fielders[@fielder] }
+fn bowler_in(innings: Innings, fielder: Fielder) -> Name { batters[2 - innings][fielder] }
+
+fn Sample.ball(self, innings: Innings) -> Delivery {
+  dot = Delivery { bowler: bowler_in(innings, @fielder) }
   match @kind {
     :off_the_bat => Delivery { ..dot, runs: @runs }
     :byes => Delivery { ..dot, byes: @runs }
@@ -185,34 +188,53 @@ fn Sample.ball(self) -> Delivery {
 
 type Scorers = first | second | both
 
-// A correction's u8 picks a line of the book.
+type Amendment = replace(Sample) | insert(Sample) | remove
+
+// `correct` is approved at once, and `propose` stays open. Their u8 picks a line of the book, and
+// that of `decide` picks an open correction.
 type Step =
   | enter(Scorers, Sample?)
   | bowl_over(Fielder, Few)
   | rule(Scorers, Sample?)
-  | replace(u8, Sample)
-  | insert(u8, Sample)
-  | remove(u8)
+  | correct(u8, Amendment)
+  | propose(u8, Amendment)
+  | decide(u8, Bool)
   | allow(Fielder, Few)
 
-// The real state and the model, which take each step together.
-type Twins { state: State, plain: Model }
+// The model of one innings, and the numbers that the real code gave its open corrections.
+type Twin { innings: Innings, plain: Model, open: List<Int> = [] }
 
-fn Twins.viewer(self, user: Str) -> Viewer { @state.viewer(user, "m") }
-fn Twins.book(self) -> Book { @state.book(@viewer("umpire"), 1) }
+fn Twin.new(innings: Innings) -> Twin {
+  allowances = Map.of(batters[2 - innings], name => (name, 2))
+  Twin { innings, plain: Model { batters: batters[innings - 1], allowances } }
+}
 
-fn Twins.enter(edit self, scorers: Scorers, ball: Delivery?) {
+fn State.umpire(self) -> Viewer { @viewer("umpire", "m") }
+
+// Makes a change for `user` as the store would, so a rule that refuses a fair one fails the test.
+fn State.act<R: Owned, E>(edit self, user: Str, action: fn(edit State, Viewer) -> R fails E) -> R {
+  (before, viewer) = (copy self, @viewer(user, "m"))
+  answer = action(edit self, viewer)
+  var tx = saved_state.fake_tx(user, Moment.epoch())
+  saved_state.run_rules(before, self, edit tx)
+  expect tx.broken_rule is none
+  answer
+}
+
+fn Twin.enter(edit self, edit state: State, scorers: Scorers, ball: Delivery?) {
   for user in ["first", "second"] {
     if scorers is not :both and scorers.name != user { continue }
-    viewer = @viewer(user)
-    number = @state.own_sheet(viewer, 1).size + 1
-    expect @state.add_entry(viewer, 1, number, Entry { delivery: ball, at: Moment.epoch() })
+    expect state.act(user, (real, viewer) => {
+      number = real.own_sheet(viewer, @innings).size + 1
+      real.add_entry(viewer, @innings, number, Entry { delivery: ball, at: Moment.epoch() })
+    })
+
     if user == "first" { @plain.first.push(ball) } else { @plain.second.push(ball) }
   }
 }
 
-fn Twins.rule(edit self, scorers: Scorers, ball: Delivery?) {
-  (umpire, current) = (@viewer("umpire"), @book())
+fn Twin.rule(edit self, edit state: State, scorers: Scorers, ball: Delivery?) {
+  current = state.book(state.umpire(), @innings)
   ruling = Ruling {
     first: if scorers is :second { none } else { current.next_first },
     second: if scorers is :first { none } else { current.next_second },
@@ -220,51 +242,76 @@ fn Twins.rule(edit self, scorers: Scorers, ball: Delivery?) {
   }
 
   if not @plain.has_difference() {
-    expect @state.settle(umpire, 1, ruling, Moment.epoch()) fails error.Error { status: 409, .. }
+    expect state.settle(state.umpire(), @innings, ruling, Moment.epoch()) fails error.Error {
+      status: 409,
+      ..,
+    }
+
     return
   }
 
-  _ = @state.settle(umpire, 1, ruling, Moment.epoch())
+  _ = state.act("umpire", (real, umpire) => real.settle(umpire, @innings, ruling, Moment.epoch()))
   if scorers is not :second { _ = @plain.first.remove(0) }
   if scorers is not :first { _ = @plain.second.remove(0) }
   if ball is some(ruled) { @plain.book.push(ruled) }
 }
 
-// Takes the picked line out, puts `ball` in its place, or both.
-fn Twins.correct(edit self, pick: u8, removes: Bool, ball: Delivery?) {
-  if @plain.book.is_empty() { return }
+fn Twin.propose(edit self, edit state: State, pick: u8, amendment: Amendment) {
   place = Int(pick) % @plain.book.size
-  line = @book().lines[place].id
-  change: Change = match ball {
-    none => :remove(correction.Removal { line })
-    some(new) if removes => :replace(correction.Placed { line, delivery: new })
-    some(new) => :insert_before(correction.Placed { line, delivery: new })
+  line = state.book(state.umpire(), @innings).lines[place].id
+  change: Change = match amendment {
+    :replace(new) => :replace(correction.Placed { line, delivery: new.ball(@innings) })
+    :insert(new) => :insert_before(correction.Placed { line, delivery: new.ball(@innings) })
+    :remove => :remove(correction.Removal { line })
   }
 
-  number = @state.propose(@viewer("second"), 1, change, "", Moment.epoch())
-  _ = @state.decide(@viewer("umpire"), 1, number, true, Moment.epoch())
-  if removes { _ = @plain.book.remove(place) }
-  if ball is some(new) { @plain.book.insert(place, new) }
+  number = state.act("second", (real, by) => real.propose(by, @innings, change, "", Moment.epoch()))
+  @open.push(number)
+  @plain.open.push(Correction {
+    place,
+    removes: amendment is not :insert(_),
+    ball: change.delivery(),
+  })
 }
 
-fn Twins.step(edit self, step: Step) {
-  match step {
-    :enter(scorers, sample) => @enter(scorers, sample?.ball())
-    :bowl_over(fielder, runs) => for _ in 0..6 {
-      @enter(:both, Delivery { bowler: fielders[fielder], runs })
+fn Twin.decide(edit self, edit state: State, index: Int, approves: Bool) {
+  number = @open[index]
+  if approves and @plain.open[index].place is none {
+    expect state.decide(state.umpire(), @innings, number, true, Moment.epoch()) fails error.Error {
+      status: 409,
+      ..,
     }
-    :rule(scorers, sample) => @rule(scorers, sample?.ball())
-    :replace(pick, sample) => @correct(pick, true, sample.ball())
-    :insert(pick, sample) => @correct(pick, false, sample.ball())
-    :remove(pick) => @correct(pick, true, none)
+
+    return
+  }
+
+  _ = state.act(
+    "umpire",
+    (real, umpire) => real.decide(umpire, @innings, number, approves, Moment.epoch()),
+  )
+  _ = @open.remove(index)
+  decided = @plain.open.remove(index)
+  if approves { @plain.correct(decided) }
+}
+
+fn Twin.step(edit self, edit state: State, step: Step) {
+  match step {
+    :enter(scorers, sample) => @enter(edit state, scorers, sample?.ball(@innings))
+    :bowl_over(fielder, runs) => for _ in 0..6 {
+      @enter(edit state, :both, Delivery { bowler: bowler_in(@innings, fielder), runs })
+    }
+    :rule(scorers, sample) => @rule(edit state, scorers, sample?.ball(@innings))
+    :correct(pick, amendment) | :propose(pick, amendment) => if not @plain.book.is_empty() {
+      @propose(edit state, pick, amendment)
+      if step is :correct(_, _) { @decide(edit state, @open.size - 1, true) }
+    }
+    :decide(pick, approves) => if not @open.is_empty() {
+      @decide(edit state, Int(pick) % @open.size, approves)
+    }
     :allow(fielder, overs) => {
-      @state.set_allowance(
-        @viewer("organizer"),
-        1,
-        Grant { bowler: fielders[fielder], overs },
-        Moment.epoch(),
-      )
-      @plain.allowances[fielders[fielder]] = overs
+      grant = Grant { bowler: bowler_in(@innings, fielder), overs }
+      state.act("organizer", (real, by) => real.set_allowance(by, @innings, grant, Moment.epoch()))
+      @plain.allowances[grant.bowler] = overs
     }
   }
 
@@ -273,35 +320,70 @@ fn Twins.step(edit self, step: Step) {
 
 fn summary_of(current: Book) -> Summary {
   card = current.scorecard()
-  extras = card.batting.extras
+  (side, extras) = (card.batting, card.batting.extras)
   Summary {
-    total: card.batting.total,
+    total: side.total,
     extras: extras.wides + extras.no_balls + extras.byes + extras.leg_byes,
-    runs: Map.of(card.batting.batters, batter => (batter.name, batter.runs)),
+    runs: Map.of(side.batters, batter => (batter.name, batter.runs)),
     balls: card.played.map(it => "{it.over}.{it.ball} {it.striker} {it.non_striker}"),
+    ends: if side.is_all_out() {
+      []
+    } else {
+      [side.batters[side.striker].name, side.batters[side.non_striker].name]
+    },
     flags: Set.of(card.flags().map(flag => {
       place = current.lines.find_where(line => line.id == flag.line) else panic("a stray flag")
-      "{place} {flag.problem.name}"
+      "{place} {flag.problem.name} {flag.bowler} {flag.over}"
     })),
   }
 }
 
-test "an innings agrees with a plain model after every step" (steps: List<Step>) {
-  plain = Model {
-    batters: ["Amy", "Bea", "Cat", "Dee", "Eve"],
-    allowances: Map.of(fielders, name => (name, 2)),
-  }
+fn Twin.compare(self, state: State) {
+  current = state.book(state.umpire(), @innings)
+  expect current.lines.map(line => line.delivery) == @plain.book
+  summary = summary_of(current)
+  expect summary == @plain.summary(@plain.book)
+  expect current.scorecard().flags().size == summary.flags.size  // None is listed twice.
+  expect current.proposals.keys().sorted() == @open
 
-  var twins = Twins { state: State {}, plain }
-  twins.state.add_match("m", sample_fixture())
-  for step in steps {
-    twins.step(step)
-    current = twins.book()
-    expect current.lines.map(line => line.delivery) == twins.plain.book
-    expect summary_of(current) == twins.plain.summary(twins.plain.book)
+  (first, second) = state.waiting_entries(state.umpire(), @innings, current)
+  expect first.map(entry => entry.delivery) == @plain.first
+  expect second.map(entry => entry.delivery) == @plain.second
+}
 
-    (first, second) = twins.state.waiting_entries(twins.viewer("umpire"), 1, current)
-    expect first.map(entry => entry.delivery) == twins.plain.first
-    expect second.map(entry => entry.delivery) == twins.plain.second
+// Both innings are compared after each step, so one that disturbs the other innings is noticed.
+fn compare_with_model(steps: [(Innings, Step)]) {
+  var state = State {}, twins = [Twin(1), Twin(2)]
+  state.add_match("m", sample_fixture())
+  for (innings, step) in steps {
+    twins[innings - 1].step(edit state, step)
+    for twin in twins { twin.compare(state) }
   }
+}
+
+test "an innings agrees with a plain model after every step" (innings: Innings, steps: List<Step>) {
+  compare_with_model(steps.map(step => (innings, step)))
+}
+
+test "two innings that are scored in turns agree with their models" (steps: List<(Innings, Step)>) {
+  compare_with_model(steps)
+}
+
+// Generated steps seldom put two corrections on the same line, so this tries every such pair, and
+// those on neighboring lines, with each order and outcome of the decisions.
+test "two corrections that are open together agree with the model, however they're decided" {
+  amendments: List<Amendment> = [
+    :replace(Sample { fielder: 0, kind: :wide, runs: 0 }),
+    :insert(Sample { fielder: 1, kind: :bowled, runs: 0 }),
+    :remove,
+  ]
+  steps: List<Step> = [
+    :bowl_over(0, 1),
+    :bowl_over(0, 2),  // This waits for the umpire, unless a correction moves the overs.
+    :propose(2, each(amendments)),
+    :propose(each(1, 2, 3), each(amendments)),
+    :decide(each(0, 1), each(true, false)),
+    :decide(0, each(true, false)),
+  ]
+  compare_with_model(steps.map(step => (2, step)))
 }
