@@ -8,6 +8,11 @@ pub check Viewer {
   pub readonly fixture: Fixture,
 }
 
+// Whether the viewer has their match just as it's stored.
+spec fn State.admits(self, viewer: Viewer) -> Bool {
+  @matches.row(viewer.match_id) is some(row) and identical(row, viewer.fixture)
+}
+
 // Anyone else gets 404, as if the match didn't exist.
 pub fn State.viewer(self, user: Str, match_id: Str) -> Viewer {
   claim if succeeds {
@@ -16,6 +21,10 @@ pub fn State.viewer(self, user: Str, match_id: Str) -> Viewer {
         or user == row.umpire.id
         or user == row.first_scorer.id
         or user == row.second_scorer.id)
+  }
+
+  claim if succeeds {
+    result.user == user and result.match_id == match_id and @admits(result)
   }
 
   found = error.found(@matches.get(match_id))

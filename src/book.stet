@@ -1,7 +1,7 @@
 // The official book of one innings. It isn't stored, but is built from the innings' history, which
 // is a list of events that only ever grows.
 import json { Json }
-import ./correction { Change }
+import ./correction { Change, corrected }
 import ./delivery { Delivery }
 import ./fixture { Allowance, Fixture, Innings, Name, Person, Players }
 import ./scorecard { Line, Scorecard }
@@ -39,7 +39,7 @@ pub fn Event.entries_used(self) -> (Int?, Int?) {
 }
 
 pub type Book {
-  batters: Players,
+  pub readonly batters: Players,
   pub readonly allowances: Map<Text, Allowance>,
   pub readonly grant_count: Int = 0,
 
@@ -56,16 +56,98 @@ pub type Book {
 
   // How many each member has proposed in all.
   pub readonly proposal_counts: Map<Text, Int> = Map(),
+
+  // The history that it was built from. Event number n is `events[n - 1]`.
+  pub readonly events: ProofOnly<List<Event>> = proof_only([]),
+}
+  claim @last_event == @events.size
+
+  // The lines are just what the history says, however the book was reached.
+  claim @lines == lines_after(@events)
+
+  // An open correction says what was proposed.
+  claim every number, proposal in @proposals {
+    @events.get(number - 1) is some(:proposed(made)) and made == proposal
+  }
+
+// The lines of a book with this history. Only an agreement, a ruling that names a delivery, or an
+// approval changes them.
+pub spec fn lines_after(events: [Event]) -> [Line] {
+  last = events.last() else return []
+  earlier = events[..events.size - 1]
+  lines = lines_after(earlier)
+  id = min(events.size, Int.max_value())
+  match last {
+    :agreed(Agreement { delivery, .. }) | :ruled(Ruling { delivery: some(delivery), .. }) =>
+      lines + [Line { id, delivery }]
+    :approved(number) => match earlier.get(number - 1) {
+      some(:proposed(proposal)) => corrected(lines, proposal.change, id)
+      else => lines
+    }
+    :ruled(_) | :proposed(_) | :rejected(_) | :granted(_) => lines
+  }
+}
+
+// A bowler's allowance in a book with this history, where `usual` is what they started with.
+pub spec fn allowance_after(events: [Event], bowler: Name, usual: Allowance?) -> Allowance? {
+  last = events.last() else return usual
+  if last is :granted(grant) and grant.bowler == bowler { return grant.overs }
+  allowance_after(events[..events.size - 1], bowler, usual)
+}
+
+// Whether it has this innings' batters, and the allowances that the match and the history give.
+pub spec fn Book.is_for(self, of: Fixture, innings: Innings) -> Bool {
+  batting = if innings == 1 { of.bats_first } else { of.bats_second }
+  fielding = if innings == 1 { of.bats_second } else { of.bats_first }
+  @batters == batting.players and every name: Name {
+    @allowances.get(name) == allowance_after(
+      @events,
+      name,
+      if fielding.players.has(name) { some(of.overs_per_bowler) } else { none },
+    )
+  }
 }
 
 pub fn Book.new(of: Fixture, innings: Innings) -> Book {
+  claim result.events.is_empty() and result.is_for(of, innings)
+
   var allowances = Map<Text, Allowance>()
   for name in of.fielding(innings).players { allowances[name] = of.overs_per_bowler }
   Book { batters: of.batting(innings).players, allowances }
 }
 
 pub fn Book.apply(edit self, event: Event) {
+  claim @events == old @events + [event] and @batters == old @batters
+
+  // A proposal, a rejection, an allowance or a discarded entry leaves the lines alone.
+  claim if event is :proposed(_)
+      | :rejected(_)
+      | :granted(_)
+      | :ruled(Ruling { delivery: none, .. }) {
+    @lines == old @lines
+  }
+
+  // Only a grant changes an allowance, and only that bowler's.
+  claim every name: Name {
+    @allowances.get(name)
+      == if event is :granted(grant) and grant.bowler == name {
+        some(grant.overs)
+      } else {
+        (old @allowances).get(name)
+      }
+  }
+
+  // A proposal opens one correction, and a decision closes just the one that it names.
+  claim every number: Int {
+    @proposals.has(number) == match event {
+      :proposed(_) => (old @proposals).has(number) or number == @last_event
+      :approved(decided) | :rejected(decided) => (old @proposals).has(number) and number != decided
+      else => (old @proposals).has(number)
+    }
+  }
+
   @last_event += 1
+  @events = proof_only(@events + [event])
   match event {
     :agreed(agreement) => {
       @next_first += 1

@@ -26,16 +26,29 @@ pub fn Change.delivery(self) -> Delivery? {
   }
 }
 
+// The lines after a change. No other line is touched, lost or moved out of order.
+pub spec fn corrected(lines: [Line], change: Change, new_id: Int) -> [Line] {
+  require Int.min_value() <= new_id <= Int.max_value()
+
+  id = match change {
+    :replace(Placed { line, .. })
+      | :insert_before(Placed { line, .. })
+      | :remove(Removal { line }) => line
+  }
+
+  at = lines.find_where(line => line.id == id) else return lines
+  match change {
+    :replace(Placed { delivery, .. }) => lines[..at] + [Line { id, delivery }] + lines[at + 1..]
+    :insert_before(Placed { delivery, .. }) =>
+      lines[..at] + [Line { id: new_id, delivery }] + lines[at..]
+    :remove(_) => lines[..at] + lines[at + 1..]
+  }
+}
+
 // `new_id` is for a line that this adds.
 pub fn Change.apply_to(self, edit lines: List<Line>, new_id: Int) {
-  // No other line is touched, lost or moved out of order.
-  claim (old lines).find_where(line => line.id == @line()) is some(at) and match self {
-    :replace(Placed { line, delivery }) =>
-      lines == (old lines)[..at] + [Line { id: line, delivery }] + (old lines)[at + 1..]
-    :insert_before(Placed { delivery, .. }) =>
-      lines == (old lines)[..at] + [Line { id: new_id, delivery }] + (old lines)[at..]
-    :remove(_) => lines == (old lines)[..at] + (old lines)[at + 1..]
-  }
+  claim (old lines).any(line => line.id == @line())
+  claim lines == corrected(old lines, self, new_id)
 
   at = lines.find_where(line => line.id == @line()) else panic("the line is in the book")
   match self {

@@ -6,15 +6,56 @@ const max_grants = 500     // in one innings
 
 pub data Record { event: Event, at: Moment }
 
+// Whether these are all the events in an innings' history, in order.
+spec fn State.has_history(self, id: Text, innings: Int, events: [Event]) -> Bool {
+  every number: Int {
+    @history.row((id, innings, number))?.event == events.get(number - 1)
+  }
+}
+
+// Whether `current` is the book of this innings as it's stored now.
+spec fn State.has_book(self, viewer: Viewer, innings: Innings, current: Book) -> Bool {
+  @has_history(viewer.match_id, innings, current.events) and current.is_for(viewer.fixture, innings)
+}
+
 pub fn State.book(self, viewer: Viewer, innings: Innings) -> Book {
+  claim @has_book(viewer, innings, result)
+
   var built = Book(viewer.fixture, innings)
-  for row in @history.all().under((viewer.match_id, innings)) { built.apply(row.value().event) }
+  for row in @history.all().under((viewer.match_id, innings)) {
+    invariant built.is_for(viewer.fixture, innings)
+    invariant every at, event in built.events {
+      @history.row((viewer.match_id, innings, at + 1))?.event == some(event)
+    }
+
+    invariant every number: Int {
+      if @history.row((viewer.match_id, innings, number)) is not none {
+        1 <= number <= built.last_event or _rest.rows_left().has((viewer.match_id, innings, number))
+      }
+    }
+
+    if row.key().2 != built.last_event + 1 { panic("events are numbered from 1, with no gaps") }
+    built.apply(row.value().event)
+  }
+
   built
 }
 
 // Every event with its number, oldest first.
 pub fn State.records(self, viewer: Viewer, innings: Innings) -> List<(Int, Record)> {
   @history.all().under((viewer.match_id, innings)).map(row => (row.key().2, row.value()))
+}
+
+// Whether nothing has changed since `before`, except for new events that the store's rules allow.
+spec fn State.continues(self, before: State, user: Str) -> Bool {
+  identical(@matches, before.matches)
+    and identical(@entries, before.entries)
+    and every id: Text, innings: Int, number: Int {
+      match (before.history.row((id, innings, number)), @history.row((id, innings, number))) {
+        (none, some(new)) => @has_authority(user, id, innings, new.event)
+        (was, now) => was == now
+      }
+    }
 }
 
 // Saves an event, and keeps `current` up to date with it.
@@ -26,6 +67,11 @@ fn State.record(
   take event: Event,
   now: Moment,
 ) {
+  proved require @has_book(viewer, innings, current)
+  proved require @has_authority(viewer.user, viewer.match_id, innings, event)
+  claim @continues(old self, viewer.user)
+  claim @has_book(viewer, innings, current) and current.events == old current.events + [event]
+
   current.apply(event)
   @history.insert((viewer.match_id, innings, current.last_event), Record { event, at: now })
 }
@@ -38,6 +84,9 @@ pub fn State.settle(
   take ruling: Ruling,
   now: Moment,
 ) -> Int {
+  proved require @admits(viewer)
+  claim if succeeds { @continues(old self, viewer.user) }
+
   viewer.permit(:adjudicate)
   if ruling.delivery is some(ball) { viewer.check_bowler(innings, ball.bowler) }
 
@@ -67,6 +116,9 @@ pub fn State.propose(
   reason: Reason,
   now: Moment,
 ) -> Int {
+  proved require @admits(viewer)
+  claim if succeeds { @continues(old self, viewer.user) }
+
   viewer.permit(:propose)
   by = viewer.fixture.official(viewer.user) else panic("only an official may propose")
   if change.delivery() is some(ball) { viewer.check_bowler(innings, ball.bowler) }
@@ -99,6 +151,9 @@ pub fn State.decide(
   approves: Bool,
   now: Moment,
 ) -> Book {
+  proved require @admits(viewer)
+  claim if succeeds { @continues(old self, viewer.user) }
+
   viewer.permit(:adjudicate)
   if @history.get((viewer.match_id, innings, number))?.event is not some(:proposed(_)) {
     fail error.not_found()
@@ -123,6 +178,9 @@ pub fn State.decide(
 
 // The allowance applies to the whole innings, including the overs that have been bowled.
 pub fn State.set_allowance(edit self, viewer: Viewer, innings: Innings, grant: Grant, now: Moment) {
+  proved require @admits(viewer)
+  claim if succeeds { @continues(old self, viewer.user) }
+
   viewer.permit(:organize)
   viewer.check_bowler(innings, grant.bowler)
 

@@ -92,6 +92,8 @@ pub fn State.add_entry(
   number: Int,
   take entry: Entry,
 ) -> Bool {
+  proved require @admits(viewer)
+
   viewer.permit(:score)
   if entry.delivery is some(ball) { viewer.check_bowler(innings, ball.bowler) }
 
@@ -133,10 +135,15 @@ fn State.book_matching_entries(
   edit current: Book,
   now: Moment,
 ) {
+  proved require @admits(viewer) and @has_book(viewer, innings, current)
+  claim @continues(old self, viewer.user) and @has_book(viewer, innings, current)
+
   if @next_pair(viewer, innings, current) is none { return }  // which saves a replay
 
   var card = current.scorecard()
   loop {
+    invariant @continues(old self, viewer.user) and @has_book(viewer, innings, current)
+
     (first, second) = @next_pair(viewer, innings, current) else return
     ball = first.delivery else return
     if second.delivery != some(ball) or not card.problems_with(ball).is_empty() { return }
