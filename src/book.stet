@@ -97,6 +97,7 @@ pub spec fn allowance_after(events: [Event], bowler: Name, usual: Allowance?) ->
 
 // Whether it has this innings' batters, and the allowances that the match and the history give.
 pub spec fn Book.is_for(self, of: Fixture, innings: Innings) -> Bool {
+  opaque
   batting = if innings == 1 { of.bats_first } else { of.bats_second }
   fielding = if innings == 1 { of.bats_second } else { of.bats_first }
   @batters == batting.players and every name: Name {
@@ -110,6 +111,7 @@ pub spec fn Book.is_for(self, of: Fixture, innings: Innings) -> Bool {
 
 pub fn Book.new(of: Fixture, innings: Innings) -> Book {
   claim result.events.is_empty() and result.is_for(of, innings)
+  claim result.next_first == 1 and result.next_second == 1
 
   var allowances = Map<Text, Allowance>()
   for name in of.fielding(innings).players { allowances[name] = of.overs_per_bowler }
@@ -137,6 +139,20 @@ pub fn Book.apply(edit self, event: Event) {
       }
   }
 
+  claim every of: Fixture, innings: Innings {
+    if (old self).is_for(of, innings) { @is_for(of, innings) }
+  }
+
+  // Each sheet moves on to just past the entry that the event used, or else stays where it was.
+  claim match event {
+    :agreed(Agreement { first, second, .. }) =>
+      @next_first == first + 1 and @next_second == second + 1
+    :ruled(Ruling { first, second, .. }) => @next_first
+        == (if first is some(used) { used + 1 } else { old @next_first })
+      and @next_second == (if second is some(used) { used + 1 } else { old @next_second })
+    else => @next_first == old @next_first and @next_second == old @next_second
+  }
+
   // A proposal opens one correction, and a decision closes just the one that it names.
   claim every number: Int {
     @proposals.has(number) == match event {
@@ -150,13 +166,13 @@ pub fn Book.apply(edit self, event: Event) {
   @events = proof_only(@events + [event])
   match event {
     :agreed(agreement) => {
-      @next_first += 1
-      @next_second += 1
+      @next_first = agreement.first + 1
+      @next_second = agreement.second + 1
       @lines.push(Line { id: @last_event, delivery: agreement.delivery })
     }
     :ruled(ruling) => {
-      if ruling.first is not none { @next_first += 1 }
-      if ruling.second is not none { @next_second += 1 }
+      if ruling.first is some(used) { @next_first = used + 1 }
+      if ruling.second is some(used) { @next_second = used + 1 }
       if ruling.delivery is some(ball) { @lines.push(Line { id: @last_event, delivery: ball }) }
     }
     :proposed(proposal) => {

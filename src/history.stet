@@ -15,7 +15,15 @@ spec fn State.has_history(self, id: Text, innings: Int, events: [Event]) -> Bool
 
 // Whether `current` is the book of this innings as it's stored now.
 spec fn State.has_book(self, viewer: Viewer, innings: Innings, current: Book) -> Bool {
-  @has_history(viewer.match_id, innings, current.events) and current.is_for(viewer.fixture, innings)
+  @has_history(viewer.match_id, innings, current.events)
+    and current.is_for(viewer.fixture, innings)
+    and @has_places(viewer.match_id, innings, current)
+}
+
+// Whether the book is at the entry on each sheet that follows the last one used.
+spec fn State.has_places(self, id: Text, innings: Int, current: Book) -> Bool {
+  current.next_first == @last_used(id, innings, :first, current.last_event) + 1
+    and current.next_second == @last_used(id, innings, :second, current.last_event) + 1
 }
 
 pub fn State.book(self, viewer: Viewer, innings: Innings) -> Book {
@@ -23,9 +31,9 @@ pub fn State.book(self, viewer: Viewer, innings: Innings) -> Book {
 
   var built = Book(viewer.fixture, innings)
   for row in @history.all().under((viewer.match_id, innings)) {
-    invariant built.is_for(viewer.fixture, innings)
-    invariant every at, event in built.events {
-      @history.row((viewer.match_id, innings, at + 1))?.event == some(event)
+    invariant built.is_for(viewer.fixture, innings) and @has_places(viewer.match_id, innings, built)
+    invariant every at, applied in built.events {
+      @history.row((viewer.match_id, innings, at + 1))?.event == some(applied)
     }
 
     invariant every number: Int {
@@ -35,7 +43,11 @@ pub fn State.book(self, viewer: Viewer, innings: Innings) -> Book {
     }
 
     if row.key().2 != built.last_event + 1 { panic("events are numbered from 1, with no gaps") }
-    built.apply(row.value().event)
+    event = row.value().event
+    prove @history.row((viewer.match_id, innings, built.last_event + 1))?.event == some(event)
+    built.apply(event)
+    prove built.next_first == @last_used(viewer.match_id, innings, :first, built.last_event) + 1
+    prove built.next_second == @last_used(viewer.match_id, innings, :second, built.last_event) + 1
   }
 
   built
@@ -47,12 +59,15 @@ pub fn State.records(self, viewer: Viewer, innings: Innings) -> List<(Int, Recor
 }
 
 // Whether nothing has changed since `before`, except for new events that the store's rules allow.
-spec fn State.continues(self, before: State, user: Str) -> Bool {
+spec fn State.continues(self, before: State, user: Text) -> Bool {
   identical(@matches, before.matches)
     and identical(@entries, before.entries)
     and every id: Text, innings: Int, number: Int {
       match (before.history.row((id, innings, number)), @history.row((id, innings, number))) {
         (none, some(new)) => @has_authority(user, id, innings, new.event)
+          and @takes_its_turn(id, innings, number, new.event)
+          and number >= 1
+          and every earlier in 1..number { @history.row((id, innings, earlier)) is not none }
         (was, now) => was == now
       }
     }
@@ -69,11 +84,32 @@ fn State.record(
 ) {
   proved require @has_book(viewer, innings, current)
   proved require @has_authority(viewer.user, viewer.match_id, innings, event)
+  proved require @takes_its_turn(viewer.match_id, innings, current.last_event + 1, event)
   claim @continues(old self, viewer.user)
   claim @has_book(viewer, innings, current) and current.events == old current.events + [event]
 
   current.apply(event)
   @history.insert((viewer.match_id, innings, current.last_event), Record { event, at: now })
+  proof same_events_use_the_same(old self, self, viewer.match_id, innings, current.last_event - 1)
+}
+
+// Two changes that each follow the rules do so together.
+proof fn continues_twice(start: State, middle: State, end: State, user: Text) {
+  about middle.continues(start, user), end.continues(middle, user)
+
+  require middle.continues(start, user) and end.continues(middle, user)
+
+  claim end.continues(start, user)
+
+  prove every id: Text, innings: Int, number: Int, sheet: Sheet {
+    if start.history.row((id, innings, number)) is none
+        and middle.history.row((id, innings, number)) is not none {
+      middle.last_used(id, innings, sheet, number - 1)
+        == end.last_used(id, innings, sheet, number - 1)
+    }
+  } by {
+    same_events_use_the_same(middle, end, id, innings, number - 1)
+  }
 }
 
 // Settles the difference that's holding up the book, and returns the ruling's number.
@@ -84,7 +120,7 @@ pub fn State.settle(
   take ruling: Ruling,
   now: Moment,
 ) -> Int {
-  proved require @admits(viewer)
+  proved require @admits(viewer) and (ruling.first is not none or ruling.second is not none)
   claim if succeeds { @continues(old self, viewer.user) }
 
   viewer.permit(:adjudicate)
@@ -101,6 +137,8 @@ pub fn State.settle(
     fail error.conflict("the difference is between entries {first} and {second}", "wrong_entries")
   }
 
+  prove @has_waiting(viewer.match_id, innings, :first, current.last_event)
+  prove @has_waiting(viewer.match_id, innings, :second, current.last_event)
   @record(viewer, innings, edit current, :ruled(ruling), now)
   number = current.last_event
   @book_matching_entries(viewer, innings, edit current, now)

@@ -120,6 +120,14 @@ pub fn State.add_entry(
 
 // The two entries that are compared next, once both have been made.
 fn State.next_pair(self, viewer: Viewer, innings: Innings, current: Book) -> (Entry, Entry)? {
+  claim match (
+    @entries.row((viewer.match_id, innings, viewer.fixture.first_scorer.id, current.next_first)),
+    @entries.row((viewer.match_id, innings, viewer.fixture.second_scorer.id, current.next_second)),
+  ) {
+    (some(first), some(second)) => result == some((first, second))
+    else => result is none
+  }
+
   Fixture { first_scorer, second_scorer, .. } = viewer.fixture
   first = try @entries.get((viewer.match_id, innings, first_scorer.id, current.next_first))
   second = try @entries.get((viewer.match_id, innings, second_scorer.id, current.next_second))
@@ -149,6 +157,8 @@ fn State.book_matching_entries(
     if second.delivery != some(ball) or not card.problems_with(ball).is_empty() { return }
 
     agreement = Agreement { first: current.next_first, second: current.next_second, delivery: ball }
+    prove @has_waiting(viewer.match_id, innings, :first, current.last_event)
+    prove @has_waiting(viewer.match_id, innings, :second, current.last_event)
     @record(viewer, innings, edit current, :agreed(agreement), now)
     card.play(Line { id: current.last_event, delivery: ball })
   }

@@ -1,6 +1,6 @@
 // The stored data, and the rules that every change to it follows. The tables are private, so
 // other modules reach them only through a Viewer (access.stet).
-part access, history, sheets
+part access, history, sheets, turns
 
 import error
 import json { Json }
@@ -92,6 +92,24 @@ pub State is saved_state.Stored {
     kept_has_authority =
       tx.keeps_rule("each event comes from whoever has the right to it", has_authority)
     proved require kept_has_authority
+
+    has_no_gaps = history.all_changes(before.history, ((id, innings, number), _, _) => {
+      number == 1 or (number > 1 and history.has((id, innings, number - 1)))
+    })
+
+    kept_has_no_gaps = tx.keeps_rule("an event is added only at the end of a history", has_no_gaps)
+    proved require kept_has_no_gaps
+
+    in_turn = history.all_changes(before.history, ((id, innings, number), _, row) => {
+      new = row else return true
+      after.is_in_turn(id, innings, number, new.event)
+    })
+
+    kept_in_turn = tx.keeps_rule(
+      "entries are used once and in order, when both sheets have one waiting",
+      in_turn,
+    )
+    proved require kept_in_turn
   }
 }
 

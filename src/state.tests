@@ -29,13 +29,17 @@ fn sample_state() -> State {
   state
 }
 
-// Returns whether the rules let `user_id` make this edit to the sample.
-fn is_allowed(user_id: Str, make_edit: fn(edit State)) -> Bool {
-  before = sample_state()
+// Returns the rule that `user_id` would break by making this edit.
+fn broken_rule(before: State, user_id: Str, make_edit: fn(edit State)) -> Text? {
   var after = copy before, tx = saved_state.fake_tx(user_id, Moment.epoch())
   make_edit(edit after)
   saved_state.run_rules(before, after, edit tx)
-  tx.broken_rule is none
+  tx.broken_rule.map(name => "{name}")
+}
+
+// Returns whether the rules let `user_id` make this edit to the sample.
+fn is_allowed(user_id: Str, make_edit: fn(edit State)) -> Bool {
+  broken_rule(sample_state(), user_id, make_edit) is none
 }
 
 test "a match's teams and officials never change" {
@@ -99,23 +103,84 @@ test "an agreement needs the same delivery on both sheets" {
   })
 }
 
+// A match whose sheets have this many singles.
+fn state_with_entries(first: Size, second: Size) -> State {
+  var state = State {}
+  state.matches.put("m", sample_fixture())
+  for number in 1..=first { state.entries.put(("m", 1, "first", number), single()) }
+  for number in 1..=second { state.entries.put(("m", 1, "second", number), single()) }
+  state
+}
+
+fn discard(first: Int?, second: Int?) -> Event { :ruled(Ruling { first, second, delivery: none }) }
+
+fn agreement(first: Int, second: Int) -> Event {
+  :agreed(Agreement { first, second, delivery: Delivery { bowler: "Wes", runs: 1 } })
+}
+
 test "only the umpire can rule" {
   user = each("umpire", "first", "organizer")
-  ruled = Event.ruled(Ruling { first: 1, second: none, delivery: none })
-  expect is_allowed(user, state => add_event(edit state, ruled)) == (user == "umpire")
+  broken =
+    broken_rule(state_with_entries(1, 1), user, state => add_event(edit state, discard(1, none)))
+  expect (broken is none) == (user == "umpire")
+}
+
+const in_turn = "entries are used once and in order, when both sheets have one waiting"
+
+test "a ruling needs an entry waiting on both sheets" {
+  (first, second) = (each(1, 2), each(1, 2))
+  var before = state_with_entries(first, second)
+  add_event(edit before, agreement(1, 1))
+  ruled = each(discard(2, none), discard(none, 2), discard(2, 2))
+  broken = broken_rule(before, "umpire", state => add_event(edit state, ruled))
+  expect broken == if first == 2 and second == 2 { none } else { some(in_turn) }
+}
+
+test "an entry is never used twice, or skipped" {
+  // This leaves the first sheet at its third entry, and the second sheet at its second.
+  var before = state_with_entries(4, 4)
+  for event in [agreement(1, 1), discard(2, none), :granted(Grant { bowler: "Wes", overs: 3 })] {
+    add_event(edit before, event)
+  }
+
+  (first, second) = (each(1..=4), each(1..=4))
+  for (event, is_due) in [
+    (agreement(first, second), first == 3 and second == 2),
+    (discard(first, second), first == 3 and second == 2),
+    (discard(first, none), first == 3),
+    (discard(none, second), second == 2),
+    (discard(none, none), false),
+  ] {
+    broken = broken_rule(before, "umpire", state => add_event(edit state, event))
+    expect broken == if is_due { none } else { some(in_turn) }
+  }
+}
+
+test "one change can't use an entry twice either" {
+  again = each(1, 2)
+  broken = broken_rule(state_with_entries(2, 2), "first", state => {
+    for number in [1, again] { add_event(edit state, agreement(number, number)) }
+  })
+
+  expect broken == if again == 2 { none } else { some(in_turn) }
+}
+
+test "an event is added only at the end of a history" {
+  number = each(0, 1, 2)
+  record = Record { event: :granted(Grant { bowler: "Wes", overs: 3 }), at: Moment.epoch() }
+  expect is_allowed("organizer", state => state.history.put(("m", 1, number), record))
+    == (number == 1)
 }
 
 test "an innings' history is never changed or removed" {
-  var before = sample_state()
-  add_event(edit before, :ruled(Ruling { first: 1, second: none, delivery: none }))
-  var after = copy before, tx = saved_state.fake_tx("umpire", Moment.epoch())
-  after.history.remove(("m", 1, 1))
-  if each(true, false) {
-    add_event(edit after, :ruled(Ruling { first: none, second: 1, delivery: none }))
-  }
+  var before = state_with_entries(1, 1)
+  add_event(edit before, discard(1, none))
+  broken = broken_rule(before, "umpire", state => {
+    state.history.remove(("m", 1, 1))
+    if each(true, false) { add_event(edit state, discard(none, 1)) }
+  })
 
-  saved_state.run_rules(before, after, edit tx)
-  expect tx.broken_rule is not none
+  expect broken == "an innings' history is never changed or removed"
 }
 
 test "only the umpire can decide a correction" {
