@@ -61,6 +61,9 @@ pub fn Batting.play(edit self, ball: Delivery) {
     batter.runs == (old @batters)[place].runs + if place == old @striker { ball.runs } else { 0 }
   }
 
+  // The batting order stays as it is.
+  claim every place, batter in @batters { batter.name == (old @batters)[place].name }
+
   // Only a legal delivery counts toward the over.
   claim @legal_balls == old @legal_balls + if ball.illegal is none { 1 } else { 0 }
 

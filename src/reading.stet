@@ -8,6 +8,7 @@ import ./bowling { Flag }
 import ./correction { Change }
 import ./delivery { Delivery }
 import ./fixture { Innings }
+import ./laws { ends_after, wickets_in }
 import ./scorecard { Line, Played }
 import ./state { database, Numbered }
 
@@ -55,6 +56,23 @@ fn view_of(team: Str, card: scorecard.Scorecard, awaits_umpire: Bool) -> BookVie
       + result.extras.byes
       + result.extras.leg_byes
   claim result.total == result.deliveries.sum(each => each.delivery.total())
+
+  // It names the batters whom the rules put at the two ends, until the side is all out.
+  spec is_over = wickets_in(card.counted) + 1 >= card.order.size
+  spec ends = ends_after(card.counted)
+  claim result.is_all_out == is_over and result.wickets == wickets_in(card.counted)
+  claim if is_over {
+    result.striker is none and result.non_striker is none
+  } else {
+    result.striker is some(striker)
+      and card.order.get(ends.striker) == striker
+      and result.non_striker is some(partner)
+      and card.order.get(ends.non_striker) == partner
+  }
+
+  claim result.deliveries == card.played
+    and result.uncounted == card.uncounted
+    and result.batters == card.batting.batters
   claim every _, bowler in card.bowlers {
     every flag in bowler.flags { result.flags.has(flag) }
   }

@@ -4,7 +4,8 @@ import json { Json }
 import ./batting { Batting }
 import ./bowling { Bowler, Flag, Problem }
 import ./delivery { Delivery }
-import ./fixture { Allowance, Players }
+import ./fixture { Allowance, Name, Players }
+import ./laws { ends_after, legal_balls_in, wickets_in }
 
 // A delivery in the official book. Its id stays the same whatever is added or removed before it.
 pub data Line is Json { id: Int, delivery: Delivery }
@@ -27,7 +28,31 @@ pub type Scorecard {
 
   // Lines that come after the last wicket, as when a correction adds an earlier one.
   pub readonly uncounted: List<Line> = [],
+
+  // The lines that count, and the names in the batting order.
+  pub readonly counted: ProofOnly<List<Line>> = proof_only([]),
+  pub readonly order: ProofOnly<List<Name>>,
 }
+  claim @played.size == @counted.size and every at, each in @played {
+    each.line == @counted[at].id and each.delivery == @counted[at].delivery
+  }
+  claim @batting.batters.size == @order.size
+    and every place, batter in @batting.batters { batter.name == @order[place] }
+  claim @batting.wickets == wickets_in(@counted)
+    and @batting.legal_balls == legal_balls_in(@counted)
+
+  // The batters who are in, and the names on each delivery, are those that the rules put there.
+  claim @batting.striker == ends_after(@counted).striker
+    and @batting.non_striker == ends_after(@counted).non_striker
+  claim every at, each in @played {
+    @order.get(ends_after(@counted[..at]).striker) == each.striker
+      and @order.get(ends_after(@counted[..at]).non_striker) == each.non_striker
+      and each.ball == legal_balls_in(@counted[..at]) % 6 + 1
+  }
+
+  // A line is left out only after the last wicket.
+  claim @uncounted.is_empty() or @batting.is_all_out()
+
   // The total is exactly what was scored off the deliveries that count.
   claim @batting.total == @played.sum(each => each.delivery.total())
 
@@ -47,20 +72,24 @@ pub type Scorecard {
 // `allowances` has everyone in the fielding team.
 pub fn replay(batters: Players, allowances: Map<Text, Allowance>, lines: [Line]) -> Scorecard {
   // Every line is on the card, in order.
+  claim result.counted + result.uncounted == lines and result.order == batters
   claim result.played.size + result.uncounted.size == lines.size
   claim every at, each in result.played {
     each.line == lines[at].id and each.delivery == lines[at].delivery
   }
-
-  claim result.uncounted.is_empty() or result.batting.is_all_out()
 
   // Each bowler is held to the allowance that they were given.
   claim every name, bowler in result.bowlers { allowances.get(name) == some(bowler.allowance) }
 
   var bowlers = Map<Text, Bowler>()
   for name, allowance in allowances { bowlers[name] = Bowler(allowance) }
-  var card = Scorecard { batting: Batting(batters), bowlers }
-  for line in lines { card.play(line) }
+  var card = Scorecard { batting: Batting(batters), bowlers, order: proof_only(batters) }
+  for done, line in lines {
+    invariant card.counted + card.uncounted == lines[..done] and card.order == batters
+
+    card.play(line)
+  }
+
   card
 }
 
@@ -72,8 +101,14 @@ pub fn Scorecard.problems_with(self, ball: Delivery) -> List<Problem> {
 }
 
 pub fn Scorecard.play(edit self, line: Line) {
+  claim @counted + @uncounted == old @counted + old @uncounted + [line] and @order == old @order
+  claim every name: Text {
+    @bowlers.get(name)?.allowance == (old @bowlers).get(name)?.allowance
+  }
+
   if @batting.is_all_out() { return @uncounted.push(line) }
 
+  @counted = proof_only(@counted + [line])
   over = @batting.over()
   @played.push(Played {
     line: line.id,
