@@ -2,6 +2,7 @@
 import json { Json }
 import ./delivery { Delivery }
 import ./fixture { Allowance }
+import ./laws { breaks_limit }
 
 pub type Problem = two_in_a_row | over_allowance | after_all_out
 
@@ -37,6 +38,12 @@ pub fn Bowler.new(allowance: Allowance) -> Bowler { Bowler { allowance } }
 // The limits that a delivery in this over would break. They're reported once for each over, at the
 // bowler's first delivery in it.
 pub fn Bowler.problems_in(self, over: Int) -> List<Problem> {
+  claim if (@overs.last() else over) <= over {
+    every problem: Problem {
+      result.has(problem) == breaks_limit(@overs, @allowance, over, problem)
+    }
+  }
+
   var problems = List<Problem>()
   if @overs.last() == some(over) { return problems }
   if @overs.last() == some(over - 1) { problems.push(:two_in_a_row) }
@@ -47,6 +54,18 @@ pub fn Bowler.problems_in(self, over: Int) -> List<Problem> {
 pub fn Bowler.bowl(edit self, line: Int, over: Int, ball: Delivery) {
   require (@overs.last() else over) <= over
   claim @overs.has(over) and every earlier in old @overs { @overs.has(earlier) }
+  claim @overs == if (old @overs).has(over) { old @overs } else { old @overs + [over] }
+  claim @allowance == old @allowance
+
+  // No flag is lost, and a new one is for a limit that this delivery breaks.
+  claim every flag in old @flags { @flags.has(flag) }
+  claim every flag in @flags {
+    (old @flags).has(flag)
+      or (flag.line == line
+        and flag.bowler == ball.bowler
+        and flag.over == over
+        and breaks_limit(old @overs, @allowance, over, flag.problem))
+  }
 
   for problem in @problems_in(over) {
     @flags.push(Flag { problem, line, bowler: ball.bowler, over })

@@ -1,5 +1,6 @@
 // The spec's rules of play, said slowly and plainly of a list of lines. Only claims use these, and
 // they call none of the code that they judge.
+import ./bowling { Flag, Problem }
 import ./scorecard { Line }
 
 pub spec fn wickets_in(lines: [Line]) -> Int { lines.count(line => line.delivery.out is not none) }
@@ -7,6 +8,9 @@ pub spec fn wickets_in(lines: [Line]) -> Int { lines.count(line => line.delivery
 pub spec fn legal_balls_in(lines: [Line]) -> Int {
   lines.count(line => line.delivery.illegal is none)
 }
+
+// The over that the delivery after these lines belongs to, counting from 1.
+pub spec fn over_after(lines: [Line]) -> Int { legal_balls_in(lines) / 6 + 1 }
 
 // Places in the batting order, counting from 0.
 pub spec data Ends { striker: Int, non_striker: Int }
@@ -29,5 +33,46 @@ pub spec fn ends_after(lines: [Line]) -> Ends {
     Ends { striker: facing, non_striker: other }
   } else {
     Ends { striker: other, non_striker: facing }
+  }
+}
+
+// The overs in which a bowler bowled any of these lines, in order.
+pub spec fn overs_of(lines: [Line], bowler: Text) -> [Int] {
+  last = lines.last() else return []
+  earlier = lines[..lines.size - 1]
+  (overs, over) = (overs_of(earlier, bowler), over_after(earlier))
+  if last.delivery.bowler == bowler and not overs.has(over) { overs + [over] } else { overs }
+}
+
+// Whether a bowler who has bowled in `overs` breaks that limit with a delivery in `over`. Only
+// their first delivery in an over can.
+pub spec fn breaks_limit(overs: [Int], allowance: Int, over: Int, problem: Problem) -> Bool {
+  not overs.has(over) and match problem {
+    :two_in_a_row => overs.has(over - 1)
+    :over_allowance => overs.size >= allowance
+    :after_all_out => false
+  }
+}
+
+// Whether a delivery by this bowler, straight after these lines, has that problem.
+pub spec fn has_problem(
+  lines: [Line],
+  team_size: Int,
+  bowler: Text,
+  allowance: Int,
+  problem: Problem,
+) -> Bool {
+  if wickets_in(lines) + 1 >= team_size { return problem is :after_all_out }
+  breaks_limit(overs_of(lines, bowler), allowance, over_after(lines), problem)
+}
+
+// Whether the flag is on one of these lines, names its bowler and over, and is for a problem that
+// the line really has.
+pub spec fn is_deserved(flag: Flag, lines: [Line], team_size: Int, allowance: Int) -> Bool {
+  any at, line in lines {
+    flag.line == line.id
+      and flag.bowler == line.delivery.bowler
+      and flag.over == over_after(lines[..at])
+      and has_problem(lines[..at], team_size, flag.bowler, allowance, flag.problem)
   }
 }

@@ -73,6 +73,13 @@ fn view_of(team: Str, card: scorecard.Scorecard, awaits_umpire: Bool) -> BookVie
   claim result.deliveries == card.played
     and result.uncounted == card.uncounted
     and result.batters == card.batting.batters
+
+  // It has every flag that it should, and no other.
+  claim every flag in result.flags { card.deserves(flag) }
+  claim every line in card.uncounted {
+    any flag in result.flags { flag.problem is :after_all_out and flag.line == line.id }
+  }
+
   claim every _, bowler in card.bowlers {
     every flag in bowler.flags { result.flags.has(flag) }
   }

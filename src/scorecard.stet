@@ -5,7 +5,7 @@ import ./batting { Batting }
 import ./bowling { Bowler, Flag, Problem }
 import ./delivery { Delivery }
 import ./fixture { Allowance, Name, Players }
-import ./laws { ends_after, legal_balls_in, wickets_in }
+import ./laws { ends_after, is_deserved, legal_balls_in, over_after, overs_of, wickets_in }
 
 // A delivery in the official book. Its id stays the same whatever is added or removed before it.
 pub data Line is Json { id: Int, delivery: Delivery }
@@ -50,7 +50,8 @@ pub type Scorecard {
       and each.ball == legal_balls_in(@counted[..at]) % 6 + 1
   }
 
-  // A line is left out only after the last wicket.
+  // The lines that are left out are just those after the last wicket.
+  claim every at in 0..@counted.size { wickets_in(@counted[..at]) + 1 < @order.size }
   claim @uncounted.is_empty() or @batting.is_all_out()
 
   // The total is exactly what was scored off the deliveries that count.
@@ -68,6 +69,25 @@ pub type Scorecard {
   claim every each in @played {
     @bowlers.get(each.delivery.bowler) is some(bowler) and bowler.overs.has(each.over)
   }
+
+  // No bowler is charged with any other over, or flagged for a limit that they didn't break.
+  claim every name, bowler in @bowlers { bowler.overs == overs_of(@counted, name) }
+  claim every name, bowler in @bowlers {
+    every flag in bowler.flags {
+      flag.bowler == name and is_deserved(flag, @counted, @order.size, bowler.allowance)
+    }
+  }
+
+// Whether a flag is for a limit that was really broken, or for a line after the last wicket.
+pub spec fn Scorecard.deserves(self, flag: Flag) -> Bool {
+  if flag.problem is :after_all_out {
+    return wickets_in(@counted) + 1 >= @order.size
+      and any line in @uncounted { line.id == flag.line and line.delivery.bowler == flag.bowler }
+  }
+
+  @bowlers.get(flag.bowler) is some(bowler)
+    and is_deserved(flag, @counted, @order.size, bowler.allowance)
+}
 
 // `allowances` has everyone in the fielding team.
 pub fn replay(batters: Players, allowances: Map<Text, Allowance>, lines: [Line]) -> Scorecard {
@@ -130,10 +150,27 @@ pub fn Scorecard.flags(self) -> List<Flag> {
     every flag in bowler.flags { result.has(flag) }
   }
 
+  claim every line in @uncounted {
+    any flag in result { flag.problem is :after_all_out and flag.line == line.id }
+  }
+
+  // Nothing is flagged wrongly.
+  claim every flag in result { @deserves(flag) }
+
   var flags = List<Flag>()
-  for _, bowler in @bowlers { flags.extend(bowler.flags) }
+  for name, bowler in @bowlers {
+    invariant every flag in flags { @deserves(flag) }
+
+    prove @bowlers.get(name) == some(bowler)
+    prove every flag in bowler.flags { flag.problem is not :after_all_out }
+    prove every flag in bowler.flags { @deserves(flag) }
+    flags.extend(bowler.flags)
+  }
+
   flags.sort_by(flag => flag.over)
   for line in @uncounted {
+    invariant every flag in flags { @deserves(flag) }
+
     flags.push(Flag {
       problem: :after_all_out,
       line: line.id,
