@@ -1,9 +1,11 @@
 // The official book of one innings. It isn't stored, but is built from the innings' history, which
 // is a list of events that only ever grows.
 import json { Json }
+import ./bowling { Problem }
 import ./correction { Change, corrected }
 import ./delivery { Delivery }
 import ./fixture { Allowance, Fixture, Innings, Name, Person, Players }
+import ./laws { has_problem }
 import ./scorecard { Line, Scorecard }
 
 // An entry from each scorer's sheet, by its number, and the delivery that both recorded.
@@ -121,6 +123,11 @@ pub fn Book.new(of: Fixture, innings: Innings) -> Book {
 pub fn Book.apply(edit self, event: Event) {
   claim @events == old @events + [event] and @batters == old @batters
 
+  // An agreement adds its delivery to the end.
+  claim if event is :agreed(agreement) {
+    @lines == old @lines + [Line { id: @last_event, delivery: agreement.delivery }]
+  }
+
   // A proposal, a rejection, an allowance or a discarded entry leaves the lines alone.
   claim if event is :proposed(_)
       | :rejected(_)
@@ -191,6 +198,25 @@ pub fn Book.apply(edit self, event: Event) {
   }
 }
 
-pub fn Book.scorecard(self) -> Scorecard { scorecard.replay(@batters, @allowances, @lines) }
+// Whether the card is a replay of this book's lines, with its batters and its allowances.
+pub spec fn Book.is_shown_by(self, card: Scorecard) -> Bool {
+  card.counted + card.uncounted == @lines
+    and card.order == @batters
+    and every name: Name { card.bowlers.get(name)?.allowance == @allowances.get(name) }
+}
+
+pub fn Book.scorecard(self) -> Scorecard {
+  claim @is_shown_by(result)
+
+  scorecard.replay(@batters, @allowances, @lines)
+}
+
+// Whether this delivery would be flagged as the book's next line.
+pub spec fn Book.would_flag(self, ball: Delivery) -> Bool {
+  allowance = @allowances.get(ball.bowler) else 0
+  any problem: Problem {
+    has_problem(@lines, @batters.size, ball.bowler, allowance, problem)
+  }
+}
 
 pub fn Book.line(self, id: Int) -> read Line? { @lines.first_where(line => line.id == id) }

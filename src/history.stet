@@ -87,6 +87,13 @@ fn State.record(
   proved require @takes_its_turn(viewer.match_id, innings, current.last_event + 1, event)
   claim @continues(old self, viewer.user)
   claim @has_book(viewer, innings, current) and current.events == old current.events + [event]
+  claim if event is :agreed(Agreement { delivery, .. }) {
+    current.lines == old current.lines + [Line { id: current.last_event, delivery }]
+      and current.batters == old current.batters
+      and every name: Name {
+        current.allowances.get(name) == (old current).allowances.get(name)
+      }
+  }
 
   current.apply(event)
   @history.insert((viewer.match_id, innings, current.last_event), Record { event, at: now })
@@ -122,6 +129,13 @@ pub fn State.settle(
 ) -> Int {
   proved require @admits(viewer) and (ruling.first is not none or ruling.second is not none)
   claim if succeeds { @continues(old self, viewer.user) }
+  claim if succeeds and @book(viewer, innings) returns built {
+    @is_caught_up(viewer, innings, built)
+  }
+
+  claim if succeeds {
+    @history.row((viewer.match_id, innings, result))?.event == some(:ruled(ruling))
+  }
 
   viewer.permit(:adjudicate)
   if ruling.delivery is some(ball) { viewer.check_bowler(innings, ball.bowler) }
@@ -156,6 +170,11 @@ pub fn State.propose(
 ) -> Int {
   proved require @admits(viewer)
   claim if succeeds { @continues(old self, viewer.user) }
+  claim if succeeds {
+    @history.row((viewer.match_id, innings, result))?.event is some(:proposed(saved))
+      and saved.change == change
+      and saved.reason == reason
+  }
 
   viewer.permit(:propose)
   by = viewer.fixture.official(viewer.user) else panic("only an official may propose")
@@ -191,6 +210,9 @@ pub fn State.decide(
 ) -> Book {
   proved require @admits(viewer)
   claim if succeeds { @continues(old self, viewer.user) }
+  claim if succeeds {
+    @has_book(viewer, innings, result) and @is_caught_up(viewer, innings, result)
+  }
 
   viewer.permit(:adjudicate)
   if @history.get((viewer.match_id, innings, number))?.event is not some(:proposed(_)) {
@@ -218,6 +240,9 @@ pub fn State.decide(
 pub fn State.set_allowance(edit self, viewer: Viewer, innings: Innings, grant: Grant, now: Moment) {
   proved require @admits(viewer)
   claim if succeeds { @continues(old self, viewer.user) }
+  claim if succeeds and @book(viewer, innings) returns built {
+    @is_caught_up(viewer, innings, built)
+  }
 
   viewer.permit(:organize)
   viewer.check_bowler(innings, grant.bowler)

@@ -38,6 +38,8 @@ pub spec fn ends_after(lines: [Line]) -> Ends {
 
 // The overs in which a bowler bowled any of these lines, in order.
 pub spec fn overs_of(lines: [Line], bowler: Text) -> [Int] {
+  claim every over in result { over <= over_after(lines) }
+
   last = lines.last() else return []
   earlier = lines[..lines.size - 1]
   (overs, over) = (overs_of(earlier, bowler), over_after(earlier))

@@ -5,7 +5,9 @@ import ./batting { Batting }
 import ./bowling { Bowler, Flag, Problem }
 import ./delivery { Delivery }
 import ./fixture { Allowance, Name, Players }
-import ./laws { ends_after, is_deserved, legal_balls_in, over_after, overs_of, wickets_in }
+import ./laws {
+  ends_after, has_problem, is_deserved, legal_balls_in, over_after, overs_of, wickets_in,
+}
 
 // A delivery in the official book. Its id stays the same whatever is added or removed before it.
 pub data Line is Json { id: Int, delivery: Delivery }
@@ -99,13 +101,15 @@ pub fn replay(batters: Players, allowances: Map<Text, Allowance>, lines: [Line])
   }
 
   // Each bowler is held to the allowance that they were given.
-  claim every name, bowler in result.bowlers { allowances.get(name) == some(bowler.allowance) }
+  claim every name: Text { result.bowlers.get(name)?.allowance == allowances.get(name) }
 
   var bowlers = Map<Text, Bowler>()
   for name, allowance in allowances { bowlers[name] = Bowler(allowance) }
   var card = Scorecard { batting: Batting(batters), bowlers, order: proof_only(batters) }
   for done, line in lines {
     invariant card.counted + card.uncounted == lines[..done] and card.order == batters
+
+    invariant every name: Text { card.bowlers.get(name)?.allowance == allowances.get(name) }
 
     card.play(line)
   }
@@ -115,8 +119,21 @@ pub fn replay(batters: Players, allowances: Map<Text, Allowance>, lines: [Line])
 
 // What the next line would be flagged for, if it were this delivery.
 pub fn Scorecard.problems_with(self, ball: Delivery) -> List<Problem> {
+  spec allowance = @bowlers.get(ball.bowler)?.allowance else 0
+  claim every problem: Problem {
+    result.has(problem)
+      == has_problem(@counted + @uncounted, @order.size, ball.bowler, allowance, problem)
+  }
+
+  claim every problem in result {
+    has_problem(@counted + @uncounted, @order.size, ball.bowler, allowance, problem)
+  }
+
   if @batting.is_all_out() { return [:after_all_out] }
   bowler = @bowlers.get(ball.bowler) else panic("a bowler is in the fielding team")
+  prove @counted + @uncounted == @counted
+  prove bowler.overs == overs_of(@counted, ball.bowler) and @batting.over() == over_after(@counted)
+  prove (bowler.overs.last() else 0) <= over_after(@counted)
   bowler.problems_in(@batting.over())
 }
 

@@ -94,6 +94,26 @@ pub fn State.add_entry(
 ) -> Bool {
   proved require @admits(viewer)
 
+  // A scorer's next entry is accepted while there's room for it, and is saved as it was sent.
+  spec is_next = (old @entries).row((viewer.match_id, innings, viewer.user, number)) is none
+    and number == (old @entries).count_in(:under((viewer.match_id, innings, viewer.user))) + 1
+  spec fielders = viewer.fixture.fielding(innings).players
+  claim if viewer.fixture.is_scorer(viewer.user)
+      and is_next
+      and number <= 3_000
+      and (if entry.delivery is some(ball) { fielders.has(ball.bowler) }) {
+    succeeds and result
+  }
+
+  claim if succeeds and result {
+    @entries.row((viewer.match_id, innings, viewer.user, number)) == some(entry)
+  }
+
+  // Matching entries join the book in the same change.
+  claim if succeeds and result and @book(viewer, innings) returns built {
+    @is_caught_up(viewer, innings, built)
+  }
+
   viewer.permit(:score)
   if entry.delivery is some(ball) { viewer.check_bowler(innings, ball.bowler) }
 
@@ -134,6 +154,51 @@ fn State.next_pair(self, viewer: Viewer, innings: Innings, current: Book) -> (En
   (first, second)
 }
 
+// Whether the book has taken all that it should. If the two entries that are compared next have the
+// same delivery, they're only waiting because it would be flagged.
+spec fn State.is_caught_up(self, viewer: Viewer, innings: Innings, current: Book) -> Bool {
+  first =
+    @entries.row((viewer.match_id, innings, viewer.fixture.first_scorer.id, current.next_first))
+  second =
+    @entries.row((viewer.match_id, innings, viewer.fixture.second_scorer.id, current.next_second))
+  if first?.delivery is some(ball) and second?.delivery == some(ball) {
+    current.would_flag(ball)
+  } else {
+    true
+  }
+}
+
+// A history has only one book, so it doesn't matter which copy of it has caught up.
+proof fn any_copy_is_caught_up(
+  state: State,
+  viewer: Viewer,
+  innings: Innings,
+  one: Book,
+  other: Book,
+) {
+  about state.is_caught_up(viewer, innings, one), state.has_book(viewer, innings, other)
+
+  require state.has_book(viewer, innings, one) and state.has_book(viewer, innings, other)
+  require state.is_caught_up(viewer, innings, one)
+
+  claim state.is_caught_up(viewer, innings, other)
+
+  prove one.events.size == other.events.size by {
+    prove state.history.row((viewer.match_id, innings, one.last_event))?.event
+      == other.events.get(one.last_event - 1)
+    prove state.history.row((viewer.match_id, innings, other.last_event))?.event
+      == one.events.get(other.last_event - 1)
+  }
+
+  prove every at, event in one.events {
+    state.history.row((viewer.match_id, innings, at + 1))?.event == some(event)
+  }
+
+  prove one.events == other.events
+  prove one.lines == other.lines and one.batters == other.batters
+  prove every name: Name { one.allowances.get(name) == other.allowances.get(name) }
+}
+
 // Moves matching entries into the book, until a sheet runs out or a pair needs the umpire. Every
 // change to an innings ends with this.
 fn State.book_matching_entries(
@@ -145,12 +210,14 @@ fn State.book_matching_entries(
 ) {
   proved require @admits(viewer) and @has_book(viewer, innings, current)
   claim @continues(old self, viewer.user) and @has_book(viewer, innings, current)
+  claim @is_caught_up(viewer, innings, current)
 
   if @next_pair(viewer, innings, current) is none { return }  // which saves a replay
 
   var card = current.scorecard()
   loop {
     invariant @continues(old self, viewer.user) and @has_book(viewer, innings, current)
+    invariant current.is_shown_by(card)
 
     (first, second) = @next_pair(viewer, innings, current) else return
     ball = first.delivery else return
