@@ -10,16 +10,22 @@ import ./delivery { Delivery }
 import ./fixture { Innings }
 import ./laws { ends_after, wickets_in }
 import ./scorecard { Line, Played }
-import ./state { database, Numbered }
+import ./state { database, Numbered, State }
 
 pub fn add_routes(edit router: http.Router<Text>) {
   router.read("GET /matches/:id/innings/:innings", show_book)
   router.read("GET /matches/:id/innings/:innings/history", show_history)
 }
 
-data BowlerView is Json { name: Text, allowance: Int, overs_used: Int, legal_balls: Int, runs: Int }
+pub data BowlerView is Json {
+  name: Text,
+  allowance: Int,
+  overs_used: Int,
+  legal_balls: Int,
+  runs: Int,
+}
 
-data BookView is Json {
+pub data BookView is Json {
   batting: Text,
   total: Int,
   wickets: Int,
@@ -37,15 +43,17 @@ data BookView is Json {
 }
 
 fn show_book(caller: SignedIn<Text>, request: Request, id: Str, innings: Innings) -> BookView {
-  database.read(request, state => {
-    viewer = state.viewer(caller.id, id)
-    current = state.book(viewer, innings)
-    view_of(
-      viewer.fixture.batting(innings).name,
-      current.scorecard(),
-      state.awaits_umpire(viewer, innings, current),
-    )
-  })
+  database.read(request, state => book_for(state, caller.id, id, innings))
+}
+
+pub fn book_for(state: State, user: Str, id: Str, innings: Innings) -> BookView {
+  viewer = state.viewer(user, id)
+  current = state.book(viewer, innings)
+  view_of(
+    viewer.fixture.batting(innings).name,
+    current.scorecard(),
+    state.awaits_umpire(viewer, innings, current),
+  )
 }
 
 fn view_of(team: Str, card: scorecard.Scorecard, awaits_umpire: Bool) -> BookView {
@@ -125,7 +133,7 @@ type EventView =
 EventView is Json { tag = :member("type") }
 
 data RecordView is Json { id: Int, at: Moment, event: EventView }
-data HistoryView is Json { history: List<RecordView> }
+pub data HistoryView is Json { history: List<RecordView> }
 
 fn event_view(event: Event, first: Numbered?, second: Numbered?) -> EventView {
   match event {
@@ -145,13 +153,15 @@ fn show_history(
   id: Str,
   innings: Innings,
 ) -> HistoryView {
-  database.read(request, state => {
-    viewer = state.viewer(caller.id, id)
-    history = state.records(viewer, innings).map(((number, record)) => {
-      (first, second) = state.originals(viewer, innings, number)
-      RecordView { id: number, at: record.at, event: event_view(record.event, first, second) }
-    })
+  database.read(request, state => history_for(state, caller.id, id, innings))
+}
 
-    HistoryView { history }
+pub fn history_for(state: State, user: Str, id: Str, innings: Innings) -> HistoryView {
+  viewer = state.viewer(user, id)
+  history = state.records(viewer, innings).map(((number, record)) => {
+    (first, second) = state.originals(viewer, innings, number)
+    RecordView { id: number, at: record.at, event: event_view(record.event, first, second) }
   })
+
+  HistoryView { history }
 }

@@ -4,7 +4,7 @@ import server/http { Request, Response, SignedIn }
 import server/verbs { Verbs }
 import ./delivery { Delivery }
 import ./fixture { Innings }
-import ./state { database, Entry, Numbered }
+import ./state { database, Entry, Numbered, State }
 
 pub fn add_routes(edit router: http.Router<Text>) {
   router.write("PUT /matches/:id/innings/:innings/entries/:number", enter)
@@ -32,17 +32,19 @@ fn enter(
 }
 
 // `waiting_from` is the number of the first entry that the book hasn't reached.
-data SheetView is Json { entries: List<Numbered>, waiting_from: Int }
+pub data SheetView is Json { entries: List<Numbered>, waiting_from: Int }
 
 fn show_sheet(caller: SignedIn<Text>, request: Request, id: Str, innings: Innings) -> SheetView {
-  database.read(request, state => {
-    viewer = state.viewer(caller.id, id)
-    viewer.permit(:score)
-    current = state.book(viewer, innings)
-    is_first = viewer.user == viewer.fixture.first_scorer.id
-    SheetView {
-      entries: state.own_sheet(viewer, innings),
-      waiting_from: if is_first { current.next_first } else { current.next_second },
-    }
-  })
+  database.read(request, state => sheet_for(state, caller.id, id, innings))
+}
+
+pub fn sheet_for(state: State, user: Str, id: Str, innings: Innings) -> SheetView {
+  viewer = state.viewer(user, id)
+  viewer.permit(:score)
+  current = state.book(viewer, innings)
+  is_first = viewer.user == viewer.fixture.first_scorer.id
+  SheetView {
+    entries: state.own_sheet(viewer, innings),
+    waiting_from: if is_first { current.next_first } else { current.next_second },
+  }
 }

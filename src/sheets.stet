@@ -13,9 +13,37 @@ fn Entry.numbered(self, number: Int) -> Numbered {
   Numbered { number, delivery: @delivery, missed: @delivery is none, at: @at }
 }
 
+// Whether these are all of the viewer's own entries, in order and as they were saved.
+spec fn State.has_sheet(self, viewer: Viewer, innings: Innings, sheet: [Numbered]) -> Bool {
+  every number: Int {
+    sheet.get(number - 1)
+      == @entries.row((viewer.match_id, innings, viewer.user, number))?.numbered(number)
+  }
+}
+
 // The viewer's own entries, the first of which is number 1.
 pub fn State.own_sheet(self, viewer: Viewer, innings: Innings) -> List<Numbered> {
-  @sheet_from(viewer.match_id, innings, viewer.user, 1)
+  claim @has_sheet(viewer, innings, result)
+
+  var sheet = List<Numbered>()
+  for row in @entries.all().under((viewer.match_id, innings, viewer.user)) {
+    invariant every at, each in sheet {
+      @entries.row((viewer.match_id, innings, viewer.user, at + 1))?.numbered(at + 1) == some(each)
+    }
+
+    invariant every number: Int {
+      if @entries.row((viewer.match_id, innings, viewer.user, number)) is not none {
+        1 <= number <= sheet.size
+          or _rest.rows_left().has((viewer.match_id, innings, viewer.user, number))
+      }
+    }
+
+    next = sheet.size + 1
+    if row.key().3 != next { panic("entries are numbered from 1, with no gaps") }
+    sheet.push(row.value().numbered(next))
+  }
+
+  sheet
 }
 
 // The entries on the first and the second scorer's sheets that the book hasn't reached. Only the
@@ -96,7 +124,9 @@ pub fn State.add_entry(
 
   // A scorer's next entry is accepted while there's room for it, and is saved as it was sent.
   spec is_next = (old @entries).row((viewer.match_id, innings, viewer.user, number)) is none
-    and number == (old @entries).count_in(:under((viewer.match_id, innings, viewer.user))) + 1
+    and (number == 1
+      or (number > 1
+        and (old @entries).row((viewer.match_id, innings, viewer.user, number - 1)) is not none))
   spec fielders = viewer.fixture.fielding(innings).players
   claim if viewer.fixture.is_scorer(viewer.user)
       and is_next
@@ -123,8 +153,9 @@ pub fn State.add_entry(
     fail error.conflict("an entry can't be changed once it's sent", "already_entered")
   }
 
-  next = @entries.count_under((viewer.match_id, innings, viewer.user)) + 1
-  if number != next {
+  if number < 1
+      or (number > 1 and not @entries.has((viewer.match_id, innings, viewer.user, number - 1))) {
+    next = @entries.count_under((viewer.match_id, innings, viewer.user)) + 1
     fail error.conflict("your next entry is number {next}", "out_of_order")
   }
 

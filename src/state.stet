@@ -1,6 +1,6 @@
 // The stored data, and the rules that every change to it follows. The tables are private, so
 // other modules reach them only through a Viewer (access.stet).
-part access, history, sheets, turns
+part access, history, privacy, sheets, turns
 
 import error
 import json { Json }
@@ -10,7 +10,10 @@ import ./book { Agreement, Book, Event, Grant, Proposal, Reason, Ruling }
 import ./correction { Change }
 import ./delivery { Delivery }
 import ./fixture { Fixture, Innings, Name }
+import ./reading
 import ./scorecard { Line }
+import ./scoring
+import ./umpiring
 
 const max_matches = 10_000  // for each organizer
 
@@ -78,6 +81,17 @@ pub State is saved_state.Stored {
     kept_on_own_sheet =
       tx.keeps_rule("only a scorer makes an entry, and only on their own sheet", on_own_sheet)
     proved require kept_on_own_sheet
+
+    entries_follow_on = entries.all_changes(
+      before.entries,
+      ((id, innings, scorer, number), _, _) => {
+        number == 1 or (number > 1 and entries.has((id, innings, scorer, number - 1)))
+      },
+    )
+
+    kept_entries_follow_on =
+      tx.keeps_rule("an entry is added only at the end of a sheet", entries_follow_on)
+    proved require kept_entries_follow_on
 
     history_is_fixed = history.all_old_rows(before.history, _ => false)
     kept_history_is_fixed =

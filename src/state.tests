@@ -77,6 +77,12 @@ test "only a scorer makes an entry, and only on their own sheet" {
   expect not is_allowed("umpire", state => state.entries.put(("m", 1, "umpire", 1), single()))
 }
 
+test "an entry is added only at the end of a sheet" {
+  number = each(0, 2, 3)
+  expect is_allowed("first", state => state.entries.put(("m", 1, "first", number), single()))
+    == (number == 2)
+}
+
 test "a sheet holds 3,000 entries" {
   var state = sample_state()
   viewer = state.viewer("second", "m")

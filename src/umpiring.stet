@@ -9,7 +9,7 @@ import ./bowling { Flag, Problem }
 import ./delivery { Delivery }
 import ./fixture { Innings }
 import ./scorecard { Scorecard }
-import ./state { database, Numbered }
+import ./state { database, Numbered, State }
 
 pub fn add_routes(edit router: http.Router<Text>) {
   router.read("GET /matches/:id/innings/:innings/desk", show_desk)
@@ -36,7 +36,7 @@ fn open_corrections(current: Book) -> List<OpenCorrection> {
   open.sorted_by(each => each.id)
 }
 
-data Desk is Json {
+pub data Desk is Json {
   difference: Difference?,
   first_waiting: List<Numbered>,
   second_waiting: List<Numbered>,
@@ -56,19 +56,21 @@ fn difference_between(first: [Numbered], second: [Numbered], card: Scorecard) ->
 }
 
 fn show_desk(caller: SignedIn<Text>, request: Request, id: Str, innings: Innings) -> Desk {
-  database.read(request, state => {
-    viewer = state.viewer(caller.id, id)
-    current = state.book(viewer, innings)
-    (first_waiting, second_waiting) = state.waiting_entries(viewer, innings, current)
-    card = current.scorecard()
-    Desk {
-      difference: difference_between(first_waiting, second_waiting, card),
-      first_waiting,
-      second_waiting,
-      corrections: open_corrections(current),
-      flags: card.flags(),
-    }
-  })
+  database.read(request, state => desk_for(state, caller.id, id, innings))
+}
+
+pub fn desk_for(state: State, user: Str, id: Str, innings: Innings) -> Desk {
+  viewer = state.viewer(user, id)
+  current = state.book(viewer, innings)
+  (first_waiting, second_waiting) = state.waiting_entries(viewer, innings, current)
+  card = current.scorecard()
+  Desk {
+    difference: difference_between(first_waiting, second_waiting, card),
+    first_waiting,
+    second_waiting,
+    corrections: open_corrections(current),
+    flags: card.flags(),
+  }
 }
 
 data NewRuling is Json {

@@ -1,0 +1,149 @@
+// Proves that no reply depends on an entry that its caller may not see. Nothing calls this code. It
+// makes the same request in two states that differ only in such entries, and compares the outcomes.
+part of state
+
+// A user's request about one innings, and two states to make it in.
+pub type Trial { one: State, other: State, user: Text, id: Text, innings: Innings }
+
+// A refusal could give an entry away too.
+type Outcome<T> = replied(T) | refused(error.Error)
+
+fn outcome<T>(reply: fn() -> T fails error.Error) -> Outcome<T> {
+  :replied(reply() catch refusal { return :refused(refusal) })
+}
+
+fn Trial.reads_alike<T>(
+  self,
+  page: fn(State, Str, Str, Innings) -> T fails error.Error,
+) -> ProofOnly<Bool> {
+  shown = outcome(() => page(@one, @user, @id, @innings))
+  also_shown = outcome(() => page(@other, @user, @id, @innings))
+  proof_only(identical(shown, also_shown))
+}
+
+spec fn Trial.hides_difference(self) -> Bool { look_alike(@one, @other, @user, @id, @innings) }
+
+// There's one of these for each GET route under an innings. Add another for each new route.
+pub fn desk_hides_entries(trial: Trial) -> ProofOnly<Bool> fails nothing {
+  proved require trial.hides_difference()
+  claim result
+
+  trial.reads_alike(umpiring.desk_for)
+}
+
+pub fn sheet_hides_entries(trial: Trial) -> ProofOnly<Bool> fails nothing {
+  proved require trial.hides_difference()
+  claim result
+
+  trial.reads_alike(scoring.sheet_for)
+}
+
+pub fn history_hides_entries(trial: Trial) -> ProofOnly<Bool> fails nothing {
+  proved require trial.hides_difference()
+  claim result
+
+  trial.reads_alike(reading.history_for)
+}
+
+// The book says whether both sheets have an entry waiting, and nothing more about those.
+pub fn book_hides_entries(trial: Trial) -> ProofOnly<Bool> fails nothing {
+  proved require trial.hides_difference()
+    and wait_alike(trial.one, trial.other, trial.id, trial.innings)
+  claim result
+
+  trial.reads_alike(reading.book_for)
+}
+
+// Whether two states differ only in entries that this user may not see. The umpire may see them
+// all. Anyone else may see their own, and those that the book has used, but a scorer only if it
+// used one of their own with it.
+spec fn look_alike(one: State, other: State, user: Text, id: Text, innings: Innings) -> Bool {
+  if not identical(one.matches, other.matches) or not identical(one.history, other.history) {
+    return false
+  }
+
+  found = one.matches.row(id) else return true
+  (first, second) = (found.first_scorer.id, found.second_scorer.id)
+  user != found.umpire.id
+    and (every number: Int { same_entry(one, other, id, innings, user, number) })
+    and every number: Int {
+      if one.history.row((id, innings, number))?.event.entries_used()
+            is some((first_used, second_used))
+          and (user != first or first_used is not none)
+          and (user != second or second_used is not none) {
+        (if first_used is some(used) { same_entry(one, other, id, innings, first, used) })
+          and (if second_used is some(used) { same_entry(one, other, id, innings, second, used) })
+      }
+    }
+}
+
+spec fn same_entry(
+  one: State,
+  other: State,
+  id: Text,
+  innings: Innings,
+  scorer: Text,
+  number: Int,
+) -> Bool {
+  require Int.min_value() <= number <= Int.max_value()
+
+  one.entries.row((id, innings, scorer, number)) == other.entries.row((id, innings, scorer, number))
+}
+
+// Whether both sheets have an entry waiting in one state just when they have in the other. That's
+// always so if the user is a scorer with none waiting, whatever the other scorer has entered.
+spec fn wait_alike(one: State, other: State, id: Text, innings: Innings) -> Bool {
+  every count: Int {
+    if one.has_event_count(id, innings, count) {
+      (one.has_waiting(id, innings, :first, count) and one.has_waiting(id, innings, :second, count))
+        == (other.has_waiting(id, innings, :first, count)
+          and other.has_waiting(id, innings, :second, count))
+    }
+  }
+}
+
+spec fn State.has_event_count(self, id: Text, innings: Innings, count: Int) -> Bool {
+  count >= 0 and every number: Int {
+    (@history.row((id, innings, number)) is not none) == (1 <= number <= count)
+  }
+}
+
+proof fn same_sheet(
+  one: State,
+  other: State,
+  viewer: Viewer,
+  innings: Innings,
+  mine: List<Numbered>,
+  also_mine: List<Numbered>,
+) {
+  about one.has_sheet(viewer, innings, mine), other.has_sheet(viewer, innings, also_mine)
+
+  require one.admits(viewer) and look_alike(one, other, viewer.user, viewer.match_id, innings)
+  require one.has_sheet(viewer, innings, mine) and other.has_sheet(viewer, innings, also_mine)
+
+  claim mine == also_mine
+
+  prove every number: Int {
+    same_entry(one, other, viewer.match_id, innings, viewer.user, number)
+  }
+
+  prove every number: Size { mine.get(number - 1) == also_mine.get(number - 1) }
+  prove mine.get(mine.size - 1) == also_mine.get(mine.size - 1)
+    and mine.get(also_mine.size - 1) == also_mine.get(also_mine.size - 1)
+  prove mine.size == also_mine.size
+}
+
+proof fn same_wait(one: State, other: State, viewer: Viewer, innings: Innings, current: Book) {
+  about one.has_book(viewer, innings, current), wait_alike(one, other, viewer.match_id, innings)
+
+  require one.has_book(viewer, innings, current)
+    and wait_alike(one, other, viewer.match_id, innings)
+  require one.admits(viewer)
+    and identical(one.matches, other.matches)
+    and identical(one.history, other.history)
+
+  claim one.awaits_umpire(viewer, innings, current) == other.awaits_umpire(viewer, innings, current)
+
+  same_events_use_the_same(one, other, viewer.match_id, innings, current.last_event)
+  prove one.has_event_count(viewer.match_id, innings, current.last_event)
+}
