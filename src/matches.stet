@@ -6,7 +6,7 @@ import server/saved_state { Tx }
 import server/verbs { Verbs }
 import ./book { Grant }
 import ./fixture { Allowance, Fixture, Innings, Person, Team }
-import ./state { database }
+import ./state { database, State }
 
 pub fn add_routes(edit router: http.Router<Text>) {
   router.write("POST /matches", create)
@@ -99,8 +99,21 @@ fn set_allowance(
   innings: Innings,
   grant: Grant,
 ) -> Response {
-  database.write(request, caller, (state, tx) => {
-    state.set_allowance(state.viewer(tx.user_id, id), innings, grant, tx.now)
-    http.empty(204)
-  })
+  database.write(
+    request,
+    caller,
+    (state, tx) => set_allowance_as(edit state, tx.user_id, id, innings, grant, tx.now),
+  )
+}
+
+pub fn set_allowance_as(
+  edit state: State,
+  user: Str,
+  id: Str,
+  innings: Innings,
+  grant: Grant,
+  now: Moment,
+) -> Response {
+  state.set_allowance(state.viewer(user, id), innings, grant, now)
+  http.empty(204)
 }

@@ -21,9 +21,26 @@ fn Trial.reads_alike<T>(
   proof_only(identical(shown, also_shown))
 }
 
+fn dry_run(
+  take state: State,
+  write: fn(edit State) -> Response fails error.Error,
+) -> Outcome<Response> {
+  // allow(lost-edit): only the reply is compared.
+  outcome(() => write(edit state))
+}
+
+fn Trial.writes_alike(
+  self,
+  write: fn(edit State) -> Response fails error.Error,
+) -> ProofOnly<Bool> {
+  shown = dry_run(copy @one, write)
+  also_shown = dry_run(copy @other, write)
+  proof_only(identical(shown, also_shown))
+}
+
 spec fn Trial.hides_difference(self) -> Bool { look_alike(@one, @other, @user, @id, @innings) }
 
-// There's one of these for each GET route under an innings. Add another for each new route.
+// There's one of these for each route under an innings. Add another for each new route.
 pub fn desk_hides_entries(trial: Trial) -> ProofOnly<Bool> fails nothing {
   proved require trial.hides_difference()
   claim result
@@ -52,6 +69,82 @@ pub fn book_hides_entries(trial: Trial) -> ProofOnly<Bool> fails nothing {
   claim result
 
   trial.reads_alike(reading.book_for)
+}
+
+pub fn entering_hides_entries(
+  trial: Trial,
+  number: Int,
+  new: scoring.NewEntry,
+  now: Moment,
+) -> ProofOnly<Bool> fails nothing {
+  proved require trial.hides_difference()
+  claim result
+
+  trial.writes_alike(
+    state => scoring.enter_as(edit state, trial.user, trial.id, trial.innings, number, new, now)
+  )
+}
+
+pub fn proposing_hides_entries(
+  trial: Trial,
+  new: umpiring.NewCorrection,
+  now: Moment,
+) -> ProofOnly<Bool> fails nothing {
+  proved require trial.hides_difference()
+  claim result
+
+  trial.writes_alike(
+    state => umpiring.propose_as(edit state, trial.user, trial.id, trial.innings, new, now)
+  )
+}
+
+pub fn ruling_hides_entries(trial: Trial, new: umpiring.NewRuling, now: Moment) -> ProofOnly<Bool>
+    fails nothing {
+  proved require trial.hides_difference()
+  claim result
+
+  trial.writes_alike(
+    state => umpiring.settle_as(edit state, trial.user, trial.id, trial.innings, new, now)
+  )
+}
+
+pub fn deciding_hides_entries(
+  trial: Trial,
+  number: Int,
+  decision: umpiring.Decision,
+  now: Moment,
+) -> ProofOnly<Bool> fails nothing {
+  proved require trial.hides_difference()
+  claim result
+
+  trial.writes_alike(
+    state => umpiring.decide_as(
+      edit state,
+      trial.user,
+      trial.id,
+      trial.innings,
+      number,
+      decision,
+      now,
+    )
+  )
+}
+
+pub fn granting_hides_entries(trial: Trial, grant: Grant, now: Moment) -> ProofOnly<Bool>
+    fails nothing {
+  proved require trial.hides_difference()
+  claim result
+
+  trial.writes_alike(
+    state => match_routes.set_allowance_as(
+      edit state,
+      trial.user,
+      trial.id,
+      trial.innings,
+      grant,
+      now,
+    )
+  )
 }
 
 // Whether two states differ only in entries that this user may not see. The umpire may see them

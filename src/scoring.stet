@@ -11,7 +11,7 @@ pub fn add_routes(edit router: http.Router<Text>) {
   router.read("GET /matches/:id/innings/:innings/entries", show_sheet)
 }
 
-data NewEntry is Json { delivery: Delivery? = none, missed: Bool = false }
+pub data NewEntry is Json { delivery: Delivery? = none, missed: Bool = false }
   where (delivery is none) == missed, "needs either a delivery or missed: true"
 
 data Entered is Json { number: Int }
@@ -24,11 +24,25 @@ fn enter(
   number: Int,
   new: NewEntry,
 ) -> Response {
-  database.write(request, caller, (state, tx) => {
-    viewer = state.viewer(tx.user_id, id)
-    is_new = state.add_entry(viewer, innings, number, Entry { delivery: new.delivery, at: tx.now })
-    http.json_of(if is_new { 201 } else { 200 }, Entered { number })
-  })
+  database.write(
+    request,
+    caller,
+    (state, tx) => enter_as(edit state, tx.user_id, id, innings, number, new, tx.now),
+  )
+}
+
+pub fn enter_as(
+  edit state: State,
+  user: Str,
+  id: Str,
+  innings: Innings,
+  number: Int,
+  new: NewEntry,
+  now: Moment,
+) -> Response {
+  viewer = state.viewer(user, id)
+  is_new = state.add_entry(viewer, innings, number, Entry { delivery: new.delivery, at: now })
+  http.json_of(if is_new { 201 } else { 200 }, Entered { number })
 }
 
 // `waiting_from` is the number of the first entry that the book hasn't reached.

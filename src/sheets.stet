@@ -155,7 +155,7 @@ pub fn State.add_entry(
 
   if number < 1
       or (number > 1 and not @entries.has((viewer.match_id, innings, viewer.user, number - 1))) {
-    next = @entries.count_under((viewer.match_id, innings, viewer.user)) + 1
+    next = @own_sheet(viewer, innings).size + 1
     fail error.conflict("your next entry is number {next}", "out_of_order")
   }
 

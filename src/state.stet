@@ -4,12 +4,14 @@ part access, history, privacy, sheets, turns
 
 import error
 import json { Json }
+import server/http { Response }
 import server/saved_state { Tx }
 import server/store
 import ./book { Agreement, Book, Event, Grant, Proposal, Reason, Ruling }
 import ./correction { Change }
 import ./delivery { Delivery }
 import ./fixture { Fixture, Innings, Name }
+import ./matches as match_routes
 import ./reading
 import ./scorecard { Line }
 import ./scoring

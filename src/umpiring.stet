@@ -73,7 +73,7 @@ pub fn desk_for(state: State, user: Str, id: Str, innings: Innings) -> Desk {
   }
 }
 
-data NewRuling is Json {
+pub data NewRuling is Json {
   first: Int? = none,
   second: Int? = none,
   delivery: Delivery? = none,
@@ -93,14 +93,27 @@ fn settle(
   innings: Innings,
   new: NewRuling,
 ) -> Response {
-  database.write(request, caller, (state, tx) => {
-    viewer = state.viewer(tx.user_id, id)
-    ruling = Ruling { first: new.first, second: new.second, delivery: new.delivery }
-    Created(Recorded { id: state.settle(viewer, innings, ruling, tx.now) }).respond()
-  })
+  database.write(
+    request,
+    caller,
+    (state, tx) => settle_as(edit state, tx.user_id, id, innings, new, tx.now),
+  )
 }
 
-data NewCorrection is Json { change: Change, reason: Reason = "" }
+pub fn settle_as(
+  edit state: State,
+  user: Str,
+  id: Str,
+  innings: Innings,
+  new: NewRuling,
+  now: Moment,
+) -> Response {
+  viewer = state.viewer(user, id)
+  ruling = Ruling { first: new.first, second: new.second, delivery: new.delivery }
+  Created(Recorded { id: state.settle(viewer, innings, ruling, now) }).respond()
+}
+
+pub data NewCorrection is Json { change: Change, reason: Reason = "" }
 
 fn propose(
   caller: SignedIn<Text>,
@@ -109,14 +122,26 @@ fn propose(
   innings: Innings,
   new: NewCorrection,
 ) -> Response {
-  database.write(request, caller, (state, tx) => {
-    viewer = state.viewer(tx.user_id, id)
-    Created(Recorded { id: state.propose(viewer, innings, new.change, new.reason, tx.now) })
-      .respond()
-  })
+  database.write(
+    request,
+    caller,
+    (state, tx) => propose_as(edit state, tx.user_id, id, innings, new, tx.now),
+  )
 }
 
-data Decision is Json { approve: Bool }
+pub fn propose_as(
+  edit state: State,
+  user: Str,
+  id: Str,
+  innings: Innings,
+  new: NewCorrection,
+  now: Moment,
+) -> Response {
+  viewer = state.viewer(user, id)
+  Created(Recorded { id: state.propose(viewer, innings, new.change, new.reason, now) }).respond()
+}
+
+pub data Decision is Json { approve: Bool }
 
 // All that's flagged once the innings has been replayed.
 data Decided is Json { flags: List<Flag> }
@@ -129,9 +154,23 @@ fn decide(
   number: Int,
   decision: Decision,
 ) -> Response {
-  database.write(request, caller, (state, tx) => {
-    viewer = state.viewer(tx.user_id, id)
-    decided = state.decide(viewer, innings, number, decision.approve, tx.now)
-    http.json_of(200, Decided { flags: decided.scorecard().flags() })
-  })
+  database.write(
+    request,
+    caller,
+    (state, tx) => decide_as(edit state, tx.user_id, id, innings, number, decision, tx.now),
+  )
+}
+
+pub fn decide_as(
+  edit state: State,
+  user: Str,
+  id: Str,
+  innings: Innings,
+  number: Int,
+  decision: Decision,
+  now: Moment,
+) -> Response {
+  viewer = state.viewer(user, id)
+  decided = state.decide(viewer, innings, number, decision.approve, now)
+  http.json_of(200, Decided { flags: decided.scorecard().flags() })
 }
