@@ -8,19 +8,26 @@ pub check Viewer {
   pub readonly fixture: Fixture,
 }
 
-// Whether the viewer has their match just as it's stored.
+// Whether the viewer is one of their match's people, and has it just as it's stored.
 spec fn State.admits(self, viewer: Viewer) -> Bool {
-  @matches.row(viewer.match_id) is some(row) and identical(row, viewer.fixture)
+  @matches.row(viewer.match_id) is some(row)
+    and identical(row, viewer.fixture)
+    and has_part(viewer.user, row)
+}
+
+spec fn has_part(user: Str, of: Fixture) -> Bool {
+  user == of.organizer.id
+    or user == of.umpire.id
+    or user == of.first_scorer.id
+    or user == of.second_scorer.id
 }
 
 // Anyone else gets 404, as if the match didn't exist.
 pub fn State.viewer(self, user: Str, match_id: Str) -> Viewer {
-  claim if succeeds {
-    @matches.row(match_id) is some(row)
-      and (user == row.organizer.id
-        or user == row.umpire.id
-        or user == row.first_scorer.id
-        or user == row.second_scorer.id)
+  claim if @matches.row(match_id) is some(row) and has_part(user, row) {
+    succeeds
+  } else {
+    fails error.Error { status: 404, .. }
   }
 
   claim if succeeds {

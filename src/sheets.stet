@@ -10,6 +10,8 @@ pub data Entry { delivery: Delivery?, at: Moment }
 pub data Numbered is Json { number: Int, delivery: Delivery?, missed: Bool, at: Moment }
 
 fn Entry.numbered(self, number: Int) -> Numbered {
+  claim result.number == number and result.delivery == @delivery and result.at == @at
+
   Numbered { number, delivery: @delivery, missed: @delivery is none, at: @at }
 }
 

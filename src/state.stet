@@ -134,7 +134,8 @@ fn State.has_authority(self, user: Str, id: Str, innings: Int, event: Event) -> 
   found = @matches.get(id) else return false
   match event {
     :agreed(Agreement { first, second, delivery }) => {
-      @entries.get((id, innings, found.first_scorer.id, first))?.delivery == some(delivery)
+      found.people().has(user)
+        and @entries.get((id, innings, found.first_scorer.id, first))?.delivery == some(delivery)
         and @entries.get((id, innings, found.second_scorer.id, second))?.delivery == some(delivery)
     }
     :ruled(_) | :approved(_) | :rejected(_) => user == found.umpire.id

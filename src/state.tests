@@ -131,6 +131,13 @@ test "only the umpire can rule" {
   expect (broken is none) == (user == "umpire")
 }
 
+test "only one of a match's people can bring an agreement into its book" {
+  user = each("organizer", "first", "second", "umpire", "stranger", "")
+  broken =
+    broken_rule(state_with_entries(1, 1), user, state => add_event(edit state, agreement(1, 1)))
+  expect (broken is none) == (user is not "stranger" | "")
+}
+
 const in_turn = "entries are used once and in order, when both sheets have one waiting"
 
 test "a ruling needs an entry waiting on both sheets" {
