@@ -100,25 +100,6 @@ fn State.record(
   proof same_events_use_the_same(old self, self, viewer.match_id, innings, current.last_event - 1)
 }
 
-// Two changes that each follow the rules do so together.
-proof fn continues_twice(start: State, middle: State, end: State, user: Text) {
-  about middle.continues(start, user), end.continues(middle, user)
-
-  require middle.continues(start, user) and end.continues(middle, user)
-
-  claim end.continues(start, user)
-
-  prove every id: Text, innings: Int, number: Int, sheet: Sheet {
-    if start.history.row((id, innings, number)) is none
-        and middle.history.row((id, innings, number)) is not none {
-      middle.last_used(id, innings, sheet, number - 1)
-        == end.last_used(id, innings, sheet, number - 1)
-    }
-  } by {
-    same_events_use_the_same(middle, end, id, innings, number - 1)
-  }
-}
-
 // Settles the difference that's holding up the book, and returns the ruling's number.
 pub fn State.settle(
   edit self,
@@ -151,8 +132,6 @@ pub fn State.settle(
     fail error.conflict("the difference is between entries {first} and {second}", "wrong_entries")
   }
 
-  prove @has_waiting(viewer.match_id, innings, :first, current.last_event)
-  prove @has_waiting(viewer.match_id, innings, :second, current.last_event)
   @record(viewer, innings, edit current, :ruled(ruling), now)
   number = current.last_event
   @book_matching_entries(viewer, innings, edit current, now)

@@ -38,6 +38,7 @@ fn Trial.writes_alike(
   proof_only(identical(shown, also_shown))
 }
 
+// Whether the user has no right to know which of the two states they're in.
 spec fn Trial.hides_difference(self) -> Bool { look_alike(@one, @other, @user, @id, @innings) }
 
 // There's one of these for each route under an innings. Add another for each new route.
@@ -199,44 +200,4 @@ spec fn State.has_event_count(self, id: Text, innings: Innings, count: Int) -> B
   count >= 0 and every number: Int {
     (@history.row((id, innings, number)) is not none) == (1 <= number <= count)
   }
-}
-
-proof fn same_sheet(
-  one: State,
-  other: State,
-  viewer: Viewer,
-  innings: Innings,
-  mine: List<Numbered>,
-  also_mine: List<Numbered>,
-) {
-  about one.has_sheet(viewer, innings, mine), other.has_sheet(viewer, innings, also_mine)
-
-  require one.admits(viewer) and look_alike(one, other, viewer.user, viewer.match_id, innings)
-  require one.has_sheet(viewer, innings, mine) and other.has_sheet(viewer, innings, also_mine)
-
-  claim mine == also_mine
-
-  prove every number: Int {
-    same_entry(one, other, viewer.match_id, innings, viewer.user, number)
-  }
-
-  prove every number: Size { mine.get(number - 1) == also_mine.get(number - 1) }
-  prove mine.get(mine.size - 1) == also_mine.get(mine.size - 1)
-    and mine.get(also_mine.size - 1) == also_mine.get(also_mine.size - 1)
-  prove mine.size == also_mine.size
-}
-
-proof fn same_wait(one: State, other: State, viewer: Viewer, innings: Innings, current: Book) {
-  about one.has_book(viewer, innings, current), wait_alike(one, other, viewer.match_id, innings)
-
-  require one.has_book(viewer, innings, current)
-    and wait_alike(one, other, viewer.match_id, innings)
-  require one.admits(viewer)
-    and identical(one.matches, other.matches)
-    and identical(one.history, other.history)
-
-  claim one.awaits_umpire(viewer, innings, current) == other.awaits_umpire(viewer, innings, current)
-
-  same_events_use_the_same(one, other, viewer.match_id, innings, current.last_event)
-  prove one.has_event_count(viewer.match_id, innings, current.last_event)
 }

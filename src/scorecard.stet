@@ -108,7 +108,6 @@ pub fn replay(batters: Players, allowances: Map<Text, Allowance>, lines: [Line])
   var card = Scorecard { batting: Batting(batters), bowlers, order: proof_only(batters) }
   for done, line in lines {
     invariant card.counted + card.uncounted == lines[..done] and card.order == batters
-
     invariant every name: Text { card.bowlers.get(name)?.allowance == allowances.get(name) }
 
     card.play(line)
@@ -131,9 +130,6 @@ pub fn Scorecard.problems_with(self, ball: Delivery) -> List<Problem> {
 
   if @batting.is_all_out() { return [:after_all_out] }
   bowler = @bowlers.get(ball.bowler) else panic("a bowler is in the fielding team")
-  prove @counted + @uncounted == @counted
-  prove bowler.overs == overs_of(@counted, ball.bowler) and @batting.over() == over_after(@counted)
-  prove (bowler.overs.last() else 0) <= over_after(@counted)
   bowler.problems_in(@batting.over())
 }
 
@@ -175,15 +171,7 @@ pub fn Scorecard.flags(self) -> List<Flag> {
   claim every flag in result { @deserves(flag) }
 
   var flags = List<Flag>()
-  for name, bowler in @bowlers {
-    invariant every flag in flags { @deserves(flag) }
-
-    prove @bowlers.get(name) == some(bowler)
-    prove every flag in bowler.flags { flag.problem is not :after_all_out }
-    prove every flag in bowler.flags { @deserves(flag) }
-    flags.extend(bowler.flags)
-  }
-
+  for _, bowler in @bowlers { flags.extend(bowler.flags) }
   flags.sort_by(flag => flag.over)
   for line in @uncounted {
     invariant every flag in flags { @deserves(flag) }

@@ -1,4 +1,4 @@
-// Each scorer's own sheet of entries for an innings. This is the only file that reads them.
+// Each scorer's own sheet of entries for an innings. No other file shows them to anyone.
 part of state
 
 const max_entries = 3_000  // on one sheet. The longest innings in a Test match had about 2,000.
@@ -201,37 +201,6 @@ spec fn State.is_caught_up(self, viewer: Viewer, innings: Innings, current: Book
   }
 }
 
-// A history has only one book, so it doesn't matter which copy of it has caught up.
-proof fn any_copy_is_caught_up(
-  state: State,
-  viewer: Viewer,
-  innings: Innings,
-  one: Book,
-  other: Book,
-) {
-  about state.is_caught_up(viewer, innings, one), state.has_book(viewer, innings, other)
-
-  require state.has_book(viewer, innings, one) and state.has_book(viewer, innings, other)
-  require state.is_caught_up(viewer, innings, one)
-
-  claim state.is_caught_up(viewer, innings, other)
-
-  prove one.events.size == other.events.size by {
-    prove state.history.row((viewer.match_id, innings, one.last_event))?.event
-      == other.events.get(one.last_event - 1)
-    prove state.history.row((viewer.match_id, innings, other.last_event))?.event
-      == one.events.get(other.last_event - 1)
-  }
-
-  prove every at, event in one.events {
-    state.history.row((viewer.match_id, innings, at + 1))?.event == some(event)
-  }
-
-  prove one.events == other.events
-  prove one.lines == other.lines and one.batters == other.batters
-  prove every name: Name { one.allowances.get(name) == other.allowances.get(name) }
-}
-
 // Moves matching entries into the book, until a sheet runs out or a pair needs the umpire. Every
 // change to an innings ends with this.
 fn State.book_matching_entries(
@@ -249,6 +218,7 @@ fn State.book_matching_entries(
 
   var card = current.scorecard()
   loop {
+    // The stored history, the book and the card move on together, one agreement at a time.
     invariant @continues(old self, viewer.user) and @has_book(viewer, innings, current)
     invariant current.is_shown_by(card)
 
@@ -257,8 +227,6 @@ fn State.book_matching_entries(
     if second.delivery != some(ball) or not card.problems_with(ball).is_empty() { return }
 
     agreement = Agreement { first: current.next_first, second: current.next_second, delivery: ball }
-    prove @has_waiting(viewer.match_id, innings, :first, current.last_event)
-    prove @has_waiting(viewer.match_id, innings, :second, current.last_event)
     @record(viewer, innings, edit current, :agreed(agreement), now)
     card.play(Line { id: current.last_event, delivery: ball })
   }

@@ -29,6 +29,7 @@ fn State.find_last_used(self, id: Text, innings: Int, sheet: Sheet, number: Int)
 
   var earlier = number
   while earlier > 1 {
+    // None of the events that it has passed used this sheet.
     invariant @last_used(id, innings, sheet, earlier - 1)
       == @last_used(id, innings, sheet, number - 1)
 
@@ -65,6 +66,7 @@ spec fn State.has_waiting(self, id: Text, innings: Int, sheet: Sheet, count: Int
     and @entries.row((id, innings, scorer, next)) is not none
 }
 
+// The rule itself, which `is_in_turn` checks and each function that adds events is proved to keep.
 spec fn State.takes_its_turn(self, id: Text, innings: Int, number: Int, event: Event) -> Bool {
   if event is not :agreed(_) | :ruled(_) { return true }
   event is not :ruled(Ruling { first: none, second: none, .. })
@@ -76,16 +78,4 @@ spec fn State.takes_its_turn(self, id: Text, innings: Int, number: Int, event: E
     and (if Sheet.second.entry_in(event) is some(used) {
       used == @last_used(id, innings, :second, number - 1) + 1
     })
-}
-
-// Later events make no difference to what earlier ones used.
-proof fn same_events_use_the_same(one: State, other: State, id: Text, innings: Int, count: Int) {
-  require every number: Int {
-    if 1 <= number <= count {
-      one.history.row((id, innings, number)) == other.history.row((id, innings, number))
-    }
-  }
-
-  claim one.last_used(id, innings, :first, count) == other.last_used(id, innings, :first, count)
-  claim one.last_used(id, innings, :second, count) == other.last_used(id, innings, :second, count)
 }

@@ -1,0 +1,92 @@
+// The lemmas behind the claims about State. The prover finds those with an `about` line by itself.
+part of state
+
+// Later events make no difference to what earlier ones used.
+proof fn same_events_use_the_same(one: State, other: State, id: Text, innings: Int, count: Int) {
+  require every number: Int {
+    if 1 <= number <= count {
+      one.history.row((id, innings, number)) == other.history.row((id, innings, number))
+    }
+  }
+
+  claim one.last_used(id, innings, :first, count) == other.last_used(id, innings, :first, count)
+  claim one.last_used(id, innings, :second, count) == other.last_used(id, innings, :second, count)
+}
+
+// Two changes that each follow the rules do so together.
+proof fn continues_twice(start: State, middle: State, end: State, user: Text) {
+  about middle.continues(start, user), end.continues(middle, user)
+
+  require middle.continues(start, user) and end.continues(middle, user)
+
+  claim end.continues(start, user)
+
+  prove every id: Text, innings: Int, number: Int, sheet: Sheet {
+    if start.history.row((id, innings, number)) is none
+        and middle.history.row((id, innings, number)) is not none {
+      middle.last_used(id, innings, sheet, number - 1)
+        == end.last_used(id, innings, sheet, number - 1)
+    }
+  } by {
+    same_events_use_the_same(middle, end, id, innings, number - 1)
+  }
+}
+
+// A history has only one book, so it doesn't matter which copy of it has caught up.
+proof fn any_copy_is_caught_up(
+  state: State,
+  viewer: Viewer,
+  innings: Innings,
+  one: Book,
+  other: Book,
+) {
+  about state.is_caught_up(viewer, innings, one), state.has_book(viewer, innings, other)
+
+  require state.has_book(viewer, innings, one) and state.has_book(viewer, innings, other)
+  require state.is_caught_up(viewer, innings, one)
+
+  claim state.is_caught_up(viewer, innings, other)
+
+  prove one.events == other.events
+  prove one.lines == other.lines and one.batters == other.batters
+  prove every name: Name { one.allowances.get(name) == other.allowances.get(name) }
+}
+
+// A scorer's own sheet is the same in two states that look alike to them.
+proof fn same_sheet(
+  one: State,
+  other: State,
+  viewer: Viewer,
+  innings: Innings,
+  mine: List<Numbered>,
+  also_mine: List<Numbered>,
+) {
+  about one.has_sheet(viewer, innings, mine), other.has_sheet(viewer, innings, also_mine)
+
+  require one.admits(viewer) and look_alike(one, other, viewer.user, viewer.match_id, innings)
+  require one.has_sheet(viewer, innings, mine) and other.has_sheet(viewer, innings, also_mine)
+
+  claim mine == also_mine
+
+  // The two have the same entry under each number, so neither can be longer.
+  prove every number: Int {
+    same_entry(one, other, viewer.match_id, innings, viewer.user, number)
+  }
+
+  prove every number: Size { mine.get(number - 1) == also_mine.get(number - 1) }
+  prove mine.get(mine.size - 1) == also_mine.get(mine.size - 1)
+    and mine.get(also_mine.size - 1) == also_mine.get(also_mine.size - 1)
+}
+
+// So is whether the book awaits the umpire, if the two states wait alike.
+proof fn same_wait(one: State, other: State, viewer: Viewer, innings: Innings, current: Book) {
+  about one.has_book(viewer, innings, current), wait_alike(one, other, viewer.match_id, innings)
+
+  require one.has_book(viewer, innings, current)
+    and wait_alike(one, other, viewer.match_id, innings)
+  require one.admits(viewer)
+    and identical(one.matches, other.matches)
+    and identical(one.history, other.history)
+
+  claim one.awaits_umpire(viewer, innings, current) == other.awaits_umpire(viewer, innings, current)
+}
