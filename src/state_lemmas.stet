@@ -65,17 +65,20 @@ proof fn same_sheet(
 
   require one.admits(viewer) and look_alike(one, other, viewer.user, viewer.match_id, innings)
   require one.has_sheet(viewer, innings, mine) and other.has_sheet(viewer, innings, also_mine)
+  require max(mine.size, also_mine.size) <= Int.max_value()
 
   claim mine == also_mine
 
-  // The two have the same entry under each number, so neither can be longer.
-  prove every number: Int {
-    same_entry(one, other, viewer.match_id, innings, viewer.user, number)
-  }
+  // Each has the other's last entry, so neither is longer.
+  prove same_entry(one, other, viewer.match_id, innings, viewer.user, mine.size)
+    and same_entry(one, other, viewer.match_id, innings, viewer.user, also_mine.size)
+    and mine.size == also_mine.size
 
-  prove every number: Size { mine.get(number - 1) == also_mine.get(number - 1) }
-  prove mine.get(mine.size - 1) == also_mine.get(mine.size - 1)
-    and mine.get(also_mine.size - 1) == also_mine.get(also_mine.size - 1)
+  // They have the same entry under each number.
+  prove every at in 0..mine.size {
+    same_entry(one, other, viewer.match_id, innings, viewer.user, at + 1)
+      and mine[at] == also_mine[at]
+  }
 }
 
 // So is whether the book awaits the umpire, if the two states wait alike.
