@@ -14,6 +14,7 @@
 5. Batters swap after running an odd number of runs and after six legal deliveries, and a corrected innings reads as if it had been scored that way from the start.
 6. No bowler goes over their allowance, or bowls two overs in a row, without the umpire being told.
 7. Only a match's organizer and officials can see or change it.
+8. The book uses each of my entries once and in order, and moves on only when both of us have one waiting.
 
 ## Other rules
 - The scorers and the umpire are three different members, and the organizer may be one of them. Any member can be appointed without being asked. Accounts and matches can't be deleted.
@@ -22,6 +23,7 @@
 - An entry can't be changed, even before it's compared. A slip is mended by a ruling or a correction.
 - The umpire can rule only when both scorers have an entry waiting. So a scorer who missed the last delivery has to say so, and a missed delivery always goes to the umpire.
 - A scorer sees the other's entry only once an agreement or a ruling has paired it with their own. During a difference it stays hidden, since it may turn out to be for a later delivery.
+- Once both scorers have an entry waiting, the book says that it awaits the umpire. So a scorer who has one waiting can tell that the other has too, and that the two didn't join the book.
 - An entry doesn't name the batters. After a correction, runs and wickets go to whoever the replay puts at that end.
 - A correction can't add to the end of the book, or be approved once its line has been removed. If two replace the same line, the one that's approved last stands.
 - A bowler may be changed during an over, which then counts for both.
