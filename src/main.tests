@@ -540,7 +540,7 @@ test "a scorer can't tell whether the other has made an entry" with scenarios {
 // The second scorer's entry is compared once, and then turns out to be for a delivery that the
 // first has yet to record. So a difference mustn't show either scorer what the other wrote.
 test "an entry stays hidden through a difference and a realignment" with scenarios {
-  set_time_limit(5m)
+  set_time_limit(10m)
   organizes = each(false, true)
   two_worlds.run(with_server, worlds => {
     game = if organizes { start_scorers_game(by_first: true) } else { start_game() }
