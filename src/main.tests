@@ -57,6 +57,20 @@ test "a match needs three different officials who have joined" with scenarios {
   })
 }
 
+fn join_as(name: Str) -> Reply {
+  login = json.object().put("name", name).put("password", "a long password")
+  anonymous().post("/join", login.finish())
+}
+
+// Nothing here can confirm that an address is theirs, so they could never be appointed.
+test "nobody can join under an email address" with scenarios {
+  with_server(() => {
+    expect refusal(join_as("ann@club.org")) == "400 bad_name"
+    expect anonymous().post("/login", "name=ann@club.org&password=a+long+password", :form).status()
+      == 401
+  })
+}
+
 test "a team needs two or more players, with different names" with scenarios {
   with_server(() => {
     game = start_game()
