@@ -71,6 +71,28 @@ test "nobody can join under an email address" with scenarios {
   })
 }
 
+// Pieces of a name that a lookup might treat differently from a sign-up.
+const name_pieces: List<Text> = ["ann", "ANN", "@", "club.org", " ", "+", "é", "e\u{301}", "İ", "ß"]
+type NamePiece = Int where 0 <= it <= 9
+
+test "whoever has joined can be appointed, by the name that they joined with" (
+  pieces: [NamePiece; 3],
+) with scenarios {
+  with_server(() => {
+    name = pieces.map(piece => name_pieces[piece]).join("")
+    joined = join_as(name)
+    if joined.status() != 200 {
+      expect refusal(joined) == "400 bad_name"
+      return
+    }
+
+    (bo, _) = (sign_up("bo"), sign_up("cy"))
+    made = bo.post("/matches", new_match(name, "bo", "cy"))
+    expect made.status() == 201
+    expect as_user("joiner").with_login(joined).get("/matches").int_at("matches.size") == 1
+  })
+}
+
 test "a team needs two or more players, with different names" with scenarios {
   with_server(() => {
     game = start_game()
