@@ -18,6 +18,7 @@
 
 ## Other rules
 - The scorers and the umpire are three different members, and the organizer may be one of them. Any member can be appointed without being asked. Accounts and matches can't be deleted.
+- A member's name can't have an @ after its first character, since nothing here can confirm an email address. An older account with such a name can sign in and organize, but can't be appointed.
 - The teams, their batting orders and who bats first are fixed when the match is set up. Either innings can be scored at any time.
 - Deliveries join the book in order, so a difference holds up all that come after it. The scorers can go on entering meanwhile.
 - An entry can't be changed, even before it's compared. A slip is mended by a ruling or a correction.

@@ -1,4 +1,6 @@
 // Signing up, and getting or giving up a token. Accounts can't be deleted, since matches name them.
+import error
+import server/account
 import server/http { Anyone, NoLimit, Request, Response, SignedIn }
 import server/members
 import server/verbs { Verbs }
@@ -16,7 +18,16 @@ pub fn add_routes(edit router: http.Router<Text>) {
 
 // server/members limits these two itself.
 fn join(_: Anyone<NoLimit>, request: Request) -> Response {
-  members.sign_up_by_name(request, database)
+  login = members.Login(account.text_in(request, "name"), account.password_in(request))
+  members.sign_up_and_log_in(request, login, database, (_, member) => {
+    // Anyone can type anyone's address, so it can't be appointed until it's confirmed. This server
+    // sends no mail, so it never would be.
+    if member.unconfirmed {
+      fail error.bad_request("a name can't look like an email address", "bad_name")
+    }
+
+    member.to_member().to_response()
+  })
 }
 
 fn log_in(_: Anyone<NoLimit>, request: Request) -> Response {
