@@ -691,6 +691,60 @@ test "rulings, corrections and allowances outlast a power failure" with scenario
   })
 }
 
+fn with_key(client: TestClient, key: Str) -> TestClient {
+  client.with_header("idempotency-key", key)
+}
+
+fn stored_bytes() -> Int { scenarios.stored_rows().sum(row => row.value.size) }
+
+test "a short request with an idempotency key doesn't store a long reply" with scenarios {
+  with_server(() => {
+    game = start_game()
+    for bowler in ["Wes", "Xan"] { expect game.allow(bowler, 20).status() == 204 }
+    for _ in 0..20 { game.both_enter(dots("Wes") + dots("Xan")) }
+
+    // The allowances were events 1 and 2, so these are the first three lines.
+    for line in 3..=5 {
+      _ = game.correct("replace", line, `{"bowler":"Wes","out":"striker"}`)
+    }
+
+    // Every later line is now flagged, and a decision's reply lists them all.
+    (proposed, stored) = (game.propose("remove", 3), stored_bytes())
+    keyed = Game { ..game, umpire: with_key(game.umpire, "once") }
+    expect keyed.decide(proposed, false).int_at("flags.size") == 237
+    expect stored_bytes() - stored < 4_096
+    expect refusal(keyed.decide(proposed, false)) == "409 already_done"
+  })
+}
+
+test "an ordinary write that repeats its idempotency key gets its first reply" with scenarios {
+  with_server(() => {
+    game = start_game()
+    squad = List.filled_by(30, number => "\"A Player With A Long Name {number}\"").join(",")
+    body = new_match(game.first.name, game.second.name, game.umpire.name)
+      .replace(`"Amy","Bea","Cat","Dee"`, squad)
+      .replace(`"Wes","Xan","Yul","Zed"`, squad)
+    organizer = with_key(game.organizer, "same")
+    expect organizer.post("/matches", body).text_at("id")
+      == organizer.post("/matches", body).text_at("id")
+
+    // Each member's keys are their own.
+    game.both_enter([ball(1)])
+    keyed = Game {
+      ..game,
+      first: with_key(game.first, "same"),
+      umpire: with_key(game.umpire, "same"),
+    }
+
+    for _ in 0..2 {
+      proposed = keyed.propose("insert_before", 1, ball(4))
+      expect proposed.int_at("id") == 2 and keyed.decide(proposed, true).body == `{"flags":[]}`
+    }
+
+    expect game.score() == "5/0 (0.2) Bea"
+  })
+}
+
 // A match that has had every kind of request, and has a difference and a correction open.
 fn busy_game(club: Str) -> Game {
   game = start_game(club)
