@@ -30,6 +30,9 @@ pub data Fixture {
 
 // Someone who held two of these posts could read both sheets, or settle their own difference.
 pub fn Fixture.has_three_officials(self) -> Bool {
+  spec officials = [@first_scorer.id, @second_scorer.id, @umpire.id]
+  claim result == every id in officials { officials.count(other => other == id) == 1 }
+
   @first_scorer.id != @second_scorer.id
     and @umpire.id != @first_scorer.id
     and @umpire.id != @second_scorer.id
@@ -40,6 +43,8 @@ pub fn Fixture.people(self) -> List<Text> {
 }
 
 pub fn Fixture.is_scorer(self, user: Str) -> Bool {
+  claim result == [@first_scorer, @second_scorer].any(scorer => scorer.id == user)
+
   user == @first_scorer.id or user == @second_scorer.id
 }
 
@@ -51,7 +56,9 @@ pub fn Fixture.batting(self, innings: Innings) -> read Team {
   if innings == 1 { @bats_first } else { @bats_second }
 }
 
-// Returns none unless the user is a scorer or the umpire.
 pub fn Fixture.official(self, user: Str) -> Person? {
+  claim (result is not none) == (@is_scorer(user) or user == @umpire.id)
+  claim if result is some(person) { person.id == user }
+
   [@first_scorer, @second_scorer, @umpire].first_where(person => person.id == user)
 }
