@@ -15,6 +15,7 @@
 6. No bowler goes over their allowance, or bowls two overs in a row, without the umpire being told.
 7. Only a match's organizer and officials can see or change it.
 8. The book uses each of my entries once and in order, and moves on only when both of us have one waiting.
+9. Every bowler in an innings is one of the fielding team.
 
 ## Other rules
 - The scorers and the umpire are three different members, and the organizer may be one of them. Any member can be appointed without being asked. Accounts and matches can't be deleted.

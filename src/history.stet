@@ -65,6 +65,7 @@ spec fn State.continues(self, before: State, user: Text) -> Bool {
     and every id: Text, innings: Int, number: Int {
       match (before.history.row((id, innings, number)), @history.row((id, innings, number))) {
         (none, some(new)) => @has_authority(user, id, innings, new.event)
+          and @names_only_fielders(id, innings, new.event)
           and @takes_its_turn(id, innings, number, new.event)
           and number >= 1
           and every earlier in 1..number { @history.row((id, innings, earlier)) is not none }
@@ -84,6 +85,7 @@ fn State.record(
 ) {
   proved require @has_book(viewer, innings, current)
   proved require @has_authority(viewer.user, viewer.match_id, innings, event)
+  proved require @names_only_fielders(viewer.match_id, innings, event)
   proved require @takes_its_turn(viewer.match_id, innings, current.last_event + 1, event)
   claim @continues(old self, viewer.user)
   claim @has_book(viewer, innings, current) and current.events == old current.events + [event]

@@ -95,6 +95,15 @@ pub State is saved_state.Stored {
       tx.keeps_rule("an entry is added only at the end of a sheet", entries_follow_on)
     proved require kept_entries_follow_on
 
+    entries_name_fielders = entries.all_changes(before.entries, ((id, innings, _, _), _, row) => {
+      ball = row?.delivery else return true
+      after.is_fielding(id, innings, ball.bowler)
+    })
+
+    kept_entries_name_fielders =
+      tx.keeps_rule("an entry's bowler is in the fielding team", entries_name_fielders)
+    proved require kept_entries_name_fielders
+
     history_is_fixed = history.all_old_rows(before.history, _ => false)
     kept_history_is_fixed =
       tx.keeps_rule("an innings' history is never changed or removed", history_is_fixed)
@@ -108,6 +117,15 @@ pub State is saved_state.Stored {
     kept_has_authority =
       tx.keeps_rule("each event comes from whoever has the right to it", has_authority)
     proved require kept_has_authority
+
+    events_name_fielders = history.all_changes(before.history, ((id, innings, _), _, row) => {
+      new = row else return true
+      after.names_only_fielders(id, innings, new.event)
+    })
+
+    kept_events_name_fielders =
+      tx.keeps_rule("an event's bowler is in the fielding team", events_name_fielders)
+    proved require kept_events_name_fielders
 
     has_no_gaps = history.all_changes(before.history, ((id, innings, number), _, _) => {
       number == 1 or (number > 1 and history.has((id, innings, number - 1)))
@@ -141,5 +159,29 @@ fn State.has_authority(self, user: Str, id: Str, innings: Int, event: Event) -> 
     :ruled(_) | :approved(_) | :rejected(_) => user == found.umpire.id
     :proposed(proposal) => found.official(user) == some(proposal.by)
     :granted(_) => user == found.organizer.id
+  }
+}
+
+// A replay panics at any other bowler. The history can't be changed, so the book would be lost.
+fn State.is_fielding(self, id: Str, innings: Int, bowler: Name) -> Bool {
+  found = @matches.get(id) else return false
+  if innings == 1 {
+    found.bats_second.players.has(bowler)
+  } else {
+    found.bats_first.players.has(bowler)
+  }
+}
+
+fn State.names_only_fielders(self, id: Str, innings: Int, event: Event) -> Bool {
+  match event {
+    :ruled(Ruling { delivery: some(ball), .. }) => @is_fielding(id, innings, ball.bowler)
+    :proposed(proposal) => match proposal.change {
+      :replace(placed) | :insert_before(placed) => @is_fielding(id, innings, placed.delivery.bowler)
+      :remove(_) => true
+    }
+    :granted(grant) => @is_fielding(id, innings, grant.bowler)
+
+    // An agreement's delivery comes from the entries, and an approval's from its proposal.
+    :agreed(_) | :ruled(_) | :approved(_) | :rejected(_) => true
   }
 }

@@ -138,6 +138,28 @@ test "only one of a match's people can bring an agreement into its book" {
   expect (broken is none) == (user is not "stranger" | "")
 }
 
+test "a bowler who isn't fielding can't be saved in an entry or an event" {
+  bowler: Name = each("Wes", "Amy", "Nobody")
+  ball = Delivery { bowler }
+  for innings in 1..=2 {
+    entry = Entry { ..single(), delivery: ball }
+    expect is_allowed("second", state => state.entries.put(("m", innings, "second", 1), entry))
+      == (bowler == if innings == 1 { "Wes" } else { "Amy" })
+  }
+
+  (placed, by) = (correction.Placed { line: 1, delivery: ball }, person("umpire"))
+  events: List<(Text, Event)> = [
+    ("umpire", :ruled(Ruling { first: 1, second: 1, delivery: ball })),
+    ("umpire", :proposed(Proposal { change: :replace(placed), reason: "", by })),
+    ("umpire", :proposed(Proposal { change: :insert_before(placed), reason: "", by })),
+    ("organizer", :granted(Grant { bowler, overs: 3 })),
+  ]
+  for (user, event) in events {
+    broken = broken_rule(state_with_entries(1, 1), user, state => add_event(edit state, event))
+    expect (broken is none) == (bowler == "Wes")
+  }
+}
+
 const in_turn = "entries are used once and in order, when both sheets have one waiting"
 
 test "a ruling needs an entry waiting on both sheets" {
