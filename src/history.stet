@@ -87,6 +87,10 @@ fn State.record(
   proved require @has_authority(viewer.user, viewer.match_id, innings, event)
   proved require @names_only_fielders(viewer.match_id, innings, event)
   proved require @takes_its_turn(viewer.match_id, innings, current.last_event + 1, event)
+
+  // A delivery that would be flagged can only be let in by the umpire.
+  proved require if event is :agreed(agreement) { not current.would_flag(agreement.delivery) }
+
   claim @continues(old self, viewer.user)
   claim @has_book(viewer, innings, current) and current.events == old current.events + [event]
   claim if event is :agreed(Agreement { delivery, .. }) {
@@ -193,6 +197,12 @@ pub fn State.decide(
   claim if succeeds { @continues(old self, viewer.user) }
   claim if succeeds {
     @has_book(viewer, innings, result) and @is_caught_up(viewer, innings, result)
+  }
+
+  // The first new event is the decision that the umpire made.
+  claim if succeeds and (old self).book(viewer, innings) returns earlier {
+    @history.row((viewer.match_id, innings, earlier.last_event + 1))?.event
+      == some(if approves { Event.approved(number) } else { Event.rejected(number) })
   }
 
   viewer.permit(:adjudicate)

@@ -36,6 +36,14 @@ pub spec fn ends_after(lines: [Line]) -> Ends {
   }
 }
 
+// The runs off the bat that these lines give the batter at this place in the order.
+pub spec fn runs_of(lines: [Line], place: Int) -> Int {
+  last = lines.last() else return 0
+  earlier = lines[..lines.size - 1]
+  runs_of(earlier, place)
+    + if ends_after(earlier).striker == place { last.delivery.runs } else { 0 }
+}
+
 // The overs in which a bowler bowled any of these lines, in order.
 pub spec fn overs_of(lines: [Line], bowler: Text) -> [Int] {
   claim every over in result { over <= over_after(lines) }

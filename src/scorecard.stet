@@ -6,7 +6,7 @@ import ./bowling { Bowler, Flag, Problem }
 import ./delivery { Delivery }
 import ./fixture { Allowance, Name, Players }
 import ./laws {
-  ends_after, has_problem, is_deserved, legal_balls_in, over_after, overs_of, wickets_in,
+  ends_after, has_problem, is_deserved, legal_balls_in, over_after, overs_of, runs_of, wickets_in,
 }
 
 // A delivery in the official book. Its id stays the same whatever is added or removed before it.
@@ -51,6 +51,9 @@ pub type Scorecard {
       and @order.get(ends_after(@counted[..at]).non_striker) == each.non_striker
       and each.ball == legal_balls_in(@counted[..at]) % 6 + 1
   }
+
+  // Each batter has just the runs that came off the bat while they were on strike.
+  claim every place, batter in @batting.batters { batter.runs == runs_of(@counted, place) }
 
   // The lines that are left out are just those after the last wicket.
   claim every at in 0..@counted.size { wickets_in(@counted[..at]) + 1 < @order.size }
