@@ -190,7 +190,8 @@ pub fn Book.apply(edit self, event: Event) {
       proposal = @proposals.swap_remove(number) else panic("only an open proposal is approved")
       proposal.change.apply_to(edit @lines, @last_event)
     }
-    :rejected(number) => _ = @proposals.swap_remove(number)
+    :rejected(number) =>
+      _ = @proposals.swap_remove(number) else panic("only an open proposal is rejected")
     :granted(grant) => {
       @allowances[grant.bowler] = grant.overs
       @grant_count += 1

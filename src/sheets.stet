@@ -84,7 +84,8 @@ pub fn State.originals(
       and @entries.row((viewer.match_id, innings, viewer.user, own.number)) is not none
   }
 
-  record = @history.get((viewer.match_id, innings, event_number)) else return (none, none)
+  record =
+    @history.get((viewer.match_id, innings, event_number)) else panic("the event is in the history")
   (first_number, second_number) = record.event.entries_used()
   Fixture { first_scorer, second_scorer, .. } = viewer.fixture
   first = @numbered(viewer.match_id, innings, first_scorer.id, first_number)
@@ -202,7 +203,7 @@ spec fn State.is_caught_up(self, viewer: Viewer, innings: Innings, current: Book
 }
 
 // Moves matching entries into the book, until a sheet runs out or a pair needs the umpire. Every
-// change to an innings ends with this.
+// change that could release an entry ends with this.
 fn State.book_matching_entries(
   edit self,
   viewer: Viewer,
