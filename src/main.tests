@@ -623,6 +623,28 @@ test "organizing the match doesn't show a scorer the other's entry" with scenari
   })
 }
 
+// Before you add a route to this list, give it a function in privacy.stet. If it can release
+// waiting entries, also claim `is_caught_up` of its change, as `State.set_allowance` does.
+test "no route under an innings is added without its proofs" with scenarios {
+  with_server(() => {
+    routes = scenarios.served_routes().filter_map(((method, path)) => {
+      "{method} …{try path.strip_prefix("/matches/:id/innings/:innings")}"
+    })
+
+    expect routes.sorted() == [
+      "GET …",
+      "GET …/desk",
+      "GET …/entries",
+      "GET …/history",
+      "POST …/allowances",
+      "POST …/corrections",
+      "POST …/corrections/:number/decision",
+      "POST …/rulings",
+      "PUT …/entries/:number",
+    ]
+  })
+}
+
 // `simulate(only: [], …)` runs many times, with the server's tasks in a different order.
 test "when both scorers enter at once, each delivery joins the book once" with scenarios {
   with_server(() => {
