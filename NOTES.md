@@ -2,9 +2,11 @@
 
 ## Open questions
 - **What if both scorers agree on a delivery that breaks a bowler's limit?** The spec says both that matching entries join the book and that nobody bowls two overs in a row. Here the delivery waits for the umpire, who can name another bowler, or let it stand with a flag.
-- **Whose over is it when a correction moves its boundaries?** Here each delivery keeps the bowler that was recorded, and any part of an over counts as an over, as in the Laws. So one correction can flag every later over.
+- **Whose over is it when a correction moves its boundaries?** Here each delivery keeps the bowler that was recorded, and any part of an over counts as an over, as in the Laws. So one correction can flag every later over. So can an over that really had five or seven legal deliveries, and each later over then waits for the umpire. The alternative is to let the umpire say where an over ended.
 - **When does an innings end?** The spec gives no length, target or result. Here each team has one innings, which takes deliveries until the team is all out, and no winner is named.
 - **What if an official has to leave?** Here officials can't be replaced, and the book can't go on without both scorers.
+- **Should entries be paired by their order alone?** Here they are, so a scorer who enters a dot ball twice has an entry waiting for the next delivery. If that's a dot ball too, it joins the book, and they see the other's entry before they meant to enter theirs. If it isn't, `awaits_umpire` tells them so. The alternative is for each entry to name its over and ball, which would catch most such slips.
+- **Who may join, and how much may they store?** Here anyone may, and nothing is ever deleted. One member's matches can take about 200 MB, and their entries far more, and once the store is full nobody can score. The alternatives are joining by invitation, a quota in bytes, or removing old matches.
 
 ## Rules that must always hold
 1. The batters' runs plus the extras always equal the team's total.
@@ -21,6 +23,7 @@
 - The scorers and the umpire are three different members, and the organizer may be one of them. Any member can be appointed without being asked. Accounts and matches can't be deleted.
 - A member's name can't have an @ after its first character, since nothing here can confirm an email address. An older account with such a name can sign in and organize, but can't be appointed.
 - The teams, their batting orders and who bats first are fixed when the match is set up. Either innings can be scored at any time.
+- Players' names are compared exactly, so "Wes" and "wes" would be two players, each with an allowance.
 - Deliveries join the book in order, so a difference holds up all that come after it. The scorers can go on entering meanwhile.
 - An entry can't be changed, even before it's compared. A slip is mended by a ruling or a correction.
 - The umpire can rule only when both scorers have an entry waiting. So a scorer who missed the last delivery has to say so, and a missed delivery always goes to the umpire.
