@@ -235,6 +235,11 @@ pub fn State.set_allowance(edit self, viewer: Viewer, innings: Innings, grant: G
     @is_caught_up(viewer, innings, built)
   }
 
+  // The first new event is the allowance that the organizer set.
+  claim if succeeds and (old self).book(viewer, innings) returns earlier {
+    @history.row((viewer.match_id, innings, earlier.last_event + 1))?.event == some(:granted(grant))
+  }
+
   viewer.permit(:organize)
   viewer.check_bowler(innings, grant.bowler)
 
