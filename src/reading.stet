@@ -82,15 +82,7 @@ fn view_of(team: Str, card: scorecard.Scorecard, awaits_umpire: Bool) -> BookVie
     and result.uncounted == card.uncounted
     and result.batters == card.batting.batters
 
-  // It has every flag that it should, and no other.
-  claim every flag in result.flags { card.deserves(flag) }
-  claim every line in card.uncounted {
-    any flag in result.flags { flag.problem is :after_all_out and flag.line == line.id }
-  }
-
-  claim every _, bowler in card.bowlers {
-    every flag in bowler.flags { result.flags.has(flag) }
-  }
+  claim card.has_flags(result.flags)
 
   side = card.batting
   is_all_out = side.is_all_out()

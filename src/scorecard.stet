@@ -94,6 +94,17 @@ pub spec fn Scorecard.deserves(self, flag: Flag) -> Bool {
     and is_deserved(flag, @counted, @order.size, bowler.allowance)
 }
 
+// Whether these are all the flags that the card should have, and no other.
+pub spec fn Scorecard.has_flags(self, flags: [Flag]) -> Bool {
+  (every flag in flags { @deserves(flag) })
+    and (every _, bowler in @bowlers {
+      every flag in bowler.flags { flags.has(flag) }
+    })
+    and every line in @uncounted {
+      any flag in flags { flag.problem is :after_all_out and flag.line == line.id }
+    }
+}
+
 // `allowances` has everyone in the fielding team.
 pub fn replay(batters: Players, allowances: Map<Text, Allowance>, lines: [Line]) -> Scorecard {
   // Every line is on the card, in order.
@@ -162,16 +173,7 @@ pub fn Scorecard.play(edit self, line: Line) {
 
 // All that the umpire should look at, in the order of the overs.
 pub fn Scorecard.flags(self) -> List<Flag> {
-  claim every _, bowler in @bowlers {
-    every flag in bowler.flags { result.has(flag) }
-  }
-
-  claim every line in @uncounted {
-    any flag in result { flag.problem is :after_all_out and flag.line == line.id }
-  }
-
-  // Nothing is flagged wrongly.
-  claim every flag in result { @deserves(flag) }
+  claim @has_flags(result)
 
   var flags = List<Flag>()
   for _, bowler in @bowlers { flags.extend(bowler.flags) }

@@ -60,6 +60,14 @@ fn show_desk(caller: SignedIn<Text>, request: Request, id: Str, innings: Innings
 }
 
 pub fn desk_for(state: State, user: Str, id: Str, innings: Innings) -> Desk {
+  // The umpire is told of every flag in the innings as it's stored.
+  claim if succeeds
+      and state.viewer(user, id) returns asker
+      and state.book(asker, innings) returns stored
+      and stored.scorecard() returns replayed {
+    replayed.has_flags(result.flags)
+  }
+
   viewer = state.viewer(user, id)
   current = state.book(viewer, innings)
   (first_waiting, second_waiting) = state.waiting_entries(viewer, innings, current)
@@ -146,6 +154,12 @@ pub data Decision is Json { approve: Bool }
 // All that's flagged once the innings has been replayed.
 data Decided is Json { flags: List<Flag> }
 
+fn Decided.new(replayed: Scorecard) -> Decided {
+  claim replayed.has_flags(result.flags)
+
+  Decided { flags: replayed.flags() }
+}
+
 fn decide(
   caller: SignedIn<Text>,
   request: Request,
@@ -172,5 +186,5 @@ pub fn decide_as(
 ) -> Response {
   viewer = state.viewer(user, id)
   decided = state.decide(viewer, innings, number, decision.approve, now)
-  http.json_of(200, Decided { flags: decided.scorecard().flags() })
+  http.json_of(200, Decided(decided.scorecard()))
 }
