@@ -6,7 +6,8 @@
 - **When does an innings end?** The spec gives no length, target or result. Here each team has one innings, which takes deliveries until the team is all out, and no winner is named.
 - **What if an official has to leave?** Here officials can't be replaced, and the book can't go on without both scorers.
 - **Should entries be paired by their order alone?** Here they are, so a scorer who enters a dot ball twice has an entry waiting for the next delivery. If that's a dot ball too, it joins the book, and they see the other's entry before they meant to enter theirs. If it isn't, `awaits_umpire` tells them so. The alternative is for each entry to name its over and ball, which would catch most such slips.
-- **Who may join, and how much may they store?** Here anyone may, and nothing is ever deleted. One member's matches can take about 200 MB, and their entries far more, and once the store is full nobody can score. The alternatives are joining by invitation, a quota in bytes, or removing old matches.
+- **Should a scorer see the other's corrections before they're decided?** Here the history shows each proposal and its reason at once, so a scorer who writes about a waiting entry there gives it away. The alternative is to show a reason only to its author and the umpire.
+- **Who may join, and how much may they store?** Here anyone may, and nothing is ever deleted. One member's matches can take about 200 MB, and their entries far more, and once the store is full nobody can score. A stranger can also fill someone's list of matches by appointing them. The alternatives are joining by invitation, a quota in bytes, or removing old matches.
 
 ## Rules that must always hold
 1. The batters' runs plus the extras always equal the team's total.
