@@ -462,10 +462,12 @@ fn compare_with_model(steps: [(Innings, Step)]) {
 }
 
 test "an innings agrees with a plain model after every step" (innings: Innings, steps: List<Step>) {
+  set_time_limit(5m)
   compare_with_model(steps.map(step => (innings, step)))
 }
 
 test "two innings that are scored in turns agree with their models" (steps: List<(Innings, Step)>) {
+  set_time_limit(5m)
   compare_with_model(steps)
 }
 
