@@ -2,8 +2,7 @@
 import json { Json }
 import ./delivery { Delivery }
 import ./fixture { Players }
-
-const balls_per_over = 6
+import ./recount { OverLength }
 
 pub data Batter is Json { name: Text, runs: Int = 0, balls: Int = 0, is_out: Bool = false }
 pub data Extras is Json { wides: Int = 0, no_balls: Int = 0, byes: Int = 0, leg_byes: Int = 0 }
@@ -15,7 +14,8 @@ pub type Batting {
   pub readonly striker: Size = 0,
   pub readonly non_striker: Size = 1,
   pub readonly wickets: Size = 0,
-  pub readonly legal_balls: Size = 0,
+  pub readonly finished_overs: Size = 0,
+  pub readonly balls_since: Size = 0,  // the legal deliveries since the last of those
   pub readonly extras: Extras = Extras {},
   pub readonly total: Int = 0,
 }
@@ -40,17 +40,16 @@ pub fn Batting.new(players: Players) -> Batting {
 pub fn Batting.is_all_out(self) -> Bool { @wickets + 1 >= @batters.size }
 
 // The over that the next delivery belongs to, counting from 1.
-pub fn Batting.over(self) -> Int { @legal_balls / balls_per_over + 1 }
+pub fn Batting.over(self) -> Int { @finished_overs + 1 }
 
-// Its place in that over, from 1 to 6.
-pub fn Batting.ball_in_over(self) -> Int { @legal_balls % balls_per_over + 1 }
+// Its place in that over, counting from 1.
+pub fn Batting.ball_in_over(self) -> Int { @balls_since + 1 }
 
 // The overs bowled so far, as in "3.2" for three overs and two legal deliveries.
-pub fn Batting.overs(self) -> Text {
-  "{@legal_balls / balls_per_over}.{@legal_balls % balls_per_over}"
-}
+pub fn Batting.overs(self) -> Text { "{@finished_overs}.{@balls_since}" }
 
-pub fn Batting.play(edit self, ball: Delivery) {
+// `over_length` is that of the over which this delivery belongs to.
+pub fn Batting.play(edit self, ball: Delivery, over_length: OverLength) {
   require not @is_all_out()
 
   // The total gains every run and a penalty, and only the striker gains the runs off the bat.
@@ -65,7 +64,14 @@ pub fn Batting.play(edit self, ball: Delivery) {
   claim every place, batter in @batters { batter.name == (old @batters)[place].name }
 
   // Only a legal delivery counts toward the over.
-  claim @legal_balls == old @legal_balls + if ball.illegal is none { 1 } else { 0 }
+  spec ends_over = ball.illegal is none and (old @balls_since) + 1 == over_length
+  claim @finished_overs == old @finished_overs + if ends_over { 1 } else { 0 }
+  claim @balls_since
+    == if ends_over {
+      0
+    } else {
+      old @balls_since + if ball.illegal is none { 1 } else { 0 }
+    }
 
   // The next in the order replaces whoever is out. The two swap once for each run, once if they
   // crossed, and once at the end of an over.
@@ -76,7 +82,7 @@ pub fn Batting.play(edit self, ball: Delivery) {
     + ball.byes
     + ball.leg_byes
     + (if ball.crossed { 1 } else { 0 })
-    + (if ball.illegal is none and (old @legal_balls) % 6 == 5 { 1 } else { 0 })
+    + (if ends_over { 1 } else { 0 })
   claim @striker == if swaps % 2 == 0 { facing } else { other }
   claim @non_striker == if swaps % 2 == 0 { other } else { facing }
   claim @wickets == old @wickets + if ball.out is none { 0 } else { 1 }
@@ -96,8 +102,12 @@ pub fn Batting.play(edit self, ball: Delivery) {
   if ball.runs_run() % 2 == 1 { swap(edit @striker, edit @non_striker) }
   if ball.crossed { swap(edit @striker, edit @non_striker) }
   if ball.is_legal() {
-    @legal_balls += 1
-    if @legal_balls % balls_per_over == 0 { swap(edit @striker, edit @non_striker) }
+    @balls_since += 1
+    if @balls_since == over_length {
+      @finished_overs += 1
+      @balls_since = 0
+      swap(edit @striker, edit @non_striker)
+    }
   }
 }
 

@@ -1,14 +1,14 @@
 const dot = Delivery { bowler: "Wes" }
 
-fn after(balls: [Delivery]) -> Batting {
+fn after(balls: [Delivery], over_length: OverLength = 6) -> Batting {
   var side = Batting(["Amy", "Bea", "Cat", "Dee"])
-  for ball in balls { side.play(ball) }
+  for ball in balls { side.play(ball, over_length) }
   side
 }
 
 // Who is on strike, and who is at the other end.
-fn ends(balls: [Delivery]) -> Text {
-  side = after(balls)
+fn ends(balls: [Delivery], over_length: OverLength = 6) -> Text {
+  side = after(balls, over_length)
   "{side.batters[side.striker].name} {side.batters[side.non_striker].name}"
 }
 
@@ -32,6 +32,14 @@ test "an over ends after six legal deliveries" {
   expect after(five + [wide, dot]).overs() == "1.0" and ends(five + [wide, dot]) == "Bea Amy"
   expect ends(five + [dot, wide]) == "Bea Amy"
   expect ends(five + [Delivery { ..dot, runs: 1 }]) == "Amy Bea"
+}
+
+test "an over of any length ends on its last legal delivery" (length: OverLength) {
+  all_but_one = List.filled(length - 1, dot) + [Delivery { ..dot, illegal: :wide }]
+  expect after(all_but_one, length).overs() == "0.{length - 1}"
+  expect ends(all_but_one, length) == "Amy Bea"
+  expect after(all_but_one + [dot], length).overs() == "1.0"
+  expect ends(all_but_one + [dot], length) == "Bea Amy"
 }
 
 test "extras go to the team, and to no batter" {

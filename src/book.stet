@@ -209,14 +209,14 @@ pub spec fn Book.is_shown_by(self, card: Scorecard) -> Bool {
 pub fn Book.scorecard(self) -> Scorecard {
   claim @is_shown_by(result)
 
-  scorecard.replay(@batters, @allowances, @lines)
+  scorecard.replay(@batters, @allowances, [], @lines)
 }
 
 // Whether this delivery would be flagged as the book's next line.
 pub spec fn Book.would_flag(self, ball: Delivery) -> Bool {
   allowance = @allowances.get(ball.bowler) else 0
   any problem: Problem {
-    has_problem(@lines, @batters.size, ball.bowler, allowance, problem)
+    has_problem(@lines, [], @batters.size, ball.bowler, allowance, problem)
   }
 }
 

@@ -1,6 +1,7 @@
-// The spec's rules of play, said slowly and plainly of a list of lines. Only claims use these, and
-// they call none of the code that they judge.
+// The spec's rules of play, said slowly and plainly of a list of lines and the umpire's recounts.
+// Only claims use these, and they call none of the code that they judge.
 import ./bowling { Flag, Problem }
+import ./recount { Recount }
 import ./scorecard { Line }
 
 pub spec fn wickets_in(lines: [Line]) -> Int { lines.count(line => line.delivery.out is not none) }
@@ -9,18 +10,44 @@ pub spec fn legal_balls_in(lines: [Line]) -> Int {
   lines.count(line => line.delivery.illegal is none)
 }
 
-// The over that the delivery after these lines belongs to, counting from 1.
-pub spec fn over_after(lines: [Line]) -> Int { legal_balls_in(lines) / 6 + 1 }
+// An over has as many legal deliveries as the umpire last said, or else six.
+pub spec fn length_of(over: Int, recounts: [Recount]) -> Int {
+  claim 1 <= result <= 9
+
+  last = recounts.last() else return 6
+  if last.over == over { last.balls } else { length_of(over, recounts[..recounts.size - 1]) }
+}
+
+// An over, and a ball in it. Both count from 1.
+pub spec data Position { over: Int, ball: Int }
+
+// Where the delivery after these lines belongs. An over ends on its last legal delivery.
+pub spec fn position_after(lines: [Line], recounts: [Recount]) -> Position {
+  claim result.over >= 1 and 1 <= result.ball <= length_of(result.over, recounts)
+
+  last = lines.last() else return Position { over: 1, ball: 1 }
+  was = position_after(lines[..lines.size - 1], recounts)
+  if last.delivery.illegal is not none { return was }
+  if was.ball == length_of(was.over, recounts) {
+    Position { over: was.over + 1, ball: 1 }
+  } else {
+    Position { over: was.over, ball: was.ball + 1 }
+  }
+}
+
+pub spec fn over_after(lines: [Line], recounts: [Recount]) -> Int {
+  position_after(lines, recounts).over
+}
 
 // Places in the batting order, counting from 0.
 pub spec data Ends { striker: Int, non_striker: Int }
 
 // Who is at each end after these lines. The next in the order replaces whoever is out. The two swap
 // once for each run, once if they crossed, and once at the end of an over.
-pub spec fn ends_after(lines: [Line]) -> Ends {
+pub spec fn ends_after(lines: [Line], recounts: [Recount]) -> Ends {
   last = lines.last() else return Ends { striker: 0, non_striker: 1 }
   (earlier, ball) = (lines[..lines.size - 1], last.delivery)
-  was = ends_after(earlier)
+  was = ends_after(earlier, recounts)
   newcomer = wickets_in(earlier) + 2
   facing = if ball.out == some(:striker) { newcomer } else { was.striker }
   other = if ball.out == some(:non_striker) { newcomer } else { was.non_striker }
@@ -28,7 +55,7 @@ pub spec fn ends_after(lines: [Line]) -> Ends {
     + ball.byes
     + ball.leg_byes
     + (if ball.crossed { 1 } else { 0 })
-    + (if ball.illegal is none and legal_balls_in(earlier) % 6 == 5 { 1 } else { 0 })
+    + (if over_after(lines, recounts) != over_after(earlier, recounts) { 1 } else { 0 })
   if swaps % 2 == 0 {
     Ends { striker: facing, non_striker: other }
   } else {
@@ -37,20 +64,20 @@ pub spec fn ends_after(lines: [Line]) -> Ends {
 }
 
 // The runs off the bat that these lines give the batter at this place in the order.
-pub spec fn runs_of(lines: [Line], place: Int) -> Int {
+pub spec fn runs_of(lines: [Line], recounts: [Recount], place: Int) -> Int {
   last = lines.last() else return 0
   earlier = lines[..lines.size - 1]
-  runs_of(earlier, place)
-    + if ends_after(earlier).striker == place { last.delivery.runs } else { 0 }
+  runs_of(earlier, recounts, place)
+    + if ends_after(earlier, recounts).striker == place { last.delivery.runs } else { 0 }
 }
 
 // The overs in which a bowler bowled any of these lines, in order.
-pub spec fn overs_of(lines: [Line], bowler: Text) -> [Int] {
-  claim every over in result { over <= over_after(lines) }
+pub spec fn overs_of(lines: [Line], recounts: [Recount], bowler: Text) -> [Int] {
+  claim every over in result { over <= over_after(lines, recounts) }
 
   last = lines.last() else return []
   earlier = lines[..lines.size - 1]
-  (overs, over) = (overs_of(earlier, bowler), over_after(earlier))
+  (overs, over) = (overs_of(earlier, recounts, bowler), over_after(earlier, recounts))
   if last.delivery.bowler == bowler and not overs.has(over) { overs + [over] } else { overs }
 }
 
@@ -67,22 +94,29 @@ pub spec fn breaks_limit(overs: [Int], allowance: Int, over: Int, problem: Probl
 // Whether a delivery by this bowler, straight after these lines, has that problem.
 pub spec fn has_problem(
   lines: [Line],
+  recounts: [Recount],
   team_size: Int,
   bowler: Text,
   allowance: Int,
   problem: Problem,
 ) -> Bool {
   if wickets_in(lines) + 1 >= team_size { return problem is :after_all_out }
-  breaks_limit(overs_of(lines, bowler), allowance, over_after(lines), problem)
+  breaks_limit(overs_of(lines, recounts, bowler), allowance, over_after(lines, recounts), problem)
 }
 
 // Whether the flag is on one of these lines, names its bowler and over, and is for a problem that
 // the line really has.
-pub spec fn is_deserved(flag: Flag, lines: [Line], team_size: Int, allowance: Int) -> Bool {
+pub spec fn is_deserved(
+  flag: Flag,
+  lines: [Line],
+  recounts: [Recount],
+  team_size: Int,
+  allowance: Int,
+) -> Bool {
   any at, line in lines {
     flag.line == line.id
       and flag.bowler == line.delivery.bowler
-      and flag.over == over_after(lines[..at])
-      and has_problem(lines[..at], team_size, flag.bowler, allowance, flag.problem)
+      and flag.over == over_after(lines[..at], recounts)
+      and has_problem(lines[..at], recounts, team_size, flag.bowler, allowance, flag.problem)
   }
 }

@@ -67,7 +67,7 @@ fn view_of(team: Str, card: scorecard.Scorecard, awaits_umpire: Bool) -> BookVie
 
   // It names the batters whom the rules put at the two ends, until the side is all out.
   spec is_over = wickets_in(card.counted) + 1 >= card.order.size
-  spec ends = ends_after(card.counted)
+  spec ends = ends_after(card.counted, card.recounts)
   claim result.is_all_out == is_over and result.wickets == wickets_in(card.counted)
   claim if is_over {
     result.striker is none and result.non_striker is none

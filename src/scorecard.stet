@@ -1,13 +1,14 @@
-// Replays an innings from its first delivery. Nothing here is stored, so after a correction the
-// strike, the overs and the flags can't be out of date.
+// Replays an innings from its first delivery. Nothing here is stored, so after a correction or a
+// recount the strike, the overs and the flags can't be out of date.
 import json { Json }
 import ./batting { Batting }
 import ./bowling { Bowler, Flag, Problem }
 import ./delivery { Delivery }
 import ./fixture { Allowance, Name, Players }
 import ./laws {
-  ends_after, has_problem, is_deserved, legal_balls_in, over_after, overs_of, runs_of, wickets_in,
+  ends_after, has_problem, is_deserved, over_after, overs_of, position_after, runs_of, wickets_in,
 }
+import ./recount { over_length, Recount }
 
 // A delivery in the official book. Its id stays the same whatever is added or removed before it.
 pub data Line is Json { id: Int, delivery: Delivery }
@@ -26,6 +27,7 @@ pub data Played is Json {
 pub type Scorecard {
   pub readonly batting: Batting,
   pub readonly bowlers: Map<Text, Bowler>,
+  pub readonly recounts: List<Recount>,
   pub readonly played: List<Played> = [],
 
   // Lines that come after the last wicket, as when a correction adds an earlier one.
@@ -41,19 +43,19 @@ pub type Scorecard {
   claim @batting.batters.size == @order.size
     and every place, batter in @batting.batters { batter.name == @order[place] }
   claim @batting.wickets == wickets_in(@counted)
-    and @batting.legal_balls == legal_balls_in(@counted)
 
   // The batters who are in, and the names on each delivery, are those that the rules put there.
-  claim @batting.striker == ends_after(@counted).striker
-    and @batting.non_striker == ends_after(@counted).non_striker
+  claim @batting.striker == ends_after(@counted, @recounts).striker
+    and @batting.non_striker == ends_after(@counted, @recounts).non_striker
   claim every at, each in @played {
-    @order.get(ends_after(@counted[..at]).striker) == each.striker
-      and @order.get(ends_after(@counted[..at]).non_striker) == each.non_striker
-      and each.ball == legal_balls_in(@counted[..at]) % 6 + 1
+    @order.get(ends_after(@counted[..at], @recounts).striker) == each.striker
+      and @order.get(ends_after(@counted[..at], @recounts).non_striker) == each.non_striker
   }
 
   // Each batter has just the runs that came off the bat while they were on strike.
-  claim every place, batter in @batting.batters { batter.runs == runs_of(@counted, place) }
+  claim every place, batter in @batting.batters {
+    batter.runs == runs_of(@counted, @recounts, place)
+  }
 
   // The lines that are left out are just those after the last wicket.
   claim every at in 0..@counted.size { wickets_in(@counted[..at]) + 1 < @order.size }
@@ -62,12 +64,12 @@ pub type Scorecard {
   // The total is exactly what was scored off the deliveries that count.
   claim @batting.total == @played.sum(each => each.delivery.total())
 
-  // Only the legal ones count toward an over.
-  claim @batting.legal_balls == @played.count(each => each.delivery.illegal is none)
-
-  // A delivery's over follows from how many legal ones came before it.
+  // The over and the ball, now and on each delivery, follow from the legal ones that came before.
+  claim @batting.finished_overs + 1 == over_after(@counted, @recounts)
+    and @batting.balls_since + 1 == position_after(@counted, @recounts).ball
   claim every at, each in @played {
-    each.over == @played[..at].count(earlier => earlier.delivery.illegal is none) / 6 + 1
+    each.over == over_after(@counted[..at], @recounts)
+      and each.ball == position_after(@counted[..at], @recounts).ball
   }
 
   // Each of them is counted toward its bowler's limits.
@@ -76,10 +78,10 @@ pub type Scorecard {
   }
 
   // No bowler is charged with any other over, or flagged for a limit that they didn't break.
-  claim every name, bowler in @bowlers { bowler.overs == overs_of(@counted, name) }
+  claim every name, bowler in @bowlers { bowler.overs == overs_of(@counted, @recounts, name) }
   claim every name, bowler in @bowlers {
     every flag in bowler.flags {
-      flag.bowler == name and is_deserved(flag, @counted, @order.size, bowler.allowance)
+      flag.bowler == name and is_deserved(flag, @counted, @recounts, @order.size, bowler.allowance)
     }
   }
 
@@ -91,7 +93,7 @@ pub spec fn Scorecard.deserves(self, flag: Flag) -> Bool {
   }
 
   @bowlers.get(flag.bowler) is some(bowler)
-    and is_deserved(flag, @counted, @order.size, bowler.allowance)
+    and is_deserved(flag, @counted, @recounts, @order.size, bowler.allowance)
 }
 
 // Whether these are all the flags that the card should have, and no other.
@@ -106,7 +108,12 @@ pub spec fn Scorecard.has_flags(self, flags: [Flag]) -> Bool {
 }
 
 // `allowances` has everyone in the fielding team.
-pub fn replay(batters: Players, allowances: Map<Text, Allowance>, lines: [Line]) -> Scorecard {
+pub fn replay(
+  batters: Players,
+  allowances: Map<Text, Allowance>,
+  recounts: [Recount],
+  lines: [Line],
+) -> Scorecard {
   // Every line is on the card, in order.
   claim result.counted + result.uncounted == lines and result.order == batters
   claim result.played.size + result.uncounted.size == lines.size
@@ -114,14 +121,17 @@ pub fn replay(batters: Players, allowances: Map<Text, Allowance>, lines: [Line])
     each.line == lines[at].id and each.delivery == lines[at].delivery
   }
 
+  claim result.recounts == recounts
+
   // Each bowler is held to the allowance that they were given.
   claim every name: Text { result.bowlers.get(name)?.allowance == allowances.get(name) }
 
   var bowlers = Map<Text, Bowler>()
   for name, allowance in allowances { bowlers[name] = Bowler(allowance) }
-  var card = Scorecard { batting: Batting(batters), bowlers, order: proof_only(batters) }
+  var card = Scorecard { batting: Batting(batters), bowlers, recounts, order: proof_only(batters) }
   for done, line in lines {
     invariant card.counted + card.uncounted == lines[..done] and card.order == batters
+    invariant card.recounts == recounts
     invariant every name: Text { card.bowlers.get(name)?.allowance == allowances.get(name) }
 
     card.play(line)
@@ -135,11 +145,11 @@ pub fn Scorecard.problems_with(self, ball: Delivery) -> List<Problem> {
   spec allowance = @bowlers.get(ball.bowler)?.allowance else 0
   claim every problem: Problem {
     result.has(problem)
-      == has_problem(@counted + @uncounted, @order.size, ball.bowler, allowance, problem)
+      == has_problem(@counted + @uncounted, @recounts, @order.size, ball.bowler, allowance, problem)
   }
 
   claim every problem in result {
-    has_problem(@counted + @uncounted, @order.size, ball.bowler, allowance, problem)
+    has_problem(@counted + @uncounted, @recounts, @order.size, ball.bowler, allowance, problem)
   }
 
   if @batting.is_all_out() { return [:after_all_out] }
@@ -149,6 +159,7 @@ pub fn Scorecard.problems_with(self, ball: Delivery) -> List<Problem> {
 
 pub fn Scorecard.play(edit self, line: Line) {
   claim @counted + @uncounted == old @counted + old @uncounted + [line] and @order == old @order
+  claim @recounts == old @recounts
   claim every name: Text {
     @bowlers.get(name)?.allowance == (old @bowlers).get(name)?.allowance
   }
@@ -168,7 +179,7 @@ pub fn Scorecard.play(edit self, line: Line) {
 
   edit bowler = @bowlers.get(line.delivery.bowler) else panic("a bowler is in the fielding team")
   bowler.bowl(line.id, over, line.delivery)
-  @batting.play(line.delivery)
+  @batting.play(line.delivery, over_length(@recounts, over))
 }
 
 // All that the umpire should look at, in the order of the overs.

@@ -1,14 +1,17 @@
 fn dots(bowler: Text, count: Size = 6) -> List<Delivery> { List.filled(count, Delivery { bowler }) }
 
 // Each bowler may bowl two overs. The lines are numbered from 1.
-fn card_of(balls: [Delivery]) -> Scorecard {
+fn card_of(balls: [Delivery], recounts: [Recount] = []) -> Scorecard {
   allowances = Map<Text, Allowance>.of_pairs([("Wes", 2), ("Xan", 2), ("Yul", 2)])
   lines = List.filled_by(balls.size, at => Line { id: at + 1, delivery: balls[at] })
-  replay(["Amy", "Bea", "Cat"], allowances, lines)
+  replay(["Amy", "Bea", "Cat"], allowances, recounts, lines)
 }
 
-fn flags_of(balls: [Delivery]) -> Text {
-  card_of(balls).flags().map(flag => "{flag.bowler} {flag.problem.name} {flag.line}").join(", ")
+fn flags_of(balls: [Delivery], recounts: [Recount] = []) -> Text {
+  card_of(balls, recounts)
+    .flags()
+    .map(flag => "{flag.bowler} {flag.problem.name} {flag.line}")
+    .join(", ")
 }
 
 test "bowlers who take turns within their allowance aren't flagged" {
@@ -45,4 +48,27 @@ test "a delivery after the last wicket is flagged, and doesn't count" {
   wicket = Delivery { bowler: "Wes", out: :striker }
   balls = [wicket, wicket, Delivery { bowler: "Wes", runs: 4 }]
   expect flags_of(balls) == "Wes after_all_out 3" and card_of(balls).batting.total == 0
+}
+
+test "a recount puts every later over back with its bowler" {
+  length: recount.OverLength = each(1, 5, 7, 9)
+  balls = dots("Wes", length) + dots("Xan") + dots("Wes") + dots("Xan")
+  recounts = [Recount { over: 1, balls: length }]
+  expect flags_of(balls) != "" and flags_of(balls, recounts) == ""
+
+  card = card_of(balls, recounts)
+  expect card.batting.overs() == "4.0"
+  expect card.bowlers.get("Wes") is some(wes) and wes.overs == [1, 3]
+}
+
+test "the latest count for an over stands, whatever order the overs are counted in" {
+  recounts = [
+    Recount { over: 3, balls: 9 },
+    Recount { over: 2, balls: 1 },
+    Recount { over: 3, balls: 1 },
+    Recount { over: 1, balls: 2 },
+    Recount { over: 2, balls: 6 },
+  ]
+  expect card_of(dots("Wes", 10), recounts).played.map(it => "{it.over}.{it.ball}").join(" ")
+    == "1.1 1.2 2.1 2.2 2.3 2.4 2.5 2.6 3.1 4.1"
 }
