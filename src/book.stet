@@ -6,6 +6,7 @@ import ./correction { Change, corrected }
 import ./delivery { Delivery }
 import ./fixture { Allowance, Fixture, Innings, Name, Person, Players }
 import ./laws { has_problem }
+import ./recount { Recount }
 import ./scorecard { Line, Scorecard }
 
 // An entry from each scorer's sheet, by its number, and the delivery that both recorded.
@@ -30,13 +31,14 @@ pub type Event =
   | approved(Int)
   | rejected(Int)
   | granted(Grant)
+  | recounted(Recount)
 
 // The numbers of the first and the second scorer's entries that it uses up.
 pub fn Event.entries_used(self) -> (Int?, Int?) {
   match self {
     :agreed(agreement) => (agreement.first, agreement.second)
     :ruled(ruling) => (ruling.first, ruling.second)
-    :proposed(_) | :approved(_) | :rejected(_) | :granted(_) => (none, none)
+    :proposed(_) | :approved(_) | :rejected(_) | :granted(_) | :recounted(_) => (none, none)
   }
 }
 
@@ -44,6 +46,9 @@ pub type Book {
   pub readonly batters: Players,
   pub readonly allowances: Map<Text, Allowance>,
   pub readonly grant_count: Int = 0,
+
+  // All of the umpire's recounts, oldest first.
+  pub readonly recounts: List<Recount> = [],
 
   // A line's id is the number of the event that added it.
   pub readonly lines: List<Line> = [],
@@ -64,8 +69,9 @@ pub type Book {
 }
   claim @last_event == @events.size
 
-  // The lines are just what the history says, however the book was reached.
+  // The lines and the recounts are just what the history says, however the book was reached.
   claim @lines == lines_after(@events)
+  claim @recounts == recounts_in(@events)
 
   // An open correction says what was proposed.
   claim every number, proposal in @proposals {
@@ -86,8 +92,15 @@ pub spec fn lines_after(events: [Event]) -> [Line] {
       some(:proposed(proposal)) => corrected(lines, proposal.change, id)
       else => lines
     }
-    :ruled(_) | :proposed(_) | :rejected(_) | :granted(_) => lines
+    :ruled(_) | :proposed(_) | :rejected(_) | :granted(_) | :recounted(_) => lines
   }
+}
+
+// The recounts in this history, oldest first. No other event adds one, or takes one back.
+pub spec fn recounts_in(events: [Event]) -> [Recount] {
+  last = events.last() else return []
+  earlier = recounts_in(events[..events.size - 1])
+  if last is :recounted(count) { earlier + [count] } else { earlier }
 }
 
 // A bowler's allowance in a book with this history, where `usual` is what they started with.
@@ -128,10 +141,11 @@ pub fn Book.apply(edit self, event: Event) {
     @lines == old @lines + [Line { id: @last_event, delivery: agreement.delivery }]
   }
 
-  // A proposal, a rejection, an allowance or a discarded entry leaves the lines alone.
+  // A proposal, a rejection, an allowance, a recount or a discarded entry leaves the lines alone.
   claim if event is :proposed(_)
       | :rejected(_)
       | :granted(_)
+      | :recounted(_)
       | :ruled(Ruling { delivery: none, .. }) {
     @lines == old @lines
   }
@@ -196,27 +210,29 @@ pub fn Book.apply(edit self, event: Event) {
       @allowances[grant.bowler] = grant.overs
       @grant_count += 1
     }
+    :recounted(count) => @recounts.push(count)
   }
 }
 
-// Whether the card is a replay of this book's lines, with its batters and its allowances.
+// Whether the card is a replay of this book's lines, with its batters, recounts and allowances.
 pub spec fn Book.is_shown_by(self, card: Scorecard) -> Bool {
   card.counted + card.uncounted == @lines
     and card.order == @batters
+    and card.recounts == @recounts
     and every name: Name { card.bowlers.get(name)?.allowance == @allowances.get(name) }
 }
 
 pub fn Book.scorecard(self) -> Scorecard {
   claim @is_shown_by(result)
 
-  scorecard.replay(@batters, @allowances, [], @lines)
+  scorecard.replay(@batters, @allowances, @recounts, @lines)
 }
 
 // Whether this delivery would be flagged as the book's next line.
 pub spec fn Book.would_flag(self, ball: Delivery) -> Bool {
   allowance = @allowances.get(ball.bowler) else 0
   any problem: Problem {
-    has_problem(@lines, [], @batters.size, ball.bowler, allowance, problem)
+    has_problem(@lines, @recounts, @batters.size, ball.bowler, allowance, problem)
   }
 }
 

@@ -3,6 +3,7 @@ part of state
 
 const max_proposals = 500  // by one official, in one innings
 const max_grants = 500     // in one innings
+const max_recounts = 500   // in one innings
 
 pub data Record { event: Event, at: Moment }
 
@@ -96,6 +97,7 @@ fn State.record(
   claim if event is :agreed(Agreement { delivery, .. }) {
     current.lines == old current.lines + [Line { id: current.last_event, delivery }]
       and current.batters == old current.batters
+      and current.recounts == old current.recounts
       and every name: Name {
         current.allowances.get(name) == (old current).allowances.get(name)
       }
@@ -250,4 +252,41 @@ pub fn State.set_allowance(edit self, viewer: Viewer, innings: Innings, grant: G
 
   @record(viewer, innings, edit current, :granted(grant), now)
   @book_matching_entries(viewer, innings, edit current, now)
+}
+
+// Says how many legal deliveries an over has, and returns the book as that leaves it.
+pub fn State.recount_over(
+  edit self,
+  viewer: Viewer,
+  innings: Innings,
+  count: Recount,
+  now: Moment,
+) -> Book {
+  proved require @admits(viewer)
+  claim if succeeds { @continues(old self, viewer.user) }
+  claim if succeeds {
+    @has_book(viewer, innings, result) and @is_caught_up(viewer, innings, result)
+  }
+
+  // The first new event is the count that the umpire gave.
+  claim if succeeds and (old self).book(viewer, innings) returns earlier {
+    @history.row((viewer.match_id, innings, earlier.last_event + 1))?.event
+      == some(:recounted(count))
+  }
+
+  viewer.permit(:adjudicate)
+
+  var current = @book(viewer, innings)
+  reached = current.scorecard().batting.over()
+  if count.over > reached {
+    fail error.conflict("the book has only reached over {reached}", "over_not_reached")
+  }
+
+  if current.recounts.size >= max_recounts {
+    fail error.conflict("this innings' overs have been recounted too often", "too_many_recounts")
+  }
+
+  @record(viewer, innings, edit current, :recounted(count), now)
+  @book_matching_entries(viewer, innings, edit current, now)
+  current
 }

@@ -444,6 +444,131 @@ test "a correction can put a bowler over their allowance" with scenarios {
   })
 }
 
+fn count(over: Int, balls: Int) -> Text {
+  json.object().put("over", over).put("balls", balls).finish()
+}
+
+fn Game.recount(self, over: Int, balls: Int) -> Reply {
+  @umpire.post(@at("overs"), count(over, balls))
+}
+
+// Wes bowled five, so Xan's first delivery ends the first over, and his second is held.
+fn short_over_game() -> Game {
+  game = start_game()
+  game.both_enter(dots("Wes", 5) + [ball(4, "Xan"), ball(0, "Xan")])
+  game
+}
+
+test "a five-ball over moves the strike, and releases the entries that it held" with scenarios {
+  with_server(() => {
+    game = short_over_game()
+    expect game.score() == "4/0 (1.0) Bea" and game.book().int_at("batters.0.runs") == 4
+    expect game.book().json_at("awaits_umpire") == "true"
+    sheet = game.first.get(game.at("entries")).json_at("entries")
+
+    reply = game.recount(1, 5)
+    expect reply.status() == 200 and reply.body == `{"flags":[]}`
+    book = game.book()
+    expect game.score() == "4/0 (1.2) Bea" and book.int_at("batters.1.runs") == 4
+    expect book.int_at("bowlers.0.overs_used") == 1 and book.int_at("bowlers.1.overs_used") == 1
+    expect book.json_at("awaits_umpire") == "false"
+    expect game.first.get(game.at("entries")).json_at("entries") == sheet
+  })
+}
+
+test "a count of six undoes a recount, and both outlast a restart" with scenarios {
+  with_server(() => {
+    game = short_over_game()
+    expect game.recount(1, 5).status() == 200
+    flags = `[{"problem":"two_in_a_row","line":8,"bowler":"Xan","over":2}]`
+    expect game.recount(1, 6).json_at("flags") == flags
+    if each(false, true) {
+      scenarios.kill()
+      scenarios.start([])
+    }
+
+    (book, shown) = (game.book(), game.first.get(game.at("history")))
+    expect book.text_at("overs") == "1.1" and book.int_at("batters.0.runs") == 4
+    expect book.int_at("bowlers.1.overs_used") == 2 and book.json_at("flags") == flags
+    expect shown.json_at("history.6.event") == `{"type":"recounted","over":1,"balls":5}`
+    expect shown.json_at("history.8.event") == `{"type":"recounted","over":1,"balls":6}`
+  })
+}
+
+test "a finished over can be given a seventh ball" with scenarios {
+  with_server(() => {
+    game = start_game()
+    game.both_enter(dots("Wes"))
+    expect game.score() == "0/0 (1.0) Bea"
+    expect game.recount(1, 7).status() == 200 and game.score() == "0/0 (0.6) Amy"
+
+    game.both_enter([ball(1)])
+    book = game.book()
+    expect book.int_at("deliveries.6.over") == 1 and book.int_at("deliveries.6.ball") == 7
+    expect game.score() == "1/0 (1.0) Amy"
+    expect book.int_at("bowlers.0.legal_balls") == 7 and book.json_at("flags") == "[]"
+  })
+}
+
+test "a count stays with its over's number, whatever is corrected later" with scenarios {
+  with_server(() => {
+    game = start_game()
+    game.both_enter(dots("Wes") + dots("Xan"))
+    expect game.correct("replace", 2, wide).json_at("flags")
+      == `[{"problem":"two_in_a_row","line":8,"bowler":"Xan","over":2}]`
+    expect game.score() == "1/0 (1.5) Bea"
+    expect game.recount(1, 5).json_at("flags") == "[]" and game.score() == "1/0 (2.0) Amy"
+
+    wes = `{"problem":"two_in_a_row","line":6,"bowler":"Wes","over":2}`
+    xan = `{"problem":"two_in_a_row","line":12,"bowler":"Xan","over":3}`
+    expect game.correct("replace", 2, ball(0)).json_at("flags") == "[{wes},{xan}]"
+    expect game.score() == "0/0 (2.1) Amy"
+  })
+}
+
+test "a recount needs the umpire, an over that's been reached, and 1 to 9 balls" with scenarios {
+  with_server(() => {
+    game = start_game()
+    for over in [2, Int.max_value()] {
+      expect refusal(game.recount(over, 5)) == "409 over_not_reached"
+    }
+
+    for bad in [count(0, 5), count(1, 0), count(1, 10), `{"over":1}`, `{"over":1,"balls":5.5}`] {
+      expect game.umpire.post(game.at("overs"), bad).status() == 400
+    }
+
+    for other in [game.first, game.second, game.organizer] {
+      expect refusal(other.post(game.at("overs"), count(1, 5))) == "403 not_allowed"
+    }
+
+    expect sign_up("stranger").post(game.at("overs"), count(1, 5)).status() == 404
+    expect game.umpire.get(game.at("history")).int_at("history.size") == 0
+    expect game.recount(1, 5).status() == 200
+
+    // The second over is reached as soon as the first has had its five.
+    game.both_enter(dots("Wes", 4))
+    expect refusal(game.recount(2, 9)) == "409 over_not_reached"
+    game.both_enter(dots("Wes", 1))
+    expect game.recount(2, 9).status() == 200
+  })
+}
+
+test "a recount leaves the other innings' overs at six" with scenarios {
+  with_server(() => {
+    game = start_game()
+    expect game.recount(1, 5).status() == 200
+    second = "{game.path}/innings/2"
+    for at, overs in ["0.1", "0.2", "0.3", "0.4", "0.5", "1.0"] {
+      for scorer in [game.first, game.second] {
+        entered = scorer.put("{second}/entries/{at + 1}", `{"delivery":{"bowler":"Amy"}}`)
+        expect entered.status() == 201
+      }
+
+      expect game.first.get(second).text_at("overs") == overs
+    }
+  })
+}
+
 test "the second innings has its own sheets, book, corrections and allowances" with scenarios {
   with_server(() => {
     game = start_game()
@@ -639,6 +764,7 @@ test "no route under an innings is added without its proofs" with scenarios {
       "POST …/allowances",
       "POST …/corrections",
       "POST …/corrections/:number/decision",
+      "POST …/overs",
       "POST …/rulings",
       "PUT …/entries/:number",
     ]
@@ -680,6 +806,19 @@ test "when two rulings or two approvals race, only one of each succeeds" with sc
   })
 }
 
+test "a recount that races with both scorers still releases their entries, once" with scenarios {
+  with_server(() => {
+    game = short_over_game()
+    scorers = [game.first, game.second]
+    statuses = simulate(only: [], () => tasks.map_index(3, who => {
+      if who == 2 { return game.recount(1, 5).status() }
+      game.enter(scorers[who], 8, ball(1, "Xan")).status()
+    }))
+
+    expect statuses == [201, 201, 200] and game.score() == "5/0 (1.3) Amy"
+  })
+}
+
 // This runs many times, with a crash, a power loss, a full disk or a failed sync at each write.
 test "whatever fails, an acknowledged entry is kept and a retry doesn't count it twice"
     with scenarios {
@@ -702,7 +841,7 @@ test "whatever fails, an acknowledged entry is kept and a retry doesn't count it
   })
 }
 
-test "rulings, corrections and allowances outlast a power failure" with scenarios {
+test "rulings, corrections, allowances and recounts outlast a power failure" with scenarios {
   with_server(() => {
     game = busy_game("club")
     pages = ["{game.path}/innings/1", game.at("desk"), game.at("history")]
@@ -780,6 +919,7 @@ fn busy_game(club: Str) -> Game {
   _ = game.correct("replace", 1, wide)
   expect game.propose("insert_before", 2, run_out).status() == 201
   expect game.allow("Wes", 1).status() == 204
+  expect game.recount(1, 5).status() == 200
   game
 }
 

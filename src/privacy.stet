@@ -148,6 +148,16 @@ pub fn granting_hides_entries(trial: Trial, grant: Grant, now: Moment) -> ProofO
   )
 }
 
+pub fn recounting_hides_entries(trial: Trial, count: Recount, now: Moment) -> ProofOnly<Bool>
+    fails nothing {
+  proved require trial.hides_difference()
+  claim result
+
+  trial.writes_alike(
+    state => umpiring.recount_over_as(edit state, trial.user, trial.id, trial.innings, count, now)
+  )
+}
+
 // Whether two states differ only in entries that this user may not see. The umpire may see them
 // all. Anyone else may see their own, and those that the book has used, but a scorer only if it
 // used one of their own with it.

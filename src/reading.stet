@@ -9,6 +9,7 @@ import ./correction { Change }
 import ./delivery { Delivery }
 import ./fixture { Innings }
 import ./laws { ends_after, wickets_in }
+import ./recount { Recount }
 import ./scorecard { Line, Played }
 import ./state { database, Numbered, State }
 
@@ -121,6 +122,7 @@ type EventView =
   | approved(Decided)
   | rejected(Decided)
   | granted(Grant)
+  | recounted(Recount)
 
 EventView is Json { tag = :member("type") }
 
@@ -136,6 +138,7 @@ fn event_view(event: Event, first: Numbered?, second: Numbered?) -> EventView {
     :approved(number) => :approved(Decided { correction: number })
     :rejected(number) => :rejected(Decided { correction: number })
     :granted(grant) => :granted(grant)
+    :recounted(count) => :recounted(count)
   }
 }
 

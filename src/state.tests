@@ -262,6 +262,20 @@ test "an innings' allowances can be set 500 times" {
   }
 }
 
+test "only the umpire can recount an over" {
+  user = each("umpire", "first", "organizer")
+  recounted = Event.recounted(Recount { over: 1, balls: 5 })
+  expect is_allowed(user, state => add_event(edit state, recounted)) == (user == "umpire")
+}
+
+test "each innings can have 500 recounts" {
+  var state = sample_state()
+  (umpire, count) = (state.umpire(), Recount { over: 1, balls: 6 })
+  for _ in 0..500 { _ = state.recount_over(umpire, 1, count, Moment.epoch()) }
+  expect state.recount_over(umpire, 1, count, Moment.epoch()) fails error.Error { status: 409, .. }
+  expect state.recount_over(umpire, 2, count, Moment.epoch()).recounts == [count]
+}
+
 // Few values, so that entries often match and bowlers often reach their limits.
 type Few = Int where 0 <= it <= 3
 type Fielder = Int where 0 <= it <= 2

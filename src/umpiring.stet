@@ -1,5 +1,5 @@
-// The routes by which the umpire sees what needs a decision, settles differences and decides
-// corrections, and the one by which any official proposes a correction.
+// The routes by which the umpire sees what needs a decision, settles differences, decides
+// corrections and recounts overs, and the one by which any official proposes a correction.
 import json { Json }
 import server/http { Created, Request, Response, SignedIn }
 import server/verbs { Verbs }
@@ -8,6 +8,7 @@ import ./correction { Change }
 import ./bowling { Flag, Problem }
 import ./delivery { Delivery }
 import ./fixture { Innings }
+import ./recount { Recount }
 import ./scorecard { Scorecard }
 import ./state { database, Numbered, State }
 
@@ -16,6 +17,7 @@ pub fn add_routes(edit router: http.Router<Text>) {
   router.write("POST /matches/:id/innings/:innings/rulings", settle)
   router.write("POST /matches/:id/innings/:innings/corrections", propose)
   router.write("POST /matches/:id/innings/:innings/corrections/:number/decision", decide)
+  router.write("POST /matches/:id/innings/:innings/overs", recount_over)
 }
 
 // The pair of entries that's holding up the book. `problems` says why, if they match.
@@ -152,12 +154,12 @@ pub fn propose_as(
 pub data Decision is Json { approve: Bool }
 
 // All that's flagged once the innings has been replayed.
-data Decided is Json { flags: List<Flag> }
+data Flagged is Json { flags: List<Flag> }
 
-fn Decided.new(replayed: Scorecard) -> Decided {
+fn Flagged.new(replayed: Scorecard) -> Flagged {
   claim replayed.has_flags(result.flags)
 
-  Decided { flags: replayed.flags() }
+  Flagged { flags: replayed.flags() }
 }
 
 fn decide(
@@ -186,5 +188,31 @@ pub fn decide_as(
 ) -> Response {
   viewer = state.viewer(user, id)
   decided = state.decide(viewer, innings, number, decision.approve, now)
-  http.json_of(200, Decided(decided.scorecard()))
+  http.json_of(200, Flagged(decided.scorecard()))
+}
+
+fn recount_over(
+  caller: SignedIn<Text>,
+  request: Request,
+  id: Str,
+  innings: Innings,
+  count: Recount,
+) -> Response {
+  database.write(
+    request,
+    caller,
+    (state, tx) => recount_over_as(edit state, tx.user_id, id, innings, count, tx.now),
+  )
+}
+
+pub fn recount_over_as(
+  edit state: State,
+  user: Str,
+  id: Str,
+  innings: Innings,
+  count: Recount,
+  now: Moment,
+) -> Response {
+  recounted = state.recount_over(state.viewer(user, id), innings, count, now)
+  http.json_of(200, Flagged(recounted.scorecard()))
 }
