@@ -8,6 +8,9 @@ pub data Model {
   second: List<Delivery?> = [],
   book: List<Delivery> = [],
 
+  // The legal deliveries in each over that the umpire has counted.
+  counts: Map<Int, Int> = Map(),
+
   // The corrections that the umpire has yet to decide, oldest first.
   open: List<Correction> = [],
 }
@@ -20,6 +23,8 @@ pub data Summary {
   total: Int = 0,
   extras: Int = 0,
   runs: Map<Text, Int> = Map(),
+  overs: Text = "",
+  next_over: Int = 1,
 
   // For each delivery that counts, as in "2.1 Bea Amy" for its over, ball, striker and partner.
   balls: List<Text> = [],
@@ -97,13 +102,15 @@ pub fn Model.summary(self, book: [Delivery]) -> Summary {
     }
 
     if ball.illegal is none { legal += 1 }
-    if legal == 6 {
+    if legal == (@counts.get(over) else 6) {
       ends.reverse()
       overs.push(Set())
       legal = 0
     }
   }
 
+  summary.overs = "{overs.size - 1}.{legal}"
+  summary.next_over = overs.size
   if not is_all_out { summary.ends = ends }
   summary
 }

@@ -305,7 +305,8 @@ type Scorers = first | second | both
 type Amendment = replace(Sample) | insert(Sample) | remove
 
 // `correct` is approved at once, and `propose` stays open. Their u8 picks a line of the book, and
-// that of `decide` picks an open correction.
+// that of `decide` picks an open correction. That of `recount` picks an over, which may be the
+// first that the book hasn't reached.
 type Step =
   | enter(Scorers, Sample?)
   | bowl_over(Fielder, Few)
@@ -314,6 +315,7 @@ type Step =
   | propose(u8, Amendment)
   | decide(u8, Bool)
   | allow(Fielder, Few)
+  | recount(u8, recount.OverLength)
 
 // The model of one innings, and the numbers that the real code gave its open corrections.
 type Twin { innings: Innings, plain: Model, open: List<Int> = [] }
@@ -408,6 +410,22 @@ fn Twin.decide(edit self, edit state: State, index: Int, approves: Bool) {
   if approves { @plain.correct(decided) }
 }
 
+fn Twin.recount(edit self, edit state: State, pick: u8, balls: recount.OverLength) {
+  next_over = @plain.summary(@plain.book).next_over
+  (count, now) = (Recount { over: Int(pick) % (next_over + 1) + 1, balls }, Moment.epoch())
+  if count.over > next_over {
+    expect state.recount_over(state.umpire(), @innings, count, now) fails error.Error {
+      status: 409,
+      ..,
+    }
+
+    return
+  }
+
+  _ = state.act("umpire", (real, umpire) => real.recount_over(umpire, @innings, count, now))
+  @plain.counts[count.over] = balls
+}
+
 fn Twin.step(edit self, edit state: State, step: Step) {
   match step {
     :enter(scorers, sample) => @enter(edit state, scorers, sample?.ball(@innings))
@@ -427,6 +445,7 @@ fn Twin.step(edit self, edit state: State, step: Step) {
       state.act("organizer", (real, by) => real.set_allowance(by, @innings, grant, Moment.epoch()))
       @plain.allowances[grant.bowler] = overs
     }
+    :recount(pick, balls) => @recount(edit state, pick, balls)
   }
 
   @plain.match_entries()
@@ -439,6 +458,8 @@ fn summary_of(current: Book) -> Summary {
     total: side.total,
     extras: extras.wides + extras.no_balls + extras.byes + extras.leg_byes,
     runs: Map.of(side.batters, batter => (batter.name, batter.runs)),
+    overs: side.overs(),
+    next_over: side.over(),
     balls: card.played.map(it => "{it.over}.{it.ball} {it.striker} {it.non_striker}"),
     ends: if side.is_all_out() {
       []
