@@ -65,6 +65,11 @@ pub fn Viewer.permit(self, action: Action) {
   }
 }
 
+// A reason could give away a waiting entry, so a scorer sees only those that they wrote.
+pub fn Viewer.reason_of(self, proposal: Proposal) -> Text? {
+  if @fixture.is_scorer(@user) and proposal.by.id != @user { none } else { proposal.reason }
+}
+
 // A delivery has to be bowled by one of the fielding team.
 pub fn Viewer.check_bowler(self, innings: Innings, bowler: Name) {
   if not @fixture.fielding(innings).players.has(bowler) {

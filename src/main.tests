@@ -748,6 +748,66 @@ test "organizing the match doesn't show a scorer the other's entry" with scenari
   })
 }
 
+const telltale = "the four was the next ball"
+
+// Proposes that line 1 was a dot ball.
+fn Game.give_reason(self, author: TestClient, reason: Str) -> Reply {
+  change = `{"type":"replace","line":1,"delivery":{"bowler":"Wes"}}`
+  author.post(@at("corrections"), "\{\"change\":{change},\"reason\":{json.quote(reason)}}")
+}
+
+test "a scorer sees only their own reasons, before and after the decision" with scenarios {
+  with_server(() => {
+    organizer = each("club", "club-first", "club-second")
+    game = if organizer == "club" {
+      start_game()
+    } else {
+      start_scorers_game(organizer == "club-first")
+    }
+
+    game.both_enter([ball(4)])
+    game.enter_next(game.first, [ball(4)])
+
+    // Even that someone gave no reason is hidden.
+    (authors, reason) = ([game.first, game.second, game.umpire], each(telltale, ""))
+    proposals = authors.map(author => game.give_reason(author, reason))
+    if each(none, some(true), some(false)) is some(approve) {
+      for proposed in proposals { expect game.decide(proposed, approve).status() == 200 }
+    }
+
+    dot = `{"bowler":"Wes","runs":0,"byes":0,"leg_byes":0,"crossed":false}`
+    for reader in [game.first, game.second, game.umpire, game.organizer] {
+      shown = reader.get(game.at("history"))
+      for at, author in authors {
+        event = "history.{at + 1}.event"
+        may_see = reader.name is "club" | "club-umpire" or reader.name == author.name
+        expect shown.json_at("{event}.reason") == if may_see { json.quote(reason) } else { "null" }
+        expect shown.text_at("{event}.by") == author.name
+        expect shown.json_at("{event}.change.delivery") == dot
+      }
+    }
+  })
+}
+
+test "nothing that a scorer is sent depends on someone else's reason" with scenarios {
+  set_time_limit(5m)
+  by_umpire = each(false, true)
+  two_worlds.run(with_server, worlds => {
+    game = start_scorers_game(by_first: false)
+    author = if by_umpire { game.umpire } else { game.first }
+    game.both_enter([ball(4)])
+    proposed = worlds.secretly_either(
+      owner: author,
+      outsiders: [game.second],
+      () => game.give_reason(author, telltale),
+      () => game.give_reason(author, ""),
+    )
+    for page in game.pages() { _ = game.second.get(page) }
+    expect game.decide(proposed, true).status() == 200
+    worlds.also_get(game.pages())
+  })
+}
+
 // Before you add a route to this list, give it a function in privacy.stet. If it can release
 // waiting entries, also claim `is_caught_up` of its change, as `State.set_allowance` does.
 test "no route under an innings is added without its proofs" with scenarios {

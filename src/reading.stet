@@ -11,7 +11,7 @@ import ./fixture { Innings }
 import ./laws { ends_after, wickets_in }
 import ./recount { Recount }
 import ./scorecard { Line, Played }
-import ./state { database, Numbered, State }
+import ./state { database, Numbered, State, Viewer }
 
 pub fn add_routes(edit router: http.Router<Text>) {
   router.read("GET /matches/:id/innings/:innings", show_book)
@@ -112,8 +112,11 @@ fn view_of(team: Str, card: scorecard.Scorecard, awaits_umpire: Bool) -> BookVie
 }
 
 data Paired { first: Numbered?, second: Numbered?, delivery: Delivery? }
-data Proposed { change: Change, reason: Text, by: Text }
 data Decided { correction: Int }
+
+// `reason` is null if the viewer may not see it.
+data Proposed { change: Change, reason: Text?, by: Text }
+Proposed is Json { writes_null = true }
 
 type EventView =
   | agreed(Paired)
@@ -129,12 +132,15 @@ EventView is Json { tag = :member("type") }
 data RecordView is Json { id: Int, at: Moment, event: EventView }
 pub data HistoryView is Json { history: List<RecordView> }
 
-fn event_view(event: Event, first: Numbered?, second: Numbered?) -> EventView {
+fn event_view(viewer: Viewer, event: Event, first: Numbered?, second: Numbered?) -> EventView {
   match event {
     :agreed(agreement) => :agreed(Paired { first, second, delivery: agreement.delivery })
     :ruled(ruling) => :ruled(Paired { first, second, delivery: ruling.delivery })
-    :proposed(proposal) =>
-      :proposed(Proposed { change: proposal.change, reason: proposal.reason, by: proposal.by.name })
+    :proposed(proposal) => :proposed(Proposed {
+      change: proposal.change,
+      reason: viewer.reason_of(proposal),
+      by: proposal.by.name,
+    })
     :approved(number) => :approved(Decided { correction: number })
     :rejected(number) => :rejected(Decided { correction: number })
     :granted(grant) => :granted(grant)
@@ -155,7 +161,7 @@ pub fn history_for(state: State, user: Str, id: Str, innings: Innings) -> Histor
   viewer = state.viewer(user, id)
   history = state.records(viewer, innings).map(((number, record)) => {
     (first, second) = state.originals(viewer, innings, number)
-    RecordView { id: number, at: record.at, event: event_view(record.event, first, second) }
+    RecordView { id: number, at: record.at, event: event_view(viewer, record.event, first, second) }
   })
 
   HistoryView { history }
