@@ -1,5 +1,7 @@
 // Signing up, and getting or giving up a token. Accounts can't be deleted, since matches name them.
 import error
+import settings
+import sha256
 import server/account
 import server/http { Anyone, NoLimit, Request, Response, SignedIn }
 import server/members
@@ -16,8 +18,30 @@ pub fn add_routes(edit router: http.Router<Text>) {
   })
 }
 
+// What someone has to know to join. If it's none, anyone may.
+pub data JoinCode { secret: settings.Secret? }
+
+fn check_code(request: Request) {
+  required = settings.Given<JoinCode>.get()
+  secret = required.secret else return
+
+  // A code that can't be read is as wrong as one that's missing.
+  sent = account.text_if_sent(request, "code") catch _ { none }
+  if not is_right_code(sent, secret.expose()) {
+    fail error.forbidden("joining needs the club's code", "bad_code")
+  }
+}
+
+fn is_right_code(sent: Text?, required: Str) -> Bool {
+  claim result == (sent is some(text) and text == required)
+
+  sent is some(code) and sha256.constant_time_eq(code, required)
+}
+
 // server/members limits these two itself.
 fn join(_: Anyone<NoLimit>, request: Request) -> Response {
+  // This comes first, so that a stranger can't learn which names are taken.
+  check_code(request)
   login = members.Login(account.text_in(request, "name"), account.password_in(request))
   members.sign_up_and_log_in(request, login, database, (_, member) => {
     // Anyone can type anyone's address, so it can't be appointed until it's confirmed. This server

@@ -33,6 +33,7 @@ fn main() {
   system.private_file_modes()  // so that this machine's other users can't read what it saves
   host = settings.host("HOST") else "127.0.0.1"
   port = settings.port("PORT") else 8080
+  join_code = accounts.JoinCode { secret: settings.secret("JOIN_CODE") }
   http_config = http.Config {
     max_body: 65_536,
     // A reply is stored for a day under its idempotency key, and a decision's can be megabytes.
@@ -42,7 +43,7 @@ fn main() {
 
   // Check the settings first, since opening the data may upgrade it, and that can't be undone.
   http_config.validate(host)
-  with saved_state.Store = database.open() {
+  with saved_state.Store = database.open(), settings.Given = settings.give(join_code) {
     cores.each(config.core_count(port), _ => {
       http.serve(
         host,

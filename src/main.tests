@@ -71,6 +71,62 @@ test "nobody can join under an email address" with scenarios {
   })
 }
 
+const club_code = "oaks-and-elms-2027"
+
+// `code` is JSON.
+fn join_with(name: Str, code: Str) -> Reply {
+  anonymous()
+    .post("/join", "\{\"name\":\"{name}\",\"password\":\"a long password\",\"code\":{code}}")
+}
+
+fn log_in_as(name: Str) -> Reply {
+  anonymous().post("/login", "name={name}&password=a+long+password", :form)
+}
+
+test "with a join code set, only someone who has it can join" with scenarios {
+  with_server(() => {
+    expect join_as("ann").status() == 200
+    since = scenarios.checkpoint()
+    scenarios.kill()
+    scenarios.start(["JOIN_CODE={club_code}"])
+
+    right = json.quote(club_code)
+    near_misses: List<Text> = [
+      "Oaks-and-elms-2027",
+      "oaks-and-elms-202",
+      "{club_code} ",
+      " {club_code}",
+      "{club_code}\u{0}",
+      "",
+    ]
+    wrong = near_misses.map(code => json.quote(code)) + ["null", "true", "2027", "[{right}]"]
+    for name in ["bo", "ann", "bad@name"] {
+      for refused in [join_as(name)] + wrong.map(code => join_with(name, code)) {
+        expect refusal(refused) == "403 bad_code" and not refused.contains("and-elms")
+      }
+    }
+
+    expect log_in_as("bo").status() == 401 and log_in_as("ann").status() == 200
+    expect refusal(join_with("ann", right)) == "409 taken"
+    form = "name=cy&password=a+long+password&code={club_code}"
+    for joined in [join_with("bo", right), anonymous().post("/join", form, :form)] {
+      expect joined.status() == 200 and not joined.contains("and-elms")
+    }
+
+    expect log_in_as("bo").status() == 200
+    expect since.was_logged("/join") and not since.was_logged("and-elms")
+  })
+}
+
+test "with no join code, or an empty one, anyone can join" with scenarios {
+  with_server(() => {
+    scenarios.kill()
+    scenarios.start(if each(false, true) { ["JOIN_CODE="] } else { [] })
+    expect join_as("ann").status() == 200
+    expect join_with("bo", `"anything"`).status() == 200 and join_with("cy", "7").status() == 200
+  })
+}
+
 // Pieces of a name that a lookup might treat differently from a sign-up.
 const name_pieces: List<Text> = ["ann", "ANN", "@", "club.org", " ", "+", "é", "e\u{301}", "İ", "ß"]
 type NamePiece = Int where 0 <= it <= 9
