@@ -274,6 +274,14 @@ pub fn State.recount_over(
       == some(:recounted(count))
   }
 
+  // It's accepted just when it's the umpire's, its over has been reached, and there's room for it.
+  claim if (old self).book(viewer, innings) returns earlier {
+    succeeds
+      == (viewer.user == viewer.fixture.umpire.id
+        and count.over <= over_after(earlier.scorecard().counted, earlier.recounts)
+        and earlier.recounts.size < 500)
+  }
+
   viewer.permit(:adjudicate)
 
   var current = @book(viewer, innings)

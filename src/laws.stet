@@ -13,6 +13,7 @@ pub spec fn legal_balls_in(lines: [Line]) -> Int {
 // An over has as many legal deliveries as the umpire last said, or else six.
 pub spec fn length_of(over: Int, recounts: [Recount]) -> Int {
   claim 1 <= result <= 9
+  claim result == 6 or any count in recounts { count.over == over and count.balls == result }
 
   last = recounts.last() else return 6
   if last.over == over { last.balls } else { length_of(over, recounts[..recounts.size - 1]) }
@@ -37,6 +38,12 @@ pub spec fn position_after(lines: [Line], recounts: [Recount]) -> Position {
 
 pub spec fn over_after(lines: [Line], recounts: [Recount]) -> Int {
   position_after(lines, recounts).over
+}
+
+// With no recounts, every over is six legal deliveries.
+pub proof fn overs_are_six_without_recounts(lines: [Line]) {
+  claim over_after(lines, []) == legal_balls_in(lines) / 6 + 1
+    and position_after(lines, []).ball == legal_balls_in(lines) % 6 + 1
 }
 
 // Places in the batting order, counting from 0.

@@ -6,7 +6,8 @@ import ./bowling { Bowler, Flag, Problem }
 import ./delivery { Delivery }
 import ./fixture { Allowance, Name, Players }
 import ./laws {
-  ends_after, has_problem, is_deserved, over_after, overs_of, position_after, runs_of, wickets_in,
+  ends_after, has_problem, is_deserved, length_of, over_after, overs_of, position_after, runs_of,
+  wickets_in,
 }
 import ./recount { over_length, Recount }
 
@@ -72,7 +73,20 @@ pub type Scorecard {
       and each.ball == position_after(@counted[..at], @recounts).ball
   }
 
-  // Each of them is counted toward its bowler's limits.
+  // No over is cut short or runs on: each finished one shows just the legal deliveries that it's
+  // due.
+  claim every over: Int {
+    @played.count(each => each.over == over and each.delivery.illegal is none)
+      == if 1 <= over <= @batting.finished_overs {
+        length_of(over, @recounts)
+      } else if over == @batting.finished_overs + 1 {
+        @batting.balls_since
+      } else {
+        0
+      }
+  }
+
+  // Each delivery is counted toward its bowler's limits.
   claim every each in @played {
     @bowlers.get(each.delivery.bowler) is some(bowler) and bowler.overs.has(each.over)
   }

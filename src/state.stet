@@ -11,6 +11,7 @@ import ./book { Agreement, Book, Event, Grant, Proposal, Reason, Ruling }
 import ./correction { Change }
 import ./delivery { Delivery }
 import ./fixture { Fixture, Innings, Name }
+import ./laws { over_after }
 import ./matches as match_routes
 import ./reading
 import ./recount { Recount }
