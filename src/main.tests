@@ -859,6 +859,7 @@ test "nothing that a scorer is sent depends on someone else's reason" with scena
       () => game.give_reason(author, ""),
     )
     for page in game.pages() { _ = game.second.get(page) }
+    expect game.second.post(game.at("rulings"), `{"first":2,"discard":true}`).status() == 403
     expect game.decide(proposed, true).status() == 200
     worlds.also_get(game.pages())
   })

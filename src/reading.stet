@@ -3,7 +3,7 @@ import json { Json }
 import server/http { Request, SignedIn }
 import server/verbs { Verbs }
 import ./batting { Batter, Extras }
-import ./book { Event, Grant }
+import ./book { Event, Grant, Proposal, Reason }
 import ./bowling { Flag }
 import ./correction { Change }
 import ./delivery { Delivery }
@@ -133,6 +133,18 @@ data RecordView is Json { id: Int, at: Moment, event: EventView }
 pub data HistoryView is Json { history: List<RecordView> }
 
 fn event_view(viewer: Viewer, event: Event, first: Numbered?, second: Numbered?) -> EventView {
+  // A reason is shown just to its author, and to those who aren't scorers.
+  claim if event is :proposed(made) {
+    result is :proposed(shown)
+      and shown.change == made.change
+      and shown.by == made.by.name
+      and if made.by.id == viewer.user or not viewer.fixture.is_scorer(viewer.user) {
+        shown.reason is some(text) and text == made.reason
+      } else {
+        shown.reason is none
+      }
+  }
+
   match event {
     :agreed(agreement) => :agreed(Paired { first, second, delivery: agreement.delivery })
     :ruled(ruling) => :ruled(Paired { first, second, delivery: ruling.delivery })
@@ -146,6 +158,14 @@ fn event_view(viewer: Viewer, event: Event, first: Numbered?, second: Numbered?)
     :granted(grant) => :granted(grant)
     :recounted(count) => :recounted(count)
   }
+}
+
+// A scorer is shown the same of someone else's proposal, whatever its reason is.
+pub proof fn hides_others_reasons(viewer: Viewer, proposal: Proposal, other: Reason) {
+  require viewer.fixture.is_scorer(viewer.user) and proposal.by.id != viewer.user
+
+  claim event_view(viewer, :proposed(proposal), none, none)
+    == event_view(viewer, :proposed(Proposal { ..proposal, reason: other }), none, none)
 }
 
 fn show_history(
