@@ -6,5 +6,7 @@ limits src/main.stet
   may read $BACKUP_SENT
   // `including` lets an operator link a subfolder to another disk, which they name in MORE_DATA.
   may edit ($DATA or data) including $MORE_DATA
+  // so that no other route can make an account without the join code
+  only src/accounts may use members.sign_up, members.sign_up_and_log_in
   // so that the proofs of the store's rules cover every change
   nobody may use saved_state.Tx.skip_proof

@@ -21,9 +21,10 @@ pub fn add_routes(edit router: http.Router<Text>) {
 // What someone has to know to join. If it's none, anyone may.
 pub data JoinCode { secret: settings.Secret? }
 
-fn check_code(request: Request) {
-  required = settings.Given<JoinCode>.get()
-  secret = required.secret else return
+fn JoinCode.check(self, request: Request) {
+  claim if succeeds and @secret is not none { is_right_code returned true }
+
+  secret = @secret else return
 
   // A code that can't be read is as wrong as one that's missing.
   sent = account.text_if_sent(request, "code") catch _ { none }
@@ -40,8 +41,10 @@ fn is_right_code(sent: Text?, required: Str) -> Bool {
 
 // server/members limits these two itself.
 fn join(_: Anyone<NoLimit>, request: Request) -> Response {
-  // This comes first, so that a stranger can't learn which names are taken.
-  check_code(request)
+  // The code comes first, so a stranger gets no account, and can't learn which names are taken.
+  claim before members.sign_up_and_log_in(_, _, _, _) { JoinCode.check returned _ }
+
+  settings.Given<JoinCode>.get().check(request)
   login = members.Login(account.text_in(request, "name"), account.password_in(request))
   members.sign_up_and_log_in(request, login, database, (_, member) => {
     // Anyone can type anyone's address, so it can't be appointed until it's confirmed. This server
