@@ -1,5 +1,6 @@
 // Takes the built server through a full innings with the longest names and reasons, and every
-// correction and allowance that its limits allow. Then it kills the server, and reads it all back.
+// correction, allowance and recount that its limits allow. Then it kills the server, and reads it
+// all back.
 import exec
 import json
 import settings
@@ -8,6 +9,7 @@ import web
 const deliveries = 3_000
 const proposals_each = 500
 const grants = 500
+const recounts = 500
 
 // Starts the server, and waits until it says that it's ready.
 fn start() -> exec.Child {
@@ -97,12 +99,19 @@ fn main() {
     _ = send(umpire, "POST", "/matches/{id}/innings/1/allowances", grant)
   }
 
+  for over in 1..=recounts {
+    count = json.object().put("over", over).put("balls", 1).finish()
+    _ = send(umpire, "POST", "/matches/{id}/innings/1/overs", count)
+  }
+
   _ = exec.stop(server, :kill, 0s)
   server = start()
-  total = json.parse(first.get("/matches/{id}/innings/1").body).at("total").int()
-  if total != deliveries + 2 * proposed.size { panic("the total is wrong") }
+  book = json.parse(first.get("/matches/{id}/innings/1").body)
+  if book.at("total").int() != deliveries + 2 * proposed.size { panic("the total is wrong") }
+  rest = deliveries + proposed.size - recounts
+  if book.at("overs").text() != "{recounts + rest / 6}.{rest % 6}" { panic("the overs are wrong") }
   history = json.parse(first.get("/matches/{id}/innings/1/history").body)
-  if history.at("history").items().count() != deliveries + 2 * proposed.size + grants {
+  if history.at("history").items().count() != deliveries + 2 * proposed.size + grants + recounts {
     panic("some history is lost")
   }
 
