@@ -39,7 +39,7 @@ fn is_right_code(sent: Text?, required: Str) -> Bool {
   sent is some(code) and sha256.constant_time_eq(code, required)
 }
 
-// server/members limits these two itself.
+// server/members limits these two itself. It never sees a wrong code, so those aren't limited.
 fn join(_: Anyone<NoLimit>, request: Request) -> Response {
   // The code comes first, so a stranger gets no account, and can't learn which names are taken.
   claim before members.sign_up_and_log_in(_, _, _, _) { JoinCode.check returned _ }
