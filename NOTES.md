@@ -1,8 +1,7 @@
 # Notes
 
 ## Open questions
-- **When does an innings end?** The spec gives no length, target or result. Here each team has one innings, which takes deliveries until the team is all out, and no winner is named.
-- **Should wrong join codes be slowed down?** The ticket gives no limit, and says that a wrong code is 403. Here it always is, however many are tried, so a short code could be guessed. The alternative is 429 after a few from one address.
+None.
 
 ## Rules that must always hold
 1. The batters' runs plus the extras always equal the team's total.
@@ -17,12 +16,14 @@
 10. An over has six legal deliveries unless the umpire said otherwise, and a recount never changes what anyone recorded.
 11. Nothing that a scorer is shown depends on a reason that someone else wrote.
 12. With a join code set, nobody gets an account without it.
+13. Nothing bowled after an innings has ended counts toward any score, and none of it is lost.
+14. The target and the result always follow from the two official books as they stand, in whatever order those were scored, corrected or revised.
 
 ## Other rules
 - The scorers and the umpire are three different members, and the organizer may be one of them. Any member can be appointed without being asked. Officials can't be replaced, so the book can't go on without both scorers. Accounts and matches can't be deleted.
 - The join code is checked before the name and the password. A `code` that can't be read as text is a wrong one.
 - A member's name can't have an @ after its first character, since nothing here can confirm an email address. An older account with such a name can sign in and organize, but can't be appointed.
-- The teams, their batting orders and who bats first are fixed when the match is set up. Either innings can be scored at any time.
+- The teams, their batting orders, who bats first and the match's length are fixed when the match is set up. Either innings can be scored at any time.
 - Players' names are compared exactly, so "Wes" and "wes" would be two players, each with an allowance.
 - Entries are paired by their order alone.
 - Matching entries that break a bowler's limit wait for the umpire, who can name another bowler, recount an over, or let the delivery stand with a flag.
@@ -36,10 +37,15 @@
 - A correction with no reason has the reason "". That's hidden like any other, so a scorer can't tell whether someone else gave one.
 - Any part of an over counts as an over. A bowler may be changed during one, which then counts for both. Each delivery keeps its bowler when a correction or a recount moves the overs.
 - An over ends on its last legal delivery, so after a recount a wide or a no-ball that follows it belongs to the next.
-- Every recount is in the history and counts toward the limit, even one that changes nothing.
+- Every recount or revision is in the history and counts toward its limit, even one that changes nothing.
 - Waiting entries and `uncounted` lines reach no over. If a correction or a recount takes the book back to an earlier over, a later one keeps its count, which can't be changed until the book reaches it again.
 - An allowance applies to the whole innings, so changing it can raise or clear flags, or release waiting entries.
 - A flag stays for as long as the book breaks that limit, and stops nothing.
-- Matching entries after the last wicket wait for the umpire. Lines that a correction or a ruling leaves after it are listed as `uncounted` and flagged, and count again if a wicket is taken back.
+- Matching entries after the end of an innings wait for the umpire. Lines that a correction, a ruling, a recount, a revision or a new target leaves after it are listed as `uncounted` and flagged, and count again if the end moves. In a match with no length, the only end is the last wicket.
+- Wickets on `uncounted` lines don't make a side all out. A book that has ended still names the two batters who are in, unless it's all out.
+- A change to the first innings releases its own waiting entries first, and then the second's. So the second is only judged by the target that the request ends with.
+- A revision can be made at any time, and for fewer overs than have been bowled. Cutting the first innings doesn't cut the second.
+- A revision is checked in this order: numbers that no match allows (400), the caller (404 or 403), a match with no length (409), numbers that this innings doesn't allow (400), and the limit of 500 (409).
+- An `overs_per_innings` or a `target` that's `null` counts as left out, like any other optional field.
 - There are no five-run penalties, retirements or ways of being out.
-- Limits: 2 to 30 players in a team, 80 characters in a name, 99 runs from a delivery, 1,000 overs in an allowance and 500 bytes in a reason. In each innings, 3,000 entries for a scorer, 500 proposed corrections for an official, 500 changes of allowance and 500 recounts. 10,000 matches for an organizer.
+- Limits: 2 to 30 players in a team, 80 characters in a name, 99 runs from a delivery, 1,000 overs in an allowance and 500 bytes in a reason. In each innings, 3,000 entries for a scorer, 500 proposed corrections for an official, 500 changes of allowance, 500 recounts and 500 revisions. 10,000 matches for an organizer.
