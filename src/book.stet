@@ -4,10 +4,11 @@ import json { Json }
 import ./bowling { Problem }
 import ./correction { Change, corrected }
 import ./delivery { Delivery }
-import ./fixture { Allowance, Fixture, Innings, Name, Person, Players }
-import ./laws { has_problem }
+import ./fixture { Allowance, Fixture, Innings, Name, OversLimit, Person, Players }
+import ./laws { counted_in, has_problem }
 import ./recount { Recount }
 import ./scorecard { Line, Scorecard }
+import ./terms { Terms }
 
 // An entry from each scorer's sheet, by its number, and the delivery that both recorded.
 pub data Agreement { first: Int, second: Int, delivery: Delivery }
@@ -46,6 +47,7 @@ pub type Book {
   pub readonly batters: Players,
   pub readonly allowances: Map<Text, Allowance>,
   pub readonly grant_count: Int = 0,
+  pub readonly overs_per_innings: OversLimit?,
 
   // All of the umpire's recounts, oldest first.
   pub readonly recounts: List<Recount> = [],
@@ -110,12 +112,13 @@ pub spec fn allowance_after(events: [Event], bowler: Name, usual: Allowance?) ->
   allowance_after(events[..events.size - 1], bowler, usual)
 }
 
-// Whether it has this innings' batters, and the allowances that the match and the history give.
+// Whether it has this innings' batters and length, and the allowances that the match and the
+// history give.
 pub spec fn Book.is_for(self, of: Fixture, innings: Innings) -> Bool {
   opaque
   batting = if innings == 1 { of.bats_first } else { of.bats_second }
   fielding = if innings == 1 { of.bats_second } else { of.bats_first }
-  @batters == batting.players and every name: Name {
+  @batters == batting.players and @overs_per_innings == of.overs_per_innings and every name: Name {
     @allowances.get(name) == allowance_after(
       @events,
       name,
@@ -130,11 +133,12 @@ pub fn Book.new(of: Fixture, innings: Innings) -> Book {
 
   var allowances = Map<Text, Allowance>()
   for name in of.fielding(innings).players { allowances[name] = of.overs_per_bowler }
-  Book { batters: of.batting(innings).players, allowances }
+  Book { batters: of.batting(innings).players, allowances, overs_per_innings: of.overs_per_innings }
 }
 
 pub fn Book.apply(edit self, event: Event) {
   claim @events == old @events + [event] and @batters == old @batters
+  claim @overs_per_innings == old @overs_per_innings
 
   // An agreement adds its delivery to the end.
   claim if event is :agreed(agreement) {
@@ -214,25 +218,31 @@ pub fn Book.apply(edit self, event: Event) {
   }
 }
 
-// Whether the card is a replay of this book's lines, with its batters, recounts and allowances.
+pub fn Book.terms(self) -> Terms { Terms { overs_limit: @overs_per_innings } }
+
+// The lines up to the innings' end.
+pub spec fn Book.counted(self) -> [Line] { counted_in(@lines, @recounts, @batters.size, @terms()) }
+
+// Whether the card replays this book's lines, with its batters, recounts, terms and allowances.
 pub spec fn Book.is_shown_by(self, card: Scorecard) -> Bool {
   card.counted + card.uncounted == @lines
     and card.order == @batters
     and card.recounts == @recounts
+    and card.terms == @terms()
     and every name: Name { card.bowlers.get(name)?.allowance == @allowances.get(name) }
 }
 
 pub fn Book.scorecard(self) -> Scorecard {
   claim @is_shown_by(result)
 
-  scorecard.replay(@batters, @allowances, @recounts, @lines)
+  scorecard.replay(@batters, @allowances, @recounts, @terms(), @lines)
 }
 
 // Whether this delivery would be flagged as the book's next line.
 pub spec fn Book.would_flag(self, ball: Delivery) -> Bool {
   allowance = @allowances.get(ball.bowler) else 0
   any problem: Problem {
-    has_problem(@lines, @recounts, @batters.size, ball.bowler, allowance, problem)
+    has_problem(@counted(), @recounts, @batters.size, @terms(), ball.bowler, allowance, problem)
   }
 }
 

@@ -4,7 +4,7 @@ import ./delivery { Delivery }
 import ./fixture { Allowance }
 import ./laws { breaks_limit }
 
-pub type Problem = two_in_a_row | over_allowance | after_all_out
+pub type Problem = two_in_a_row | over_allowance | after_all_out | after_end
 
 // Something in the book that the umpire should look at. `line` is the delivery where it begins.
 pub data Flag is Json { problem: Problem, line: Int, bowler: Text, over: Int }

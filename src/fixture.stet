@@ -6,6 +6,9 @@ pub type Name = Text where 1 <= it.char_count() <= 80, "must have 1 to 80 charac
 // How many overs a bowler may bowl in an innings.
 pub type Allowance = Int where 0 <= it <= 1_000
 
+// How many overs an innings may have.
+pub type OversLimit = Int where 1 <= it <= 200
+
 // The players are in batting order.
 pub data Team is Json { name: Name, players: Players }
 
@@ -26,6 +29,7 @@ pub data Fixture {
   bats_first: Team,
   bats_second: Team,
   overs_per_bowler: Allowance,
+  overs_per_innings: OversLimit? = none,
 }
 
 // Someone who held two of these posts could read both sheets, or settle their own difference.

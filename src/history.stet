@@ -98,6 +98,7 @@ fn State.record(
     current.lines == old current.lines + [Line { id: current.last_event, delivery }]
       and current.batters == old current.batters
       and current.recounts == old current.recounts
+      and current.terms() == (old current).terms()
       and every name: Name {
         current.allowances.get(name) == (old current).allowances.get(name)
       }

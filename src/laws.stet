@@ -3,6 +3,7 @@
 import ./bowling { Flag, Problem }
 import ./recount { Recount }
 import ./scorecard { Line }
+import ./terms { Ending, Terms }
 
 pub spec fn wickets_in(lines: [Line]) -> Int { lines.count(line => line.delivery.out is not none) }
 
@@ -44,6 +45,30 @@ pub spec fn over_after(lines: [Line], recounts: [Recount]) -> Int {
 pub proof fn overs_are_six_without_recounts(lines: [Line]) {
   claim over_after(lines, []) == legal_balls_in(lines) / 6 + 1
     and position_after(lines, []).ball == legal_balls_in(lines) % 6 + 1
+}
+
+// Why an innings has ended, if just these lines count.
+pub spec fn ending_after(
+  lines: [Line],
+  recounts: [Recount],
+  team_size: Int,
+  terms: Terms,
+) -> Ending? {
+  if wickets_in(lines) + 1 >= team_size { return :all_out }
+  if terms.overs_limit is some(last) and over_after(lines, recounts) > last { return :overs }
+  none
+}
+
+// The lines that count: the one that ends the innings, and all that come before it.
+pub spec fn counted_in(lines: [Line], recounts: [Recount], team_size: Int, terms: Terms) -> [Line] {
+  last = lines.last() else return []
+  earlier = counted_in(lines[..lines.size - 1], recounts, team_size, terms)
+  if ending_after(earlier, recounts, team_size, terms) is none { earlier + [last] } else { earlier }
+}
+
+// The one problem that a line has, if the innings ended with these.
+pub spec fn late_problem(lines: [Line], team_size: Int) -> Problem {
+  if wickets_in(lines) + 1 >= team_size { :after_all_out } else { :after_end }
 }
 
 // Places in the batting order, counting from 0.
@@ -94,20 +119,24 @@ pub spec fn breaks_limit(overs: [Int], allowance: Int, over: Int, problem: Probl
   not overs.has(over) and match problem {
     :two_in_a_row => overs.has(over - 1)
     :over_allowance => overs.size >= allowance
-    :after_all_out => false
+    :after_all_out | :after_end => false
   }
 }
 
-// Whether a delivery by this bowler, straight after these lines, has that problem.
+// Whether a delivery by this bowler, straight after these lines that count, has that problem.
 pub spec fn has_problem(
   lines: [Line],
   recounts: [Recount],
   team_size: Int,
+  terms: Terms,
   bowler: Text,
   allowance: Int,
   problem: Problem,
 ) -> Bool {
-  if wickets_in(lines) + 1 >= team_size { return problem is :after_all_out }
+  if ending_after(lines, recounts, team_size, terms) is not none {
+    return problem == late_problem(lines, team_size)
+  }
+
   breaks_limit(overs_of(lines, recounts, bowler), allowance, over_after(lines, recounts), problem)
 }
 
@@ -118,12 +147,13 @@ pub spec fn is_deserved(
   lines: [Line],
   recounts: [Recount],
   team_size: Int,
+  terms: Terms,
   allowance: Int,
 ) -> Bool {
   any at, line in lines {
     flag.line == line.id
       and flag.bowler == line.delivery.bowler
       and flag.over == over_after(lines[..at], recounts)
-      and has_problem(lines[..at], recounts, team_size, flag.bowler, allowance, flag.problem)
+      and has_problem(lines[..at], recounts, team_size, terms, flag.bowler, allowance, flag.problem)
   }
 }

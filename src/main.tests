@@ -16,27 +16,32 @@ fn team(name: Str, players: List<Text>) -> Text {
   json.object().put("name", name).put("players", players).finish()
 }
 
+fn length_field(length: Int?) -> Text {
+  if length is some(overs) { ",\"overs_per_innings\":{overs}" } else { "" }
+}
+
 // Each bowler may bowl two overs.
-fn new_match(first: Str, second: Str, umpire: Str) -> Text {
+fn new_match(first: Str, second: Str, umpire: Str, length: Int? = none) -> Text {
   oaks = team("Oaks of {umpire}", ["Amy", "Bea", "Cat", "Dee"])
   elms = team("Elms of {umpire}", ["Wes", "Xan", "Yul", "Zed"])
   officials = "\"first_scorer\":\"{first}\",\"second_scorer\":\"{second}\",\"umpire\":\"{umpire}\""
-  "\{{officials},\"bats_first\":{oaks},\"bats_second\":{elms},\"overs_per_bowler\":2}"
+  "\{{officials},\"bats_first\":{oaks},\"bats_second\":{elms},\"overs_per_bowler\":2{length_field(length)}}"
 }
 
-// A match, and a client for each of its people.
+// A match, a client for each of its people, and the innings that they're working on.
 data Game {
   path: Text,
   organizer: TestClient,
   first: TestClient,
   second: TestClient,
   umpire: TestClient,
+  innings: Int = 1,
 }
 
-fn start_game(club: Str = "club") -> Game {
+fn start_game(club: Str = "club", length: Int? = none) -> Game {
   (first, second) = (sign_up("{club}-first"), sign_up("{club}-second"))
   (umpire, organizer) = (sign_up("{club}-umpire"), sign_up(club))
-  made = organizer.post("/matches", new_match(first.name, second.name, umpire.name))
+  made = organizer.post("/matches", new_match(first.name, second.name, umpire.name, length))
   expect made.status() == 201
   Game { path: "/matches/{made.text_at("id")}", organizer, first, second, umpire }
 }
@@ -184,8 +189,8 @@ test "matches are listed in pages, newest first" with scenarios {
   })
 }
 
-// The address of something in the first innings.
-fn Game.at(self, rest: Str) -> Text { "{@path}/innings/1/{rest}" }
+// The address of something in its innings.
+fn Game.at(self, rest: Str) -> Text { "{@path}/innings/{@innings}/{rest}" }
 
 fn ball(runs: Int, bowler: Str = "Wes") -> Text { "\{\"bowler\":\"{bowler}\",\"runs\":{runs}}" }
 
@@ -226,7 +231,7 @@ test "an entry needs a scorer, and a bowler from the fielding team" with scenari
   })
 }
 
-fn Game.book(self) -> Reply { @organizer.get("{@path}/innings/1") }
+fn Game.book(self) -> Reply { @organizer.get("{@path}/innings/{@innings}") }
 
 // As in "5/1 (0.3) Amy", for five runs and one wicket after three balls, with Amy on strike.
 fn Game.score(self) -> Text {
@@ -667,6 +672,78 @@ test "the second innings has its own sheets, book, corrections and allowances" w
   })
 }
 
+// README.md's match, with `length` as its overs_per_innings.
+fn short_match(length: Int?) -> Text {
+  (oaks, elms) = (team("Oaks", ["Amy", "Bea", "Cat"]), team("Elms", ["Wes", "Xan", "Yul"]))
+  officials = `"first_scorer":"ann","second_scorer":"bo","umpire":"uma"`
+  limit = length_field(length)
+  "\{{officials},\"bats_first\":{oaks},\"bats_second\":{elms},\"overs_per_bowler\":4{limit}}"
+}
+
+// The Oaks' innings and the Elms'.
+fn start_innings(length: Int?) -> (Game, Game) {
+  (first, second, umpire, organizer) =
+    (sign_up("ann"), sign_up("bo"), sign_up("uma"), sign_up("olga"))
+  made = organizer.post("/matches", short_match(length))
+  expect made.status() == 201
+  oaks = Game { path: "/matches/{made.text_at("id")}", organizer, first, second, umpire }
+  (oaks, Game { ..oaks, innings: 2 })
+}
+
+fn balls(runs: [Int], bowler: Str = "Wes") -> List<Text> { runs.map(it => ball(it, bowler)) }
+fn wicket(bowler: Str) -> Text { "\{\"bowler\":\"{bowler}\",\"out\":\"striker\"}" }
+fn ten_runs() -> List<Text> { balls([4, 6, 0, 0, 0, 0]) }
+
+// As in `10/0 (1.0) overs_limit=1 ended="overs"`, with just the fields that the book has.
+fn Game.standing(self) -> Text {
+  book = @book()
+  var standing = "{book.int_at("total")}/{book.int_at("wickets")} ({book.text_at("overs")})"
+  for field in ["overs_limit", "target", "ended"] {
+    if book.body.contains("\"{field}\":") { standing.add(" {field}={book.json_at(field)}") }
+  }
+
+  standing
+}
+
+test "a match may have 1 to 200 overs in each innings, and shows how many" with scenarios {
+  with_server(() => {
+    length = each(1, 200)
+    (oaks, elms) = start_innings(length)
+    expect oaks.first.get(oaks.path).int_at("overs_per_innings") == length
+    for game in [oaks, elms] { expect game.standing() == "0/0 (0.0) overs_limit={length}" }
+    for bad in [0, 201] {
+      expect oaks.organizer.post("/matches", short_match(bad)).status() == 400
+    }
+  })
+}
+
+test "a match with no length has no end but the last wicket, and no target" with scenarios {
+  with_server(() => {
+    (oaks, elms) = start_innings(none)
+    oaks.both_enter([wicket("Wes"), wicket("Wes")])
+    elms.both_enter(balls([4, 4], "Amy"))
+    expect oaks.standing() == "0/2 (0.2)" and elms.standing() == "8/0 (0.2)"
+    expect not oaks.first.get(oaks.path).contains("overs_per_innings")
+  })
+}
+
+test "a delivery after the last over waits, and counts only once the end moves" with scenarios {
+  with_server(() => {
+    (oaks, _) = start_innings(1)
+    oaks.both_enter(ten_runs() + [ball(2)])
+    expect oaks.standing() == `10/0 (1.0) overs_limit=1 ended="overs"`
+    expect oaks.desk().json_at("difference.problems") == `["after_end"]`
+
+    expect oaks.rule(`"first":7,"second":7`, ball(2)).status() == 201
+    expect oaks.book().int_at("total") == 10 and oaks.book().int_at("uncounted.0.id") == 7
+    expect oaks.desk().json_at("flags")
+      == `[{"problem":"after_end","line":7,"bowler":"Wes","over":2}]`
+
+    expect oaks.correct("remove", 3).json_at("flags") == "[]"
+    expect oaks.standing() == `12/0 (1.0) overs_limit=1 ended="overs"`
+  })
+}
+
 test "the history keeps both original entries through a ruling and a correction" with scenarios {
   with_server(() => {
     game = start_game()
@@ -711,7 +788,7 @@ fn start_scorers_game(by_first: Bool) -> Game {
 }
 
 fn Game.pages(self) -> List<Text> {
-  ["{@path}/innings/1", @at("entries"), @at("history"), @at("desk")]
+  ["{@path}/innings/{@innings}", @at("entries"), @at("history"), @at("desk")]
 }
 
 // Sends every kind of entry that adds nothing to the sheet of a scorer who has entered one single.
@@ -1025,7 +1102,7 @@ test "an ordinary write that repeats its idempotency key gets its first reply" w
 
 // A match that has had every kind of request, and has a difference and a correction open.
 fn busy_game(club: Str) -> Game {
-  game = start_game(club)
+  game = start_game(club, length: 20)
   run_out = `{"bowler":"Wes","illegal":"no_ball","byes":1,"out":"non_striker","crossed":true}`
   game.enter_next(game.first, [run_out, `{"bowler":"Wes","leg_byes":1}`, ball(3)])
   game.enter_next(game.second, [run_out])

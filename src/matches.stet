@@ -5,7 +5,7 @@ import server/http { Created, Request, Response, SignedIn }
 import server/saved_state { Tx }
 import server/verbs { Verbs }
 import ./book { Grant }
-import ./fixture { Allowance, Fixture, Innings, Person, Team }
+import ./fixture { Allowance, Fixture, Innings, OversLimit, Person, Team }
 import ./state { database, State }
 
 pub fn add_routes(edit router: http.Router<Text>) {
@@ -23,6 +23,7 @@ data NewMatch is Json {
   bats_first: Team,
   bats_second: Team,
   overs_per_bowler: Allowance,
+  overs_per_innings: OversLimit? = none,
 }
 
 data MatchView is Json {
@@ -34,6 +35,7 @@ data MatchView is Json {
   bats_first: Team,
   bats_second: Team,
   overs_per_bowler: Allowance,
+  overs_per_innings: OversLimit?,
 }
 
 fn view_of(id: Str, shown: Fixture) -> MatchView {
@@ -46,6 +48,7 @@ fn view_of(id: Str, shown: Fixture) -> MatchView {
     bats_first: shown.bats_first,
     bats_second: shown.bats_second,
     overs_per_bowler: shown.overs_per_bowler,
+    overs_per_innings: shown.overs_per_innings,
   }
 }
 
@@ -65,6 +68,7 @@ fn create(caller: SignedIn<Text>, request: Request, new: NewMatch) -> Response {
       bats_first: new.bats_first,
       bats_second: new.bats_second,
       overs_per_bowler: new.overs_per_bowler,
+      overs_per_innings: new.overs_per_innings,
     }
 
     if not made.has_three_officials() {

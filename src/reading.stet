@@ -8,10 +8,11 @@ import ./bowling { Flag }
 import ./correction { Change }
 import ./delivery { Delivery }
 import ./fixture { Innings }
-import ./laws { ends_after, wickets_in }
+import ./laws { ending_after, ends_after, wickets_in }
 import ./recount { Recount }
 import ./scorecard { Line, Played }
 import ./state { database, Numbered, State, Viewer }
+import ./terms { Ending }
 
 pub fn add_routes(edit router: http.Router<Text>) {
   router.read("GET /matches/:id/innings/:innings", show_book)
@@ -31,6 +32,8 @@ pub data BookView is Json {
   total: Int,
   wickets: Int,
   overs: Text,
+  overs_limit: Int?,
+  ended: Ending?,
   is_all_out: Bool,
   striker: Text?,
   non_striker: Text?,
@@ -85,6 +88,15 @@ fn view_of(team: Str, card: scorecard.Scorecard, awaits_umpire: Bool) -> BookVie
 
   claim card.has_flags(result.flags)
 
+  // Only a match with a length says why an innings ended.
+  claim result.overs_limit == card.terms.overs_limit
+  claim result.ended
+    == if card.terms.overs_limit is none {
+      none
+    } else {
+      ending_after(card.counted, card.recounts, card.order.size, card.terms)
+    }
+
   side = card.batting
   is_all_out = side.is_all_out()
   BookView {
@@ -92,6 +104,8 @@ fn view_of(team: Str, card: scorecard.Scorecard, awaits_umpire: Bool) -> BookVie
     total: side.total,
     wickets: side.wickets,
     overs: side.overs(),
+    overs_limit: card.terms.overs_limit,
+    ended: if card.terms.overs_limit is none { none } else { card.ending() },
     is_all_out,
     striker: if is_all_out { none } else { side.batters[side.striker].name },
     non_striker: if is_all_out { none } else { side.batters[side.non_striker].name },

@@ -1,15 +1,16 @@
 // Replays an innings from its first delivery. Nothing here is stored, so after a correction or a
-// recount the strike, the overs and the flags can't be out of date.
+// recount the strike, the overs, the end and the flags can't be out of date.
 import json { Json }
 import ./batting { Batting }
 import ./bowling { Bowler, Flag, Problem }
 import ./delivery { Delivery }
 import ./fixture { Allowance, Name, Players }
 import ./laws {
-  ends_after, has_problem, is_deserved, length_of, over_after, overs_of, position_after, runs_of,
-  wickets_in,
+  counted_in, ending_after, ends_after, has_problem, is_deserved, late_problem, length_of,
+  over_after, overs_of, position_after, runs_of, wickets_in,
 }
 import ./recount { over_length, Recount }
+import ./terms { Ending, Terms }
 
 // A delivery in the official book. Its id stays the same whatever is added or removed before it.
 pub data Line is Json { id: Int, delivery: Delivery }
@@ -29,9 +30,10 @@ pub type Scorecard {
   pub readonly batting: Batting,
   pub readonly bowlers: Map<Text, Bowler>,
   pub readonly recounts: List<Recount>,
+  pub readonly terms: Terms,
   pub readonly played: List<Played> = [],
 
-  // Lines that come after the last wicket, as when a correction adds an earlier one.
+  // Lines that come after the innings' end, as when a correction adds an earlier wicket.
   pub readonly uncounted: List<Line> = [],
 
   // The lines that count, and the names in the batting order.
@@ -58,9 +60,12 @@ pub type Scorecard {
     batter.runs == runs_of(@counted, @recounts, place)
   }
 
-  // The lines that are left out are just those after the last wicket.
-  claim every at in 0..@counted.size { wickets_in(@counted[..at]) + 1 < @order.size }
-  claim @uncounted.is_empty() or @batting.is_all_out()
+  // The lines that are left out are just those after the innings' end.
+  claim every at in 0..@counted.size {
+    ending_after(@counted[..at], @recounts, @order.size, @terms) is none
+  }
+  claim @uncounted.is_empty() or ending_after(@counted, @recounts, @order.size, @terms) is not none
+  claim @counted == counted_in(@counted + @uncounted, @recounts, @order.size, @terms)
 
   // The total is exactly what was scored off the deliveries that count.
   claim @batting.total == @played.sum(each => each.delivery.total())
@@ -95,19 +100,21 @@ pub type Scorecard {
   claim every name, bowler in @bowlers { bowler.overs == overs_of(@counted, @recounts, name) }
   claim every name, bowler in @bowlers {
     every flag in bowler.flags {
-      flag.bowler == name and is_deserved(flag, @counted, @recounts, @order.size, bowler.allowance)
+      flag.bowler == name
+        and is_deserved(flag, @counted, @recounts, @order.size, @terms, bowler.allowance)
     }
   }
 
-// Whether a flag is for a limit that was really broken, or for a line after the last wicket.
+// Whether a flag is for a limit that was really broken, or for a line after the innings' end.
 pub spec fn Scorecard.deserves(self, flag: Flag) -> Bool {
-  if flag.problem is :after_all_out {
-    return wickets_in(@counted) + 1 >= @order.size
+  if flag.problem is :after_all_out | :after_end {
+    return ending_after(@counted, @recounts, @order.size, @terms) is not none
+      and flag.problem == late_problem(@counted, @order.size)
       and any line in @uncounted { line.id == flag.line and line.delivery.bowler == flag.bowler }
   }
 
   @bowlers.get(flag.bowler) is some(bowler)
-    and is_deserved(flag, @counted, @recounts, @order.size, bowler.allowance)
+    and is_deserved(flag, @counted, @recounts, @order.size, @terms, bowler.allowance)
 }
 
 // Whether these are all the flags that the card should have, and no other.
@@ -117,7 +124,9 @@ pub spec fn Scorecard.has_flags(self, flags: [Flag]) -> Bool {
       every flag in bowler.flags { flags.has(flag) }
     })
     and every line in @uncounted {
-      any flag in flags { flag.problem is :after_all_out and flag.line == line.id }
+      any flag in flags {
+        flag.problem == late_problem(@counted, @order.size) and flag.line == line.id
+      }
     }
 }
 
@@ -126,6 +135,7 @@ pub fn replay(
   batters: Players,
   allowances: Map<Text, Allowance>,
   recounts: [Recount],
+  terms: Terms,
   lines: [Line],
 ) -> Scorecard {
   // Every line is on the card, in order.
@@ -135,17 +145,24 @@ pub fn replay(
     each.line == lines[at].id and each.delivery == lines[at].delivery
   }
 
-  claim result.recounts == recounts
+  claim result.recounts == recounts and result.terms == terms
 
   // Each bowler is held to the allowance that they were given.
   claim every name: Text { result.bowlers.get(name)?.allowance == allowances.get(name) }
 
   var bowlers = Map<Text, Bowler>()
   for name, allowance in allowances { bowlers[name] = Bowler(allowance) }
-  var card = Scorecard { batting: Batting(batters), bowlers, recounts, order: proof_only(batters) }
+  var card = Scorecard {
+    batting: Batting(batters),
+    bowlers,
+    recounts,
+    terms,
+    order: proof_only(batters),
+  }
+
   for done, line in lines {
     invariant card.counted + card.uncounted == lines[..done] and card.order == batters
-    invariant card.recounts == recounts
+    invariant card.recounts == recounts and card.terms == terms
     invariant every name: Text { card.bowlers.get(name)?.allowance == allowances.get(name) }
 
     card.play(line)
@@ -154,31 +171,45 @@ pub fn replay(
   card
 }
 
+// Why the innings has ended, if it has.
+pub fn Scorecard.ending(self) -> Ending? {
+  claim result == ending_after(@counted, @recounts, @order.size, @terms)
+
+  if @batting.is_all_out() { return :all_out }
+  if @terms.overs_limit is some(limit) and @batting.finished_overs >= limit { return :overs }
+  none
+}
+
+// What a line after the innings' end is flagged for.
+fn Scorecard.lateness(self) -> Problem {
+  if @batting.is_all_out() { :after_all_out } else { :after_end }
+}
+
 // What the next line would be flagged for, if it were this delivery.
 pub fn Scorecard.problems_with(self, ball: Delivery) -> List<Problem> {
   spec allowance = @bowlers.get(ball.bowler)?.allowance else 0
   claim every problem: Problem {
     result.has(problem)
-      == has_problem(@counted + @uncounted, @recounts, @order.size, ball.bowler, allowance, problem)
+      == has_problem(@counted, @recounts, @order.size, @terms, ball.bowler, allowance, problem)
   }
 
   claim every problem in result {
-    has_problem(@counted + @uncounted, @recounts, @order.size, ball.bowler, allowance, problem)
+    has_problem(@counted, @recounts, @order.size, @terms, ball.bowler, allowance, problem)
   }
 
-  if @batting.is_all_out() { return [:after_all_out] }
+  if @ending() is not none { return [@lateness()] }
   bowler = @bowlers.get(ball.bowler) else panic("a bowler is in the fielding team")
   bowler.problems_in(@batting.over())
 }
 
 pub fn Scorecard.play(edit self, line: Line) {
   claim @counted + @uncounted == old @counted + old @uncounted + [line] and @order == old @order
-  claim @recounts == old @recounts
+  claim @recounts == old @recounts and @terms == old @terms
   claim every name: Text {
     @bowlers.get(name)?.allowance == (old @bowlers).get(name)?.allowance
   }
 
-  if @batting.is_all_out() { return @uncounted.push(line) }
+  if @ending() is not none { return @uncounted.push(line) }
 
   @counted = proof_only(@counted + [line])
   over = @batting.over()
@@ -207,7 +238,7 @@ pub fn Scorecard.flags(self) -> List<Flag> {
     invariant every flag in flags { @deserves(flag) }
 
     flags.push(Flag {
-      problem: :after_all_out,
+      problem: @lateness(),
       line: line.id,
       bowler: line.delivery.bowler,
       over: @batting.over(),

@@ -1,14 +1,14 @@
 fn dots(bowler: Text, count: Size = 6) -> List<Delivery> { List.filled(count, Delivery { bowler }) }
 
 // Each bowler may bowl two overs. The lines are numbered from 1.
-fn card_of(balls: [Delivery], recounts: [Recount] = []) -> Scorecard {
+fn card_of(balls: [Delivery], recounts: [Recount] = [], terms: Terms = Terms {}) -> Scorecard {
   allowances = Map<Text, Allowance>.of_pairs([("Wes", 2), ("Xan", 2), ("Yul", 2)])
   lines = List.filled_by(balls.size, at => Line { id: at + 1, delivery: balls[at] })
-  replay(["Amy", "Bea", "Cat"], allowances, recounts, lines)
+  replay(["Amy", "Bea", "Cat"], allowances, recounts, terms, lines)
 }
 
-fn flags_of(balls: [Delivery], recounts: [Recount] = []) -> Text {
-  card_of(balls, recounts)
+fn flags_of(balls: [Delivery], recounts: [Recount] = [], terms: Terms = Terms {}) -> Text {
+  card_of(balls, recounts, terms)
     .flags()
     .map(flag => "{flag.bowler} {flag.problem.name} {flag.line}")
     .join(", ")
@@ -71,4 +71,29 @@ test "the latest count for an over stands, whatever order the overs are counted 
   ]
   expect card_of(dots("Wes", 10), recounts).played.map(it => "{it.over}.{it.ball}").join(" ")
     == "1.1 1.2 2.1 2.2 2.3 2.4 2.5 2.6 3.1 4.1"
+}
+
+const one_over = Terms { overs_limit: 1 }
+
+test "an innings ends with its last over, as the umpire counted it" {
+  (length, bowled): (recount.OverLength, Size) = (each(1, 6, 9), each(0..=10))
+  card = card_of(dots("Wes", bowled), [Recount { over: 1, balls: length }], one_over)
+  expect card.ending() == if bowled >= length { some(:overs) } else { none }
+  expect card.played.size == min(bowled, length)
+}
+
+test "lines after the last over count for nobody, and are flagged only for being late" {
+  wicket = Delivery { bowler: "Wes", runs: 1, out: :striker }
+  balls = dots("Wes") + [wicket, wicket, Delivery { bowler: "Xan", illegal: :wide }]
+  expect flags_of(balls, terms: one_over) == "Wes after_end 7, Wes after_end 8, Xan after_end 9"
+
+  (card, at_the_end) = (card_of(balls, terms: one_over), card_of(dots("Wes")))
+  expect card.batting == at_the_end.batting and card.bowlers == at_the_end.bowlers
+}
+
+test "a side that loses its last wicket to its last ball is all out" {
+  wicket = Delivery { bowler: "Wes", out: :striker }
+  balls = dots("Wes", 4) + [wicket, wicket] + dots("Xan", 1)
+  expect card_of(balls, terms: one_over).ending() == some(:all_out)
+  expect flags_of(balls, terms: one_over) == "Xan after_all_out 7"
 }
