@@ -5,7 +5,7 @@ import ./bowling { Problem }
 import ./correction { Change, corrected }
 import ./delivery { Delivery }
 import ./fixture { Allowance, Fixture, Innings, Name, OversLimit, Person, Players }
-import ./laws { counted_in, has_problem }
+import ./laws { counted_in, ending_after, has_problem, total_of }
 import ./recount { Recount }
 import ./scorecard { Line, Scorecard }
 import ./terms { Terms }
@@ -49,6 +49,9 @@ pub type Book {
   pub readonly grant_count: Int = 0,
   pub readonly overs_per_innings: OversLimit?,
 
+  // In a chase, one more than the first innings' total, while that has ended.
+  pub readonly usual_target: Int? = none,
+
   // All of the umpire's recounts, oldest first.
   pub readonly recounts: List<Recount> = [],
 
@@ -68,6 +71,9 @@ pub type Book {
 
   // The history that it was built from. Event number n is `events[n - 1]`.
   pub readonly events: ProofOnly<List<Event>> = proof_only([]),
+
+  // In a chase, the first innings' history, which the target comes from.
+  pub readonly chased_events: ProofOnly<List<Event>> = proof_only([]),
 }
   claim @last_event == @events.size
 
@@ -112,19 +118,31 @@ pub spec fn allowance_after(events: [Event], bowler: Name, usual: Allowance?) ->
   allowance_after(events[..events.size - 1], bowler, usual)
 }
 
-// Whether it has this innings' batters and length, and the allowances that the match and the
-// history give.
+// The usual target, if the first innings has this history.
+pub spec fn target_after(events: [Event], of: Fixture) -> Int? {
+  (recounts, team_size) = (recounts_in(events), of.bats_first.players.size)
+  terms = Terms { overs_limit: of.overs_per_innings }
+  counted = counted_in(lines_after(events), recounts, team_size, terms)
+  if ending_after(counted, recounts, team_size, terms) is none { return none }
+  total_of(counted) + 1
+}
+
+// Whether it has the batters, length, target and allowances that the match and the histories give.
 pub spec fn Book.is_for(self, of: Fixture, innings: Innings) -> Bool {
   opaque
   batting = if innings == 1 { of.bats_first } else { of.bats_second }
   fielding = if innings == 1 { of.bats_second } else { of.bats_first }
-  @batters == batting.players and @overs_per_innings == of.overs_per_innings and every name: Name {
-    @allowances.get(name) == allowance_after(
-      @events,
-      name,
-      if fielding.players.has(name) { some(of.overs_per_bowler) } else { none },
-    )
-  }
+  @batters == batting.players
+    and @overs_per_innings == of.overs_per_innings
+    and @usual_target
+      == (if of.is_chase(innings) { target_after(@chased_events, of) } else { none })
+    and every name: Name {
+      @allowances.get(name) == allowance_after(
+        @events,
+        name,
+        if fielding.players.has(name) { some(of.overs_per_bowler) } else { none },
+      )
+    }
 }
 
 pub fn Book.new(of: Fixture, innings: Innings) -> Book {
@@ -136,9 +154,21 @@ pub fn Book.new(of: Fixture, innings: Innings) -> Book {
   Book { batters: of.batting(innings).players, allowances, overs_per_innings: of.overs_per_innings }
 }
 
+// The second innings' book before any of its events, where `first` is the first innings' book.
+pub fn Book.chasing(of: Fixture, first: Book) -> Book {
+  proved require of.is_chase(2) and first.is_for(of, 1)
+  claim result.events.is_empty() and result.is_for(of, 2) and result.chased_events == first.events
+  claim result.next_first == 1 and result.next_second == 1
+
+  card = first.scorecard()
+  usual_target = if card.ending() is none { none } else { some(card.batting.total + 1) }
+  Book { ..Book(of, 2), usual_target, chased_events: first.events }
+}
+
 pub fn Book.apply(edit self, event: Event) {
   claim @events == old @events + [event] and @batters == old @batters
   claim @overs_per_innings == old @overs_per_innings
+  claim @usual_target == old @usual_target and @chased_events == old @chased_events
 
   // An agreement adds its delivery to the end.
   claim if event is :agreed(agreement) {
@@ -218,7 +248,9 @@ pub fn Book.apply(edit self, event: Event) {
   }
 }
 
-pub fn Book.terms(self) -> Terms { Terms { overs_limit: @overs_per_innings } }
+pub fn Book.terms(self) -> Terms {
+  Terms { overs_limit: @overs_per_innings, target: @usual_target }
+}
 
 // The lines up to the innings' end.
 pub spec fn Book.counted(self) -> [Line] { counted_in(@lines, @recounts, @batters.size, @terms()) }

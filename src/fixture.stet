@@ -60,6 +60,11 @@ pub fn Fixture.batting(self, innings: Innings) -> read Team {
   if innings == 1 { @bats_first } else { @bats_second }
 }
 
+// Whether the side that bats in this innings is given a target, once the other has finished.
+pub fn Fixture.is_chase(self, innings: Innings) -> Bool {
+  innings == 2 and @overs_per_innings is not none
+}
+
 pub fn Fixture.official(self, user: Str) -> Person? {
   claim (result is not none) == (@is_scorer(user) or user == @umpire.id)
   claim if result is some(person) { person.id == user }

@@ -19,6 +19,12 @@ spec fn State.has_book(self, viewer: Viewer, innings: Innings, current: Book) ->
   @has_history(viewer.match_id, innings, current.events)
     and current.is_for(viewer.fixture, innings)
     and @has_places(viewer.match_id, innings, current)
+    and @has_target(viewer, innings, current)
+}
+
+// Whether a chase's target comes from the first innings as it's stored now.
+spec fn State.has_target(self, viewer: Viewer, innings: Innings, current: Book) -> Bool {
+  if viewer.fixture.is_chase(innings) { @has_history(viewer.match_id, 1, current.chased_events) }
 }
 
 // Whether the book is at the entry on each sheet that follows the last one used.
@@ -30,8 +36,30 @@ spec fn State.has_places(self, id: Text, innings: Int, current: Book) -> Bool {
 pub fn State.book(self, viewer: Viewer, innings: Innings) -> Book {
   claim @has_book(viewer, innings, result)
 
-  var built = Book(viewer.fixture, innings)
+  if viewer.fixture.is_chase(innings) {
+    return @chase(viewer, @with_history(viewer, 1, Book(viewer.fixture, 1)))
+  }
+
+  @with_history(viewer, innings, Book(viewer.fixture, innings))
+}
+
+// The second innings' book, in a match with a length. `first` is the first innings' book.
+pub fn State.chase(self, viewer: Viewer, first: Book) -> Book {
+  proved require viewer.fixture.is_chase(2) and @has_book(viewer, 1, first)
+  claim @has_book(viewer, 2, result)
+
+  @with_history(viewer, 2, Book.chasing(viewer.fixture, first))
+}
+
+// Applies all of an innings' events to its empty book.
+fn State.with_history(self, viewer: Viewer, innings: Innings, take empty: Book) -> Book {
+  proved require empty.events.is_empty() and empty.next_first == 1 and empty.next_second == 1
+  proved require empty.is_for(viewer.fixture, innings) and @has_target(viewer, innings, empty)
+  claim @has_book(viewer, innings, result)
+
+  var built = empty
   for row in @history.all().under((viewer.match_id, innings)) {
+    invariant @has_target(viewer, innings, built)
     invariant built.is_for(viewer.fixture, innings) and @has_places(viewer.match_id, innings, built)
     invariant every at, applied in built.events {
       @history.row((viewer.match_id, innings, at + 1))?.event == some(applied)
@@ -143,7 +171,7 @@ pub fn State.settle(
 
   @record(viewer, innings, edit current, :ruled(ruling), now)
   number = current.last_event
-  @book_matching_entries(viewer, innings, edit current, now)
+  @catch_up(viewer, innings, edit current, now)
   number
 }
 
@@ -226,7 +254,7 @@ pub fn State.decide(
     if approves { :approved(number) } else { :rejected(number) },
     now,
   )
-  @book_matching_entries(viewer, innings, edit current, now)
+  @catch_up(viewer, innings, edit current, now)
   current
 }
 
@@ -252,7 +280,7 @@ pub fn State.set_allowance(edit self, viewer: Viewer, innings: Innings, grant: G
   }
 
   @record(viewer, innings, edit current, :granted(grant), now)
-  @book_matching_entries(viewer, innings, edit current, now)
+  @catch_up(viewer, innings, edit current, now)
 }
 
 // Says how many legal deliveries an over has, and returns the book as that leaves it.
@@ -296,6 +324,6 @@ pub fn State.recount_over(
   }
 
   @record(viewer, innings, edit current, :recounted(count), now)
-  @book_matching_entries(viewer, innings, edit current, now)
+  @catch_up(viewer, innings, edit current, now)
   current
 }

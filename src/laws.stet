@@ -7,6 +7,16 @@ import ./terms { Ending, Terms }
 
 pub spec fn wickets_in(lines: [Line]) -> Int { lines.count(line => line.delivery.out is not none) }
 
+// Every run, and one for each illegal delivery.
+pub spec fn total_of(lines: [Line]) -> Int {
+  lines.sum(
+    line => line.delivery.runs
+      + line.delivery.byes
+      + line.delivery.leg_byes
+      + if line.delivery.illegal is none { 0 } else { 1 }
+  )
+}
+
 pub spec fn legal_balls_in(lines: [Line]) -> Int {
   lines.count(line => line.delivery.illegal is none)
 }
@@ -54,6 +64,7 @@ pub spec fn ending_after(
   team_size: Int,
   terms: Terms,
 ) -> Ending? {
+  if terms.target is some(target) and total_of(lines) >= target { return :target }
   if wickets_in(lines) + 1 >= team_size { return :all_out }
   if terms.overs_limit is some(last) and over_after(lines, recounts) > last { return :overs }
   none

@@ -744,6 +744,122 @@ test "a delivery after the last over waits, and counts only once the end moves" 
   })
 }
 
+// The Oaks make 10, the Elms reach 11, and both scorers then enter a two.
+fn overrun_chase() -> (Game, Game) {
+  (oaks, elms) = start_innings(1)
+  oaks.both_enter(ten_runs())
+  elms.both_enter(balls([6, 4, 1, 2], "Amy"))
+  (oaks, elms)
+}
+
+test "the first innings' end sets a target, and reaching it ends the second" with scenarios {
+  with_server(() => {
+    (oaks, elms) = start_innings(1)
+    oaks.both_enter(ten_runs()[..5])
+    expect oaks.standing() == "10/0 (0.5) overs_limit=1"
+    expect elms.standing() == "0/0 (0.0) overs_limit=1"
+
+    oaks.both_enter([ball(0)])
+    expect oaks.standing() == `10/0 (1.0) overs_limit=1 ended="overs"`
+    expect elms.standing() == "0/0 (0.0) overs_limit=1 target=11"
+
+    elms.both_enter(balls([6, 4, 1], "Amy"))
+    expect elms.standing() == `11/0 (0.3) overs_limit=1 target=11 ended="target"`
+
+    elms.both_enter([ball(2, "Amy")])
+    expect elms.desk().json_at("difference.problems") == `["after_end"]`
+    expect elms.standing() == `11/0 (0.3) overs_limit=1 target=11 ended="target"`
+  })
+}
+
+test "a correction to the first innings moves the second's end, either way" with scenarios {
+  with_server(() => {
+    (oaks, elms) = overrun_chase()
+    _ = oaks.correct("replace", 3, ball(2))
+    expect elms.standing() == `13/0 (0.4) overs_limit=1 target=13 ended="target"`
+
+    proposed = oaks.propose("replace", 2, ball(0))
+    expect oaks.decide(proposed, true).body == `{"flags":[]}`
+    if each(false, true) {
+      scenarios.kill()
+      scenarios.start([])
+    }
+
+    book = elms.book()
+    expect elms.standing() == `10/0 (0.2) overs_limit=1 target=7 ended="target"`
+    expect book.int_at("uncounted.size") == 2 and book.int_at("flags.size") == 2
+    for at, line in [3, 4] {
+      expect book.int_at("uncounted.{at}.id") == line and book.int_at("flags.{at}.line") == line
+      expect book.text_at("flags.{at}.problem") == "after_end"
+    }
+  })
+}
+
+test "a seventh ball can win the match" with scenarios {
+  with_server(() => {
+    (oaks, elms) = start_innings(1)
+    oaks.both_enter(ten_runs())
+    elms.both_enter(balls([6, 4, 0, 0, 0, 0], "Amy"))
+    expect elms.standing() == `10/0 (1.0) overs_limit=1 target=11 ended="overs"`
+
+    elms.both_enter([ball(1, "Amy")])
+    expect elms.book().int_at("total") == 10 and elms.book().json_at("awaits_umpire") == "true"
+    expect elms.recount(1, 7).status() == 200
+    expect elms.standing() == `11/0 (1.0) overs_limit=1 target=11 ended="target"`
+  })
+}
+
+test "a side that's all out short of the target has ended all out" with scenarios {
+  with_server(() => {
+    (oaks, elms) = start_innings(1)
+    oaks.both_enter(ten_runs())
+    elms.both_enter([ball(4, "Amy"), wicket("Amy"), wicket("Amy")])
+    expect elms.standing() == `4/2 (0.3) overs_limit=1 target=11 ended="all_out"`
+  })
+}
+
+test "a side that loses its last wicket to the winning wide has reached the target" with scenarios {
+  with_server(() => {
+    (oaks, elms) = start_innings(1)
+    oaks.both_enter(ten_runs())
+    stumped = `{"bowler":"Amy","illegal":"wide","out":"striker"}`
+    elms.both_enter([ball(6, "Amy"), ball(4, "Amy"), wicket("Amy"), stumped])
+    expect elms.standing() == `11/2 (0.3) overs_limit=1 target=11 ended="target"`
+    expect elms.book().json_at("is_all_out") == "true"
+  })
+}
+
+test "while the first innings is open again there's no target, and the chase goes on"
+    with scenarios {
+  with_server(() => {
+    (oaks, elms) = start_innings(1)
+    oaks.both_enter(ten_runs())
+    elms.both_enter(balls([6, 6], "Amy"))
+    _ = oaks.correct("replace", 3, wide)
+    expect oaks.standing() == "11/0 (0.5) overs_limit=1"
+    expect elms.standing() == "12/0 (0.2) overs_limit=1"
+
+    elms.both_enter([ball(0, "Amy")])
+    expect elms.standing() == "12/0 (0.3) overs_limit=1"
+
+    expect oaks.recount(1, 5).body == `{"flags":[]}`
+    expect elms.standing() == `12/0 (0.2) overs_limit=1 target=12 ended="target"`
+    expect elms.book().int_at("uncounted.size") == 1 and elms.book().int_at("uncounted.0.id") == 3
+  })
+}
+
+// The removal reopens the first innings, and its waiting dot ball at once ends it again.
+test "a target that's back within the same request releases nothing" with scenarios {
+  with_server(() => {
+    (oaks, elms) = overrun_chase()
+    oaks.both_enter([ball(0)])
+    before = elms.pages().map(page => elms.umpire.get(page).body)
+    _ = oaks.correct("remove", 3)
+    expect oaks.standing() == `10/0 (1.0) overs_limit=1 ended="overs"`
+    expect elms.pages().map(page => elms.umpire.get(page).body) == before
+  })
+}
+
 test "the history keeps both original entries through a ruling and a correction" with scenarios {
   with_server(() => {
     game = start_game()

@@ -33,6 +33,7 @@ pub data BookView is Json {
   wickets: Int,
   overs: Text,
   overs_limit: Int?,
+  target: Int?,
   ended: Ending?,
   is_all_out: Bool,
   striker: Text?,
@@ -89,7 +90,7 @@ fn view_of(team: Str, card: scorecard.Scorecard, awaits_umpire: Bool) -> BookVie
   claim card.has_flags(result.flags)
 
   // Only a match with a length says why an innings ended.
-  claim result.overs_limit == card.terms.overs_limit
+  claim result.overs_limit == card.terms.overs_limit and result.target == card.terms.target
   claim result.ended
     == if card.terms.overs_limit is none {
       none
@@ -105,6 +106,7 @@ fn view_of(team: Str, card: scorecard.Scorecard, awaits_umpire: Bool) -> BookVie
     wickets: side.wickets,
     overs: side.overs(),
     overs_limit: card.terms.overs_limit,
+    target: card.terms.target,
     ended: if card.terms.overs_limit is none { none } else { card.ending() },
     is_all_out,
     striker: if is_all_out { none } else { side.batters[side.striker].name },

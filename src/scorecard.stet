@@ -7,7 +7,7 @@ import ./delivery { Delivery }
 import ./fixture { Allowance, Name, Players }
 import ./laws {
   counted_in, ending_after, ends_after, has_problem, is_deserved, late_problem, length_of,
-  over_after, overs_of, position_after, runs_of, wickets_in,
+  over_after, overs_of, position_after, runs_of, total_of, wickets_in,
 }
 import ./recount { over_length, Recount }
 import ./terms { Ending, Terms }
@@ -69,6 +69,7 @@ pub type Scorecard {
 
   // The total is exactly what was scored off the deliveries that count.
   claim @batting.total == @played.sum(each => each.delivery.total())
+  claim @batting.total == total_of(@counted)
 
   // The over and the ball, now and on each delivery, follow from the legal ones that came before.
   claim @batting.finished_overs + 1 == over_after(@counted, @recounts)
@@ -175,6 +176,7 @@ pub fn replay(
 pub fn Scorecard.ending(self) -> Ending? {
   claim result == ending_after(@counted, @recounts, @order.size, @terms)
 
+  if @terms.target is some(target) and @batting.total >= target { return :target }
   if @batting.is_all_out() { return :all_out }
   if @terms.overs_limit is some(limit) and @batting.finished_overs >= limit { return :overs }
   none

@@ -97,3 +97,13 @@ test "a side that loses its last wicket to its last ball is all out" {
   expect card_of(balls, terms: one_over).ending() == some(:all_out)
   expect flags_of(balls, terms: one_over) == "Xan after_all_out 7"
 }
+
+test "the delivery that reaches the target counts in full, and comes before any other ending" {
+  wicket = Delivery { bowler: "Wes", out: :striker }
+  balls = dots("Wes", 4) + [wicket, Delivery { ..wicket, runs: 3 }] + dots("Xan", 1)
+  target = each(1..=4)
+  terms = Terms { ..one_over, target }
+  card = card_of(balls, terms: terms)
+  expect card.ending() == some(if target <= 3 { :target } else { :all_out })
+  expect card.batting.total == 3 and flags_of(balls, terms: terms) == "Xan after_all_out 7"
+}

@@ -168,7 +168,7 @@ pub fn State.add_entry(
 
   @entries.insert(key, entry)
   var current = @book(viewer, innings)
-  @book_matching_entries(viewer, innings, edit current, entry.at)
+  @catch_up(viewer, innings, edit current, entry.at)
   true
 }
 
@@ -202,8 +202,21 @@ spec fn State.is_caught_up(self, viewer: Viewer, innings: Innings, current: Book
   }
 }
 
-// Moves matching entries into the book, until a sheet runs out or a pair needs the umpire. Every
-// change that could release an entry ends with this.
+// Every change that could release an entry ends with this. One to the first innings can move the
+// target, so the second follows, but only once the first has taken all its own entries.
+fn State.catch_up(edit self, viewer: Viewer, innings: Innings, edit current: Book, now: Moment) {
+  proved require @admits(viewer) and @has_book(viewer, innings, current)
+  claim @continues(old self, viewer.user) and @has_book(viewer, innings, current)
+  claim @is_caught_up(viewer, innings, current)
+
+  @book_matching_entries(viewer, innings, edit current, now)
+  if innings == 1 and viewer.fixture.is_chase(2) {
+    var chase = @chase(viewer, current)
+    @book_matching_entries(viewer, 2, edit chase, now)
+  }
+}
+
+// Moves matching entries into the book, until a sheet runs out or a pair needs the umpire.
 fn State.book_matching_entries(
   edit self,
   viewer: Viewer,
