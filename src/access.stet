@@ -70,6 +70,12 @@ pub fn Viewer.reason_of(self, proposal: Proposal) -> Text? {
   if @fixture.is_scorer(@user) and proposal.by.id != @user { none } else { proposal.reason }
 }
 
+// Only a match with a length has revisions and a result.
+pub fn Viewer.match_length(self) -> OversLimit {
+  @fixture.overs_per_innings
+    else fail error.conflict("this match has no limit on its overs", "no_overs_limit")
+}
+
 // A delivery has to be bowled by one of the fielding team.
 pub fn Viewer.check_bowler(self, innings: Innings, bowler: Name) {
   if not @fixture.fielding(innings).players.has(bowler) {

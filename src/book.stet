@@ -8,7 +8,7 @@ import ./fixture { Allowance, Fixture, Innings, Name, OversLimit, Person, Player
 import ./laws { counted_in, ending_after, has_problem, total_of }
 import ./recount { Recount }
 import ./scorecard { Line, Scorecard }
-import ./terms { Terms }
+import ./terms { Revision, Terms }
 
 // An entry from each scorer's sheet, by its number, and the delivery that both recorded.
 pub data Agreement { first: Int, second: Int, delivery: Delivery }
@@ -33,13 +33,15 @@ pub type Event =
   | rejected(Int)
   | granted(Grant)
   | recounted(Recount)
+  | revised(Revision)
 
 // The numbers of the first and the second scorer's entries that it uses up.
 pub fn Event.entries_used(self) -> (Int?, Int?) {
   match self {
     :agreed(agreement) => (agreement.first, agreement.second)
     :ruled(ruling) => (ruling.first, ruling.second)
-    :proposed(_) | :approved(_) | :rejected(_) | :granted(_) | :recounted(_) => (none, none)
+    :proposed(_) | :approved(_) | :rejected(_) | :granted(_) | :recounted(_) | :revised(_) =>
+      (none, none)
   }
 }
 
@@ -52,8 +54,9 @@ pub type Book {
   // In a chase, one more than the first innings' total, while that has ended.
   pub readonly usual_target: Int? = none,
 
-  // All of the umpire's recounts, oldest first.
+  // All of the umpire's recounts and revisions, oldest first.
   pub readonly recounts: List<Recount> = [],
+  pub readonly revisions: List<Revision> = [],
 
   // A line's id is the number of the event that added it.
   pub readonly lines: List<Line> = [],
@@ -77,9 +80,10 @@ pub type Book {
 }
   claim @last_event == @events.size
 
-  // The lines and the recounts are just what the history says, however the book was reached.
+  // The lines, recounts and revisions are just what the history says, however the book was reached.
   claim @lines == lines_after(@events)
   claim @recounts == recounts_in(@events)
+  claim @revisions == revisions_in(@events)
 
   // An open correction says what was proposed.
   claim every number, proposal in @proposals {
@@ -100,7 +104,7 @@ pub spec fn lines_after(events: [Event]) -> [Line] {
       some(:proposed(proposal)) => corrected(lines, proposal.change, id)
       else => lines
     }
-    :ruled(_) | :proposed(_) | :rejected(_) | :granted(_) | :recounted(_) => lines
+    :ruled(_) | :proposed(_) | :rejected(_) | :granted(_) | :recounted(_) | :revised(_) => lines
   }
 }
 
@@ -109,6 +113,13 @@ pub spec fn recounts_in(events: [Event]) -> [Recount] {
   last = events.last() else return []
   earlier = recounts_in(events[..events.size - 1])
   if last is :recounted(count) { earlier + [count] } else { earlier }
+}
+
+// The same for its revisions.
+pub spec fn revisions_in(events: [Event]) -> [Revision] {
+  last = events.last() else return []
+  earlier = revisions_in(events[..events.size - 1])
+  if last is :revised(revision) { earlier + [revision] } else { earlier }
 }
 
 // A bowler's allowance in a book with this history, where `usual` is what they started with.
@@ -121,7 +132,7 @@ pub spec fn allowance_after(events: [Event], bowler: Name, usual: Allowance?) ->
 // The usual target, if the first innings has this history.
 pub spec fn target_after(events: [Event], of: Fixture) -> Int? {
   (recounts, team_size) = (recounts_in(events), of.bats_first.players.size)
-  terms = Terms { overs_limit: of.overs_per_innings }
+  terms = Terms { overs_limit: revisions_in(events).last()?.overs else of.overs_per_innings }
   counted = counted_in(lines_after(events), recounts, team_size, terms)
   if ending_after(counted, recounts, team_size, terms) is none { return none }
   total_of(counted) + 1
@@ -175,11 +186,13 @@ pub fn Book.apply(edit self, event: Event) {
     @lines == old @lines + [Line { id: @last_event, delivery: agreement.delivery }]
   }
 
-  // A proposal, a rejection, an allowance, a recount or a discarded entry leaves the lines alone.
+  // A proposal, a rejection, an allowance, a recount, a revision or a discarded entry leaves the
+  // lines alone.
   claim if event is :proposed(_)
       | :rejected(_)
       | :granted(_)
       | :recounted(_)
+      | :revised(_)
       | :ruled(Ruling { delivery: none, .. }) {
     @lines == old @lines
   }
@@ -245,11 +258,17 @@ pub fn Book.apply(edit self, event: Event) {
       @grant_count += 1
     }
     :recounted(count) => @recounts.push(count)
+    :revised(revision) => @revisions.push(revision)
   }
 }
 
+// The latest revision stands whole. Its target too applies only while the first innings has ended.
 pub fn Book.terms(self) -> Terms {
-  Terms { overs_limit: @overs_per_innings, target: @usual_target }
+  latest = @revisions.last()
+  Terms {
+    overs_limit: latest?.overs else @overs_per_innings,
+    target: @usual_target.map(usual => latest?.target else usual),
+  }
 }
 
 // The lines up to the innings' end.

@@ -4,6 +4,7 @@ part of state
 const max_proposals = 500  // by one official, in one innings
 const max_grants = 500     // in one innings
 const max_recounts = 500   // in one innings
+const max_revisions = 500  // in one innings
 
 pub data Record { event: Event, at: Moment }
 
@@ -324,6 +325,56 @@ pub fn State.recount_over(
   }
 
   @record(viewer, innings, edit current, :recounted(count), now)
+  @catch_up(viewer, innings, edit current, now)
+  current
+}
+
+// Gives an innings a new length, and perhaps a target, and returns the book as that leaves it.
+pub fn State.revise(
+  edit self,
+  viewer: Viewer,
+  innings: Innings,
+  revision: Revision,
+  now: Moment,
+) -> Book {
+  proved require @admits(viewer)
+  claim if succeeds { @continues(old self, viewer.user) }
+  claim if succeeds {
+    @has_book(viewer, innings, result) and @is_caught_up(viewer, innings, result)
+  }
+
+  // The first new event is the revision that the umpire sent.
+  claim if succeeds and (old self).book(viewer, innings) returns earlier {
+    @history.row((viewer.match_id, innings, earlier.last_event + 1))?.event
+      == some(:revised(revision))
+  }
+
+  // It's accepted just when it's the umpire's, it suits the innings, and there's room for it.
+  claim if (old self).book(viewer, innings) returns earlier {
+    succeeds
+      == (viewer.user == viewer.fixture.umpire.id
+        and viewer.fixture.overs_per_innings is some(most)
+        and revision.overs <= most
+        and (innings == 2 or revision.target is none)
+        and earlier.revisions.size < 500)
+  }
+
+  viewer.permit(:adjudicate)
+  length = viewer.match_length()
+  if revision.overs > length {
+    fail error.bad_request("overs can't be more than the match's {length}", "too_many_overs")
+  }
+
+  if innings == 1 and revision.target is not none {
+    fail error.bad_request("only the second innings has a target", "unexpected_target")
+  }
+
+  var current = @book(viewer, innings)
+  if current.revisions.size >= max_revisions {
+    fail error.conflict("this innings has been revised too often", "too_many_revisions")
+  }
+
+  @record(viewer, innings, edit current, :revised(revision), now)
   @catch_up(viewer, innings, edit current, now)
   current
 }

@@ -723,6 +723,10 @@ test "a match with no length has no end but the last wicket, and no target" with
     oaks.both_enter([wicket("Wes"), wicket("Wes")])
     elms.both_enter(balls([4, 4], "Amy"))
     expect oaks.standing() == "0/2 (0.2)" and elms.standing() == "8/0 (0.2)"
+    for game in [oaks, elms] {
+      expect refusal(game.revise(`{"overs":1}`)) == "409 no_overs_limit"
+    }
+
     expect not oaks.first.get(oaks.path).contains("overs_per_innings")
   })
 }
@@ -857,6 +861,85 @@ test "a target that's back within the same request releases nothing" with scenar
     _ = oaks.correct("remove", 3)
     expect oaks.standing() == `10/0 (1.0) overs_limit=1 ended="overs"`
     expect elms.pages().map(page => elms.umpire.get(page).body) == before
+  })
+}
+
+fn Game.revise(self, revision: Str) -> Reply { @umpire.post(@at("revisions"), revision) }
+
+test "the umpire's target stands until a revision without one" with scenarios {
+  with_server(() => {
+    (oaks, elms) = start_innings(2)
+    oaks.both_enter(ten_runs() + dots("Xan"))
+    reply = elms.revise(`{"overs":1,"target":7}`)
+    expect reply.status() == 200 and reply.body == `{"flags":[]}`
+    elms.both_enter([ball(4, "Amy")] + dots("Amy", 5))
+    expect elms.standing() == `4/0 (1.0) overs_limit=1 target=7 ended="overs"`
+
+    _ = oaks.correct("replace", 3, ball(6))
+    expect elms.standing() == `4/0 (1.0) overs_limit=1 target=7 ended="overs"`
+
+    expect elms.revise(`{"overs":2}`).status() == 200
+    expect elms.standing() == "4/0 (1.0) overs_limit=2 target=17"
+    shown = elms.first.get(elms.at("history"))
+    expect shown.json_at("history.0.event") == `{"type":"revised","overs":1,"target":7}`
+    expect shown.json_at("history.7.event") == `{"type":"revised","overs":2}`
+  })
+}
+
+test "a revision needs the umpire, and overs and a target that suit the innings" with scenarios {
+  with_server(() => {
+    (oaks, elms) = start_innings(2)
+    for bad in [`{"overs":0}`, `{"overs":3}`, `{"overs":1.5}`, `{"target":5}`, "\{}"] {
+      for game in [oaks, elms] { expect game.revise(bad).status() == 400 }
+    }
+
+    expect oaks.revise(`{"overs":1,"target":5}`).status() == 400
+    for bad in [`{"overs":1,"target":0}`, `{"overs":1,"target":10000}`] {
+      expect elms.revise(bad).status() == 400
+    }
+
+    for other in [oaks.first, oaks.second, oaks.organizer] {
+      expect refusal(other.post(oaks.at("revisions"), `{"overs":1}`)) == "403 not_allowed"
+    }
+
+    expect sign_up("stranger").post(oaks.at("revisions"), `{"overs":1}`).status() == 404
+    for game in [oaks, elms] {
+      expect game.umpire.get(game.at("history")).int_at("history.size") == 0
+    }
+
+    expect elms.revise(`{"overs":2,"target":9999}`).status() == 200
+  })
+}
+
+test "cutting the first innings leaves out its later lines, and sets the target" with scenarios {
+  with_server(() => {
+    (oaks, elms) = start_innings(2)
+    oaks.both_enter(ten_runs() + [ball(4, "Xan")])
+    reply = oaks.revise(`{"overs":1}`)
+    expect reply.status() == 200
+    expect reply.json_at("flags") == `[{"problem":"after_end","line":7,"bowler":"Xan","over":2}]`
+    expect oaks.standing() == `10/0 (1.0) overs_limit=1 ended="overs"`
+    expect oaks.book().json_at("bowlers.1")
+      == `{"name":"Xan","allowance":4,"overs_used":0,"legal_balls":0,"runs":0}`
+    expect elms.standing() == "0/0 (0.0) overs_limit=2 target=11"
+  })
+}
+
+test "the umpire's target applies only while the first innings has ended" with scenarios {
+  with_server(() => {
+    (oaks, elms) = start_innings(2)
+    expect oaks.revise(`{"overs":1}`).status() == 200
+    expect elms.revise(`{"overs":2,"target":5}`).status() == 200
+    expect elms.standing() == "0/0 (0.0) overs_limit=2"
+
+    oaks.both_enter(ten_runs() + [ball(4, "Xan")])
+    elms.both_enter(balls([6, 1], "Amy"))
+    expect elms.standing() == `6/0 (0.1) overs_limit=2 target=5 ended="target"`
+
+    // This releases the entries that were waiting in both innings.
+    expect oaks.revise(`{"overs":2}`).status() == 200
+    expect oaks.standing() == "14/0 (1.1) overs_limit=2"
+    expect elms.standing() == "7/0 (0.2) overs_limit=2"
   })
 }
 
@@ -1053,6 +1136,7 @@ test "nothing that a scorer is sent depends on someone else's reason" with scena
     )
     for page in game.pages() { _ = game.second.get(page) }
     expect game.second.post(game.at("rulings"), `{"first":2,"discard":true}`).status() == 403
+    expect game.second.post(game.at("revisions"), `{"overs":1}`).status() == 403
     expect game.decide(proposed, true).status() == 200
     worlds.also_get(game.pages())
   })
@@ -1075,6 +1159,7 @@ test "no route under an innings is added without its proofs" with scenarios {
       "POST …/corrections",
       "POST …/corrections/:number/decision",
       "POST …/overs",
+      "POST …/revisions",
       "POST …/rulings",
       "PUT …/entries/:number",
     ]
@@ -1151,10 +1236,16 @@ test "whatever fails, an acknowledged entry is kept and a retry doesn't count it
   })
 }
 
-test "rulings, corrections, allowances and recounts outlast a power failure" with scenarios {
+test "rulings, corrections, allowances, recounts and revisions outlast a power failure"
+    with scenarios {
   with_server(() => {
     game = busy_game("club")
-    pages = ["{game.path}/innings/1", game.at("desk"), game.at("history")]
+    pages = [
+      "{game.path}/innings/1",
+      game.at("desk"),
+      game.at("history"),
+      "{game.path}/innings/2/history",
+    ]
     before = pages.map(page => game.umpire.get(page).body)
     scenarios.power_loss()
     scenarios.start([])
@@ -1230,6 +1321,8 @@ fn busy_game(club: Str) -> Game {
   expect game.propose("insert_before", 2, run_out).status() == 201
   expect game.allow("Wes", 1).status() == 204
   expect game.recount(1, 5).status() == 200
+  expect game.revise(`{"overs":12}`).status() == 200
+  expect Game { ..game, innings: 2 }.revise(`{"overs":12,"target":95}`).status() == 200
   game
 }
 

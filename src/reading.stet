@@ -12,7 +12,7 @@ import ./laws { ending_after, ends_after, wickets_in }
 import ./recount { Recount }
 import ./scorecard { Line, Played }
 import ./state { database, Numbered, State, Viewer }
-import ./terms { Ending }
+import ./terms { Ending, Revision }
 
 pub fn add_routes(edit router: http.Router<Text>) {
   router.read("GET /matches/:id/innings/:innings", show_book)
@@ -142,6 +142,7 @@ type EventView =
   | rejected(Decided)
   | granted(Grant)
   | recounted(Recount)
+  | revised(Revision)
 
 EventView is Json { tag = :member("type") }
 
@@ -173,6 +174,7 @@ fn event_view(viewer: Viewer, event: Event, first: Numbered?, second: Numbered?)
     :rejected(number) => :rejected(Decided { correction: number })
     :granted(grant) => :granted(grant)
     :recounted(count) => :recounted(count)
+    :revised(revision) => :revised(revision)
   }
 }
 

@@ -10,13 +10,14 @@ import server/store
 import ./book { Agreement, Book, Event, Grant, Proposal, Reason, Ruling }
 import ./correction { Change }
 import ./delivery { Delivery }
-import ./fixture { Fixture, Innings, Name }
+import ./fixture { Fixture, Innings, Name, OversLimit }
 import ./laws { over_after }
 import ./matches as match_routes
 import ./reading
 import ./recount { Recount }
 import ./scorecard { Line }
 import ./scoring
+import ./terms { Revision }
 import ./umpiring
 
 const max_matches = 10_000  // for each organizer
@@ -158,7 +159,7 @@ fn State.has_authority(self, user: Str, id: Str, innings: Int, event: Event) -> 
         and @entries.get((id, innings, found.first_scorer.id, first))?.delivery == some(delivery)
         and @entries.get((id, innings, found.second_scorer.id, second))?.delivery == some(delivery)
     }
-    :ruled(_) | :approved(_) | :rejected(_) | :recounted(_) => user == found.umpire.id
+    :ruled(_) | :approved(_) | :rejected(_) | :recounted(_) | :revised(_) => user == found.umpire.id
     :proposed(proposal) => found.official(user) == some(proposal.by)
     :granted(_) => user == found.organizer.id
   }
@@ -184,6 +185,6 @@ fn State.names_only_fielders(self, id: Str, innings: Int, event: Event) -> Bool 
     :granted(grant) => @is_fielding(id, innings, grant.bowler)
 
     // An agreement's delivery comes from the entries, and an approval's from its proposal.
-    :agreed(_) | :ruled(_) | :approved(_) | :rejected(_) | :recounted(_) => true
+    :agreed(_) | :ruled(_) | :approved(_) | :rejected(_) | :recounted(_) | :revised(_) => true
   }
 }

@@ -276,6 +276,26 @@ test "each innings can have 500 recounts" {
   expect state.recount_over(umpire, 2, count, Moment.epoch()).recounts == [count]
 }
 
+test "only the umpire can revise an innings" {
+  user = each("umpire", "first", "organizer")
+  revised = Event.revised(Revision { overs: 1 })
+  expect is_allowed(user, state => add_event(edit state, revised)) == (user == "umpire")
+}
+
+test "each innings can have 500 revisions" {
+  var state = State {}
+  state.add_match("m", Fixture { ..sample_fixture(), overs_per_innings: 1 })
+  (umpire, revision) = (state.umpire(), Revision { overs: 1 })
+  for _ in 0..500 { _ = state.revise(umpire, 1, revision, Moment.epoch()) }
+  expect state.revise(umpire, 1, revision, Moment.epoch()) fails error.Error {
+    status: 409,
+    code: "too_many_revisions",
+    ..,
+  }
+
+  expect state.revise(umpire, 2, revision, Moment.epoch()).revisions == [revision]
+}
+
 // Few values, so that entries often match and bowlers often reach their limits.
 type Few = Int where 0 <= it <= 3
 type Fielder = Int where 0 <= it <= 2

@@ -1,5 +1,6 @@
 // The routes by which the umpire sees what needs a decision, settles differences, decides
-// corrections and recounts overs, and the one by which any official proposes a correction.
+// corrections, recounts overs and revises an innings, and the one by which any official proposes a
+// correction.
 import json { Json }
 import server/http { Created, Request, Response, SignedIn }
 import server/verbs { Verbs }
@@ -11,6 +12,7 @@ import ./fixture { Innings }
 import ./recount { Recount }
 import ./scorecard { Scorecard }
 import ./state { database, Numbered, State }
+import ./terms { Revision }
 
 pub fn add_routes(edit router: http.Router<Text>) {
   router.read("GET /matches/:id/innings/:innings/desk", show_desk)
@@ -18,6 +20,7 @@ pub fn add_routes(edit router: http.Router<Text>) {
   router.write("POST /matches/:id/innings/:innings/corrections", propose)
   router.write("POST /matches/:id/innings/:innings/corrections/:number/decision", decide)
   router.write("POST /matches/:id/innings/:innings/overs", recount_over)
+  router.write("POST /matches/:id/innings/:innings/revisions", revise)
 }
 
 // The pair of entries that's holding up the book. `problems` says why, if they match.
@@ -215,4 +218,30 @@ pub fn recount_over_as(
 ) -> Response {
   recounted = state.recount_over(state.viewer(user, id), innings, count, now)
   http.json_of(200, Flagged(recounted.scorecard()))
+}
+
+fn revise(
+  caller: SignedIn<Text>,
+  request: Request,
+  id: Str,
+  innings: Innings,
+  revision: Revision,
+) -> Response {
+  database.write(
+    request,
+    caller,
+    (state, tx) => revise_as(edit state, tx.user_id, id, innings, revision, tx.now),
+  )
+}
+
+pub fn revise_as(
+  edit state: State,
+  user: Str,
+  id: Str,
+  innings: Innings,
+  revision: Revision,
+  now: Moment,
+) -> Response {
+  revised = state.revise(state.viewer(user, id), innings, revision, now)
+  http.json_of(200, Flagged(revised.scorecard()))
 }
