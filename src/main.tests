@@ -705,6 +705,19 @@ fn Game.standing(self) -> Text {
   standing
 }
 
+fn Game.outcome(self) -> Text { @first.get("{@path}/result").body }
+
+const in_progress = `{"status":"in_progress","provisional":false}`
+
+fn elms_win(wickets: Int, provisional: Bool = false) -> Text {
+  margin = "\"by_wickets\":{wickets},\"provisional\":{provisional}"
+  "\{\"status\":\"won\",\"winner\":\"bats_second\",{margin}}"
+}
+
+fn oaks_win(runs: Int) -> Text {
+  "\{\"status\":\"won\",\"winner\":\"bats_first\",\"by_runs\":{runs},\"provisional\":false}"
+}
+
 test "a match may have 1 to 200 overs in each innings, and shows how many" with scenarios {
   with_server(() => {
     length = each(1, 200)
@@ -727,6 +740,7 @@ test "a match with no length has no end but the last wicket, and no target" with
       expect refusal(game.revise(`{"overs":1}`)) == "409 no_overs_limit"
     }
 
+    expect refusal(oaks.first.get("{oaks.path}/result")) == "409 no_overs_limit"
     expect not oaks.first.get(oaks.path).contains("overs_per_innings")
   })
 }
@@ -761,16 +775,19 @@ test "the first innings' end sets a target, and reaching it ends the second" wit
     (oaks, elms) = start_innings(1)
     oaks.both_enter(ten_runs()[..5])
     expect oaks.standing() == "10/0 (0.5) overs_limit=1"
-    expect elms.standing() == "0/0 (0.0) overs_limit=1"
+    expect elms.standing() == "0/0 (0.0) overs_limit=1" and elms.outcome() == in_progress
 
     oaks.both_enter([ball(0)])
     expect oaks.standing() == `10/0 (1.0) overs_limit=1 ended="overs"`
-    expect elms.standing() == "0/0 (0.0) overs_limit=1 target=11"
+    expect elms.standing() == "0/0 (0.0) overs_limit=1 target=11" and elms.outcome() == in_progress
 
     elms.both_enter(balls([6, 4, 1], "Amy"))
     expect elms.standing() == `11/0 (0.3) overs_limit=1 target=11 ended="target"`
+    expect elms.outcome()
+      == `{"status":"won","winner":"bats_second","by_wickets":2,"provisional":false}`
 
     elms.both_enter([ball(2, "Amy")])
+    expect elms.outcome() == elms_win(2, provisional: true)
     expect elms.desk().json_at("difference.problems") == `["after_end"]`
     expect elms.standing() == `11/0 (0.3) overs_limit=1 target=11 ended="target"`
   })
@@ -781,8 +798,10 @@ test "a correction to the first innings moves the second's end, either way" with
     (oaks, elms) = overrun_chase()
     _ = oaks.correct("replace", 3, ball(2))
     expect elms.standing() == `13/0 (0.4) overs_limit=1 target=13 ended="target"`
+    expect elms.outcome() == elms_win(2)
 
     proposed = oaks.propose("replace", 2, ball(0))
+    expect elms.outcome() == elms_win(2, provisional: true)
     expect oaks.decide(proposed, true).body == `{"flags":[]}`
     if each(false, true) {
       scenarios.kill()
@@ -791,6 +810,7 @@ test "a correction to the first innings moves the second's end, either way" with
 
     book = elms.book()
     expect elms.standing() == `10/0 (0.2) overs_limit=1 target=7 ended="target"`
+    expect elms.outcome() == elms_win(2)
     expect book.int_at("uncounted.size") == 2 and book.int_at("flags.size") == 2
     for at, line in [3, 4] {
       expect book.int_at("uncounted.{at}.id") == line and book.int_at("flags.{at}.line") == line
@@ -805,11 +825,13 @@ test "a seventh ball can win the match" with scenarios {
     oaks.both_enter(ten_runs())
     elms.both_enter(balls([6, 4, 0, 0, 0, 0], "Amy"))
     expect elms.standing() == `10/0 (1.0) overs_limit=1 target=11 ended="overs"`
+    expect elms.outcome() == `{"status":"tied","provisional":false}`
 
     elms.both_enter([ball(1, "Amy")])
     expect elms.book().int_at("total") == 10 and elms.book().json_at("awaits_umpire") == "true"
     expect elms.recount(1, 7).status() == 200
     expect elms.standing() == `11/0 (1.0) overs_limit=1 target=11 ended="target"`
+    expect elms.outcome() == elms_win(2)
   })
 }
 
@@ -819,6 +841,7 @@ test "a side that's all out short of the target has ended all out" with scenario
     oaks.both_enter(ten_runs())
     elms.both_enter([ball(4, "Amy"), wicket("Amy"), wicket("Amy")])
     expect elms.standing() == `4/2 (0.3) overs_limit=1 target=11 ended="all_out"`
+    expect elms.outcome() == oaks_win(6)
   })
 }
 
@@ -829,7 +852,7 @@ test "a side that loses its last wicket to the winning wide has reached the targ
     stumped = `{"bowler":"Amy","illegal":"wide","out":"striker"}`
     elms.both_enter([ball(6, "Amy"), ball(4, "Amy"), wicket("Amy"), stumped])
     expect elms.standing() == `11/2 (0.3) overs_limit=1 target=11 ended="target"`
-    expect elms.book().json_at("is_all_out") == "true"
+    expect elms.book().json_at("is_all_out") == "true" and elms.outcome() == elms_win(1)
   })
 }
 
@@ -839,15 +862,17 @@ test "while the first innings is open again there's no target, and the chase goe
     (oaks, elms) = start_innings(1)
     oaks.both_enter(ten_runs())
     elms.both_enter(balls([6, 6], "Amy"))
+    expect elms.outcome() == elms_win(2)
     _ = oaks.correct("replace", 3, wide)
     expect oaks.standing() == "11/0 (0.5) overs_limit=1"
-    expect elms.standing() == "12/0 (0.2) overs_limit=1"
+    expect elms.standing() == "12/0 (0.2) overs_limit=1" and elms.outcome() == in_progress
 
     elms.both_enter([ball(0, "Amy")])
     expect elms.standing() == "12/0 (0.3) overs_limit=1"
 
     expect oaks.recount(1, 5).body == `{"flags":[]}`
     expect elms.standing() == `12/0 (0.2) overs_limit=1 target=12 ended="target"`
+    expect elms.outcome() == elms_win(2)
     expect elms.book().int_at("uncounted.size") == 1 and elms.book().int_at("uncounted.0.id") == 3
   })
 }
@@ -874,12 +899,14 @@ test "the umpire's target stands until a revision without one" with scenarios {
     expect reply.status() == 200 and reply.body == `{"flags":[]}`
     elms.both_enter([ball(4, "Amy")] + dots("Amy", 5))
     expect elms.standing() == `4/0 (1.0) overs_limit=1 target=7 ended="overs"`
+    expect elms.outcome() == oaks_win(2)
 
     _ = oaks.correct("replace", 3, ball(6))
     expect elms.standing() == `4/0 (1.0) overs_limit=1 target=7 ended="overs"`
+    expect elms.outcome() == oaks_win(2)
 
     expect elms.revise(`{"overs":2}`).status() == 200
-    expect elms.standing() == "4/0 (1.0) overs_limit=2 target=17"
+    expect elms.standing() == "4/0 (1.0) overs_limit=2 target=17" and elms.outcome() == in_progress
     shown = elms.first.get(elms.at("history"))
     expect shown.json_at("history.0.event") == `{"type":"revised","overs":1,"target":7}`
     expect shown.json_at("history.7.event") == `{"type":"revised","overs":2}`
@@ -943,6 +970,51 @@ test "the umpire's target applies only while the first innings has ended" with s
   })
 }
 
+test "only a match's people can read its result" with scenarios {
+  with_server(() => {
+    (oaks, _) = start_innings(2)
+    path = "{oaks.path}/result"
+    for person in [oaks.organizer, oaks.first, oaks.second, oaks.umpire] {
+      expect person.get(path).body == in_progress
+    }
+
+    expect sign_up("stranger").get(path).status() == 404 and anonymous().get(path).status() == 401
+  })
+}
+
+test "a result is provisional just while either innings needs the umpire" with scenarios {
+  with_server(() => {
+    (oaks, elms) = start_innings(1)
+    (game, bowler) = if each(false, true) { (oaks, "Wes") } else { (elms, "Amy") }
+    provisional = `{"status":"in_progress","provisional":true}`
+
+    // One scorer's entry is nobody else's business yet.
+    game.enter_next(game.second, [ball(1, bowler)])
+    expect game.outcome() == in_progress
+    game.enter_next(game.first, [ball(2, bowler)])
+    expect game.outcome() == provisional
+    expect game.rule(`"first":1,"second":1`, ball(1, bowler)).status() == 201
+    expect game.outcome() == in_progress
+
+    proposed = game.propose("remove", 1)
+    expect game.outcome() == provisional
+    expect game.decide(proposed, false).status() == 200 and game.outcome() == in_progress
+  })
+}
+
+test "a chase that was scored first is cut back once the first innings ends" with scenarios {
+  with_server(() => {
+    (oaks, elms) = start_innings(1)
+    elms.both_enter(balls([6, 6], "Amy") + [wicket("Amy"), wicket("Amy")])
+    expect elms.standing() == `12/2 (0.4) overs_limit=1 ended="all_out"`
+    expect elms.outcome() == in_progress
+
+    oaks.both_enter(ten_runs())
+    expect elms.standing() == `12/0 (0.2) overs_limit=1 target=11 ended="target"`
+    expect elms.book().text_at("flags.1.problem") == "after_end" and elms.outcome() == elms_win(2)
+  })
+}
+
 test "the history keeps both original entries through a ruling and a correction" with scenarios {
   with_server(() => {
     game = start_game()
@@ -977,11 +1049,11 @@ test "a scorer isn't shown an entry that they have none to set beside" with scen
   })
 }
 
-// A match that's organized by one of its own scorers.
+// A match that's organized by one of its own scorers. It has a length, and so a result to read.
 fn start_scorers_game(by_first: Bool) -> Game {
   (first, second, umpire) = (sign_up("club-first"), sign_up("club-second"), sign_up("club-umpire"))
   organizer = if by_first { first } else { second }
-  made = organizer.post("/matches", new_match(first.name, second.name, umpire.name))
+  made = organizer.post("/matches", new_match(first.name, second.name, umpire.name, length: 20))
   expect made.status() == 201
   Game { path: "/matches/{made.text_at("id")}", organizer, first, second, umpire }
 }
@@ -1002,7 +1074,7 @@ fn Game.enter_in_vain(self, scorer: TestClient) {
   expect refusal(@enter(scorer, 2, ball(4, "Amy"))) == "400 unknown_bowler"
 }
 
-// The next two tests each run in two worlds, which differ only in one scorer's entry. The other
+// The next three tests each run in two worlds, which differ only in one scorer's entry. The other
 // scorer and the organizer, who may be the same person, then try every route, and must be sent the
 // same in both.
 test "a scorer can't tell whether the other has made an entry" with scenarios {
@@ -1025,31 +1097,56 @@ test "a scorer can't tell whether the other has made an entry" with scenarios {
       worlds.also_get(game.pages())
     },
     // After a new entry, the book rightly shows that both have made one. So the scene sends the
-    // other kinds itself, and the test after the next has the reply to a new one.
+    // other kinds itself, and a plain test below has the reply to a new one.
     except: ["PUT /matches/:id/innings/:innings/entries/:number"],
   )
 }
 
 // The second scorer's entry is compared once, and then turns out to be for a delivery that the
-// first has yet to record. So a difference mustn't show either scorer what the other wrote.
+// first has yet to record. So a difference mustn't show either scorer what the other wrote. There's
+// a scene that ends at each stage, since one that also reads the pages midway is more than
+// two_worlds can hold.
+fn hides_differing_entry(organizes: Bool, realigns: Bool) {
+  // Until the ruling, it has no ruling to copy and no line to correct.
+  innings = "POST /matches/:id/innings/:innings"
+  untried: List<Text> = if realigns { [] } else { ["{innings}/rulings", "{innings}/corrections"] }
+  two_worlds.run(
+    with_server,
+    worlds => {
+      game = if organizes { start_scorers_game(by_first: true) } else { start_game() }
+      outsiders: List<TestClient> = if organizes {
+        [game.first]
+      } else {
+        [game.first, game.organizer]
+      }
+
+      game.enter_next(game.first, [ball(1)])
+      _ = worlds.secretly_either(
+        owner: game.second,
+        outsiders,
+        () => game.enter(game.second, 1, ball(4)),
+        () => game.enter(game.second, 1, ball(6)),
+      )
+      game.enter_in_vain(game.first)
+      if realigns {
+        expect game.rule(`"first":1`, ball(1)).status() == 201
+        game.enter_in_vain(game.first)
+      }
+
+      worlds.also_get(game.pages())
+    },
+    except: untried.map(route => route[..]),
+  )
+}
+
+test "an entry stays hidden during a difference" with scenarios {
+  set_time_limit(10m)
+  hides_differing_entry(organizes: each(false, true), realigns: false)
+}
+
 test "an entry stays hidden through a difference and a realignment" with scenarios {
   set_time_limit(10m)
-  organizes = each(false, true)
-  two_worlds.run(with_server, worlds => {
-    game = if organizes { start_scorers_game(by_first: true) } else { start_game() }
-    game.enter_next(game.first, [ball(1)])
-    _ = worlds.secretly_either(
-      owner: game.second,
-      outsiders: if organizes { [game.first] } else { [game.first, game.organizer] },
-      () => game.enter(game.second, 1, ball(4)),
-      () => game.enter(game.second, 1, ball(6)),
-    )
-    for page in game.pages() { _ = game.first.get(page) }
-    game.enter_in_vain(game.first)
-    expect game.rule(`"first":1`, ball(1)).status() == 201
-    game.enter_in_vain(game.first)
-    worlds.also_get(game.pages())
-  })
+  hides_differing_entry(organizes: each(false, true), realigns: true)
 }
 
 test "the reply to a new entry doesn't say what the other scorer has entered" with scenarios {
@@ -1211,6 +1308,31 @@ test "a recount that races with both scorers still releases their entries, once"
     }))
 
     expect statuses == [201, 201, 200] and game.score() == "5/0 (1.3) Amy"
+  })
+}
+
+test "a new target that races with both scorers still releases their entries, once" with scenarios {
+  with_server(() => {
+    (oaks, elms) = overrun_chase()
+    (scorers, proposed) = ([elms.first, elms.second], oaks.propose("replace", 3, ball(4)))
+    statuses = simulate(only: [], () => tasks.map_index(3, who => {
+      if who == 2 { return oaks.decide(proposed, true).status() }
+      elms.enter(scorers[who], 5, ball(3, "Amy")).status()
+    }))
+
+    expect statuses == [201, 201, 200] and elms.outcome() == elms_win(2)
+    expect elms.standing() == `16/0 (0.5) overs_limit=1 target=15 ended="target"`
+  })
+}
+
+// The correction and the entry that it releases in the other innings are saved together.
+test "whatever fails, the chase follows the first innings as it was saved" with scenarios {
+  with_server(() => {
+    (oaks, elms) = overrun_chase()
+    proposed = oaks.propose("replace", 3, ball(2))
+    reply = simulate(() => oaks.decide(proposed, true))
+    totals = (oaks.book().int_at("total"), elms.book().int_at("total"))
+    expect totals == (12, 13) or (totals == (10, 11) and reply.end is not :status(200))
   })
 }
 

@@ -1,4 +1,5 @@
-// The routes by which any of a match's people read its official book, and how it came to be.
+// The routes by which any of a match's people read its official books, how they came to be, and
+// its result.
 import json { Json }
 import server/http { Request, SignedIn }
 import server/verbs { Verbs }
@@ -13,10 +14,12 @@ import ./recount { Recount }
 import ./scorecard { Line, Played }
 import ./state { database, Numbered, State, Viewer }
 import ./terms { Ending, Revision }
+import ./verdict { Verdict }
 
 pub fn add_routes(edit router: http.Router<Text>) {
   router.read("GET /matches/:id/innings/:innings", show_book)
   router.read("GET /matches/:id/innings/:innings/history", show_history)
+  router.read("GET /matches/:id/result", show_result)
 }
 
 pub data BowlerView is Json {
@@ -203,4 +206,20 @@ pub fn history_for(state: State, user: Str, id: Str, innings: Innings) -> Histor
   })
 
   HistoryView { history }
+}
+
+fn show_result(caller: SignedIn<Text>, request: Request, id: Str) -> Verdict {
+  database.read(request, state => result_for(state, caller.id, id))
+}
+
+pub fn result_for(state: State, user: Str, id: Str) -> Verdict {
+  viewer = state.viewer(user, id)
+  _ = viewer.match_length()
+  first = state.book(viewer, 1)
+  second = state.chase(viewer, first)
+  provisional = state.awaits_umpire(viewer, 1, first)
+    or state.awaits_umpire(viewer, 2, second)
+    or not first.proposals.is_empty()
+    or not second.proposals.is_empty()
+  Verdict(second.scorecard(), provisional)
 }
