@@ -1,4 +1,5 @@
-// A slow, plain version of one innings, written from the spec. It calls none of the real code.
+// A slow, plain version of one innings and of the result, written from the spec. It calls none of
+// the real code.
 import ./delivery { Delivery }
 
 pub data Model {
@@ -10,6 +11,10 @@ pub data Model {
 
   // The legal deliveries in each over that the umpire has counted.
   counts: Map<Int, Int> = Map(),
+
+  overs_limit: Int? = none,
+  umpires_target: Int? = none,
+  target: Int? = none,  // See `chase`.
 
   // The corrections that the umpire has yet to decide, oldest first.
   open: List<Correction> = [],
@@ -25,6 +30,7 @@ pub data Summary {
   runs: Map<Text, Int> = Map(),
   overs: Text = "",
   next_over: Int = 1,
+  ended: Text? = none,
 
   // For each delivery that counts, as in "2.1 Bea Amy" for its over, ball, striker and partner.
   balls: List<Text> = [],
@@ -48,6 +54,38 @@ pub fn Model.match_entries(edit self) {
   }
 }
 
+// Takes its target from the first innings, as that stands now.
+pub fn Model.chase(edit self, first: Model) {
+  made = first.summary(first.book)
+  @target = none
+  if @overs_limit is not none and made.ended is not none {
+    @target = @umpires_target else (made.total + 1)
+  }
+}
+
+// The result, as JSON.
+pub fn outcome(first: Model, second: Model) -> Text {
+  provisional = [first, second].any(it => it.has_difference() or not it.open.is_empty())
+  "\{{standing(first, second)},\"provisional\":{provisional}}"
+}
+
+fn standing(first: Model, second: Model) -> Text {
+  chase = second.summary(second.book)
+  if first.summary(first.book).ended is none or chase.ended is none {
+    return `"status":"in_progress"`
+  }
+
+  target = second.target else panic("the first innings has ended")
+  if chase.total >= target {
+    before = second.book[..chase.balls.size - 1]
+    left = second.batters.size - 1 - before.count(ball => ball.out is not none)
+    return `"status":"won","winner":"bats_second",` + "\"by_wickets\":{left}"
+  }
+
+  if chase.total + 1 == target { return `"status":"tied"` }
+  `"status":"won","winner":"bats_first",` + "\"by_runs\":{target - 1 - chase.total}"
+}
+
 // Makes a correction that's no longer open.
 pub fn Model.correct(edit self, approved: Correction) {
   place = approved.place else panic("its delivery has been removed")
@@ -68,8 +106,9 @@ pub fn Model.summary(self, book: [Delivery]) -> Summary {
   var overs: List<Set<Text>> = [Set()], legal = 0, is_all_out = false
   for place, ball in book {
     over = overs.size
-    if is_all_out {
-      summary.flags.add("{place} after_all_out {ball.bowler} {over}")
+    if summary.ended is not none {
+      problem = if is_all_out { "after_all_out" } else { "after_end" }
+      summary.flags.add("{place} {problem} {ball.bowler} {over}")
       continue
     }
 
@@ -107,6 +146,11 @@ pub fn Model.summary(self, book: [Delivery]) -> Summary {
       overs.push(Set())
       legal = 0
     }
+
+    // Each of these outranks the one before it.
+    if @overs_limit == some(overs.size - 1) { summary.ended = "overs" }
+    if is_all_out { summary.ended = "all_out" }
+    if @target is some(target) and summary.total >= target { summary.ended = "target" }
   }
 
   summary.overs = "{overs.size - 1}.{legal}"

@@ -298,6 +298,8 @@ test "each innings can have 500 revisions" {
 
 // Few values, so that entries often match and bowlers often reach their limits.
 type Few = Int where 0 <= it <= 3
+type FewOvers = Int where 1 <= it <= 3
+type LowTarget = Int where 1 <= it <= 12
 type Fielder = Int where 0 <= it <= 2
 type Kind = off_the_bat | byes | leg_byes | wide | no_ball | bowled | run_out(delivery.End, Bool)
 data Sample { fielder: Fielder, kind: Kind, runs: Few }
@@ -336,13 +338,15 @@ type Step =
   | decide(u8, Bool)
   | allow(Fielder, Few)
   | recount(u8, recount.OverLength)
+  | revise(FewOvers, LowTarget?)
 
 // The model of one innings, and the numbers that the real code gave its open corrections.
-type Twin { innings: Innings, plain: Model, open: List<Int> = [] }
+type Twin { innings: Innings, length: FewOvers?, plain: Model, open: List<Int> = [] }
 
-fn Twin.new(innings: Innings) -> Twin {
+fn Twin.new(innings: Innings, length: FewOvers?) -> Twin {
   allowances = Map.of(batters[2 - innings], name => (name, 2))
-  Twin { innings, plain: Model { batters: batters[innings - 1], allowances } }
+  plain = Model { batters: batters[innings - 1], allowances, overs_limit: length }
+  Twin { innings, length, plain }
 }
 
 fn State.umpire(self) -> Viewer { @viewer("umpire", "m") }
@@ -446,6 +450,31 @@ fn Twin.recount(edit self, edit state: State, pick: u8, balls: recount.OverLengt
   @plain.counts[count.over] = balls
 }
 
+fn Twin.revise(edit self, edit state: State, overs: FewOvers, target: LowTarget?) {
+  (revision, now) = (Revision { overs, target }, Moment.epoch())
+  length = @length else {
+    expect state.revise(state.umpire(), @innings, revision, now) fails error.Error {
+      status: 409,
+      ..,
+    }
+
+    return
+  }
+
+  if overs > length or (@innings == 1 and target is not none) {
+    expect state.revise(state.umpire(), @innings, revision, now) fails error.Error {
+      status: 400,
+      ..,
+    }
+
+    return
+  }
+
+  _ = state.act("umpire", (real, umpire) => real.revise(umpire, @innings, revision, now))
+  @plain.overs_limit = overs
+  @plain.umpires_target = target
+}
+
 fn Twin.step(edit self, edit state: State, step: Step) {
   match step {
     :enter(scorers, sample) => @enter(edit state, scorers, sample?.ball(@innings))
@@ -466,9 +495,8 @@ fn Twin.step(edit self, edit state: State, step: Step) {
       @plain.allowances[grant.bowler] = overs
     }
     :recount(pick, balls) => @recount(edit state, pick, balls)
+    :revise(overs, target) => @revise(edit state, overs, target)
   }
-
-  @plain.match_entries()
 }
 
 fn summary_of(current: Book) -> Summary {
@@ -480,6 +508,7 @@ fn summary_of(current: Book) -> Summary {
     runs: Map.of(side.batters, batter => (batter.name, batter.runs)),
     overs: side.overs(),
     next_over: side.over(),
+    ended: card.ending().map(ending => "{ending.name}"),
     balls: card.played.map(it => "{it.over}.{it.ball} {it.striker} {it.non_striker}"),
     ends: if side.is_all_out() {
       []
@@ -498,6 +527,8 @@ fn Twin.compare(self, state: State) {
   expect current.lines.map(line => line.delivery) == @plain.book
   summary = summary_of(current)
   expect summary == @plain.summary(@plain.book)
+  expect current.terms().overs_limit == @plain.overs_limit
+    and current.terms().target == @plain.target
   expect current.scorecard().flags().size == summary.flags.size  // None is listed twice.
   expect current.proposals.keys().sorted() == @open
 
@@ -507,12 +538,20 @@ fn Twin.compare(self, state: State) {
 }
 
 // Both innings are compared after each step, so one that disturbs the other innings is noticed.
-fn compare_with_model(steps: [(Innings, Step)]) {
-  var state = State {}, twins = [Twin(1), Twin(2)]
-  state.add_match("m", sample_fixture())
+fn compare_with_model(steps: [(Innings, Step)], length: FewOvers? = none) {
+  var state = State {}, twins = [Twin(1, length), Twin(2, length)]
+  state.add_match("m", Fixture { ..sample_fixture(), overs_per_innings: length })
   for (innings, step) in steps {
     twins[innings - 1].step(edit state, step)
+    twins[0].plain.match_entries()
+    twins[1].plain.chase(twins[0].plain)
+    twins[1].plain.match_entries()
+
     for twin in twins { twin.compare(state) }
+    if length is not none {
+      expect json.encode(reading.result_for(state, "organizer", "m"))
+        == model.outcome(twins[0].plain, twins[1].plain)
+    }
   }
 }
 
@@ -524,6 +563,26 @@ test "an innings agrees with a plain model after every step" (innings: Innings, 
 test "two innings that are scored in turns agree with their models" (steps: List<(Innings, Step)>) {
   set_time_limit(5m)
   compare_with_model(steps)
+}
+
+test "a match with a length agrees with its model" (
+  length: FewOvers,
+  steps: List<(Innings, Step)>,
+) {
+  set_time_limit(5m)
+  compare_with_model(steps, length)
+}
+
+// Generated steps seldom finish both innings, so these begin with an over in each, in either order.
+test "a finished match follows later changes as its model does" (
+  runs: [Few; 2],
+  chase_is_first: Bool,
+  steps: List<(Innings, Step)>,
+) {
+  set_time_limit(5m)
+  var opening: List<(Innings, Step)> = [(1, :bowl_over(0, runs[0])), (2, :bowl_over(0, runs[1]))]
+  if chase_is_first { opening.reverse() }
+  compare_with_model(opening + steps, 1)
 }
 
 // Generated steps seldom put two corrections on the same line, so this tries every such pair, and
