@@ -78,7 +78,7 @@ pub type Book {
   // In a chase, the first innings' history, which the target comes from.
   pub readonly chased_events: ProofOnly<List<Event>> = proof_only([]),
 }
-  claim @last_event == @events.size
+  claim @last_event == @events.size and @chased_events.size <= Int.max_value()
 
   // The lines, recounts and revisions are just what the history says, however the book was reached.
   claim @lines == lines_after(@events)

@@ -104,6 +104,15 @@ spec fn State.continues(self, before: State, user: Text) -> Bool {
     }
 }
 
+// Whether the match's other innings has the same history as it had `before`.
+spec fn State.keeps_other_innings(self, before: State, id: Text, innings: Innings) -> Bool {
+  every other: Int, number: Int {
+    if other != innings {
+      @history.row((id, other, number)) == before.history.row((id, other, number))
+    }
+  }
+}
+
 // Saves an event, and keeps `current` up to date with it.
 fn State.record(
   edit self,
@@ -123,6 +132,7 @@ fn State.record(
 
   claim @continues(old self, viewer.user)
   claim @has_book(viewer, innings, current) and current.events == old current.events + [event]
+  claim @keeps_other_innings(old self, viewer.match_id, innings)
   claim if event is :agreed(Agreement { delivery, .. }) {
     current.lines == old current.lines + [Line { id: current.last_event, delivery }]
       and current.batters == old current.batters
@@ -149,7 +159,7 @@ pub fn State.settle(
   proved require @admits(viewer) and (ruling.first is not none or ruling.second is not none)
   claim if succeeds { @continues(old self, viewer.user) }
   claim if succeeds and @book(viewer, innings) returns built {
-    @is_caught_up(viewer, innings, built)
+    @is_caught_up(viewer, innings, built) and @chase_has_followed(viewer, innings)
   }
 
   claim if succeeds {
@@ -228,7 +238,9 @@ pub fn State.decide(
   proved require @admits(viewer)
   claim if succeeds { @continues(old self, viewer.user) }
   claim if succeeds {
-    @has_book(viewer, innings, result) and @is_caught_up(viewer, innings, result)
+    @has_book(viewer, innings, result)
+      and @is_caught_up(viewer, innings, result)
+      and @chase_has_followed(viewer, innings)
   }
 
   // The first new event is the decision that the umpire made.
@@ -264,7 +276,7 @@ pub fn State.set_allowance(edit self, viewer: Viewer, innings: Innings, grant: G
   proved require @admits(viewer)
   claim if succeeds { @continues(old self, viewer.user) }
   claim if succeeds and @book(viewer, innings) returns built {
-    @is_caught_up(viewer, innings, built)
+    @is_caught_up(viewer, innings, built) and @chase_has_followed(viewer, innings)
   }
 
   // The first new event is the allowance that the organizer set.
@@ -295,7 +307,9 @@ pub fn State.recount_over(
   proved require @admits(viewer)
   claim if succeeds { @continues(old self, viewer.user) }
   claim if succeeds {
-    @has_book(viewer, innings, result) and @is_caught_up(viewer, innings, result)
+    @has_book(viewer, innings, result)
+      and @is_caught_up(viewer, innings, result)
+      and @chase_has_followed(viewer, innings)
   }
 
   // The first new event is the count that the umpire gave.
@@ -340,7 +354,9 @@ pub fn State.revise(
   proved require @admits(viewer)
   claim if succeeds { @continues(old self, viewer.user) }
   claim if succeeds {
-    @has_book(viewer, innings, result) and @is_caught_up(viewer, innings, result)
+    @has_book(viewer, innings, result)
+      and @is_caught_up(viewer, innings, result)
+      and @chase_has_followed(viewer, innings)
   }
 
   // The first new event is the revision that the umpire sent.

@@ -41,7 +41,8 @@ fn Trial.writes_alike(
 // Whether the user has no right to know which of the two states they're in.
 spec fn Trial.hides_difference(self) -> Bool { look_alike(@one, @other, @user, @id, @innings) }
 
-// There's one of these for each route under an innings. Add another for each new route.
+// There's one of these for the result, and for each route under an innings. Add another for each
+// new route.
 pub fn desk_hides_entries(trial: Trial) -> ProofOnly<Bool> fails nothing {
   proved require trial.hides_difference()
   claim result
@@ -70,6 +71,18 @@ pub fn book_hides_entries(trial: Trial) -> ProofOnly<Bool> fails nothing {
   claim result
 
   trial.reads_alike(reading.book_for)
+}
+
+// Nor does the result say more than that, of either innings.
+pub fn result_hides_entries(trial: Trial) -> ProofOnly<Bool> fails nothing {
+  proved require every innings: Innings {
+    look_alike(trial.one, trial.other, trial.user, trial.id, innings)
+      and wait_alike(trial.one, trial.other, trial.id, innings)
+  }
+
+  claim result
+
+  trial.reads_alike((state, user, id, _) => reading.result_for(state, user, id))
 }
 
 pub fn entering_hides_entries(

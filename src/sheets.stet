@@ -144,7 +144,7 @@ pub fn State.add_entry(
 
   // Matching entries join the book in the same change.
   claim if succeeds and result and @book(viewer, innings) returns built {
-    @is_caught_up(viewer, innings, built)
+    @is_caught_up(viewer, innings, built) and @chase_has_followed(viewer, innings)
   }
 
   viewer.permit(:score)
@@ -202,17 +202,28 @@ spec fn State.is_caught_up(self, viewer: Viewer, innings: Innings, current: Book
   }
 }
 
+// Whether the second innings has caught up too, if a change to this one could move its target.
+spec fn State.chase_has_followed(self, viewer: Viewer, innings: Innings) -> Bool {
+  if innings == 1 and viewer.fixture.is_chase(2) {
+    every chase: Book {
+      if @has_book(viewer, 2, chase) { @is_caught_up(viewer, 2, chase) }
+    }
+  }
+}
+
 // Every change that could release an entry ends with this. One to the first innings can move the
 // target, so the second follows, but only once the first has taken all its own entries.
 fn State.catch_up(edit self, viewer: Viewer, innings: Innings, edit current: Book, now: Moment) {
   proved require @admits(viewer) and @has_book(viewer, innings, current)
   claim @continues(old self, viewer.user) and @has_book(viewer, innings, current)
-  claim @is_caught_up(viewer, innings, current)
+  claim @is_caught_up(viewer, innings, current) and @chase_has_followed(viewer, innings)
 
   @book_matching_entries(viewer, innings, edit current, now)
   if innings == 1 and viewer.fixture.is_chase(2) {
     var chase = @chase(viewer, current)
+    spec before = self
     @book_matching_entries(viewer, 2, edit chase, now)
+    proof same_events_use_the_same(before, self, viewer.match_id, 1, current.last_event)
   }
 }
 
@@ -227,6 +238,7 @@ fn State.book_matching_entries(
   proved require @admits(viewer) and @has_book(viewer, innings, current)
   claim @continues(old self, viewer.user) and @has_book(viewer, innings, current)
   claim @is_caught_up(viewer, innings, current)
+  claim @keeps_other_innings(old self, viewer.match_id, innings)
 
   if @next_pair(viewer, innings, current) is none { return }  // which saves a replay
 
@@ -235,6 +247,7 @@ fn State.book_matching_entries(
     // The stored history, the book and the card move on together, one agreement at a time.
     invariant @continues(old self, viewer.user) and @has_book(viewer, innings, current)
     invariant current.is_shown_by(card)
+    invariant @keeps_other_innings(old self, viewer.match_id, innings)
 
     (first, second) = @next_pair(viewer, innings, current) else return
     ball = first.delivery else return

@@ -32,6 +32,21 @@ proof fn continues_twice(start: State, middle: State, end: State, user: Text) {
   }
 }
 
+// An innings has only one history.
+proof fn same_history(state: State, id: Text, innings: Int, one: [Event], other: [Event]) {
+  require state.has_history(id, innings, one) and state.has_history(id, innings, other)
+  require max(one.size, other.size) <= Int.max_value()
+
+  claim one == other
+
+  prove state.history.row((id, innings, one.size))?.event == other.get(one.size - 1)
+  prove state.history.row((id, innings, other.size))?.event == one.get(other.size - 1)
+  prove one.size == other.size
+  prove every at in 0..one.size {
+    state.history.row((id, innings, at + 1))?.event == some(one[at]) and one[at] == other[at]
+  }
+}
+
 // A history has only one book, so it doesn't matter which copy of it has caught up.
 proof fn any_copy_is_caught_up(
   state: State,
@@ -48,6 +63,11 @@ proof fn any_copy_is_caught_up(
   claim state.is_caught_up(viewer, innings, other)
 
   prove one.events == other.events
+  if viewer.fixture.is_chase(innings) {
+    same_history(state, viewer.match_id, 1, one.chased_events, other.chased_events)
+  }
+
+  prove one.terms() == other.terms()
   prove one.lines == other.lines and one.batters == other.batters
   prove every name: Name { one.allowances.get(name) == other.allowances.get(name) }
 }
