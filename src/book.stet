@@ -264,6 +264,12 @@ pub fn Book.apply(edit self, event: Event) {
 
 // The latest revision stands whole. Its target too applies only while the first innings has ended.
 pub fn Book.terms(self) -> Terms {
+  claim if @revisions.last() is some(last) {
+    result.overs_limit == some(last.overs)
+  } else {
+    result.overs_limit == @overs_per_innings
+  }
+
   latest = @revisions.last()
   Terms {
     overs_limit: latest?.overs else @overs_per_innings,
@@ -273,6 +279,21 @@ pub fn Book.terms(self) -> Terms {
 
 // The lines up to the innings' end.
 pub spec fn Book.counted(self) -> [Line] { counted_in(@lines, @recounts, @batters.size, @terms()) }
+
+pub spec fn Book.has_ended(self) -> Bool {
+  ending_after(@counted(), @recounts, @batters.size, @terms()) is not none
+}
+
+// Whether its target is the one that the first innings' book and the umpire give it.
+pub spec fn Book.chases(self, first: Book) -> Bool {
+  target = @terms().target else return not first.has_ended()
+  first.has_ended()
+    and if @revisions.last()?.target is some(umpires) {
+      target == umpires
+    } else {
+      target == total_of(first.counted()) + 1
+    }
+}
 
 // Whether the card replays this book's lines, with its batters, recounts, terms and allowances.
 pub spec fn Book.is_shown_by(self, card: Scorecard) -> Bool {

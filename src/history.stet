@@ -47,7 +47,7 @@ pub fn State.book(self, viewer: Viewer, innings: Innings) -> Book {
 // The second innings' book, in a match with a length. `first` is the first innings' book.
 pub fn State.chase(self, viewer: Viewer, first: Book) -> Book {
   proved require viewer.fixture.is_chase(2) and @has_book(viewer, 1, first)
-  claim @has_book(viewer, 2, result)
+  claim @has_book(viewer, 2, result) and result.chases(first)
 
   @with_history(viewer, 2, Book.chasing(viewer.fixture, first))
 }
@@ -56,11 +56,11 @@ pub fn State.chase(self, viewer: Viewer, first: Book) -> Book {
 fn State.with_history(self, viewer: Viewer, innings: Innings, take empty: Book) -> Book {
   proved require empty.events.is_empty() and empty.next_first == 1 and empty.next_second == 1
   proved require empty.is_for(viewer.fixture, innings) and @has_target(viewer, innings, empty)
-  claim @has_book(viewer, innings, result)
+  claim @has_book(viewer, innings, result) and result.usual_target == (old empty).usual_target
 
   var built = empty
   for row in @history.all().under((viewer.match_id, innings)) {
-    invariant @has_target(viewer, innings, built)
+    invariant @has_target(viewer, innings, built) and built.usual_target == (old empty).usual_target
     invariant built.is_for(viewer.fixture, innings) and @has_places(viewer.match_id, innings, built)
     invariant every at, applied in built.events {
       @history.row((viewer.match_id, innings, at + 1))?.event == some(applied)

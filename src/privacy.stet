@@ -75,10 +75,10 @@ pub fn book_hides_entries(trial: Trial) -> ProofOnly<Bool> fails nothing {
 
 // Nor does the result say more than that, of either innings.
 pub fn result_hides_entries(trial: Trial) -> ProofOnly<Bool> fails nothing {
-  proved require every innings: Innings {
-    look_alike(trial.one, trial.other, trial.user, trial.id, innings)
-      and wait_alike(trial.one, trial.other, trial.id, innings)
-  }
+  proved require look_alike(trial.one, trial.other, trial.user, trial.id, 1)
+    and look_alike(trial.one, trial.other, trial.user, trial.id, 2)
+  proved require wait_alike(trial.one, trial.other, trial.id, 1)
+    and wait_alike(trial.one, trial.other, trial.id, 2)
 
   claim result
 

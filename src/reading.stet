@@ -9,7 +9,7 @@ import ./bowling { Flag }
 import ./correction { Change }
 import ./delivery { Delivery }
 import ./fixture { Innings }
-import ./laws { ending_after, ends_after, wickets_in }
+import ./laws { ending_after, ends_after, total_of, wickets_in }
 import ./recount { Recount }
 import ./scorecard { Line, Played }
 import ./state { database, Numbered, State, Viewer }
@@ -213,6 +213,36 @@ fn show_result(caller: SignedIn<Text>, request: Request, id: Str) -> Verdict {
 }
 
 pub fn result_for(state: State, user: Str, id: Str) -> Verdict {
+  // The target and the result follow from the two books as they're stored.
+  claim if succeeds
+      and state.viewer(user, id) returns asker
+      and state.book(asker, 1) returns one
+      and state.book(asker, 2) returns two {
+    two.chases(one)
+      and result.follows_from(one, two)
+      and result.provisional
+        == (state.awaits_umpire(asker, 1, one)
+          or state.awaits_umpire(asker, 2, two)
+          or one.proposals.size + two.proposals.size > 0)
+  }
+
+  // Unless the umpire has set a target, the side that made fewer runs never wins or ties.
+  claim if succeeds
+      and result.status is not :in_progress
+      and state.viewer(user, id) returns asker
+      and state.book(asker, 1) returns one
+      and state.book(asker, 2) returns two
+      and two.revisions.last()?.target is none {
+    (result.winner is some(:bats_first)) == (total_of(one.counted()) > total_of(two.counted()))
+      and (result.winner is some(:bats_second))
+        == (total_of(two.counted()) > total_of(one.counted()))
+  }
+
+  // Each of a match's people gets it, if the match has a length.
+  claim if state.viewer(user, id) returns asker {
+    succeeds == (asker.fixture.overs_per_innings is not none)
+  }
+
   viewer = state.viewer(user, id)
   _ = viewer.match_length()
   first = state.book(viewer, 1)
