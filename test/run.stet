@@ -3,39 +3,12 @@
 // all back.
 import exec
 import json
-import settings
-import web
+import ./driver { join, largest_match, player, send, start }
 
 const deliveries = 3_000
 const proposals_each = 500
 const grants = 500
 const recounts = 500
-
-// Starts the server, and waits until it says that it's ready.
-fn start() -> exec.Child {
-  program = settings.program("PROGRAM") else panic("PROGRAM isn't set")
-  options = exec.Start { output: :pipe, error: :discard, overrides: exec.any_environment() }
-  :started(server) = exec.start(program, options) else panic("the server didn't start")
-  if Exec.stream(server, :output)?.next() is none { panic("the server didn't start") }
-  server
-}
-
-// This fails unless the reply's status is 2xx.
-fn send(api: web.Client, method: Literal, path: Url, body: Str) -> json.Doc {
-  reply =
-    api.request(path, web.Request { method, body: :bytes("application/json", copy body.bytes) })
-  json.parse(if reply.body.is_empty() { "null".bytes } else { reply.body })
-}
-
-fn join(name: Str) -> web.Client {
-  url = settings.url("URL") else panic("URL isn't set")
-  var api = web.Client { site: web.site(url) }
-  login = json.object().put("name", name).put("password", "a long password").finish()
-  api.auth = web.bearer_from_secret(send(api, "POST", "/join", login).at("token").text(), url)
-  api
-}
-
-fn player(number: Int) -> Text { "🏏".repeat(78) + number.zero_pad(2) }
 
 fn delivery(over: Int, runs: Int) -> json.Writer {
   json.object().put("bowler", player(over % 30)).put("runs", runs)
@@ -45,15 +18,7 @@ fn main() {
   var server = start()
   officials = [join("first"), join("second"), join("umpire")]
   [first, second, umpire] = officials
-  team = json.object().put("name", player(0)).put("players", List.filled_by(30, player))
-  fixture = json.object()
-    .put("first_scorer", "first")
-    .put("second_scorer", "second")
-    .put("umpire", "umpire")
-    .object("bats_first", team)
-    .object("bats_second", team)
-    .put("overs_per_bowler", 1_000)
-  id = send(umpire, "POST", "/matches", fixture.finish()).at("id").text()
+  id = send(umpire, "POST", "/matches", largest_match().finish()).at("id").text()
 
   // The scorers differ on the first delivery, so one ruling lets all of the others into the book.
   for index in 0..deliveries {

@@ -1,0 +1,56 @@
+// Takes the built server through the longest match. One revision releases nearly all of both
+// innings' entries, and the rest of the first innings' 500 follow. Then it kills the server, and
+// reads the result.
+import exec
+import json
+import ./driver { join, largest_match, player, send, start }
+
+const overs = 200
+const wides_per_over = 9
+const per_over = wides_per_over + 6  // which fills a sheet
+const revisions = 500
+
+fn entry(index: Int) -> Text {
+  var delivery = json.object().put("bowler", player(index / per_over % 30))
+  if index % per_over < wides_per_over { delivery = delivery.put("illegal", "wide") }
+  json.object().object("delivery", delivery).finish()
+}
+
+fn revision(length: Int) -> Text { json.object().put("overs", length).finish() }
+
+fn main() {
+  var server = start()
+  [first, second, umpire] = [join("first"), join("second"), join("umpire")]
+  fixture = largest_match().put("overs_per_innings", overs).finish()
+  id = send(umpire, "POST", "/matches", fixture).at("id").text()
+
+  // The first innings is cut to one over, so both end early, and their other entries wait.
+  _ = send(umpire, "POST", "/matches/{id}/innings/1/revisions", revision(1))
+  for innings in 1..=2 {
+    for index in 0..overs * per_over {
+      for scorer in [first, second] {
+        _ = send(scorer, "PUT", "/matches/{id}/innings/{innings}/entries/{index + 1}", entry(index))
+      }
+    }
+  }
+
+  early = json.parse(first.get("/matches/{id}/result").body)
+  if early.at("by_wickets").int() != 29 or not early.at("provisional").bool() {
+    panic("the early result is wrong")
+  }
+
+  for _ in 1..revisions {
+    _ = send(umpire, "POST", "/matches/{id}/innings/1/revisions", revision(overs))
+  }
+
+  _ = exec.stop(server, :kill, 0s)
+  server = start()
+  chase = json.parse(first.get("/matches/{id}/innings/2").body)
+  if chase.at("target").int() != overs * wides_per_over + 1 { panic("the target is wrong") }
+  last = json.parse(first.get("/matches/{id}/result").body)
+  if last.at("status").text() != "tied" or last.at("provisional").bool() {
+    panic("the result is wrong")
+  }
+
+  if exec.stop(server, :term, 10s) is not :exited(0) { panic("the server didn't stop cleanly") }
+}
