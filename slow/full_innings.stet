@@ -3,7 +3,7 @@
 // all back.
 import exec
 import json
-import ./driver { join, largest_match, player, send, start }
+import /test/driver { join, largest_match, player, send, start }
 
 const deliveries = 3_000
 const proposals_each = 500
