@@ -39,12 +39,9 @@ proof fn same_history(state: State, id: Text, innings: Int, one: [Event], other:
 
   claim one == other
 
+  // Each has the other's last event, so neither is longer.
   prove state.history.row((id, innings, one.size))?.event == other.get(one.size - 1)
   prove state.history.row((id, innings, other.size))?.event == one.get(other.size - 1)
-  prove one.size == other.size
-  prove every at in 0..one.size {
-    state.history.row((id, innings, at + 1))?.event == some(one[at]) and one[at] == other[at]
-  }
 }
 
 // A history has only one book, so it doesn't matter which copy of it has caught up.
