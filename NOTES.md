@@ -1,7 +1,8 @@
 # Notes
 
 ## Open questions
-None.
+- **Is it right that a scorer's live score comes from their own sheet alone?** The ticket uses the sheet with more entries waiting, whoever asks. When that's the other scorer's, it would give away their entries ball by ball, against rule 2, so the rule was kept. Leaving `live` out just then would still show that they had entered. So a scorer who runs the scoreboard, even as the organizer, sees only their own count.
+- **Can the scorers see the scoreboard?** It shows what the faster of them entered, so the slower could copy it. The service can't prevent that.
 
 ## Rules that must always hold
 1. The batters' runs plus the extras always equal the team's total.
@@ -18,6 +19,8 @@ None.
 12. With a join code set, nobody gets an account without it.
 13. Nothing bowled after an innings has ended counts toward any score, and none of it is lost.
 14. The target and the result always follow from the two official books as they stand, in whatever order those were scored, corrected or revised.
+15. The live score never changes the official book, the target or the result.
+16. When no entry is waiting, the live score is the official score.
 
 ## Other rules
 - The scorers and the umpire are three different members, and the organizer may be one of them. Any member can be appointed without being asked. Officials can't be replaced, so the book can't go on without both scorers. Accounts and matches can't be deleted.
@@ -32,13 +35,15 @@ None.
 - The umpire can rule only when both scorers have an entry waiting. So a scorer who missed the last delivery has to say so, and a missed delivery always goes to the umpire.
 - A scorer sees the other's entry only once an agreement or a ruling has paired it with their own. During a difference it stays hidden, since it may turn out to be for a later delivery.
 - Once both scorers have an entry waiting, the book says that it awaits the umpire. So a scorer who has one waiting can tell that the other has too, and that the two didn't join the book.
+- The live score tells an organizer who isn't a scorer what a waiting entry adds to the total, the wickets and the overs. They're shown no more of it until the book has used it.
+- A waiting entry counts toward the live score even if it was made twice, or is after a skipped one. Open corrections don't count.
 - An entry doesn't name the batters. After a correction, runs and wickets go to whoever the replay puts at that end.
 - A correction can't add to the end of the book, or be approved once its line has been removed. If two replace the same line, the one that's approved last stands.
 - A correction with no reason has the reason "". That's hidden like any other, so a scorer can't tell whether someone else gave one.
 - Any part of an over counts as an over. A bowler may be changed during one, which then counts for both. Each delivery keeps its bowler when a correction or a recount moves the overs.
 - An over ends on its last legal delivery, so after a recount a wide or a no-ball that follows it belongs to the next.
 - Every recount or revision is in the history and counts toward its limit, even one that changes nothing.
-- Waiting entries and `uncounted` lines reach no over. If a correction or a recount takes the book back to an earlier over, a later one keeps its count, which can't be changed until the book reaches it again.
+- Waiting entries and `uncounted` lines reach no over, whatever the live score shows. If a correction or a recount takes the book back to an earlier over, a later one keeps its count, which can't be changed until the book reaches it again.
 - An allowance applies to the whole innings, so changing it can raise or clear flags, or release waiting entries.
 - A flag stays for as long as the book breaks that limit, and stops nothing.
 - Matching entries after the end of an innings wait for the umpire. Lines that a correction, a ruling, a recount, a revision or a new target leaves after it are listed as `uncounted` and flagged, and count again if the end moves. In a match with no length, the only end is the last wicket.
