@@ -26,6 +26,8 @@ pub data Played is Json {
   delivery: Delivery,
 }
 
+pub data Score is Json { total: Int, wickets: Int, overs: Text }
+
 pub type Scorecard {
   pub readonly batting: Batting,
   pub readonly bowlers: Map<Text, Bowler>,
@@ -176,10 +178,25 @@ pub fn replay(
 pub fn Scorecard.ending(self) -> Ending? {
   claim result == ending_after(@counted, @recounts, @order.size, @terms)
 
-  if @terms.target is some(target) and @batting.total >= target { return :target }
-  if @batting.is_all_out() { return :all_out }
-  if @terms.overs_limit is some(limit) and @batting.finished_overs >= limit { return :overs }
+  ending_of(@batting, @terms)
+}
+
+fn ending_of(side: Batting, terms: Terms) -> Ending? {
+  if terms.target is some(target) and side.total >= target { return :target }
+  if side.is_all_out() { return :all_out }
+  if terms.overs_limit is some(limit) and side.finished_overs >= limit { return :overs }
   none
+}
+
+// The score that the card would show with these deliveries added to its end. Bowlers play no part.
+pub fn Scorecard.score_with(self, balls: [Delivery]) -> Score {
+  var side = copy @batting
+  for ball in balls {
+    if ending_of(side, @terms) is not none { break }
+    side.play(ball, over_length(@recounts, side.over()))
+  }
+
+  Score { total: side.total, wickets: side.wickets, overs: side.overs() }
 }
 
 // What a line after the innings' end is flagged for.

@@ -107,3 +107,18 @@ test "the delivery that reaches the target counts in full, and comes before any 
   expect card.ending() == some(if target <= 3 { :target } else { :all_out })
   expect card.batting.total == 3 and flags_of(balls, terms: terms) == "Xan after_all_out 7"
 }
+
+test "added deliveries give the score that a replay would, wherever the card stops" {
+  (four, wicket) = (Delivery { bowler: "Wes", runs: 4 }, Delivery { bowler: "Wes", out: :striker })
+  wide = Delivery { bowler: "Wes", illegal: :wide, byes: 1 }
+  balls = [four, wicket, wide] + dots("Wes") + [four, wicket, four]
+  recounts = [Recount { over: 1, balls: 5 }]
+  (terms, expected) = each(
+    (Terms {}, Score { total: 10, wickets: 2, overs: "1.5" }),
+    (one_over, Score { total: 6, wickets: 1, overs: "1.0" }),
+    (Terms { overs_limit: 2, target: 5 }, Score { total: 6, wickets: 1, overs: "0.2" }),
+  )
+  booked = each(0..=balls.size)
+  expect card_of(balls[..booked], recounts, terms).score_with(balls[booked..]) == expected
+  expect card_of(balls, recounts, terms).score_with([]) == expected
+}
