@@ -1015,6 +1015,130 @@ test "a chase that was scored first is cut back once the first innings ends" wit
   })
 }
 
+// As in "5/1 (0.3)".
+fn Game.live(self, reader: TestClient) -> Text {
+  book = reader.get("{@path}/innings/{@innings}")
+  "{book.int_at("live.total")}/{book.int_at("live.wickets")} ({book.text_at("live.overs")})"
+}
+
+test "with no entry waiting, the live score is the book's" with scenarios {
+  with_server(() => {
+    (game, _) = start_innings(none)
+    expect game.book().json_at("live") == `{"total":0,"wickets":0,"overs":"0.0"}`
+    game.both_enter([ball(4)])
+    for person in [game.organizer, game.umpire, game.first, game.second] {
+      expect person.get("{game.path}/innings/1").json_at("live")
+        == `{"total":4,"wickets":0,"overs":"0.1"}`
+    }
+  })
+}
+
+test "the live score goes on through a difference, by the first sheet if they're level"
+    with scenarios {
+  with_server(() => {
+    (game, _) = start_innings(none)
+    game.enter_next(game.first, balls([1, 4, 6]))
+    game.enter_next(game.second, balls([2, 4, 6]))
+    expect game.standing() == "0/0 (0.0)" and game.book().json_at("awaits_umpire") == "true"
+    for person in [game.organizer, game.umpire] { expect game.live(person) == "11/0 (0.3)" }
+
+    expect game.rule(`"first":1,"second":1`, ball(2)).status() == 201
+    expect game.standing() == "12/0 (0.3)" and game.live(game.organizer) == "12/0 (0.3)"
+  })
+}
+
+test "the live score uses the sheet with more waiting, and saves nothing" with scenarios {
+  with_server(() => {
+    (game, _) = start_innings(none)
+    game.enter_next(game.first, [ball(1)])
+    game.enter_next(game.second, [ball(2), wide, wicket("Wes")])
+    expect game.live(game.organizer) == "3/1 (0.2)"
+    scenarios.kill()
+    scenarios.start([])
+    expect game.live(game.organizer) == "3/1 (0.2)"
+    expect game.organizer.get(game.at("history")).int_at("history.size") == 0
+  })
+}
+
+test "a missed entry counts as waiting, but adds nothing to the live score" with scenarios {
+  with_server(() => {
+    (game, _) = start_innings(none)
+    game.enter_next(game.first, [ball(4)])
+    expect game.first.put(game.at("entries/2"), `{"missed":true}`).status() == 201
+    game.enter_next(game.first, [ball(1)])
+    for person in [game.organizer, game.first] { expect game.live(person) == "5/0 (0.2)" }
+
+    game.enter_next(game.second, balls([6, 6]))
+    expect game.live(game.organizer) == "5/0 (0.2)"
+
+    // Three are now waiting on each sheet, though the second has more deliveries.
+    game.enter_next(game.second, [ball(6)])
+    expect game.live(game.organizer) == "5/0 (0.2)"
+  })
+}
+
+test "the live score stops at the last over, as the umpire counted it" with scenarios {
+  with_server(() => {
+    (oaks, elms) = start_innings(1)
+    oaks.enter_next(oaks.first, List.filled(7, ball(1)))
+    expect oaks.live(oaks.organizer) == "6/0 (1.0)" and oaks.outcome() == in_progress
+    for game in [oaks, elms] { expect game.standing() == "0/0 (0.0) overs_limit=1" }
+
+    // The first innings' live score sets the second's no target either.
+    elms.enter_next(elms.second, balls([6, 6, 6], "Amy"))
+    expect elms.live(elms.organizer) == "18/0 (0.3)"
+
+    expect oaks.recount(1, 7).status() == 200 and oaks.live(oaks.organizer) == "7/0 (1.0)"
+  })
+}
+
+test "the live score stops at the book's target" with scenarios {
+  with_server(() => {
+    (oaks, elms) = start_innings(1)
+    oaks.both_enter(ten_runs())
+    elms.enter_next(elms.second, balls([6, 6, 6], "Amy"))
+    expect elms.live(elms.organizer) == "12/0 (0.2)"
+    expect elms.book().int_at("total") == 0 and elms.outcome() == in_progress
+
+    expect elms.revise(`{"overs":1,"target":15}`).status() == 200
+    expect elms.live(elms.organizer) == "18/0 (0.3)"
+  })
+}
+
+test "the live score stops at the last wicket" with scenarios {
+  with_server(() => {
+    (game, _) = start_innings(none)
+    game.enter_next(game.first, [wicket("Wes"), wicket("Wes"), ball(4)])
+    expect game.live(game.organizer) == "0/2 (0.2)" and game.book().json_at("is_all_out") == "false"
+  })
+}
+
+test "a bowler's limit doesn't hold up the live score, which raises no flag" with scenarios {
+  with_server(() => {
+    (game, _) = start_innings(none)
+    game.both_enter(List.filled(7, ball(1)))
+    expect game.standing() == "6/0 (1.0)" and game.live(game.organizer) == "7/0 (1.1)"
+    expect game.book().json_at("flags") == "[]" and game.book().json_at("awaits_umpire") == "true"
+  })
+}
+
+test "a scorer's live score comes from their own sheet, even if they organize" with scenarios {
+  with_server(() => {
+    (swapped, organizes) = (each(false, true), each(false, true))
+    game = if organizes { start_scorers_game(by_first: swapped) } else { start_game() }
+    (ahead, behind) = if swapped { (game.second, game.first) } else { (game.first, game.second) }
+    game.enter_next(ahead, [ball(4)])
+    expect game.live(behind) == "0/0 (0.0)"
+
+    game.enter_next(behind, [ball(1)])
+    expect game.live(ahead) == "4/0 (0.1)" and game.live(behind) == "1/0 (0.1)"
+
+    game.enter_next(ahead, [wicket("Wes")])
+    expect game.live(ahead) == "4/1 (0.2)" and game.live(game.umpire) == "4/1 (0.2)"
+    expect game.live(behind) == "1/0 (0.1)"
+  })
+}
+
 test "the history keeps both original entries through a ruling and a correction" with scenarios {
   with_server(() => {
     game = start_game()
@@ -1074,24 +1198,37 @@ fn Game.enter_in_vain(self, scorer: TestClient) {
   expect refusal(@enter(scorer, 2, ball(4, "Amy"))) == "400 unknown_bowler"
 }
 
-// The next three tests each run in two worlds, which differ only in one scorer's entry. The other
-// scorer and the organizer, who may be the same person, then try every route, and must be sent the
-// same in both.
+// Whom an entry is hidden from: the other scorer, that scorer as the organizer too, or an organizer
+// who doesn't score. The last is shown the live score, so their two worlds have the same one.
+type Outsider = scorer | organizing_scorer | organizer
+
+// A scene with both a fourth person and a scorer's vain entries is more than two_worlds can hold.
+fn Outsider.start_game(self, is_first: Bool) -> Game {
+  match self {
+    :scorer => start_scorers_game(by_first: not is_first)
+    :organizing_scorer => start_scorers_game(by_first: is_first)
+    :organizer => start_game()
+  }
+}
+
+// The next three tests each run in two worlds, which differ only in one scorer's entry. The
+// outsider then tries every route, and must be sent the same in both.
 test "a scorer can't tell whether the other has made an entry" with scenarios {
   set_time_limit(5m)
-  (swapped, organizes) = (each(false, true), each(false, true))
+  (swapped, who) = (each(false, true), each(Outsider.all))
   two_worlds.run(
     with_server,
     worlds => {
-      game = if organizes { start_scorers_game(by_first: swapped) } else { start_game() }
+      game = who.start_game(is_first: swapped)
       (ahead, behind) = if swapped { (game.second, game.first) } else { (game.first, game.second) }
-      outsiders: List<TestClient> = if organizes { [behind] } else { [behind, game.organizer] }
+      outsider = if who is :organizer { game.organizer } else { behind }
       game.both_enter([ball(1)])
-      _ = worlds.secretly(owner: ahead, outsiders, () => game.enter(ahead, 2, ball(4)))
-      for outsider in outsiders {
-        _ = outsider.post(game.at("rulings"), `{"first":2,"second":2,"discard":true}`)
-      }
+      _ = worlds.secretly(owner: ahead, outsiders: [outsider], () => {
+        if who is :organizer { return ahead.put(game.at("entries/2"), `{"missed":true}`) }
+        game.enter(ahead, 2, ball(4))
+      })
 
+      _ = outsider.post(game.at("rulings"), `{"first":2,"second":2,"discard":true}`)
       game.enter_in_vain(behind)
       expect game.allow("Wes", 1).status() == 204
       worlds.also_get(game.pages())
@@ -1106,31 +1243,29 @@ test "a scorer can't tell whether the other has made an entry" with scenarios {
 // first has yet to record. So a difference mustn't show either scorer what the other wrote. There's
 // a scene that ends at each stage, since one that also reads the pages midway is more than
 // two_worlds can hold.
-fn hides_differing_entry(organizes: Bool, realigns: Bool) {
+fn hides_differing_entry(who: Outsider, realigns: Bool) {
   // Until the ruling, it has no ruling to copy and no line to correct.
   innings = "POST /matches/:id/innings/:innings"
   untried: List<Text> = if realigns { [] } else { ["{innings}/rulings", "{innings}/corrections"] }
   two_worlds.run(
     with_server,
     worlds => {
-      game = if organizes { start_scorers_game(by_first: true) } else { start_game() }
-      outsiders: List<TestClient> = if organizes {
-        [game.first]
-      } else {
-        [game.first, game.organizer]
-      }
+      game = who.start_game(is_first: true)
+      outsider = if who is :organizer { game.organizer } else { game.first }
 
+      // Only after the ruling does the second sheet have more waiting, and so give the live score.
+      other = if who is :organizer and realigns { `{"bowler":"Xan","byes":4}` } else { ball(6) }
       game.enter_next(game.first, [ball(1)])
       _ = worlds.secretly_either(
         owner: game.second,
-        outsiders,
+        outsiders: [outsider],
         () => game.enter(game.second, 1, ball(4)),
-        () => game.enter(game.second, 1, ball(6)),
+        () => game.enter(game.second, 1, other),
       )
-      game.enter_in_vain(game.first)
+      if who is not :organizer { game.enter_in_vain(game.first) }
       if realigns {
         expect game.rule(`"first":1`, ball(1)).status() == 201
-        game.enter_in_vain(game.first)
+        if who is not :organizer { game.enter_in_vain(game.first) }
       }
 
       worlds.also_get(game.pages())
@@ -1141,12 +1276,12 @@ fn hides_differing_entry(organizes: Bool, realigns: Bool) {
 
 test "an entry stays hidden during a difference" with scenarios {
   set_time_limit(10m)
-  hides_differing_entry(organizes: each(false, true), realigns: false)
+  hides_differing_entry(each(Outsider.all), realigns: false)
 }
 
 test "an entry stays hidden through a difference and a realignment" with scenarios {
   set_time_limit(10m)
-  hides_differing_entry(organizes: each(false, true), realigns: true)
+  hides_differing_entry(each(Outsider.all), realigns: true)
 }
 
 test "the reply to a new entry doesn't say what the other scorer has entered" with scenarios {

@@ -64,13 +64,30 @@ pub fn history_hides_entries(trial: Trial) -> ProofOnly<Bool> fails nothing {
   trial.reads_alike(reading.history_for)
 }
 
-// The book says whether both sheets have an entry waiting, and nothing more about those.
+// The book says whether both sheets have an entry waiting, and nothing more about those, except in
+// the live score of an organizer who isn't a scorer.
 pub fn book_hides_entries(trial: Trial) -> ProofOnly<Bool> fails nothing {
+  proved require trial.hides_difference()
+    and wait_alike(trial.one, trial.other, trial.id, trial.innings)
+  proved require if trial.one.matches.row(trial.id) is some(found) {
+    found.is_scorer(trial.user) or trial.user != found.organizer.id
+  }
+
+  claim result
+
+  trial.reads_alike(reading.book_for)
+}
+
+// The rest of the book hides them from that organizer too.
+pub fn official_book_hides_entries(trial: Trial) -> ProofOnly<Bool> fails nothing {
   proved require trial.hides_difference()
     and wait_alike(trial.one, trial.other, trial.id, trial.innings)
   claim result
 
-  trial.reads_alike(reading.book_for)
+  trial.reads_alike((state, user, id, innings) => reading.BookView {
+    ..reading.book_for(state, user, id, innings),
+    live: Score { total: 0, wickets: 0, overs: "" },
+  })
 }
 
 // Nor does the result say more than that, of either innings.

@@ -11,7 +11,7 @@ import ./delivery { Delivery }
 import ./fixture { Innings }
 import ./laws { ending_after, ends_after, total_of, wickets_in }
 import ./recount { Recount }
-import ./scorecard { Line, Played }
+import ./scorecard { Line, Played, Score }
 import ./state { database, Numbered, State, Viewer }
 import ./terms { Ending, Revision }
 import ./verdict { Verdict }
@@ -48,6 +48,7 @@ pub data BookView is Json {
   uncounted: List<Line>,
   flags: List<Flag>,
   awaits_umpire: Bool,
+  live: Score,
 }
 
 fn show_book(caller: SignedIn<Text>, request: Request, id: Str, innings: Innings) -> BookView {
@@ -57,14 +58,16 @@ fn show_book(caller: SignedIn<Text>, request: Request, id: Str, innings: Innings
 pub fn book_for(state: State, user: Str, id: Str, innings: Innings) -> BookView {
   viewer = state.viewer(user, id)
   current = state.book(viewer, innings)
+  card = current.scorecard()
   view_of(
     viewer.fixture.batting(innings).name,
-    current.scorecard(),
+    card,
     state.awaits_umpire(viewer, innings, current),
+    state.live_score(viewer, innings, current, card),
   )
 }
 
-fn view_of(team: Str, card: scorecard.Scorecard, awaits_umpire: Bool) -> BookView {
+fn view_of(team: Str, card: scorecard.Scorecard, awaits_umpire: Bool, live: Score) -> BookView {
   claim result.total
     == result.batters.sum(batter => batter.runs)
       + result.extras.wides
@@ -127,6 +130,7 @@ fn view_of(team: Str, card: scorecard.Scorecard, awaits_umpire: Bool) -> BookVie
     uncounted: card.uncounted,
     flags: card.flags(),
     awaits_umpire,
+    live,
   }
 }
 

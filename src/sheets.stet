@@ -66,6 +66,31 @@ pub fn State.waiting_entries(
   )
 }
 
+// The score that the book would show with one sheet's waiting entries added. `card` is its replay.
+pub fn State.live_score(
+  self,
+  viewer: Viewer,
+  innings: Innings,
+  current: Book,
+  card: Scorecard,
+) -> Score {
+  card.score_with(@live_entries(viewer, innings, current).filter_map(entry => entry.delivery))
+}
+
+// The waiting entries of the sheet that has more, or else the first. A scorer always gets their
+// own, since the score would give the other's away, or at least that they had been made.
+fn State.live_entries(self, viewer: Viewer, innings: Innings, current: Book) -> List<Numbered> {
+  Fixture { first_scorer, second_scorer, .. } = viewer.fixture
+  if viewer.fixture.is_scorer(viewer.user) {
+    next = if viewer.user == first_scorer.id { current.next_first } else { current.next_second }
+    return @sheet_from(viewer.match_id, innings, viewer.user, next)
+  }
+
+  first = @sheet_from(viewer.match_id, innings, first_scorer.id, current.next_first)
+  second = @sheet_from(viewer.match_id, innings, second_scorer.id, current.next_second)
+  if second.size > first.size { second } else { first }
+}
+
 // The first and the second scorer's entries that an event of the history used up. A scorer is shown
 // the other's only beside their own.
 pub fn State.originals(

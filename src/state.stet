@@ -15,7 +15,7 @@ import ./laws { over_after }
 import ./matches as match_routes
 import ./reading
 import ./recount { Recount }
-import ./scorecard { Line }
+import ./scorecard { Line, Score, Scorecard }
 import ./scoring
 import ./terms { Revision }
 import ./umpiring
