@@ -63,6 +63,19 @@ pub fn Model.chase(edit self, first: Model) {
   }
 }
 
+// The live score that's shown to "first", "second" or anyone else, as in "5/1 (0.3)".
+pub fn Model.live(self, reader: Str) -> Text {
+  sheet = match reader {
+    "first" => @first
+    "second" => @second
+    else => if @first.size >= @second.size { @first } else { @second }
+  }
+
+  book = @book + sheet.filter_map(entry => entry)
+  made = @summary(book)
+  "{made.total}/{book[..made.balls.size].count(ball => ball.out is not none)} ({made.overs})"
+}
+
 // The result, as JSON.
 pub fn outcome(first: Model, second: Model) -> Text {
   provisional = [first, second].any(it => it.has_difference() or not it.open.is_empty())

@@ -535,6 +535,11 @@ fn Twin.compare(self, state: State) {
   (first, second) = state.waiting_entries(state.umpire(), @innings, current)
   expect first.map(entry => entry.delivery) == @plain.first
   expect second.map(entry => entry.delivery) == @plain.second
+
+  for reader in ["first", "second", "umpire", "organizer"] {
+    live = reading.book_for(state, reader, "m", @innings).live
+    expect "{live.total}/{live.wickets} ({live.overs})" == @plain.live(reader)
+  }
 }
 
 // Both innings are compared after each step, so one that disturbs the other innings is noticed.
