@@ -46,7 +46,9 @@ pub fn Batting.over(self) -> Int { @finished_overs + 1 }
 pub fn Batting.ball_in_over(self) -> Int { @balls_since + 1 }
 
 // The overs bowled so far, as in "3.2" for three overs and two legal deliveries.
-pub fn Batting.overs(self) -> Text { "{@finished_overs}.{@balls_since}" }
+pub fn Batting.overs(self) -> Text { overs_text(@finished_overs, @balls_since) }
+
+pub fn overs_text(finished: Int, balls_since: Int) -> Text { "{finished}.{balls_since}" }
 
 // `over_length` is that of the over which this delivery belongs to.
 pub fn Batting.play(edit self, ball: Delivery, over_length: OverLength) {

@@ -1,6 +1,7 @@
 // The spec's rules of play, said slowly and plainly of a list of lines and the umpire's recounts.
 // Only claims use these, and they call none of the code that they judge.
 import ./bowling { Flag, Problem }
+import ./delivery { Delivery }
 import ./recount { Recount }
 import ./scorecard { Line }
 import ./terms { Ending, Terms }
@@ -75,6 +76,12 @@ pub spec fn counted_in(lines: [Line], recounts: [Recount], team_size: Int, terms
   last = lines.last() else return []
   earlier = counted_in(lines[..lines.size - 1], recounts, team_size, terms)
   if ending_after(earlier, recounts, team_size, terms) is none { earlier + [last] } else { earlier }
+}
+
+// These lines, and then one for each of the deliveries. No rule of play looks at a line's id.
+pub spec fn extended(lines: [Line], balls: [Delivery]) -> [Line] {
+  last = balls.last() else return lines
+  extended(lines, balls[..balls.size - 1]) + [Line { id: 0, delivery: last }]
 }
 
 // The one problem that a line has, if the innings ended with these.

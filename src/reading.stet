@@ -56,6 +56,27 @@ fn show_book(caller: SignedIn<Text>, request: Request, id: Str, innings: Innings
 }
 
 pub fn book_for(state: State, user: Str, id: Str, innings: Innings) -> BookView {
+  // The live score is that of the innings as it's stored, and is never behind the official one.
+  claim if succeeds
+      and state.viewer(user, id) returns asker
+      and state.book(asker, innings) returns stored
+      and stored.scorecard() returns replayed
+      and state.live_score(asker, innings, stored, replayed) returns live {
+    result.live == live
+  }
+
+  claim if succeeds {
+    result.live.total >= result.total and result.live.wickets >= result.wickets
+  }
+
+  // With no entry waiting, or once the innings has ended, it's the official score.
+  claim if succeeds
+      and state.viewer(user, id) returns asker
+      and state.book(asker, innings) returns stored
+      and (state.has_none_waiting(asker, innings, stored) or stored.has_ended()) {
+    result.live == Score { total: result.total, wickets: result.wickets, overs: result.overs }
+  }
+
   viewer = state.viewer(user, id)
   current = state.book(viewer, innings)
   card = current.scorecard()
@@ -94,6 +115,8 @@ fn view_of(team: Str, card: scorecard.Scorecard, awaits_umpire: Bool, live: Scor
     and result.batters == card.batting.batters
 
   claim card.has_flags(result.flags)
+  claim result.total == card.batting.total and result.overs == card.batting.overs()
+  claim result.live == live
 
   // Only a match with a length says why an innings ended.
   claim result.overs_limit == card.terms.overs_limit and result.target == card.terms.target

@@ -6,7 +6,7 @@ import ./bowling { Bowler, Flag, Problem }
 import ./delivery { Delivery }
 import ./fixture { Allowance, Name, Players }
 import ./laws {
-  counted_in, ending_after, ends_after, has_problem, is_deserved, late_problem, length_of,
+  counted_in, ending_after, ends_after, extended, has_problem, is_deserved, late_problem, length_of,
   over_after, overs_of, position_after, runs_of, total_of, wickets_in,
 }
 import ./recount { over_length, Recount }
@@ -188,12 +188,40 @@ fn ending_of(side: Batting, terms: Terms) -> Ending? {
   none
 }
 
+// The lines that would count, if these deliveries were added to the card's end.
+pub spec fn Scorecard.counted_with(self, balls: [Delivery]) -> [Line] {
+  counted_in(extended(@counted + @uncounted, balls), @recounts, @order.size, @terms)
+}
+
+// Whether it has the runs, wickets and overs of just these lines.
+pub spec fn Score.is_after(self, lines: [Line], recounts: [Recount]) -> Bool {
+  next = position_after(lines, recounts)
+  @total == total_of(lines)
+    and @wickets == wickets_in(lines)
+    and next.over <= Int.max_value()
+    and @overs == batting.overs_text(next.over - 1, next.ball - 1)
+}
+
 // The score that the card would show with these deliveries added to its end. Bowlers play no part.
 pub fn Scorecard.score_with(self, balls: [Delivery]) -> Score {
+  claim result.is_after(@counted_with(balls), @recounts)
+
+  // It's never behind the card, and it's the same if there's nothing to add or the innings has
+  // ended.
+  claim result.total >= @batting.total and result.wickets >= @batting.wickets
+  claim if balls.is_empty() or @ending() is not none {
+    result == Score { total: @batting.total, wickets: @batting.wickets, overs: @batting.overs() }
+  }
+
   var side = copy @batting
-  for ball in balls {
-    if ending_of(side, @terms) is not none { break }
-    side.play(ball, over_length(@recounts, side.over()))
+  for done, ball in balls {
+    invariant side.total == total_of(@counted_with(balls[..done]))
+      and side.wickets == wickets_in(@counted_with(balls[..done]))
+    invariant side.finished_overs + 1 == over_after(@counted_with(balls[..done]), @recounts)
+      and side.balls_since + 1 == position_after(@counted_with(balls[..done]), @recounts).ball
+    invariant side.batters.size == @order.size
+
+    if ending_of(side, @terms) is none { side.play(ball, over_length(@recounts, side.over())) }
   }
 
   Score { total: side.total, wickets: side.wickets, overs: side.overs() }

@@ -74,12 +74,53 @@ pub fn State.live_score(
   current: Book,
   card: Scorecard,
 ) -> Score {
+  proved require current.is_shown_by(card)
+  claim if @live_entries(viewer, innings, current) returns waiting {
+    result.is_after(
+      counted_in(
+        extended(current.lines, waiting.filter_map(entry => entry.delivery)),
+        current.recounts,
+        current.batters.size,
+        current.terms(),
+      ),
+      current.recounts,
+    )
+  }
+
+  claim if @has_none_waiting(viewer, innings, current) or current.has_ended() {
+    result == Score {
+      total: card.batting.total,
+      wickets: card.batting.wickets,
+      overs: card.batting.overs(),
+    }
+  }
+
   card.score_with(@live_entries(viewer, innings, current).filter_map(entry => entry.delivery))
+}
+
+pub spec fn State.has_none_waiting(self, viewer: Viewer, innings: Innings, current: Book) -> Bool {
+  Fixture { first_scorer, second_scorer, .. } = viewer.fixture
+  not @has_entries(viewer.match_id, innings, first_scorer.id, current.next_first, 1)
+    and not @has_entries(viewer.match_id, innings, second_scorer.id, current.next_second, 1)
 }
 
 // The waiting entries of the sheet that has more, or else the first. A scorer always gets their
 // own, since the score would give the other's away, or at least that they had been made.
 fn State.live_entries(self, viewer: Viewer, innings: Innings, current: Book) -> List<Numbered> {
+  spec id = viewer.match_id
+  spec one = viewer.fixture.first_scorer.id
+  spec other = viewer.fixture.second_scorer.id
+  spec is_firsts = @has_sheet_from(id, innings, one, current.next_first, result)
+  spec is_seconds = @has_sheet_from(id, innings, other, current.next_second, result)
+  claim if viewer.user == one {
+    is_firsts
+  } else if viewer.user == other {
+    is_seconds
+  } else {
+    (is_firsts and not @has_entries(id, innings, other, current.next_second, result.size + 1))
+      or (is_seconds and not @has_entries(id, innings, one, current.next_first, result.size))
+  }
+
   Fixture { first_scorer, second_scorer, .. } = viewer.fixture
   if viewer.fixture.is_scorer(viewer.user) {
     next = if viewer.user == first_scorer.id { current.next_first } else { current.next_second }
@@ -126,17 +167,58 @@ fn State.numbered(self, match_id: Str, innings: Innings, scorer: Str, wanted: In
   entry.numbered(number)
 }
 
+// Whether a scorer has at least `count` entries from number `start` on.
+spec fn State.has_entries(
+  self,
+  id: Text,
+  innings: Int,
+  scorer: Text,
+  start: Int,
+  count: Int,
+) -> Bool {
+  every number: Int {
+    if start <= number < start + count { @entries.row((id, innings, scorer, number)) is not none }
+  }
+}
+
+// Whether these are a scorer's entries from number `start` until there's no next one, in order and
+// as they were saved. The store's rules leave no gap in a sheet.
+spec fn State.has_sheet_from(
+  self,
+  id: Text,
+  innings: Int,
+  scorer: Text,
+  start: Int,
+  sheet: [Numbered],
+) -> Bool {
+  every number: Int {
+    if start <= number <= start + sheet.size {
+      sheet.get(number - start) == @entries.row((id, innings, scorer, number))?.numbered(number)
+    }
+  }
+}
+
 fn State.sheet_from(
   self,
   match_id: Str,
   innings: Innings,
   scorer: Str,
-  number: Int,
+  start: Int,
 ) -> List<Numbered> {
-  @entries.all()
-    .under((match_id, innings, scorer))
-    .from((match_id, innings, scorer, number))
-    .map(row => row.value().numbered(row.key().3))
+  claim @has_sheet_from(match_id, innings, scorer, start, result)
+  claim start + result.size <= Int.max_value()
+  claim not @has_entries(match_id, innings, scorer, start, result.size + 1)
+
+  var sheet = List<Numbered>()
+  loop {
+    invariant every at, each in sheet {
+      @entries.row((match_id, innings, scorer, start + at))?.numbered(start + at) == some(each)
+    }
+
+    next = start + sheet.size
+    entry = @entries.get((match_id, innings, scorer, next)) else return sheet
+    sheet.push(entry.numbered(next))
+  }
 }
 
 // Adds the viewer's next entry. Returns false if they had already sent the same one, so that a

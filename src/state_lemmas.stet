@@ -98,6 +98,37 @@ proof fn same_sheet(
   }
 }
 
+// So is any part of it from one entry on.
+proof fn same_sheet_from(
+  one: State,
+  other: State,
+  id: Text,
+  innings: Innings,
+  user: Text,
+  start: Int,
+  mine: List<Numbered>,
+  also_mine: List<Numbered>,
+) {
+  about one.has_sheet_from(id, innings, user, start, mine),
+    other.has_sheet_from(id, innings, user, start, also_mine)
+
+  require one.matches.row(id) is not none and look_alike(one, other, user, id, innings)
+  require one.has_sheet_from(id, innings, user, start, mine)
+    and other.has_sheet_from(id, innings, user, start, also_mine)
+  require start >= Int.min_value() and start + max(mine.size, also_mine.size) <= Int.max_value()
+
+  claim mine == also_mine
+
+  // Neither has an entry where the other stops.
+  prove same_entry(one, other, id, innings, user, start + mine.size)
+    and same_entry(one, other, id, innings, user, start + also_mine.size)
+    and mine.size == also_mine.size
+
+  prove every at in 0..mine.size {
+    same_entry(one, other, id, innings, user, start + at) and mine[at] == also_mine[at]
+  }
+}
+
 // So is whether the book awaits the umpire, if the two states wait alike.
 proof fn same_wait(one: State, other: State, viewer: Viewer, innings: Innings, current: Book) {
   about one.has_book(viewer, innings, current), wait_alike(one, other, viewer.match_id, innings)
