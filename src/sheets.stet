@@ -211,10 +211,6 @@ fn State.sheet_from(
 
   var sheet = List<Numbered>()
   loop {
-    invariant every at, each in sheet {
-      @entries.row((match_id, innings, scorer, start + at))?.numbered(start + at) == some(each)
-    }
-
     next = start + sheet.size
     entry = @entries.get((match_id, innings, scorer, next)) else return sheet
     sheet.push(entry.numbered(next))

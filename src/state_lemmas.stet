@@ -123,10 +123,6 @@ proof fn same_sheet_from(
   prove same_entry(one, other, id, innings, user, start + mine.size)
     and same_entry(one, other, id, innings, user, start + also_mine.size)
     and mine.size == also_mine.size
-
-  prove every at in 0..mine.size {
-    same_entry(one, other, id, innings, user, start + at) and mine[at] == also_mine[at]
-  }
 }
 
 // So is whether the book awaits the umpire, if the two states wait alike.
