@@ -34,3 +34,32 @@ All of it was on the built server.
 - An `Idempotency-Key` repeated by someone else, with another body, after a refusal and after a restart. Eight callers racing on one entry, ruling, key or approval.
 - Nine kills while both scorers entered 1,500 deliveries. Data reached by a link, and data from before recounts were added. All was kept. A second server on the same data, and a journal that's cut short or damaged, were refused at the start.
 - A match of 200 overs with the longest names, and in each innings 3,000 pairs released by one ruling, 499 recounts and 1,500 approved corrections. The slowest request that I timed took 0.12 s.
+
+## 2027-01-07, of db319d9
+
+A second review of the same code, which looked where the first didn't. I found no new bug.
+
+### For the owner to decide
+
+README.md or NOTES.md gives the rule behind each of these, apart from the last. I tried them, and each could hurt a user. They're numbered on from those above.
+
+11. **Recounting an over whose last ball proves illegal can give the match to the wrong side.** In a one-over match, Oaks make five singles and a six, and Elms make 6. The six is corrected to a six off a no-ball, so Oaks have 12 at "0.5" and their innings is open again. Uma closes it with `{"over":1,"balls":5}`. The no-ball is now `uncounted`, Oaks have 5, and Elms win by 2 wickets. The line is flagged `after_end`, but the result isn't provisional. In an earlier over, the same steps charge the bowler with two overs, and hold up his next as `two_in_a_row`. Should the umpire be able to end an over on an illegal delivery?
+12. **A change in the batting order can't be recorded.** Amy is out, and Dee goes in ahead of Cat and hits a six. The book gives it to Cat, and no correction can name a batter. Nor can a batter retire, and the order has to be given before play.
+13. **A target that the umpire set ignores later corrections.** Oaks make 6, and Uma revises the chase with a `target` of 7. A correction takes Oaks to 11. Elms still win with 7 from the same number of overs, with no flag, and the result isn't provisional.
+14. **Two more revisions can set an unfair chase, with no warning,** as in 7 above. After 36 from three overs, `{"overs":2,"target":25}` and then `{"overs":1}` raise the target to 37. And if only the first innings is cut from two overs to one, the chase keeps both, and wins in its second.
+15. **Two corrections to one line can undo or double each other.** Ann corrects a single to a four, and Bo corrects only its bowler. Approving both puts the single back. If both propose the same skipped four, approving both adds 8. The desk shows each proposal and what its line says now, but doesn't point out the clash.
+16. **An innings can't be declared or closed early,** as when the last batter is absent. There's no result until the umpire cuts its overs and recounts the last one, and the book then shows two balls as "1.0".
+17. **Any member can bury someone's matches.** A stranger appointed Ann to 10,000 matches in 7 s. Her real ones were then on page 201 of `GET /matches`, and she can't decline or remove any.
+18. **A token can end in the middle of a match, and README.md names only logout.** It's 401 from 30 days after signing in, even if it was used the day before. A member with over 20 tokens also loses the least recently used. Signing in again works, and nothing is lost. But a scorer who kept only the token is then stuck, as in 1 above.
+
+### What I tried
+
+All but the 30 days was on the built server. Those were in a simulation.
+
+- Repeated and misspelt fields, also inside a `change`. Numbers as `4.0`, `1e1` and `01`, half a surrogate pair, other content types, HEAD, and someone else's page cursor.
+- Logging out and then a kill. One `Idempotency-Key` across matches, tokens, joins, logins and logouts. A join code in a form, sent twice, in the query, and one that isn't UTF-8. The log had no password, nor the token that I looked for.
+- Timing a scorer's reads of the book, their sheet and the history, with none or 2,000 of the other's entries waiting. The medians were within 2 µs of each other, in about 170.
+- Data from before matches had a length, which read the same after the upgrade. The older build then refused the newer data, and left it whole.
+- SIGTERM while both scorers entered, a journal that couldn't grow, and a restart with the store full. Every acknowledged entry was kept.
+- Removing or replacing the data under the running server, which then refused writes. Just after the folder was moved aside and a copy put in its place, one entry still got 201, and was saved only in the moved folder. I didn't count that as a bug, since it's the library's store, which refused the next write and logged why.
+- A longer book than the first review's: 7,498 lines in each innings, from 5,998 rulings on one entry each and 1,500 insertions, with 12 MB replies. The slowest request took 0.11 s. While 32 clients read it at once, entries in another match took at most 0.04 s.
