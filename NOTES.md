@@ -1,9 +1,5 @@
 # Notes
 
-## Open questions
-- **Is it right that a scorer's live score comes from their own sheet alone?** The ticket uses the sheet with more entries waiting, whoever asks. When that's the other scorer's, it would give away their entries ball by ball, against rule 2, so the rule was kept. Leaving `live` out just then would still show that they had entered. So a scorer who runs the scoreboard, even as the organizer, sees only their own count.
-- **Can the scorers see the scoreboard?** It shows what the faster of them entered, so the slower could copy it. The service can't prevent that.
-
 ## Rules that must always hold
 1. The batters' runs plus the extras always equal the team's total.
 2. I never see the other scorer's entry for a delivery before I've submitted my own.
@@ -35,6 +31,8 @@
 - The umpire can rule only when both scorers have an entry waiting. So a scorer who missed the last delivery has to say so, and a missed delivery always goes to the umpire.
 - A scorer sees the other's entry only once an agreement or a ruling has paired it with their own. During a difference it stays hidden, since it may turn out to be for a later delivery.
 - Once both scorers have an entry waiting, the book says that it awaits the umpire. So a scorer who has one waiting can tell that the other has too, and that the two didn't join the book.
+- A scorer's live score comes from their own sheet alone, so a scorer who runs the scoreboard, even as the organizer, sees only their own count.
+- Keeping the scoreboard out of the scorers' sight is up to the ground. It shows what the faster of them entered, so the slower could copy it.
 - The live score tells an organizer who isn't a scorer what a waiting entry adds to the total, the wickets and the overs. They're shown no more of it until the book has used it.
 - A waiting entry counts toward the live score even if it was made twice, or is after a skipped one. Open corrections don't count.
 - An entry doesn't name the batters. After a correction, runs and wickets go to whoever the replay puts at that end.
