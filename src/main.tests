@@ -970,6 +970,59 @@ test "the umpire's target applies only while the first innings has ended" with s
   })
 }
 
+const six_off_a_no_ball = `{"bowler":"Wes","runs":6,"illegal":"no_ball"}`
+
+fn restart() {
+  scenarios.kill()
+  scenarios.start([])
+}
+
+test "an innings that's closed on a no-ball keeps its runs" with scenarios {
+  with_server(() => {
+    (oaks, elms) = start_innings(1)
+    oaks.both_enter(balls([1, 1, 1, 1, 1, 6]))
+    elms.both_enter(balls([1, 1, 1, 1, 1, 1], "Amy"))
+    _ = oaks.correct("replace", 6, six_off_a_no_ball)
+    expect oaks.standing() == "12/0 (0.5) overs_limit=1"
+
+    expect oaks.umpire.post(oaks.at("overs"), `{"over":1,"deliveries":6}`).body == `{"flags":[]}`
+    if each(false, true) { restart() }
+    expect oaks.standing() == `12/0 (1.0) overs_limit=1 ended="overs"`
+    expect elms.book().int_at("target") == 13 and elms.outcome() == oaks_win(6)
+    expect oaks.first.get(oaks.at("history")).json_at("history.8.event")
+      == `{"type":"recounted","over":1,"deliveries":6}`
+
+    // The latest recount stands, whichever kind it is.
+    expect oaks.recount(1, 5).status() == 200
+    expect oaks.standing() == `5/0 (1.0) overs_limit=1 ended="overs"`
+  })
+}
+
+test "an over that's closed on a no-ball leaves the next to its own bowler" with scenarios {
+  with_server(() => {
+    (game, _) = start_innings(none)
+    game.both_enter(balls([1, 1, 1, 1, 1, 6]) + dots("Xan"))
+    _ = game.correct("replace", 6, six_off_a_no_ball)
+    expect game.umpire.post(game.at("overs"), `{"over":1,"deliveries":6}`).body == `{"flags":[]}`
+
+    book = game.book()
+    expect game.standing() == "12/0 (2.0)" and book.int_at("deliveries.5.over") == 1
+    expect book.int_at("batters.0.runs") == 3 and book.int_at("batters.1.runs") == 8
+    for at in 6..12 { expect book.text_at("deliveries.{at}.striker") == "Amy" }
+
+    game.both_enter([ball(0)])
+    expect game.standing() == "12/0 (2.1)"
+    for bad in [
+      `{"over":1}`,
+      `{"over":1,"balls":5,"deliveries":6}`,
+      `{"over":1,"deliveries":0}`,
+      `{"over":1,"deliveries":31}`,
+    ] {
+      expect game.umpire.post(game.at("overs"), bad).status() == 400
+    }
+  })
+}
+
 test "only a match's people can read its result" with scenarios {
   with_server(() => {
     (oaks, _) = start_innings(2)
