@@ -608,3 +608,30 @@ test "two corrections that are open together agree with the model, however they'
   ]
   compare_with_model(steps.map(step => (2, step)))
 }
+
+type Bowled = List<Sample> where 1 <= it.size <= 30
+
+test "whatever was bowled in an over, the umpire can close it with all of that counted" (
+  samples: Bowled,
+) {
+  var state = State {}, twin = Twin(1, 1), total = 0
+  state.add_match("m", Fixture { ..sample_fixture(), overs_per_innings: 1 })
+  for at, sample in samples {
+    // Only the last three may take a wicket, so that the side isn't all out.
+    drawn = sample.ball(1)
+    ball = if at < samples.size - 3 {
+      Delivery { ..drawn, out: none, crossed: false }
+    } else {
+      drawn
+    }
+
+    twin.enter(edit state, :both, ball)
+    total += ball.total()
+  }
+
+  count = json.decode<Recount>("\{\"over\":1,\"deliveries\":{samples.size}}")
+  card = state.recount_over(state.umpire(), 1, count, Moment.epoch()).scorecard()
+  expect card.played.size == samples.size and card.played.all(it => it.over == 1)
+  expect card.batting.overs() == "1.0" and card.flags().is_empty()
+  expect state.book(state.umpire(), 2).terms().target == some(total + 1)
+}
