@@ -39,7 +39,7 @@
 - A correction can't add to the end of the book, or be approved once its line has been removed. If two replace the same line, the one that's approved last stands.
 - A correction with no reason has the reason "". That's hidden like any other, so a scorer can't tell whether someone else gave one.
 - Any part of an over counts as an over. A bowler may be changed during one, which then counts for both. Each delivery keeps its bowler when a correction or a recount moves the overs.
-- An over ends on its last legal delivery, so after a recount a wide or a no-ball that follows it belongs to the next.
+- An unfinished over always shows its legal deliveries, as in "0.7", even if it's counted in `deliveries`.
 - Every recount or revision is in the history and counts toward its limit, even one that changes nothing.
 - Waiting entries and `uncounted` lines reach no over, whatever the live score shows. If a correction or a recount takes the book back to an earlier over, a later one keeps its count, which can't be changed until the book reaches it again.
 - An allowance applies to the whole innings, so changing it can raise or clear flags, or release waiting entries.

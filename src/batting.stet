@@ -15,7 +15,8 @@ pub type Batting {
   pub readonly non_striker: Size = 1,
   pub readonly wickets: Size = 0,
   pub readonly finished_overs: Size = 0,
-  pub readonly balls_since: Size = 0,  // the legal deliveries since the last of those
+  pub readonly balls_since: Size = 0,       // the legal deliveries since the last of those
+  pub readonly deliveries_since: Size = 0,  // and all of them, legal or not
   pub readonly extras: Extras = Extras {},
   pub readonly total: Int = 0,
 }
@@ -65,8 +66,13 @@ pub fn Batting.play(edit self, ball: Delivery, over_length: OverLength) {
   // The batting order stays as it is.
   claim every place, batter in @batters { batter.name == (old @batters)[place].name }
 
-  // Only a legal delivery counts toward the over.
-  spec ends_over = ball.illegal is none and (old @balls_since) + 1 == over_length
+  // Only a legal delivery counts toward the over, unless its length is in deliveries.
+  spec ends_over = match over_length {
+    :balls(legal) => ball.illegal is none and (old @balls_since) + 1 == legal
+    :deliveries(all) => (old @deliveries_since) + 1 == all
+  }
+
+  claim @deliveries_since == if ends_over { 0 } else { old @deliveries_since + 1 }
   claim @finished_overs == old @finished_overs + if ends_over { 1 } else { 0 }
   claim @balls_since
     == if ends_over {
@@ -103,13 +109,19 @@ pub fn Batting.play(edit self, ball: Delivery, over_length: OverLength) {
 
   if ball.runs_run() % 2 == 1 { swap(edit @striker, edit @non_striker) }
   if ball.crossed { swap(edit @striker, edit @non_striker) }
-  if ball.is_legal() {
-    @balls_since += 1
-    if @balls_since == over_length {
-      @finished_overs += 1
-      @balls_since = 0
-      swap(edit @striker, edit @non_striker)
-    }
+
+  @deliveries_since += 1
+  if ball.is_legal() { @balls_since += 1 }
+  is_finished = match over_length {
+    :balls(legal) => ball.is_legal() and @balls_since == legal
+    :deliveries(all) => @deliveries_since == all
+  }
+
+  if is_finished {
+    @finished_overs += 1
+    @balls_since = 0
+    @deliveries_since = 0
+    swap(edit @striker, edit @non_striker)
   }
 }
 

@@ -1,13 +1,13 @@
 const dot = Delivery { bowler: "Wes" }
 
-fn after(balls: [Delivery], over_length: OverLength = 6) -> Batting {
+fn after(balls: [Delivery], over_length: OverLength = :balls(6)) -> Batting {
   var side = Batting(["Amy", "Bea", "Cat", "Dee"])
   for ball in balls { side.play(ball, over_length) }
   side
 }
 
 // Who is on strike, and who is at the other end.
-fn ends(balls: [Delivery], over_length: OverLength = 6) -> Text {
+fn ends(balls: [Delivery], over_length: OverLength = :balls(6)) -> Text {
   side = after(balls, over_length)
   "{side.batters[side.striker].name} {side.batters[side.non_striker].name}"
 }
@@ -34,12 +34,22 @@ test "an over ends after six legal deliveries" {
   expect ends(five + [Delivery { ..dot, runs: 1 }]) == "Amy Bea"
 }
 
-test "an over of any length ends on its last legal delivery" (length: OverLength) {
-  all_but_one = List.filled(length - 1, dot) + [Delivery { ..dot, illegal: :wide }]
-  expect after(all_but_one, length).overs() == "0.{length - 1}"
+test "an over of any length ends on its last legal delivery" (balls: recount.BallCount) {
+  length = OverLength.balls(balls)
+  all_but_one = List.filled(balls - 1, dot) + [Delivery { ..dot, illegal: :wide }]
+  expect after(all_but_one, length).overs() == "0.{balls - 1}"
   expect ends(all_but_one, length) == "Amy Bea"
   expect after(all_but_one + [dot], length).overs() == "1.0"
   expect ends(all_but_one + [dot], length) == "Bea Amy"
+}
+
+test "an over that's counted in deliveries ends on the last, legal or not" {
+  count: recount.DeliveryCount = each(1, 2, 7, 30)
+  (length, last) = (OverLength.deliveries(count), each(dot, Delivery { ..dot, illegal: :wide }))
+  all_but_one = List.filled(count - 1, dot)
+  expect after(all_but_one, length).overs() == "0.{count - 1}"
+  expect after(all_but_one + [last], length).overs() == "1.0"
+  expect ends(all_but_one + [last], length) == "Bea Amy"
 }
 
 test "extras go to the team, and to no batter" {

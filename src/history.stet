@@ -296,7 +296,7 @@ pub fn State.set_allowance(edit self, viewer: Viewer, innings: Innings, grant: G
   @catch_up(viewer, innings, edit current, now)
 }
 
-// Says how many legal deliveries an over has, and returns the book as that leaves it.
+// Says how long an over is, and returns the book as that leaves it.
 pub fn State.recount_over(
   edit self,
   viewer: Viewer,

@@ -2,7 +2,7 @@
 // Only claims use these, and they call none of the code that they judge.
 import ./bowling { Flag, Problem }
 import ./delivery { Delivery }
-import ./recount { Recount }
+import ./recount { OverLength, Recount }
 import ./scorecard { Line }
 import ./terms { Ending, Terms }
 
@@ -22,29 +22,45 @@ pub spec fn legal_balls_in(lines: [Line]) -> Int {
   lines.count(line => line.delivery.illegal is none)
 }
 
-// An over has as many legal deliveries as the umpire last said, or else six.
-pub spec fn length_of(over: Int, recounts: [Recount]) -> Int {
-  claim 1 <= result <= 9
-  claim result == 6 or any count in recounts { count.over == over and count.balls == result }
+// An over is as long as the umpire last said, or else has six legal deliveries.
+pub spec fn length_of(over: Int, recounts: [Recount]) -> OverLength {
+  claim result == :balls(6) or any count in recounts {
+    count.over == over and match result {
+      :balls(legal) => count.balls == some(legal)
+      :deliveries(all) => count.deliveries == some(all)
+    }
+  }
 
-  last = recounts.last() else return 6
-  if last.over == over { last.balls } else { length_of(over, recounts[..recounts.size - 1]) }
+  last = recounts.last() else return :balls(6)
+  if last.over == over and last.deliveries is some(all) { return :deliveries(all) }
+  if last.over == over and last.balls is some(legal) { return :balls(legal) }
+  length_of(over, recounts[..recounts.size - 1])
 }
 
-// An over, and a ball in it. Both count from 1.
-pub spec data Position { over: Int, ball: Int }
+// An over, and a place among its legal deliveries and among all of them. Each counts from 1.
+pub spec data Position { over: Int, ball: Int, delivery: Int }
 
-// Where the delivery after these lines belongs. An over ends on its last legal delivery.
+// Where the delivery after these lines belongs. An over ends as soon as it has its length.
 pub spec fn position_after(lines: [Line], recounts: [Recount]) -> Position {
-  claim result.over >= 1 and 1 <= result.ball <= length_of(result.over, recounts)
+  claim result.over >= 1 and 1 <= result.ball <= result.delivery
+  claim match length_of(result.over, recounts) {
+    :balls(legal) => result.ball <= legal
+    :deliveries(all) => result.delivery <= all
+  }
 
-  last = lines.last() else return Position { over: 1, ball: 1 }
+  last = lines.last() else return Position { over: 1, ball: 1, delivery: 1 }
   was = position_after(lines[..lines.size - 1], recounts)
-  if last.delivery.illegal is not none { return was }
-  if was.ball == length_of(was.over, recounts) {
-    Position { over: was.over + 1, ball: 1 }
-  } else {
-    Position { over: was.over, ball: was.ball + 1 }
+  is_legal = last.delivery.illegal is none
+  ends_over = match length_of(was.over, recounts) {
+    :balls(legal) => is_legal and was.ball == legal
+    :deliveries(all) => was.delivery == all
+  }
+
+  if ends_over { return Position { over: was.over + 1, ball: 1, delivery: 1 } }
+  Position {
+    over: was.over,
+    ball: was.ball + if is_legal { 1 } else { 0 },
+    delivery: was.delivery + 1,
   }
 }
 

@@ -1251,6 +1251,11 @@ fn Game.enter_in_vain(self, scorer: TestClient) {
   expect refusal(@enter(scorer, 2, ball(4, "Amy"))) == "400 unknown_bowler"
 }
 
+// Sends the umpire's requests that two_worlds can't make up by itself.
+fn Game.umpire_in_vain(self, outsider: TestClient) {
+  expect outsider.post(@at("overs"), count(1, 5)).status() == 403
+}
+
 // Whom an entry is hidden from: the other scorer, that scorer as the organizer too, or an organizer
 // who doesn't score. The last is shown the live score, so their two worlds have the same one.
 type Outsider = scorer | organizing_scorer | organizer
@@ -1282,6 +1287,7 @@ test "a scorer can't tell whether the other has made an entry" with scenarios {
       })
 
       _ = outsider.post(game.at("rulings"), `{"first":2,"second":2,"discard":true}`)
+      game.umpire_in_vain(outsider)
       game.enter_in_vain(behind)
       expect game.allow("Wes", 1).status() == 204
       worlds.also_get(game.pages())
@@ -1321,6 +1327,7 @@ fn hides_differing_entry(who: Outsider, realigns: Bool) {
         if who is not :organizer { game.enter_in_vain(game.first) }
       }
 
+      game.umpire_in_vain(outsider)
       worlds.also_get(game.pages())
     },
     except: untried.map(route => route[..]),
@@ -1422,6 +1429,7 @@ test "nothing that a scorer is sent depends on someone else's reason" with scena
     for page in game.pages() { _ = game.second.get(page) }
     expect game.second.post(game.at("rulings"), `{"first":2,"discard":true}`).status() == 403
     expect game.second.post(game.at("revisions"), `{"overs":1}`).status() == 403
+    game.umpire_in_vain(game.second)
     expect game.decide(proposed, true).status() == 200
     worlds.also_get(game.pages())
   })
@@ -1630,6 +1638,7 @@ fn busy_game(club: Str) -> Game {
   _ = game.correct("replace", 1, wide)
   expect game.propose("insert_before", 2, run_out).status() == 201
   expect game.allow("Wes", 1).status() == 204
+  expect game.umpire.post(game.at("overs"), `{"over":1,"deliveries":7}`).status() == 200
   expect game.recount(1, 5).status() == 200
   expect game.revise(`{"overs":12}`).status() == 200
   expect Game { ..game, innings: 2 }.revise(`{"overs":12,"target":95}`).status() == 200

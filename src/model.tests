@@ -9,8 +9,8 @@ pub data Model {
   second: List<Delivery?> = [],
   book: List<Delivery> = [],
 
-  // The legal deliveries in each over that the umpire has counted.
-  counts: Map<Int, Int> = Map(),
+  // The length of each over that the umpire has counted.
+  counts: Map<Int, Count> = Map(),
 
   overs_limit: Int? = none,
   umpires_target: Int? = none,
@@ -19,6 +19,8 @@ pub data Model {
   // The corrections that the umpire has yet to decide, oldest first.
   open: List<Correction> = [],
 }
+
+pub data Count { size: Int, includes_illegal: Bool = false }
 
 // Takes the delivery at `place` out of the book, puts `ball` there, or both. `place` follows that
 // delivery as others come and go, and is none once it has been removed.
@@ -116,7 +118,7 @@ pub fn Model.correct(edit self, approved: Correction) {
 pub fn Model.summary(self, book: [Delivery]) -> Summary {
   var summary = Summary { runs: Map.of(@batters, name => (name, 0)) }
   var ends: List<Text> = [@batters[0], @batters[1]], to_bat = copy @batters[2..]
-  var overs: List<Set<Text>> = [Set()], legal = 0, is_all_out = false
+  var overs: List<Set<Text>> = [Set()], legal = 0, toward_over = 0, is_all_out = false
   for place, ball in book {
     over = overs.size
     if summary.ended is not none {
@@ -154,10 +156,13 @@ pub fn Model.summary(self, book: [Delivery]) -> Summary {
     }
 
     if ball.illegal is none { legal += 1 }
-    if legal == (@counts.get(over) else 6) {
+    count = @counts.get(over) else Count { size: 6 }
+    if ball.illegal is none or count.includes_illegal { toward_over += 1 }
+    if toward_over == count.size {
       ends.reverse()
       overs.push(Set())
       legal = 0
+      toward_over = 0
     }
 
     // Each of these outranks the one before it.

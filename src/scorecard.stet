@@ -16,7 +16,7 @@ import ./terms { Ending, Terms }
 pub data Line is Json { id: Int, delivery: Delivery }
 
 // A line, with what the replay worked out for it. `over` and `ball` count from 1, and an illegal
-// delivery has the same `ball` as the one after it.
+// delivery has the same `ball` as the next in its over.
 pub data Played is Json {
   line: Int,
   over: Int,
@@ -73,25 +73,29 @@ pub type Scorecard {
   claim @batting.total == @played.sum(each => each.delivery.total())
   claim @batting.total == total_of(@counted)
 
-  // The over and the ball, now and on each delivery, follow from the legal ones that came before.
+  // The over and the ball, now and on each delivery, follow from those that came before.
   claim @batting.finished_overs + 1 == over_after(@counted, @recounts)
     and @batting.balls_since + 1 == position_after(@counted, @recounts).ball
+    and @batting.deliveries_since + 1 == position_after(@counted, @recounts).delivery
   claim every at, each in @played {
     each.over == over_after(@counted[..at], @recounts)
       and each.ball == position_after(@counted[..at], @recounts).ball
   }
 
-  // No over is cut short or runs on: each finished one shows just the legal deliveries that it's
-  // due.
+  // No over is cut short or runs on: each finished one shows just the deliveries that it's due.
   claim every over: Int {
-    @played.count(each => each.over == over and each.delivery.illegal is none)
-      == if 1 <= over <= @batting.finished_overs {
-        length_of(over, @recounts)
-      } else if over == @batting.finished_overs + 1 {
-        @batting.balls_since
-      } else {
-        0
+    legal = @played.count(each => each.over == over and each.delivery.illegal is none)
+    all = @played.count(each => each.over == over)
+    if 1 <= over <= @batting.finished_overs {
+      match length_of(over, @recounts) {
+        :balls(due) => legal == due
+        :deliveries(due) => all == due
       }
+    } else if over == @batting.finished_overs + 1 {
+      legal == @batting.balls_since and all == @batting.deliveries_since
+    } else {
+      legal == 0 and all == 0
+    }
   }
 
   // Each delivery is counted toward its bowler's limits.
@@ -219,6 +223,8 @@ pub fn Scorecard.score_with(self, balls: [Delivery]) -> Score {
       and side.wickets == wickets_in(@counted_with(balls[..done]))
     invariant side.finished_overs + 1 == over_after(@counted_with(balls[..done]), @recounts)
       and side.balls_since + 1 == position_after(@counted_with(balls[..done]), @recounts).ball
+      and side.deliveries_since + 1
+        == position_after(@counted_with(balls[..done]), @recounts).delivery
     invariant side.batters.size == @order.size
 
     if ending_of(side, @terms) is none { side.play(ball, over_length(@recounts, side.over())) }

@@ -51,7 +51,7 @@ test "a delivery after the last wicket is flagged, and doesn't count" {
 }
 
 test "a recount puts every later over back with its bowler" {
-  length: recount.OverLength = each(1, 5, 7, 9)
+  length: recount.BallCount = each(1, 5, 7, 9)
   balls = dots("Wes", length) + dots("Xan") + dots("Wes") + dots("Xan")
   recounts = [Recount { over: 1, balls: length }]
   expect flags_of(balls) != "" and flags_of(balls, recounts) == ""
@@ -76,7 +76,7 @@ test "the latest count for an over stands, whatever order the overs are counted 
 const one_over = Terms { overs_limit: 1 }
 
 test "an innings ends with its last over, as the umpire counted it" {
-  (length, bowled): (recount.OverLength, Size) = (each(1, 6, 9), each(0..=10))
+  (length, bowled): (recount.BallCount, Size) = (each(1, 6, 9), each(0..=10))
   card = card_of(dots("Wes", bowled), [Recount { over: 1, balls: length }], one_over)
   expect card.ending() == if bowled >= length { some(:overs) } else { none }
   expect card.played.size == min(bowled, length)

@@ -1,7 +1,7 @@
 // Most of these tests break a rule in `State.rules` on purpose. The routes never do, so nothing
 // else would notice if a rule were weakened or removed. The rest compare a match with a model.
 import ./fixture { Person, Team }
-import ./model { Correction, Model, Summary }
+import ./model { Correction, Count, Model, Summary }
 
 fn person(id: Str) -> Person { Person { id, name: id } }
 
@@ -434,9 +434,15 @@ fn Twin.decide(edit self, edit state: State, index: Int, approves: Bool) {
   if approves { @plain.correct(decided) }
 }
 
-fn Twin.recount(edit self, edit state: State, pick: u8, balls: recount.OverLength) {
+fn Twin.recount(edit self, edit state: State, pick: u8, length: recount.OverLength) {
   next_over = @plain.summary(@plain.book).next_over
-  (count, now) = (Recount { over: Int(pick) % (next_over + 1) + 1, balls }, Moment.epoch())
+  (over, now) = (Int(pick) % (next_over + 1) + 1, Moment.epoch())
+  (count, plain) = match length {
+    :balls(balls) => (Recount { over, balls }, Count { size: balls })
+    :deliveries(deliveries) =>
+      (Recount { over, deliveries }, Count { size: deliveries, includes_illegal: true })
+  }
+
   if count.over > next_over {
     expect state.recount_over(state.umpire(), @innings, count, now) fails error.Error {
       status: 409,
@@ -447,7 +453,7 @@ fn Twin.recount(edit self, edit state: State, pick: u8, balls: recount.OverLengt
   }
 
   _ = state.act("umpire", (real, umpire) => real.recount_over(umpire, @innings, count, now))
-  @plain.counts[count.over] = balls
+  @plain.counts[count.over] = plain
 }
 
 fn Twin.revise(edit self, edit state: State, overs: FewOvers, target: LowTarget?) {
@@ -494,7 +500,7 @@ fn Twin.step(edit self, edit state: State, step: Step) {
       state.act("organizer", (real, by) => real.set_allowance(by, @innings, grant, Moment.epoch()))
       @plain.allowances[grant.bowler] = overs
     }
-    :recount(pick, balls) => @recount(edit state, pick, balls)
+    :recount(pick, length) => @recount(edit state, pick, length)
     :revise(overs, target) => @revise(edit state, overs, target)
   }
 }
@@ -629,7 +635,7 @@ test "whatever was bowled in an over, the umpire can close it with all of that c
     total += ball.total()
   }
 
-  count = json.decode<Recount>("\{\"over\":1,\"deliveries\":{samples.size}}")
+  count = Recount { over: 1, deliveries: samples.size }
   card = state.recount_over(state.umpire(), 1, count, Moment.epoch()).scorecard()
   expect card.played.size == samples.size and card.played.all(it => it.over == 1)
   expect card.batting.overs() == "1.0" and card.flags().is_empty()
