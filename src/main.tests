@@ -1023,6 +1023,40 @@ test "an over that's closed on a no-ball leaves the next to its own bowler" with
   })
 }
 
+// The Elms reach the umpire's target of 7, and the Oaks' 6 is then corrected to 11.
+fn outdated_chase() -> (Game, Game) {
+  (oaks, elms) = start_innings(1)
+  oaks.both_enter(List.filled(6, ball(1)))
+  expect elms.revise(`{"overs":1,"target":7}`).status() == 200
+  elms.both_enter(balls([6, 1], "Amy"))
+  expect elms.outcome() == elms_win(2)
+  _ = oaks.correct("replace", 1, ball(6))
+  (oaks, elms)
+}
+
+test "a result is provisional on an outdated target, until the umpire revises again"
+    with scenarios {
+  with_server(() => {
+    (oaks, elms) = outdated_chase()
+    if each(false, true) { restart() }
+    expect elms.outcome() == elms_win(2, provisional: true)
+    expect elms.desk().json_at("stale_target") == "true"
+    expect oaks.desk().json_at("stale_target") == "false"
+
+    (target, outcome) = each((12, in_progress), (7, "{elms_win(2)}"))
+    expect elms.revise("\{\"overs\":1,\"target\":{target}}").status() == 200
+    expect elms.outcome() == outcome and elms.desk().json_at("stale_target") == "false"
+  })
+}
+
+test "a target is no longer stale once the first innings' total is back" with scenarios {
+  with_server(() => {
+    (oaks, elms) = outdated_chase()
+    _ = oaks.correct("replace", 1, ball(1))
+    expect elms.outcome() == elms_win(2) and elms.desk().json_at("stale_target") == "false"
+  })
+}
+
 test "only a match's people can read its result" with scenarios {
   with_server(() => {
     (oaks, _) = start_innings(2)
