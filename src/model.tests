@@ -16,6 +16,10 @@ pub data Model {
   umpires_target: Int? = none,
   target: Int? = none,  // See `chase`.
 
+  // The first innings' total now, and when the umpire last revised this one.
+  chased: Int = 0,
+  chased_when_revised: Int = 0,
+
   // The corrections that the umpire has yet to decide, oldest first.
   open: List<Correction> = [],
 }
@@ -59,10 +63,15 @@ pub fn Model.match_entries(edit self) {
 // Takes its target from the first innings, as that stands now.
 pub fn Model.chase(edit self, first: Model) {
   made = first.summary(first.book)
+  @chased = made.total
   @target = none
   if @overs_limit is not none and made.ended is not none {
     @target = @umpires_target else (made.total + 1)
   }
+}
+
+pub fn Model.has_stale_target(self) -> Bool {
+  @umpires_target is not none and @chased != @chased_when_revised
 }
 
 // The live score that's shown to "first", "second" or anyone else, as in "5/1 (0.3)".
@@ -81,6 +90,7 @@ pub fn Model.live(self, reader: Str) -> Text {
 // The result, as JSON.
 pub fn outcome(first: Model, second: Model) -> Text {
   provisional = [first, second].any(it => it.has_difference() or not it.open.is_empty())
+    or second.has_stale_target()
   "\{{standing(first, second)},\"provisional\":{provisional}}"
 }
 

@@ -479,6 +479,7 @@ fn Twin.revise(edit self, edit state: State, overs: FewOvers, target: LowTarget?
   _ = state.act("umpire", (real, umpire) => real.revise(umpire, @innings, revision, now))
   @plain.overs_limit = overs
   @plain.umpires_target = target
+  @plain.chased_when_revised = @plain.chased
 }
 
 fn Twin.step(edit self, edit state: State, step: Step) {
@@ -593,6 +594,19 @@ test "a finished match follows later changes as its model does" (
   set_time_limit(5m)
   var opening: List<(Innings, Step)> = [(1, :bowl_over(0, runs[0])), (2, :bowl_over(0, runs[1]))]
   if chase_is_first { opening.reverse() }
+  compare_with_model(opening + steps, 1)
+}
+
+// The umpire sets the target before, between or after those two overs.
+test "a result on the umpire's target follows later changes as its model does" (
+  runs: [Few; 2],
+  target: LowTarget,
+  set_at: Few,
+  steps: List<(Innings, Step)>,
+) {
+  set_time_limit(5m)
+  var opening: List<(Innings, Step)> = [(1, :bowl_over(0, runs[0])), (2, :bowl_over(0, runs[1]))]
+  opening.insert(min(set_at, opening.size), (2, :revise(1, target)))
   compare_with_model(opening + steps, 1)
 }
 
