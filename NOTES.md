@@ -14,9 +14,10 @@
 11. Nothing that a scorer is shown depends on a reason that someone else wrote.
 12. With a join code set, nobody gets an account without it.
 13. Nothing bowled after an innings has ended counts toward any score, and none of it is lost.
-14. The target and the result always follow from the two official books as they stand, in whatever order those were scored, corrected or revised.
+14. The target and the result always follow from the two official books as they stand, in whatever order those were scored, corrected or revised. Only `provisional` and `stale_target` depend on when a revision was made.
 15. The live score never changes the official book, the target or the result.
 16. When no entry is waiting, the live score is the official score.
+17. A result is never final while its target is stale.
 
 ## Other rules
 - The scorers and the umpire are three different members, and the organizer may be one of them. Any member can be appointed without being asked. Officials can't be replaced, so the book can't go on without both scorers. Accounts and matches can't be deleted.

@@ -51,7 +51,8 @@ pub type Book {
   pub readonly grant_count: Int = 0,
   pub readonly overs_per_innings: OversLimit?,
 
-  // In a chase, one more than the first innings' total, while that has ended.
+  // In a chase, the first innings' total, and one more than that while that innings has ended.
+  pub readonly first_total: Int = 0,
   pub readonly usual_target: Int? = none,
 
   // All of the umpire's recounts and revisions, oldest first.
@@ -129,13 +130,22 @@ pub spec fn allowance_after(events: [Event], bowler: Name, usual: Allowance?) ->
   allowance_after(events[..events.size - 1], bowler, usual)
 }
 
-// The usual target, if the first innings has this history.
+// The first innings' total and the usual target, if that innings has this history.
+pub spec fn total_after(events: [Event], of: Fixture) -> Int {
+  team_size = of.bats_first.players.size
+  total_of(counted_in(lines_after(events), recounts_in(events), team_size, first_terms(events, of)))
+}
+
 pub spec fn target_after(events: [Event], of: Fixture) -> Int? {
   (recounts, team_size) = (recounts_in(events), of.bats_first.players.size)
-  terms = Terms { overs_limit: revisions_in(events).last()?.overs else of.overs_per_innings }
+  terms = first_terms(events, of)
   counted = counted_in(lines_after(events), recounts, team_size, terms)
   if ending_after(counted, recounts, team_size, terms) is none { return none }
   total_of(counted) + 1
+}
+
+spec fn first_terms(events: [Event], of: Fixture) -> Terms {
+  Terms { overs_limit: revisions_in(events).last()?.overs else of.overs_per_innings }
 }
 
 // Whether it has the batters, length, target and allowances that the match and the histories give.
@@ -145,6 +155,7 @@ pub spec fn Book.is_for(self, of: Fixture, innings: Innings) -> Bool {
   fielding = if innings == 1 { of.bats_second } else { of.bats_first }
   @batters == batting.players
     and @overs_per_innings == of.overs_per_innings
+    and @first_total == (if of.is_chase(innings) { total_after(@chased_events, of) } else { 0 })
     and @usual_target
       == (if of.is_chase(innings) { target_after(@chased_events, of) } else { none })
     and every name: Name {
@@ -172,13 +183,15 @@ pub fn Book.chasing(of: Fixture, first: Book) -> Book {
   claim result.next_first == 1 and result.next_second == 1
 
   card = first.scorecard()
-  usual_target = if card.ending() is none { none } else { some(card.batting.total + 1) }
-  Book { ..Book(of, 2), usual_target, chased_events: first.events }
+  first_total = card.batting.total
+  usual_target = if card.ending() is none { none } else { some(first_total + 1) }
+  Book { ..Book(of, 2), first_total, usual_target, chased_events: first.events }
 }
 
 pub fn Book.apply(edit self, event: Event) {
   claim @events == old @events + [event] and @batters == old @batters
   claim @overs_per_innings == old @overs_per_innings
+  claim @first_total == old @first_total
   claim @usual_target == old @usual_target and @chased_events == old @chased_events
 
   // An agreement adds its delivery to the end.
@@ -275,6 +288,12 @@ pub fn Book.terms(self) -> Terms {
     overs_limit: latest?.overs else @overs_per_innings,
     target: @usual_target.map(usual => latest?.target else usual),
   }
+}
+
+// Whether the umpire's target was set when the first innings had another total.
+pub fn Book.has_stale_target(self) -> Bool {
+  latest = @revisions.last() else return false
+  latest.target is not none and latest.first_total is some(then) and then != @first_total
 }
 
 // The lines up to the innings' end.

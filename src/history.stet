@@ -48,6 +48,7 @@ pub fn State.book(self, viewer: Viewer, innings: Innings) -> Book {
 pub fn State.chase(self, viewer: Viewer, first: Book) -> Book {
   proved require viewer.fixture.is_chase(2) and @has_book(viewer, 1, first)
   claim @has_book(viewer, 2, result) and result.chases(first)
+  claim result.first_total == total_of(first.counted())
 
   @with_history(viewer, 2, Book.chasing(viewer.fixture, first))
 }
@@ -57,10 +58,12 @@ fn State.with_history(self, viewer: Viewer, innings: Innings, take empty: Book) 
   proved require empty.events.is_empty() and empty.next_first == 1 and empty.next_second == 1
   proved require empty.is_for(viewer.fixture, innings) and @has_target(viewer, innings, empty)
   claim @has_book(viewer, innings, result) and result.usual_target == (old empty).usual_target
+  claim result.first_total == (old empty).first_total
 
   var built = empty
   for row in @history.all().under((viewer.match_id, innings)) {
     invariant @has_target(viewer, innings, built) and built.usual_target == (old empty).usual_target
+    invariant built.first_total == (old empty).first_total
     invariant built.is_for(viewer.fixture, innings) and @has_places(viewer.match_id, innings, built)
     invariant every at, applied in built.events {
       @history.row((viewer.match_id, innings, at + 1))?.event == some(applied)
@@ -359,10 +362,17 @@ pub fn State.revise(
       and @chase_has_followed(viewer, innings)
   }
 
-  // The first new event is the revision that the umpire sent.
-  claim if succeeds and (old self).book(viewer, innings) returns earlier {
-    @history.row((viewer.match_id, innings, earlier.last_event + 1))?.event
-      == some(:revised(revision))
+  // The first new event is the revision that the umpire sent. A target has the first innings'
+  // total.
+  claim if succeeds
+      and (old self).book(viewer, innings) returns earlier
+      and (old self).book(viewer, 1) returns first {
+    @history.row((viewer.match_id, innings, earlier.last_event + 1))?.event is some(:revised(saved))
+      and saved.overs == revision.overs
+      and saved.target == revision.target
+      and if revision.target is not none {
+        saved.first_total is some(total) and total == total_of(first.counted())
+      }
   }
 
   // It's accepted just when it's the umpire's, it suits the innings, and there's room for it.
@@ -390,7 +400,8 @@ pub fn State.revise(
     fail error.conflict("this innings has been revised too often", "too_many_revisions")
   }
 
-  @record(viewer, innings, edit current, :revised(revision), now)
+  first_total = if revision.target is none { none } else { some(current.first_total) }
+  @record(viewer, innings, edit current, :revised(Revision { ..revision, first_total }), now)
   @catch_up(viewer, innings, edit current, now)
   current
 }

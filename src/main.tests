@@ -714,8 +714,8 @@ fn elms_win(wickets: Int, provisional: Bool = false) -> Text {
   "\{\"status\":\"won\",\"winner\":\"bats_second\",{margin}}"
 }
 
-fn oaks_win(runs: Int) -> Text {
-  "\{\"status\":\"won\",\"winner\":\"bats_first\",\"by_runs\":{runs},\"provisional\":false}"
+fn oaks_win(runs: Int, provisional: Bool = false) -> Text {
+  "\{\"status\":\"won\",\"winner\":\"bats_first\",\"by_runs\":{runs},\"provisional\":{provisional}}"
 }
 
 test "a match may have 1 to 200 overs in each innings, and shows how many" with scenarios {
@@ -903,7 +903,7 @@ test "the umpire's target stands until a revision without one" with scenarios {
 
     _ = oaks.correct("replace", 3, ball(6))
     expect elms.standing() == `4/0 (1.0) overs_limit=1 target=7 ended="overs"`
-    expect elms.outcome() == oaks_win(2)
+    expect elms.outcome() == oaks_win(2, provisional: true)
 
     expect elms.revise(`{"overs":2}`).status() == 200
     expect elms.standing() == "4/0 (1.0) overs_limit=2 target=17" and elms.outcome() == in_progress
@@ -921,7 +921,11 @@ test "a revision needs the umpire, and overs and a target that suit the innings"
     }
 
     expect oaks.revise(`{"overs":1,"target":5}`).status() == 400
-    for bad in [`{"overs":1,"target":0}`, `{"overs":1,"target":10000}`] {
+    for bad in [
+      `{"overs":1,"target":0}`,
+      `{"overs":1,"target":10000}`,
+      `{"overs":1,"target":5,"first_total":4}`,
+    ] {
       expect elms.revise(bad).status() == 400
     }
 

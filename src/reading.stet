@@ -250,7 +250,10 @@ pub fn result_for(state: State, user: Str, id: Str) -> Verdict {
       and result.provisional
         == (state.awaits_umpire(asker, 1, one)
           or state.awaits_umpire(asker, 2, two)
-          or one.proposals.size + two.proposals.size > 0)
+          or one.proposals.size + two.proposals.size > 0
+          or (two.revisions.last()
+              is some(Revision { target: some(_), first_total: some(then), .. })
+            and then != total_of(one.counted())))
   }
 
   // Unless the umpire has set a target, the side that made fewer runs never wins or ties.
@@ -278,5 +281,6 @@ pub fn result_for(state: State, user: Str, id: Str) -> Verdict {
     or state.awaits_umpire(viewer, 2, second)
     or not first.proposals.is_empty()
     or not second.proposals.is_empty()
+    or second.has_stale_target()
   Verdict(second.scorecard(), provisional)
 }

@@ -11,7 +11,7 @@ import ./book { Agreement, Book, Event, Grant, Proposal, Reason, Ruling }
 import ./correction { Change }
 import ./delivery { Delivery }
 import ./fixture { Fixture, Innings, Name, OversLimit }
-import ./laws { counted_in, extended, over_after }
+import ./laws { counted_in, extended, over_after, total_of }
 import ./matches as match_routes
 import ./reading
 import ./recount { Recount }

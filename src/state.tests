@@ -296,6 +296,16 @@ test "each innings can have 500 revisions" {
   expect state.revise(umpire, 2, revision, Moment.epoch()).revisions == [revision]
 }
 
+test "a target from a release that didn't save its total is never stale" {
+  var state = State {}
+  state.add_match("m", Fixture { ..sample_fixture(), overs_per_innings: 1 })
+  revised = Event.revised(Revision { overs: 1, target: 7 })
+  state.history.put(("m", 2, 1), Record { event: revised, at: Moment.epoch() })
+  for user in ["first", "second"] { _ = state.add_entry(state.viewer(user, "m"), 1, 1, single()) }
+  expect not reading.result_for(state, "umpire", "m").provisional
+  expect not umpiring.desk_for(state, "umpire", "m", 2).stale_target
+}
+
 // Few values, so that entries often match and bowlers often reach their limits.
 type Few = Int where 0 <= it <= 3
 type FewOvers = Int where 1 <= it <= 3
@@ -538,6 +548,8 @@ fn Twin.compare(self, state: State) {
     and current.terms().target == @plain.target
   expect current.scorecard().flags().size == summary.flags.size  // None is listed twice.
   expect current.proposals.keys().sorted() == @open
+  desk = umpiring.desk_for(state, "umpire", "m", @innings)
+  expect desk.stale_target == @plain.has_stale_target()
 
   (first, second) = state.waiting_entries(state.umpire(), @innings, current)
   expect first.map(entry => entry.delivery) == @plain.first

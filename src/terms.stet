@@ -1,5 +1,6 @@
 // What ends an innings. In a match with no length, only the last wicket does.
 import json { Json }
+import server/store
 import ./fixture { OversLimit }
 
 pub data Terms { overs_limit: OversLimit? = none, target: Int? = none }
@@ -10,4 +11,14 @@ pub type Ending = target | all_out | overs
 pub type RevisedTarget = Int where 1 <= it <= 9_999
 
 // The umpire's new terms for an innings, as after rain. With no `target`, the usual one applies.
-pub data Revision is Json { overs: OversLimit, target: RevisedTarget? = none }
+pub data Revision {
+  overs: OversLimit,
+  target: RevisedTarget? = none,
+
+  // The first innings' total when the target was set. Revisions from older releases have none.
+  first_total: Int? = none,
+}
+
+// The total is saved, but nobody sends it or is shown it.
+pub Revision is Json { skip first_total }
+pub Revision is store.Row

@@ -47,6 +47,7 @@ pub data Desk is Json {
   second_waiting: List<Numbered>,
   corrections: List<OpenCorrection>,
   flags: List<Flag>,
+  stale_target: Bool,
 }
 
 fn difference_between(first: [Numbered], second: [Numbered], card: Scorecard) -> Difference? {
@@ -83,6 +84,7 @@ pub fn desk_for(state: State, user: Str, id: Str, innings: Innings) -> Desk {
     second_waiting,
     corrections: open_corrections(current),
     flags: card.flags(),
+    stale_target: current.has_stale_target(),
   }
 }
 
