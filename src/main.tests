@@ -630,6 +630,46 @@ test "a recount leaves the other innings' overs at six" with scenarios {
   })
 }
 
+fn order(players: List<Text>) -> Text { json.object().put("players", players).finish() }
+
+fn Game.reorder(self, players: List<Text>) -> Reply { @umpire.post(@at("order"), order(players)) }
+
+test "a batter who goes in early gets their own runs, once the umpire says so" with scenarios {
+  with_server(() => {
+    game = start_game()
+    game.both_enter([wicket("Wes"), ball(6)])
+    reply = game.reorder(["Amy", "Bea", "Dee", "Cat"])
+    expect reply.status() == 200 and reply.body == `{"flags":[]}`
+    if each(false, true) { restart() }
+
+    book = game.book()
+    expect game.score() == "6/1 (0.2) Dee"
+    expect book.json_at("batters.2") == `{"name":"Dee","runs":6,"balls":1,"is_out":false}`
+    expect book.json_at("batters.3") == `{"name":"Cat","runs":0,"balls":0,"is_out":false}`
+    expect game.first.get(game.path).json_at("bats_first.players") == `["Amy","Bea","Cat","Dee"]`
+    expect game.first.get(game.at("history")).json_at("history.2.event")
+      == `{"type":"reordered","players":["Amy","Bea","Dee","Cat"]}`
+  })
+}
+
+test "an order needs the umpire, and each of the batting side once" with scenarios {
+  with_server(() => {
+    game = start_game()
+    fair = order(["Amy", "Bea", "Dee", "Cat"])
+    for other in [game.first, game.second, game.organizer] {
+      expect refusal(other.post(game.at("order"), fair)) == "403 not_allowed"
+    }
+
+    expect sign_up("stranger").post(game.at("order"), fair).status() == 404
+    for bad in ["Amy Bea Dee", "Amy Bea Dee Dee", "Amy Bea Dee Wes", "Amy Bea Dee Cat Wes", ""] {
+      expect game.reorder(bad.words().map(name => "{name}")).status() == 400
+    }
+
+    expect game.umpire.post("{game.path}/innings/2/order", fair).status() == 400
+    expect game.umpire.get(game.at("history")).int_at("history.size") == 0
+  })
+}
+
 test "the second innings has its own sheets, book, corrections and allowances" with scenarios {
   with_server(() => {
     game = start_game()
