@@ -652,6 +652,35 @@ test "a batter who goes in early gets their own runs, once the umpire says so" w
   })
 }
 
+type Outcome = Int where 0 <= it <= 6
+type Outcomes = List<Outcome> where it.size <= 10
+
+fn delivery_with(outcome: Outcome) -> Text {
+  run_out = `{"bowler":"Wes","runs":1,"out":"non_striker","crossed":true}`
+  (balls([0, 1, 2, 6]) + [wide, wicket("Wes"), run_out])[outcome]
+}
+
+test "whenever the umpire gives the true order, the book reads as if it had been set up so" (
+  ranks: [u8; 4],
+  earlier: Outcomes,
+  later: Outcomes,
+) with scenarios {
+  with_server(() => {
+    listed: List<Text> = ["Amy", "Bea", "Cat", "Dee"]
+    batted = [0, 1, 2, 3].sorted_by(place => ranks[place]).map(place => listed[place])
+    mended = start_game()
+    body = new_match(mended.first.name, mended.second.name, mended.umpire.name)
+    made = mended.organizer.post("/matches", body.replace(json.encode(listed), json.encode(batted)))
+    right = Game { ..mended, path: "/matches/{made.text_at("id")}" }
+
+    for game in [mended, right] { game.both_enter(earlier.map(delivery_with)) }
+    expect mended.reorder(batted).status() == 200
+    expect right.recount(1, 6).status() == 200  // so that later lines have the same ids
+    for game in [mended, right] { game.both_enter(later.map(delivery_with)) }
+    expect mended.book().body == right.book().body
+  })
+}
+
 test "an order needs the umpire, and each of the batting side once" with scenarios {
   with_server(() => {
     game = start_game()
