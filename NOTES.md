@@ -5,7 +5,7 @@
 2. I never see the other scorer's entry for a delivery before I've submitted my own.
 3. Nothing enters or changes the official book unless both scorers recorded the same thing, or the umpire decided it.
 4. What I recorded is never changed or lost, whatever is ruled or corrected later.
-5. Batters swap after running an odd number of runs and at the end of each over, and a corrected or recounted innings reads as if it had been scored that way from the start.
+5. Batters swap after running an odd number of runs and at the end of each over, and a corrected, recounted or reordered innings reads as if it had been scored that way from the start.
 6. No bowler goes over their allowance, or bowls two overs in a row, without the umpire being told.
 7. Only a match's organizer and officials can see or change it.
 8. The book uses each of my entries once and in order, and moves on only when both of us have one waiting.
@@ -18,12 +18,13 @@
 15. The live score never changes the official book, the target or the result.
 16. When no entry is waiting, the live score is the official score.
 17. A result is never final while its target is stale.
+18. A change of batting order never changes a total, an over, a flag or the result.
 
 ## Other rules
 - The scorers and the umpire are three different members, and the organizer may be one of them. Any member can be appointed without being asked. Officials can't be replaced, so the book can't go on without both scorers. Accounts and matches can't be deleted.
 - The join code is checked before the name and the password. A `code` that can't be read as text is a wrong one.
 - A member's name can't have an @ after its first character, since nothing here can confirm an email address. An older account with such a name can sign in and organize, but can't be appointed.
-- The teams, their batting orders, who bats first and the match's length are fixed when the match is set up. Either innings can be scored at any time.
+- The teams, who bats first and the match's length are fixed when the match is set up. Either innings can be scored at any time.
 - Players' names are compared exactly, so "Wes" and "wes" would be two players, each with an allowance.
 - Entries are paired by their order alone.
 - Matching entries that break a bowler's limit wait for the umpire, who can name another bowler, recount an over, or let the delivery stand with a flag.
@@ -36,12 +37,12 @@
 - Keeping the scoreboard out of the scorers' sight is up to the ground. It shows what the faster of them entered, so the slower could copy it.
 - The live score tells an organizer who isn't a scorer what a waiting entry adds to the total, the wickets and the overs. They're shown no more of it until the book has used it.
 - A waiting entry counts toward the live score even if it was made twice, or is after a skipped one. Open corrections don't count.
-- An entry doesn't name the batters. After a correction, runs and wickets go to whoever the replay puts at that end.
+- An entry doesn't name the batters. After a correction or a new order, runs and wickets go to whoever the replay puts at that end.
 - A correction can't add to the end of the book, or be approved once its line has been removed. If two replace the same line, the one that's approved last stands.
 - A correction with no reason has the reason "". That's hidden like any other, so a scorer can't tell whether someone else gave one.
 - Any part of an over counts as an over. A bowler may be changed during one, which then counts for both. Each delivery keeps its bowler when a correction or a recount moves the overs.
 - An unfinished over always shows its legal deliveries, as in "0.7", even if it's counted in `deliveries`.
-- Every recount or revision is in the history and counts toward its limit, even one that changes nothing.
+- Every recount, revision or order is in the history and counts toward its limit, even one that changes nothing.
 - Waiting entries and `uncounted` lines reach no over, whatever the live score shows. If a correction or a recount takes the book back to an earlier over, a later one keeps its count, which can't be changed until the book reaches it again.
 - An allowance applies to the whole innings, so changing it can raise or clear flags, or release waiting entries.
 - A flag stays for as long as the book breaks that limit, and stops nothing.
@@ -50,6 +51,7 @@
 - A change to the first innings releases its own waiting entries first, and then the second's. So the second is only judged by the target that the request ends with.
 - A revision can be made at any time, and for fewer overs than have been bowled. Cutting the first innings doesn't cut the second.
 - A revision is checked in this order: numbers that no match allows (400), the caller (404 or 403), a match with no length (409), numbers that this innings doesn't allow (400), and the limit of 500 (409).
+- An order is checked in the same way: a list that no team could be (400), the caller (404 or 403), names that aren't this side's (400 `wrong_players`), and the limit of 500 (409).
 - An `overs_per_innings` or a `target` that's `null` counts as left out, like any other optional field.
 - There are no five-run penalties, retirements or ways of being out.
-- Limits: 2 to 30 players in a team, 80 characters in a name, 99 runs from a delivery, 1,000 overs in an allowance and 500 bytes in a reason. In each innings, 3,000 entries for a scorer, 500 proposed corrections for an official, 500 changes of allowance, 500 recounts and 500 revisions. 10,000 matches for an organizer.
+- Limits: 2 to 30 players in a team, 80 characters in a name, 99 runs from a delivery, 1,000 overs in an allowance and 500 bytes in a reason. In each innings, 3,000 entries for a scorer, 500 proposed corrections for an official, 500 changes of allowance, 500 recounts, 500 revisions and 500 orders. 10,000 matches for an organizer.

@@ -1,7 +1,7 @@
 // The official book of one innings. It isn't stored, but is built from the innings' history, which
 // is a list of events that only ever grows.
 import json { Json }
-import ./bowling { Problem }
+import ./bowling { Flag, Problem }
 import ./correction { Change, corrected }
 import ./delivery { Delivery }
 import ./fixture { Allowance, Fixture, Innings, Name, OversLimit, Person, Players }
@@ -24,6 +24,9 @@ pub data Proposal { change: Change, reason: Reason, by: Person }
 // The organizer's allowance for one bowler, in place of the match's usual one.
 pub data Grant is Json { bowler: Name, overs: Allowance }
 
+// The umpire's word that the side batted in this order.
+pub data Order is Json { players: Players }
+
 // `approved` and `rejected` have the number of a `proposed` event.
 pub type Event =
   | agreed(Agreement)
@@ -34,19 +37,26 @@ pub type Event =
   | granted(Grant)
   | recounted(Recount)
   | revised(Revision)
+  | reordered(Order)
 
 // The numbers of the first and the second scorer's entries that it uses up.
 pub fn Event.entries_used(self) -> (Int?, Int?) {
   match self {
     :agreed(agreement) => (agreement.first, agreement.second)
     :ruled(ruling) => (ruling.first, ruling.second)
-    :proposed(_) | :approved(_) | :rejected(_) | :granted(_) | :recounted(_) | :revised(_) =>
-      (none, none)
+    :proposed(_)
+      | :approved(_)
+      | :rejected(_)
+      | :granted(_)
+      | :recounted(_)
+      | :revised(_)
+      | :reordered(_) => (none, none)
   }
 }
 
 pub type Book {
-  pub readonly batters: Players,
+  pub readonly batters: Players,  // in the latest order
+  pub readonly order_count: Int = 0,
   pub readonly allowances: Map<Text, Allowance>,
   pub readonly grant_count: Int = 0,
   pub readonly overs_per_innings: OversLimit?,
@@ -85,6 +95,7 @@ pub type Book {
   claim @lines == lines_after(@events)
   claim @recounts == recounts_in(@events)
   claim @revisions == revisions_in(@events)
+  claim @order_count == @events.count(event => event is :reordered(_))
 
   // An open correction says what was proposed.
   claim every number, proposal in @proposals {
@@ -105,7 +116,13 @@ pub spec fn lines_after(events: [Event]) -> [Line] {
       some(:proposed(proposal)) => corrected(lines, proposal.change, id)
       else => lines
     }
-    :ruled(_) | :proposed(_) | :rejected(_) | :granted(_) | :recounted(_) | :revised(_) => lines
+    :ruled(_)
+      | :proposed(_)
+      | :rejected(_)
+      | :granted(_)
+      | :recounted(_)
+      | :revised(_)
+      | :reordered(_) => lines
   }
 }
 
@@ -128,6 +145,13 @@ pub spec fn allowance_after(events: [Event], bowler: Name, usual: Allowance?) ->
   last = events.last() else return usual
   if last is :granted(grant) and grant.bowler == bowler { return grant.overs }
   allowance_after(events[..events.size - 1], bowler, usual)
+}
+
+// The batting order in a book with this history, where `listed` is the one that was set up.
+pub spec fn order_after(events: [Event], listed: Players) -> Players {
+  last = events.last() else return listed
+  if last is :reordered(order) { return order.players }
+  order_after(events[..events.size - 1], listed)
 }
 
 // The first innings' total and the usual target, if that innings has this history.
@@ -153,7 +177,8 @@ pub spec fn Book.is_for(self, of: Fixture, innings: Innings) -> Bool {
   opaque
   batting = if innings == 1 { of.bats_first } else { of.bats_second }
   fielding = if innings == 1 { of.bats_second } else { of.bats_first }
-  @batters == batting.players
+  @batters == order_after(@events, batting.players)
+    and @batters.size == batting.players.size
     and @overs_per_innings == of.overs_per_innings
     and @first_total == (if of.is_chase(innings) { total_after(@chased_events, of) } else { 0 })
     and @usual_target
@@ -189,7 +214,9 @@ pub fn Book.chasing(of: Fixture, first: Book) -> Book {
 }
 
 pub fn Book.apply(edit self, event: Event) {
-  claim @events == old @events + [event] and @batters == old @batters
+  claim @events == old @events + [event]
+  claim @batters == if event is :reordered(order) { order.players } else { old @batters }
+  claim @batters.size == old @batters.size
   claim @overs_per_innings == old @overs_per_innings
   claim @first_total == old @first_total
   claim @usual_target == old @usual_target and @chased_events == old @chased_events
@@ -199,13 +226,14 @@ pub fn Book.apply(edit self, event: Event) {
     @lines == old @lines + [Line { id: @last_event, delivery: agreement.delivery }]
   }
 
-  // A proposal, a rejection, an allowance, a recount, a revision or a discarded entry leaves the
-  // lines alone.
+  // A proposal, a rejection, an allowance, a recount, a revision, an order or a discarded entry
+  // leaves the lines alone.
   claim if event is :proposed(_)
       | :rejected(_)
       | :granted(_)
       | :recounted(_)
       | :revised(_)
+      | :reordered(_)
       | :ruled(Ruling { delivery: none, .. }) {
     @lines == old @lines
   }
@@ -272,6 +300,11 @@ pub fn Book.apply(edit self, event: Event) {
     }
     :recounted(count) => @recounts.push(count)
     :revised(revision) => @revisions.push(revision)
+    :reordered(order) => {
+      if order.players.size != @batters.size { panic("an order has the whole side") }
+      @batters = order.players
+      @order_count += 1
+    }
   }
 }
 
@@ -327,6 +360,40 @@ pub fn Book.scorecard(self) -> Scorecard {
   claim @is_shown_by(result)
 
   scorecard.replay(@batters, @allowances, @recounts, @terms(), @lines)
+}
+
+// Whether the two books differ in nothing that a replay reads, except the order of their batters.
+pub spec fn Book.plays_like(self, other: Book) -> Bool {
+  @lines == other.lines
+    and @recounts == other.recounts
+    and @terms() == other.terms()
+    and @batters.size == other.batters.size
+    and every name: Name { @allowances.get(name) == other.allowances.get(name) }
+}
+
+// Such books have the same score, overs and end, and deserve the same flags.
+pub proof fn order_changes_no_score(one: Book, other: Book, card: Scorecard, also: Scorecard) {
+  require one.plays_like(other) and one.is_shown_by(card) and other.is_shown_by(also)
+
+  claim card.batting.total == also.batting.total and card.batting.wickets == also.batting.wickets
+  claim card.batting.finished_overs == also.batting.finished_overs
+    and card.batting.balls_since == also.batting.balls_since
+  claim card.played.size == also.played.size and every at, each in card.played {
+    each.over == also.played[at].over and each.ball == also.played[at].ball
+  }
+
+  claim card.ending() == also.ending()
+  claim every flag: Flag {
+    if card.deserves(flag) { also.deserves(flag) }
+  }
+
+  prove card.counted == also.counted
+  prove card.uncounted == also.uncounted
+  prove every flag: Flag {
+    if card.deserves(flag) {
+      any name: Name { flag.bowler == name }
+    }
+  }
 }
 
 // Whether this delivery would be flagged as the book's next line.

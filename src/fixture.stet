@@ -9,11 +9,16 @@ pub type Allowance = Int where 0 <= it <= 1_000
 // How many overs an innings may have.
 pub type OversLimit = Int where 1 <= it <= 200
 
-// The players are in batting order.
+// The players are in batting order, unless the umpire gives an innings another.
 pub data Team is Json { name: Name, players: Players }
 
 pub type Players = List<Name>
   where 2 <= it.size <= 30 and Set.of(it).size == it.size, "must have 2 to 30 different names"
+
+// Whether these names are each of the team's players exactly once, in any order.
+pub fn Team.is_listed_in(self, names: [Name]) -> Bool {
+  names.size == @players.size and @players.all(player => names.count(name => name == player) == 1)
+}
 
 // Each team bats once.
 pub type Innings = Int where 1 <= it <= 2

@@ -5,6 +5,7 @@ const max_proposals = 500  // by one official, in one innings
 const max_grants = 500     // in one innings
 const max_recounts = 500   // in one innings
 const max_revisions = 500  // in one innings
+const max_orders = 500     // in one innings
 
 pub data Record { event: Event, at: Moment }
 
@@ -83,6 +84,18 @@ fn State.with_history(self, viewer: Viewer, innings: Innings, take empty: Book) 
     prove built.next_second == @last_used(viewer.match_id, innings, :second, built.last_event) + 1
   }
 
+  prove every number: Int {
+    if @history.row((viewer.match_id, innings, number)) is not none {
+      1 <= number <= built.events.size
+    }
+  }
+
+  prove every number: Int {
+    if 1 <= number <= built.events.size {
+      @history.row((viewer.match_id, innings, number))?.event == some(built.events[number - 1])
+    }
+  }
+
   built
 }
 
@@ -99,6 +112,7 @@ spec fn State.continues(self, before: State, user: Text) -> Bool {
       match (before.history.row((id, innings, number)), @history.row((id, innings, number))) {
         (none, some(new)) => @has_authority(user, id, innings, new.event)
           and @names_only_fielders(id, innings, new.event)
+          and @keeps_batting_side(id, innings, new.event)
           and @takes_its_turn(id, innings, number, new.event)
           and number >= 1
           and every earlier in 1..number { @history.row((id, innings, earlier)) is not none }
@@ -128,6 +142,7 @@ fn State.record(
   proved require @has_book(viewer, innings, current)
   proved require @has_authority(viewer.user, viewer.match_id, innings, event)
   proved require @names_only_fielders(viewer.match_id, innings, event)
+  proved require @keeps_batting_side(viewer.match_id, innings, event)
   proved require @takes_its_turn(viewer.match_id, innings, current.last_event + 1, event)
 
   // A delivery that would be flagged can only be let in by the umpire.
@@ -144,6 +159,10 @@ fn State.record(
       and every name: Name {
         current.allowances.get(name) == (old current).allowances.get(name)
       }
+  }
+
+  claim if event is :reordered(order) {
+    current.batters == order.players and current.plays_like(old current)
   }
 
   current.apply(event)
@@ -403,5 +422,51 @@ pub fn State.revise(
   first_total = if revision.target is none { none } else { some(current.first_total) }
   @record(viewer, innings, edit current, :revised(Revision { ..revision, first_total }), now)
   @catch_up(viewer, innings, edit current, now)
+  current
+}
+
+// Gives the whole innings a new batting order, and returns the book as that leaves it. No flag
+// depends on the order, so this releases no entry.
+pub fn State.reorder(
+  edit self,
+  viewer: Viewer,
+  innings: Innings,
+  order: Order,
+  now: Moment,
+) -> Book {
+  proved require @admits(viewer)
+  claim if succeeds {
+    @continues(old self, viewer.user) and @has_book(viewer, innings, result)
+  }
+
+  // The order is the one new event in the match, and changes only who bats where.
+  claim if succeeds { @keeps_other_innings(old self, viewer.match_id, innings) }
+  claim if succeeds and (old self).book(viewer, innings) returns earlier {
+    result.events == earlier.events + [Event.reordered(order)]
+      and result.batters == order.players
+      and result.plays_like(earlier)
+  }
+
+  // It's accepted just when it's the umpire's, it has each batter once, and there's room for it.
+  spec side = if innings == 1 { viewer.fixture.bats_first } else { viewer.fixture.bats_second }
+  claim if (old self).book(viewer, innings) returns earlier {
+    succeeds
+      == (viewer.user == viewer.fixture.umpire.id
+        and order.players.size == side.players.size
+        and (every player in side.players { order.players.count(name => name == player) == 1 })
+        and earlier.order_count < 500)
+  }
+
+  viewer.permit(:adjudicate)
+  if not viewer.fixture.batting(innings).is_listed_in(order.players) {
+    fail error.bad_request("the order must name each of the batting side once", "wrong_players")
+  }
+
+  var current = @book(viewer, innings)
+  if current.order_count >= max_orders {
+    fail error.conflict("this innings' batting order has changed too often", "too_many_orders")
+  }
+
+  @record(viewer, innings, edit current, :reordered(order), now)
   current
 }

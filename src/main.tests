@@ -1361,6 +1361,7 @@ fn Game.enter_in_vain(self, scorer: TestClient) {
 // Sends the umpire's requests that two_worlds can't make up by itself.
 fn Game.umpire_in_vain(self, outsider: TestClient) {
   expect outsider.post(@at("overs"), count(1, 5)).status() == 403
+  expect outsider.post(@at("order"), order(["Bea", "Amy", "Cat", "Dee"])).status() == 403
 }
 
 // Whom an entry is hidden from: the other scorer, that scorer as the organizer too, or an organizer
@@ -1558,6 +1559,7 @@ test "no route under an innings is added without its proofs" with scenarios {
       "POST …/allowances",
       "POST …/corrections",
       "POST …/corrections/:number/decision",
+      "POST …/order",
       "POST …/overs",
       "POST …/revisions",
       "POST …/rulings",
@@ -1661,7 +1663,7 @@ test "whatever fails, an acknowledged entry is kept and a retry doesn't count it
   })
 }
 
-test "rulings, corrections, allowances, recounts and revisions outlast a power failure"
+test "rulings, corrections, allowances, recounts, revisions and orders outlast a power failure"
     with scenarios {
   with_server(() => {
     game = busy_game("club")
@@ -1747,6 +1749,7 @@ fn busy_game(club: Str) -> Game {
   expect game.allow("Wes", 1).status() == 204
   expect game.umpire.post(game.at("overs"), `{"over":1,"deliveries":7}`).status() == 200
   expect game.recount(1, 5).status() == 200
+  expect game.reorder(["Bea", "Amy", "Cat", "Dee"]).status() == 200
   expect game.revise(`{"overs":12}`).status() == 200
   expect Game { ..game, innings: 2 }.revise(`{"overs":12,"target":95}`).status() == 200
   game

@@ -198,6 +198,16 @@ pub fn revising_hides_entries(trial: Trial, revision: Revision, now: Moment) -> 
   )
 }
 
+pub fn reordering_hides_entries(trial: Trial, order: Order, now: Moment) -> ProofOnly<Bool>
+    fails nothing {
+  proved require trial.hides_difference()
+  claim result
+
+  trial.writes_alike(
+    state => umpiring.reorder_as(edit state, trial.user, trial.id, trial.innings, order, now)
+  )
+}
+
 // Whether two states differ only in entries that this user may not see. The umpire may see them
 // all. Anyone else may see their own, and those that the book has used, but a scorer only if it
 // used one of their own with it.

@@ -4,7 +4,7 @@ import json { Json }
 import server/http { Request, SignedIn }
 import server/verbs { Verbs }
 import ./batting { Batter, Extras }
-import ./book { Event, Grant, Proposal, Reason }
+import ./book { Event, Grant, Order, Proposal, Reason }
 import ./bowling { Flag }
 import ./correction { Change }
 import ./delivery { Delivery }
@@ -173,6 +173,7 @@ type EventView =
   | granted(Grant)
   | recounted(Recount)
   | revised(Revision)
+  | reordered(Order)
 
 EventView is Json { tag = :member("type") }
 
@@ -205,6 +206,7 @@ fn event_view(viewer: Viewer, event: Event, first: Numbered?, second: Numbered?)
     :granted(grant) => :granted(grant)
     :recounted(count) => :recounted(count)
     :revised(revision) => :revised(revision)
+    :reordered(order) => :reordered(order)
   }
 }
 

@@ -7,7 +7,7 @@ import json { Json }
 import server/http { Response }
 import server/saved_state { Tx }
 import server/store
-import ./book { Agreement, Book, Event, Grant, Proposal, Reason, Ruling }
+import ./book { Agreement, Book, Event, Grant, Order, Proposal, Reason, Ruling }
 import ./correction { Change }
 import ./delivery { Delivery }
 import ./fixture { Fixture, Innings, Name, OversLimit }
@@ -130,6 +130,15 @@ pub State is saved_state.Stored {
       tx.keeps_rule("an event's bowler is in the fielding team", events_name_fielders)
     proved require kept_events_name_fielders
 
+    orders_have_the_side = history.all_changes(before.history, ((id, innings, _), _, row) => {
+      new = row else return true
+      after.keeps_batting_side(id, innings, new.event)
+    })
+
+    kept_orders_have_the_side =
+      tx.keeps_rule("an order names each of the batting side once", orders_have_the_side)
+    proved require kept_orders_have_the_side
+
     has_no_gaps = history.all_changes(before.history, ((id, innings, number), _, _) => {
       number == 1 or (number > 1 and history.has((id, innings, number - 1)))
     })
@@ -159,7 +168,8 @@ fn State.has_authority(self, user: Str, id: Str, innings: Int, event: Event) -> 
         and @entries.get((id, innings, found.first_scorer.id, first))?.delivery == some(delivery)
         and @entries.get((id, innings, found.second_scorer.id, second))?.delivery == some(delivery)
     }
-    :ruled(_) | :approved(_) | :rejected(_) | :recounted(_) | :revised(_) => user == found.umpire.id
+    :ruled(_) | :approved(_) | :rejected(_) | :recounted(_) | :revised(_) | :reordered(_) =>
+      user == found.umpire.id
     :proposed(proposal) => found.official(user) == some(proposal.by)
     :granted(_) => user == found.organizer.id
   }
@@ -185,6 +195,19 @@ fn State.names_only_fielders(self, id: Str, innings: Int, event: Event) -> Bool 
     :granted(grant) => @is_fielding(id, innings, grant.bowler)
 
     // An agreement's delivery comes from the entries, and an approval's from its proposal.
-    :agreed(_) | :ruled(_) | :approved(_) | :rejected(_) | :recounted(_) | :revised(_) => true
+    :agreed(_)
+      | :ruled(_)
+      | :approved(_)
+      | :rejected(_)
+      | :recounted(_)
+      | :revised(_)
+      | :reordered(_) => true
   }
+}
+
+fn State.keeps_batting_side(self, id: Str, innings: Int, event: Event) -> Bool {
+  :reordered(order) = event else return true
+  found = @matches.get(id) else return false
+  side = if innings == 1 { found.bats_first } else { found.bats_second }
+  side.is_listed_in(order.players)
 }

@@ -296,6 +296,27 @@ test "each innings can have 500 revisions" {
   expect state.revise(umpire, 2, revision, Moment.epoch()).revisions == [revision]
 }
 
+test "only the umpire can give an order, and only of the batting side" {
+  (user, last) = (each("umpire", "first", "organizer"), each("Amy", "Wes"))
+  reordered = Event.reordered(Order { players: ["Eve", "Dee", "Cat", "Bea", last] })
+  expect is_allowed(user, state => add_event(edit state, reordered))
+    == (user == "umpire" and last == "Amy")
+}
+
+test "each innings can have 500 orders" {
+  var state = sample_state()
+  (umpire, order) = (state.umpire(), Order { players: ["Yul", "Xan", "Wes"] })
+  for _ in 0..500 { _ = state.reorder(umpire, 2, order, Moment.epoch()) }
+  expect state.reorder(umpire, 2, order, Moment.epoch()) fails error.Error {
+    status: 409,
+    code: "too_many_orders",
+    ..,
+  }
+
+  first = Order { players: sample_fixture().bats_first.players }
+  expect state.reorder(umpire, 1, first, Moment.epoch()).order_count == 1
+}
+
 test "a target from a release that didn't save its total is never stale" {
   var state = State {}
   state.add_match("m", Fixture { ..sample_fixture(), overs_per_innings: 1 })
@@ -338,7 +359,7 @@ type Amendment = replace(Sample) | insert(Sample) | remove
 
 // `correct` is approved at once, and `propose` stays open. Their u8 picks a line of the book, and
 // that of `decide` picks an open correction. That of `recount` picks an over, which may be the
-// first that the book hasn't reached.
+// first that the book hasn't reached. Those of `reorder` pick two batters who swap places.
 type Step =
   | enter(Scorers, Sample?)
   | bowl_over(Fielder, Few)
@@ -349,6 +370,7 @@ type Step =
   | allow(Fielder, Few)
   | recount(u8, recount.OverLength)
   | revise(FewOvers, LowTarget?)
+  | reorder(u8, u8)
 
 // The model of one innings, and the numbers that the real code gave its open corrections.
 type Twin { innings: Innings, length: FewOvers?, plain: Model, open: List<Int> = [] }
@@ -492,6 +514,38 @@ fn Twin.revise(edit self, edit state: State, overs: FewOvers, target: LowTarget?
   @plain.chased_when_revised = @plain.chased
 }
 
+// All of a match that no batting order should change, as JSON.
+fn State.without_batters(self) -> List<Text> {
+  var shown = List<Text>()
+  for innings in 1..=2 {
+    view = reading.book_for(self, "umpire", "m", innings)
+    deliveries = view.deliveries.map(it => scorecard.Played { ..it, striker: "", non_striker: "" })
+    shown.push(json.encode(reading.BookView {
+      ..view,
+      striker: none,
+      non_striker: none,
+      batters: [],
+      deliveries,
+    }))
+
+    shown.push(json.encode(umpiring.desk_for(self, "umpire", "m", innings)))
+  }
+
+  if @umpire().fixture.is_chase(2) {
+    shown.push(json.encode(reading.result_for(self, "umpire", "m")))
+  }
+
+  shown
+}
+
+fn Twin.reorder(edit self, edit state: State, one: u8, other: u8) {
+  @plain.batters.swap(Int(one) % @plain.batters.size, Int(other) % @plain.batters.size)
+  (order, before) =
+    (Order { players: @plain.batters.map(name => Name(name)) }, state.without_batters())
+  _ = state.act("umpire", (real, umpire) => real.reorder(umpire, @innings, order, Moment.epoch()))
+  expect state.without_batters() == before
+}
+
 fn Twin.step(edit self, edit state: State, step: Step) {
   match step {
     :enter(scorers, sample) => @enter(edit state, scorers, sample?.ball(@innings))
@@ -513,6 +567,7 @@ fn Twin.step(edit self, edit state: State, step: Step) {
     }
     :recount(pick, length) => @recount(edit state, pick, length)
     :revise(overs, target) => @revise(edit state, overs, target)
+    :reorder(one, other) => @reorder(edit state, one, other)
   }
 }
 
@@ -544,6 +599,7 @@ fn Twin.compare(self, state: State) {
   expect current.lines.map(line => line.delivery) == @plain.book
   summary = summary_of(current)
   expect summary == @plain.summary(@plain.book)
+  expect summary.runs.keys() == @plain.batters
   expect current.terms().overs_limit == @plain.overs_limit
     and current.terms().target == @plain.target
   expect current.scorecard().flags().size == summary.flags.size  // None is listed twice.

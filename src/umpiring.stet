@@ -1,10 +1,10 @@
 // The routes by which the umpire sees what needs a decision, settles differences, decides
-// corrections, recounts overs and revises an innings, and the one by which any official proposes a
-// correction.
+// corrections, recounts overs, revises an innings and gives its batting order, and the one by which
+// any official proposes a correction.
 import json { Json }
 import server/http { Created, Request, Response, SignedIn }
 import server/verbs { Verbs }
-import ./book { Book, Reason, Ruling }
+import ./book { Book, Order, Reason, Ruling }
 import ./correction { Change }
 import ./bowling { Flag, Problem }
 import ./delivery { Delivery }
@@ -21,6 +21,7 @@ pub fn add_routes(edit router: http.Router<Text>) {
   router.write("POST /matches/:id/innings/:innings/corrections/:number/decision", decide)
   router.write("POST /matches/:id/innings/:innings/overs", recount_over)
   router.write("POST /matches/:id/innings/:innings/revisions", revise)
+  router.write("POST /matches/:id/innings/:innings/order", reorder)
 }
 
 // The pair of entries that's holding up the book. `problems` says why, if they match.
@@ -246,4 +247,30 @@ pub fn revise_as(
 ) -> Response {
   revised = state.revise(state.viewer(user, id), innings, revision, now)
   http.json_of(200, Flagged(revised.scorecard()))
+}
+
+fn reorder(
+  caller: SignedIn<Text>,
+  request: Request,
+  id: Str,
+  innings: Innings,
+  order: Order,
+) -> Response {
+  database.write(
+    request,
+    caller,
+    (state, tx) => reorder_as(edit state, tx.user_id, id, innings, order, tx.now),
+  )
+}
+
+pub fn reorder_as(
+  edit state: State,
+  user: Str,
+  id: Str,
+  innings: Innings,
+  order: Order,
+  now: Moment,
+) -> Response {
+  reordered = state.reorder(state.viewer(user, id), innings, order, now)
+  http.json_of(200, Flagged(reordered.scorecard()))
 }
