@@ -1130,6 +1130,53 @@ test "a target is no longer stale once the first innings' total is back" with sc
   })
 }
 
+// The book has a single. In the second of these, it's Bo who proposes corrections.
+fn single_for_both() -> (Game, Game) {
+  (game, _) = start_innings(none)
+  game.both_enter([ball(1)])
+  (game, Game { ..game, first: game.second })
+}
+
+// As in "false true", for each open correction.
+fn Game.staleness(self) -> Text {
+  desk = @desk()
+  List
+    .filled_by(desk.int_at("corrections.size"), at => desk.json_at("corrections.{at}.stale"))
+    .join(" ")
+}
+
+test "a correction can't undo one that was approved after it was proposed" with scenarios {
+  with_server(() => {
+    (ann, bo) = single_for_both()
+    (four, off_xan) = (ann.propose("replace", 1, ball(4)), bo.propose("replace", 1, ball(1, "Xan")))
+    expect ann.staleness() == "false false"
+    expect ann.decide(four, true).status() == 200
+    if each(false, true) { restart() }
+
+    expect refusal(bo.decide(off_xan, true)) == "409 stale_correction"
+    expect ann.staleness() == "true" and ann.book().int_at("total") == 4
+    expect bo.decide(off_xan, false).status() == 200
+
+    _ = bo.correct("replace", 1, ball(4, "Xan"))
+    book = ann.book()
+    expect book.int_at("total") == 4 and book.int_at("bowlers.0.runs") == 0
+    expect book.int_at("bowlers.1.runs") == 4
+  })
+}
+
+test "a skipped delivery that both scorers propose is added once" with scenarios {
+  with_server(() => {
+    (ann, bo) = single_for_both()
+    anns = ann.propose("insert_before", 1, ball(4))
+    bos = bo.propose("insert_before", 1, ball(4))
+    two = ann.propose("replace", 1, ball(2))
+    expect ann.decide(anns, true).status() == 200 and ann.book().int_at("total") == 5
+    expect refusal(ann.decide(bos, true)) == "409 stale_correction"
+      and ann.staleness() == "true false"
+    expect ann.decide(two, true).status() == 200 and ann.standing() == "6/0 (0.2)"
+  })
+}
+
 test "only a match's people can read its result" with scenarios {
   with_server(() => {
     (oaks, _) = start_innings(2)
