@@ -2,7 +2,7 @@
 // is a list of events that only ever grows.
 import json { Json }
 import ./bowling { Flag, Problem }
-import ./correction { Change, corrected }
+import ./correction { Change, clash, corrected }
 import ./delivery { Delivery }
 import ./fixture { Allowance, Fixture, Innings, Name, OversLimit, Person, Players }
 import ./laws { counted_in, ending_after, has_problem, total_of }
@@ -138,6 +138,17 @@ pub spec fn revisions_in(events: [Event]) -> [Revision] {
   last = events.last() else return []
   earlier = revisions_in(events[..events.size - 1])
   if last is :revised(revision) { earlier + [revision] } else { earlier }
+}
+
+// Whether a correction of the same type and line as this change was approved after that event.
+pub spec fn is_approved_since(events: [Event], number: Int, change: Change) -> Bool {
+  last = events.last() else return false
+  if events.size <= number { return false }
+  earlier = events[..events.size - 1]
+  is_approved_since(earlier, number, change)
+    or (last is :approved(decided)
+      and earlier.get(decided - 1) is some(:proposed(other))
+      and clash(other.change, change))
 }
 
 // A bowler's allowance in a book with this history, where `usual` is what they started with.

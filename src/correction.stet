@@ -45,6 +45,15 @@ pub spec fn corrected(lines: [Line], change: Change, new_id: Int) -> [Line] {
   }
 }
 
+// Whether two changes have the same type and line, so that one would undo or double the other.
+pub spec fn clash(one: Change, other: Change) -> Bool {
+  match (one, other) {
+    (:replace(a), :replace(b)) | (:insert_before(a), :insert_before(b)) => a.line == b.line
+    (:remove(a), :remove(b)) => a.line == b.line
+    else => false
+  }
+}
+
 // `new_id` is for a line that this adds.
 pub fn Change.apply_to(self, edit lines: List<Line>, new_id: Int) {
   claim (old lines).any(line => line.id == @line())

@@ -148,6 +148,12 @@ fn State.record(
   // A delivery that would be flagged can only be let in by the umpire.
   proved require if event is :agreed(agreement) { not current.would_flag(agreement.delivery) }
 
+  // No correction is approved over one that its author couldn't have known of.
+  proved require if event is :approved(number) {
+    current.events.get(number - 1) is some(:proposed(made))
+      and not is_approved_since(current.events, number, made.change)
+  }
+
   claim @continues(old self, viewer.user)
   claim @has_book(viewer, innings, current) and current.events == old current.events + [event]
   claim @keeps_other_innings(old self, viewer.match_id, innings)

@@ -7,7 +7,7 @@ import json { Json }
 import server/http { Response }
 import server/saved_state { Tx }
 import server/store
-import ./book { Agreement, Book, Event, Grant, Order, Proposal, Reason, Ruling }
+import ./book { Agreement, Book, Event, Grant, is_approved_since, Order, Proposal, Reason, Ruling }
 import ./correction { Change }
 import ./delivery { Delivery }
 import ./fixture { Fixture, Innings, Name, OversLimit }
