@@ -19,6 +19,7 @@
 16. When no entry is waiting, the live score is the official score.
 17. A result is never final while its target is stale.
 18. A change of batting order never changes a total, an over, a flag or the result.
+19. Saved matches keep their books and results, even where clashing corrections were both approved.
 
 ## Other rules
 - The scorers and the umpire are three different members, and the organizer may be one of them. Any member can be appointed without being asked. Officials can't be replaced, so the book can't go on without both scorers. Accounts and matches can't be deleted.
@@ -38,7 +39,8 @@
 - The live score tells an organizer who isn't a scorer what a waiting entry adds to the total, the wickets and the overs. They're shown no more of it until the book has used it.
 - A waiting entry counts toward the live score even if it was made twice, or is after a skipped one. Open corrections don't count.
 - An entry doesn't name the batters. After a correction or a new order, runs and wickets go to whoever the replay puts at that end.
-- A correction can't add to the end of the book, or be approved once its line has been removed. If two replace the same line, the one that's approved last stands.
+- A correction can't add to the end of the book, or be approved once its line has been removed. That's 409 `no_such_line`, even if it's stale too.
+- If two deliveries were skipped before the same line, the second has to be proposed after the first is approved, or it's stale.
 - A correction with no reason has the reason "". That's hidden like any other, so a scorer can't tell whether someone else gave one.
 - Any part of an over counts as an over. A bowler may be changed during one, which then counts for both. Each delivery keeps its bowler when a correction or a recount moves the overs.
 - An unfinished over always shows its legal deliveries, as in "0.7", even if it's counted in `deliveries`.

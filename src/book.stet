@@ -2,7 +2,7 @@
 // is a list of events that only ever grows.
 import json { Json }
 import ./bowling { Flag, Problem }
-import ./correction { Change, clash, corrected }
+import ./correction { Change, clash, corrected, Kind }
 import ./delivery { Delivery }
 import ./fixture { Allowance, Fixture, Innings, Name, OversLimit, Person, Players }
 import ./laws { counted_in, ending_after, has_problem, total_of }
@@ -80,6 +80,9 @@ pub type Book {
   // The corrections that the umpire has yet to decide, by the number of their event.
   pub readonly proposals: Map<Int, Proposal> = Map(),
 
+  // The number of the latest approval, for each type of correction to each line.
+  pub readonly last_approvals: Map<(Kind, Int), Int> = Map(),
+
   // How many each member has proposed in all.
   pub readonly proposal_counts: Map<Text, Int> = Map(),
 
@@ -100,6 +103,11 @@ pub type Book {
   // An open correction says what was proposed.
   claim every number, proposal in @proposals {
     @events.get(number - 1) is some(:proposed(made)) and made == proposal
+  }
+
+  claim every change: Change, number: Int {
+    (@last_approvals.get(change.subject()) is some(latest) and latest > number)
+      == is_approved_since(@events, number, change)
   }
 
 // The lines of a book with this history. Only an agreement, a ruling that names a delivery, or an
@@ -302,6 +310,7 @@ pub fn Book.apply(edit self, event: Event) {
     :approved(number) => {
       proposal = @proposals.swap_remove(number) else panic("only an open proposal is approved")
       proposal.change.apply_to(edit @lines, @last_event)
+      @last_approvals[proposal.change.subject()] = @last_event
     }
     :rejected(number) =>
       _ = @proposals.swap_remove(number) else panic("only an open proposal is rejected")
@@ -317,6 +326,13 @@ pub fn Book.apply(edit self, event: Event) {
       @order_count += 1
     }
   }
+}
+
+// Whether a correction that clashes with this one was approved after it was proposed as that event.
+pub fn Book.is_stale(self, number: Int, change: Change) -> Bool {
+  claim result == is_approved_since(@events, number, change)
+
+  @last_approvals.get(change.subject()) is some(latest) and latest > number
 }
 
 // The latest revision stands whole. Its target too applies only while the first innings has ended.

@@ -19,6 +19,17 @@ pub fn Change.line(self) -> Int {
   }
 }
 
+pub type Kind = replace | insert_before | remove
+
+// Its type and its line. Two changes clash if they have the same.
+pub fn Change.subject(self) -> (Kind, Int) {
+  match self {
+    :replace(placed) => (:replace, placed.line)
+    :insert_before(placed) => (:insert_before, placed.line)
+    :remove(removal) => (:remove, removal.line)
+  }
+}
+
 pub fn Change.delivery(self) -> Delivery? {
   match self {
     :replace(placed) | :insert_before(placed) => placed.delivery

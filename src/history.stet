@@ -286,8 +286,17 @@ pub fn State.decide(
   proposal = current.proposals.get(number)
     else fail error.conflict("that correction has been decided", "already_decided")
 
-  // Another correction may have removed the line since this one was proposed.
-  if approves { check_line(current, proposal.change) }
+  // Another correction may have removed the line, or done this one's job, since it was proposed.
+  if approves {
+    check_line(current, proposal.change)
+    if current.is_stale(number, proposal.change) {
+      fail error.conflict(
+        "another correction to that line has been approved since",
+        "stale_correction",
+      )
+    }
+  }
+
   @record(
     viewer,
     innings,
@@ -295,6 +304,10 @@ pub fn State.decide(
     if approves { :approved(number) } else { :rejected(number) },
     now,
   )
+  prove if (old self).book(viewer, innings) returns earlier {
+    earlier.last_event + 1 == current.last_event
+  }
+
   @catch_up(viewer, innings, edit current, now)
   current
 }

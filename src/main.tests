@@ -1529,9 +1529,9 @@ test "organizing the match doesn't show a scorer the other's entry" with scenari
 
 const telltale = "the four was the next ball"
 
-// Proposes that line 1 was a dot ball.
-fn Game.give_reason(self, author: TestClient, reason: Str) -> Reply {
-  change = `{"type":"replace","line":1,"delivery":{"bowler":"Wes"}}`
+// Proposes that the line was a dot ball.
+fn Game.give_reason(self, author: TestClient, reason: Str, line: Int = 1) -> Reply {
+  change = "\{\"type\":\"replace\",\"line\":{line},\"delivery\":{ball(0)}}"
   author.post(@at("corrections"), "\{\"change\":{change},\"reason\":{json.quote(reason)}}")
 }
 
@@ -1544,12 +1544,12 @@ test "a scorer sees only their own reasons, before and after the decision" with 
       start_scorers_game(organizer == "club-first")
     }
 
-    game.both_enter([ball(4)])
+    game.both_enter(balls([4, 4, 4]))
     game.enter_next(game.first, [ball(4)])
 
     // Even that someone gave no reason is hidden.
     (authors, reason) = ([game.first, game.second, game.umpire], each(telltale, ""))
-    proposals = authors.map(author => game.give_reason(author, reason))
+    proposals = List.filled_by(3, at => game.give_reason(authors[at], reason, line: at + 1))
     if each(none, some(true), some(false)) is some(approve) {
       for proposed in proposals { expect game.decide(proposed, approve).status() == 200 }
     }
@@ -1558,7 +1558,7 @@ test "a scorer sees only their own reasons, before and after the decision" with 
     for reader in [game.first, game.second, game.umpire, game.organizer] {
       shown = reader.get(game.at("history"))
       for at, author in authors {
-        event = "history.{at + 1}.event"
+        event = "history.{at + 3}.event"
         may_see = reader.name is "club" | "club-umpire" or reader.name == author.name
         expect shown.json_at("{event}.reason") == if may_see { json.quote(reason) } else { "null" }
         expect shown.text_at("{event}.by") == author.name
@@ -1647,6 +1647,16 @@ test "when two rulings or two approvals race, only one of each succeeds" with sc
     }))
 
     expect statuses.sorted() == [200, 201, 409, 409] and game.score() == "7/0 (0.3) Bea"
+  })
+}
+
+test "when the approvals of two corrections that clash race, only one succeeds" with scenarios {
+  with_server(() => {
+    (ann, bo) = single_for_both()
+    proposed = [ann, bo].map(scorer => scorer.propose("insert_before", 1, ball(4)))
+    statuses =
+      simulate(only: [], () => tasks.map_index(2, who => ann.decide(proposed[who], true).status()))
+    expect statuses.sorted() == [200, 409] and ann.standing() == "5/0 (0.2)"
   })
 }
 

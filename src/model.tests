@@ -28,7 +28,7 @@ pub data Count { size: Int, includes_illegal: Bool = false }
 
 // Takes the delivery at `place` out of the book, puts `ball` there, or both. `place` follows that
 // delivery as others come and go, and is none once it has been removed.
-pub data Correction { place: Int?, removes: Bool, ball: Delivery? }
+pub data Correction { place: Int?, removes: Bool, ball: Delivery?, is_stale: Bool = false }
 
 pub data Summary {
   total: Int = 0,
@@ -119,6 +119,9 @@ pub fn Model.correct(edit self, approved: Correction) {
 
   for edit other in @open {
     at = other.place else continue
+    is_same_type =
+      other.removes == approved.removes and (other.ball is none) == (approved.ball is none)
+    if is_same_type and at == place { other.is_stale = true }
     if not approved.removes and at >= place { other.place = at + 1 }
     if approved.ball is none and at > place { other.place = at - 1 }
     if approved.ball is none and at == place { other.place = none }

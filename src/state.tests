@@ -317,6 +317,18 @@ test "each innings can have 500 orders" {
   expect state.reorder(umpire, 1, first, Moment.epoch()).order_count == 1
 }
 
+test "a history in which an older release approved clashing corrections keeps its book" {
+  var state = state_with_entries(1, 1)
+  add_event(edit state, agreement(1, 1))
+  placed = correction.Placed { line: 1, delivery: Delivery { bowler: "Wes", runs: 4 } }
+  proposal = Proposal { change: :insert_before(placed), reason: "", by: person("first") }
+  for _ in 2..=4 { add_event(edit state, :proposed(proposal)) }
+  for number in 2..=3 { add_event(edit state, :approved(number)) }
+
+  expect reading.book_for(state, "umpire", "m", 1).total == 9
+  expect umpiring.desk_for(state, "umpire", "m", 1).corrections.map(it => it.stale) == [true]
+}
+
 test "a target from a release that didn't save its total is never stale" {
   var state = State {}
   state.add_match("m", Fixture { ..sample_fixture(), overs_per_innings: 1 })
@@ -448,13 +460,15 @@ fn Twin.propose(edit self, edit state: State, pick: u8, amendment: Amendment) {
 
 fn Twin.decide(edit self, edit state: State, index: Int, approves: Bool) {
   number = @open[index]
-  if approves and @plain.open[index].place is none {
-    expect state.decide(state.umpire(), @innings, number, true, Moment.epoch()) fails error.Error {
-      status: 409,
-      ..,
+  Correction { place, is_stale, .. } = @plain.open[index]
+  if approves and (place is none or is_stale) {
+    _ = state.decide(state.umpire(), @innings, number, true, Moment.epoch()) catch refusal {
+      expect refusal.status == 409
+      expect refusal.code == if place is none { "no_such_line" } else { "stale_correction" }
+      return
     }
 
-    return
+    panic("it should have been refused")
   }
 
   _ = state.act(
@@ -606,6 +620,7 @@ fn Twin.compare(self, state: State) {
   expect current.proposals.keys().sorted() == @open
   desk = umpiring.desk_for(state, "umpire", "m", @innings)
   expect desk.stale_target == @plain.has_stale_target()
+  expect desk.corrections.map(it => it.stale) == @plain.open.map(it => it.is_stale)
 
   (first, second) = state.waiting_entries(state.umpire(), @innings, current)
   expect first.map(entry => entry.delivery) == @plain.first

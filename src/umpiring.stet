@@ -28,7 +28,14 @@ pub fn add_routes(edit router: http.Router<Text>) {
 data Difference is Json { first: Int, second: Int, problems: List<Problem> }
 
 // `current` is what its line says now, or none if that has been removed.
-data OpenCorrection is Json { id: Int, change: Change, reason: Text, by: Text, current: Delivery? }
+pub data OpenCorrection is Json {
+  id: Int,
+  change: Change,
+  reason: Text,
+  by: Text,
+  current: Delivery?,
+  stale: Bool,
+}
 
 fn open_corrections(current: Book) -> List<OpenCorrection> {
   open = current.proposals.map((id, proposal) => OpenCorrection {
@@ -37,6 +44,7 @@ fn open_corrections(current: Book) -> List<OpenCorrection> {
     reason: proposal.reason,
     by: proposal.by.name,
     current: current.line(proposal.change.line())?.delivery,
+    stale: current.is_stale(id, proposal.change),
   })
 
   open.sorted_by(each => each.id)
