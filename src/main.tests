@@ -1177,6 +1177,32 @@ test "a skipped delivery that both scorers propose is added once" with scenarios
   })
 }
 
+test "an optional field that's null counts as left out, and a required one is refused"
+    with scenarios {
+  with_server(() => {
+    (game, _) = start_innings(none)
+    single = `{"bowler":"Wes","runs":1,"byes":null,"leg_byes":null,"crossed":null}`
+    expect game.first.put(game.at("entries/1"), "\{\"delivery\":{single},\"missed\":null}").status()
+      == 201
+    game.enter_next(game.second, [ball(1)])
+    expect game.standing() == "1/0 (0.1)"
+
+    removal = `{"change":{"type":"remove","line":1},"reason":null}`
+    expect game.first.post(game.at("corrections"), removal).status() == 201
+    expect game.desk().json_at("corrections.0.reason") == `""`
+
+    for bad in [`{"bowler":null}`, `{"bowler":"Wes","rnus":null}`] {
+      expect game.enter(game.first, 2, bad).status() == 400
+    }
+
+    game.enter_next(game.first, [ball(2)])
+    game.enter_next(game.second, [ball(3)])
+    expect game.rule(`"first":2,"second":2,"discard":null`, `{"bowler":"Wes","runs":null}`).status()
+      == 201
+    expect game.standing() == "1/0 (0.2)"
+  })
+}
+
 test "only a match's people can read its result" with scenarios {
   with_server(() => {
     (oaks, _) = start_innings(2)
