@@ -16,7 +16,7 @@ pub fn add_routes(edit router: http.Router<Text>) {
 }
 
 // The officials are given by the names that they sign in with.
-data NewMatch is Json {
+pub data NewMatch is Json {
   first_scorer: Text,
   second_scorer: Text,
   umpire: Text,
