@@ -54,6 +54,6 @@
 - A revision can be made at any time, and for fewer overs than have been bowled. Cutting the first innings doesn't cut the second.
 - A revision is checked in this order: numbers that no match allows (400), the caller (404 or 403), a match with no length (409), numbers that this innings doesn't allow (400), and the limit of 500 (409).
 - An order is checked in the same way: a list that no team could be (400), the caller (404 or 403), names that aren't this side's (400 `wrong_players`), and the limit of 500 (409).
-- An `overs_per_innings` or a `target` that's `null` counts as left out, like any other optional field.
+- A field that a request doesn't have is 400 even if it's `null`, as a `delivery` is in a `remove`.
 - There are no five-run penalties, retirements or ways of being out.
 - Limits: 2 to 30 players in a team, 80 characters in a name, 99 runs from a delivery, 1,000 overs in an allowance and 500 bytes in a reason. In each innings, 3,000 entries for a scorer, 500 proposed corrections for an official, 500 changes of allowance, 500 recounts, 500 revisions and 500 orders. 10,000 matches for an organizer.

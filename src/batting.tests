@@ -80,5 +80,11 @@ test "a delivery that can't happen isn't read" {
     `"crossed":true`,
     `"runs":-1`,
   )
-  expect json.try_decode<Delivery>("\{\"bowler\":\"Wes\",{rest}}") is none
+  written = "\{\"bowler\":\"Wes\",{rest}}"
+  expect json.try_decode<Delivery>(written) is none
+  expect json.try_decode<delivery.SentDelivery>(written) is none
+}
+
+test "any delivery can be sent, and is read as it was written" (ball: Delivery) {
+  expect json.decode<delivery.SentDelivery>(json.encode(ball)).with_defaults() == ball
 }

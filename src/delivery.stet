@@ -38,3 +38,33 @@ pub fn Delivery.runs_run(self) -> Int { @runs + @byes + @leg_byes }
 pub fn Delivery.total(self) -> Int {
   @runs_run() + if @is_legal() { 0 } else { 1 }
 }
+
+// A delivery in a request, where a field can be null only if its type is optional. It has the same
+// rules as Delivery, so that a refusal says which was broken.
+pub data SentDelivery is Json {
+  bowler: Name,
+  illegal: Illegal?,
+  runs: Runs?,
+  byes: Runs?,
+  leg_byes: Runs?,
+  out: End?,
+  crossed: Bool?,
+}
+  where [runs, byes, leg_byes].count(kind => (kind else 0) > 0) <= 1,
+    "can have only one of runs, byes and leg_byes",
+    illegal != some(:wide) or (runs else 0) + (leg_byes else 0) == 0, "a wide can have only byes",
+    out is not none or crossed != some(true), "crossed needs a batter who is out"
+
+pub fn SentDelivery.with_defaults(self) -> Delivery {
+  claim never panics  // So those rules let in nothing that Delivery's refuse.
+
+  Delivery {
+    bowler: @bowler,
+    illegal: @illegal,
+    runs: @runs else 0,
+    byes: @byes else 0,
+    leg_byes: @leg_byes else 0,
+    out: @out,
+    crossed: @crossed else false,
+  }
+}

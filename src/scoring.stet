@@ -2,7 +2,7 @@
 import json { Json }
 import server/http { Request, Response, SignedIn }
 import server/verbs { Verbs }
-import ./delivery { Delivery }
+import ./delivery { SentDelivery }
 import ./fixture { Innings }
 import ./state { database, Entry, Numbered, State }
 
@@ -11,8 +11,8 @@ pub fn add_routes(edit router: http.Router<Text>) {
   router.read("GET /matches/:id/innings/:innings/entries", show_sheet)
 }
 
-pub data NewEntry is Json { delivery: Delivery? = none, missed: Bool = false }
-  where (delivery is none) == missed, "needs either a delivery or missed: true"
+pub data NewEntry is Json { delivery: SentDelivery? = none, missed: Bool? = none }
+  where (delivery is none) == (missed else false), "needs either a delivery or missed: true"
 
 data Entered is Json { number: Int }
 
@@ -41,7 +41,8 @@ pub fn enter_as(
   now: Moment,
 ) -> Response {
   viewer = state.viewer(user, id)
-  is_new = state.add_entry(viewer, innings, number, Entry { delivery: new.delivery, at: now })
+  entry = Entry { delivery: new.delivery?.with_defaults(), at: now }
+  is_new = state.add_entry(viewer, innings, number, entry)
   http.json_of(if is_new { 201 } else { 200 }, Entered { number })
 }
 

@@ -5,9 +5,9 @@ import json { Json }
 import server/http { Created, Request, Response, SignedIn }
 import server/verbs { Verbs }
 import ./book { Book, Order, Reason, Ruling }
-import ./correction { Change }
+import ./correction { Change, SentChange }
 import ./bowling { Flag, Problem }
-import ./delivery { Delivery }
+import ./delivery { Delivery, SentDelivery }
 import ./fixture { Innings }
 import ./recount { Recount }
 import ./scorecard { Scorecard }
@@ -100,12 +100,12 @@ pub fn desk_for(state: State, user: Str, id: Str, innings: Innings) -> Desk {
 pub data NewRuling is Json {
   first: Int? = none,
   second: Int? = none,
-  delivery: Delivery? = none,
-  discard: Bool = false,
+  delivery: SentDelivery? = none,
+  discard: Bool? = none,
 }
   where first is not none or second is not none,
     "needs the number of first's entry, second's or both",
-    (delivery is none) == discard, "needs either a delivery or discard: true"
+    (delivery is none) == (discard else false), "needs either a delivery or discard: true"
 
 // The reply to a request that adds an event to the history.
 pub data Recorded is Json { id: Int }
@@ -133,11 +133,11 @@ pub fn settle_as(
   now: Moment,
 ) -> Response {
   viewer = state.viewer(user, id)
-  ruling = Ruling { first: new.first, second: new.second, delivery: new.delivery }
+  ruling = Ruling { first: new.first, second: new.second, delivery: new.delivery?.with_defaults() }
   Created(Recorded { id: state.settle(viewer, innings, ruling, now) }).respond()
 }
 
-pub data NewCorrection is Json { change: Change, reason: Reason = "" }
+pub data NewCorrection is Json { change: SentChange, reason: Reason? = none }
 
 fn propose(
   caller: SignedIn<Text>,
@@ -162,7 +162,8 @@ pub fn propose_as(
   now: Moment,
 ) -> Response {
   viewer = state.viewer(user, id)
-  Created(Recorded { id: state.propose(viewer, innings, new.change, new.reason, now) }).respond()
+  (change, reason) = (new.change.with_defaults(), new.reason else "")
+  Created(Recorded { id: state.propose(viewer, innings, change, reason, now) }).respond()
 }
 
 pub data Decision is Json { approve: Bool }
