@@ -1,14 +1,15 @@
 // Takes the built server through a full innings with the longest names and reasons, and every
-// correction, allowance and recount that its limits allow. Then it kills the server, and reads it
-// all back.
+// correction, allowance, recount and order that its limits allow. Then it kills the server, and
+// reads it all back.
 import exec
 import json
-import /test/driver { join, largest_match, player, send, start }
+import /test/driver { join, largest_match, player, rotated_order, send, start }
 
 const deliveries = 3_000
 const proposals_each = 500
 const grants = 500
 const recounts = 500
+const orders = 500
 
 fn delivery(over: Int, runs: Int) -> json.Writer {
   json.object().put("bowler", player(over % 30)).put("runs", runs)
@@ -65,8 +66,15 @@ fn main() {
   }
 
   for over in 1..=recounts {
-    count = json.object().put("over", over).put("balls", 1).finish()
+    count = json.object()
+      .put("over", over)
+      .put(if over % 2 == 0 { "balls" } else { "deliveries" }, 1)
+      .finish()
     _ = send(umpire, "POST", "/matches/{id}/innings/1/overs", count)
+  }
+
+  for places in 1..=orders {
+    _ = send(umpire, "POST", "/matches/{id}/innings/1/order", rotated_order(places))
   }
 
   _ = exec.stop(server, :kill, 0s)
@@ -76,7 +84,8 @@ fn main() {
   rest = deliveries + proposed.size - recounts
   if book.at("overs").text() != "{recounts + rest / 6}.{rest % 6}" { panic("the overs are wrong") }
   history = json.parse(first.get("/matches/{id}/innings/1/history").body)
-  if history.at("history").items().count() != deliveries + 2 * proposed.size + grants + recounts {
+  if history.at("history").items().count()
+      != deliveries + 2 * proposed.size + grants + recounts + orders {
     panic("some history is lost")
   }
 

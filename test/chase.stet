@@ -1,14 +1,15 @@
 // Takes the built server through the longest match. One revision releases nearly all of both
-// innings' entries, and the rest of the first innings' 500 follow. Then it kills the server, and
-// reads the result.
+// innings' entries, and the rest of the first innings' 500 follow, with as many batting orders in
+// each innings. Then it kills the server, reads the result, and makes a target stale.
 import exec
 import json
-import ./driver { join, largest_match, player, send, start }
+import ./driver { join, largest_match, player, rotated_order, send, start }
 
 const overs = 200
 const wides_per_over = 9
 const per_over = wides_per_over + 6  // which fills a sheet
 const revisions = 500
+const orders = 500
 
 fn entry(index: Int) -> Text {
   var delivery = json.object().put("bowler", player(index / per_over % 30))
@@ -43,14 +44,29 @@ fn main() {
     _ = send(umpire, "POST", "/matches/{id}/innings/1/revisions", revision(overs))
   }
 
+  for innings in 1..=2 {
+    for places in 1..=orders {
+      _ = send(umpire, "POST", "/matches/{id}/innings/{innings}/order", rotated_order(places))
+    }
+  }
+
   _ = exec.stop(server, :kill, 0s)
   server = start()
   chase = json.parse(first.get("/matches/{id}/innings/2").body)
   if chase.at("target").int() != overs * wides_per_over + 1 { panic("the target is wrong") }
+  if chase.at("batters").item(0).at("name").text() != player(orders % 30) {
+    panic("the order is wrong")
+  }
+
   last = json.parse(first.get("/matches/{id}/result").body)
   if last.at("status").text() != "tied" or last.at("provisional").bool() {
     panic("the result is wrong")
   }
+
+  _ = send(umpire, "POST", "/matches/{id}/innings/2/revisions", `{"overs":200,"target":1801}`)
+  _ = send(umpire, "POST", "/matches/{id}/innings/1/overs", `{"over":1,"deliveries":1}`)
+  desk = json.parse(umpire.get("/matches/{id}/innings/2/desk").body)
+  if not desk.at("stale_target").bool() { panic("the target should be stale") }
 
   if exec.stop(server, :term, 10s) is not :exited(0) { panic("the server didn't stop cleanly") }
 }

@@ -41,3 +41,8 @@ pub fn largest_match() -> json.Writer {
     .object("bats_second", team)
     .put("overs_per_bowler", 1_000)
 }
+
+// Their batting order, moved round by this many places.
+pub fn rotated_order(places: Int) -> Text {
+  json.object().put("players", List.filled_by(30, at => player((at + places) % 30))).finish()
+}
