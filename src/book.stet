@@ -414,8 +414,7 @@ pub proof fn order_changes_no_score(one: Book, other: Book, card: Scorecard, als
     if card.deserves(flag) { also.deserves(flag) }
   }
 
-  prove card.counted == also.counted
-  prove card.uncounted == also.uncounted
+  // Allowances are only compared for valid names, and a deserved flag has one.
   prove every flag: Flag {
     if card.deserves(flag) {
       any name: Name { flag.bowler == name }

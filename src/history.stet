@@ -84,6 +84,7 @@ fn State.with_history(self, viewer: Viewer, innings: Innings, take empty: Book) 
     prove built.next_second == @last_used(viewer.match_id, innings, :second, built.last_event) + 1
   }
 
+  // The book has every stored event, and no other.
   prove every number: Int {
     if @history.row((viewer.match_id, innings, number)) is not none {
       1 <= number <= built.events.size
@@ -304,6 +305,8 @@ pub fn State.decide(
     if approves { :approved(number) } else { :rejected(number) },
     now,
   )
+
+  // The decision has the next number.
   prove if (old self).book(viewer, innings) returns earlier {
     earlier.last_event + 1 == current.last_event
   }
@@ -380,6 +383,12 @@ pub fn State.recount_over(
   }
 
   @record(viewer, innings, edit current, :recounted(count), now)
+
+  // The recount has the next number.
+  prove if (old self).book(viewer, innings) returns earlier {
+    earlier.last_event + 1 == current.last_event
+  }
+
   @catch_up(viewer, innings, edit current, now)
   current
 }
