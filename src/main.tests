@@ -5,48 +5,13 @@ import server/access_test { Customer }
 import server/request_search
 import server/scenarios { Reply, TestClient, anonymous, as_user }
 import server/two_worlds
+import ./scenes/helpers {
+  ball, balls, busy_game, count, dots, elms_win, Game, in_progress, new_match, oaks_win, order,
+  overrun_chase, refusal, restart, short_match, short_over_game, sign_up, single_for_both,
+  start_game, start_innings, start_scorers_game, ten_runs, wicket, wide,
+}
 
 fn with_server(scenario: fn()) { scenarios.run(main, scenario) }
-
-fn sign_up(name: Str) -> TestClient {
-  as_user(name).with_login(anonymous().post("/join", "name={name}&password={name}+password", :form))
-}
-
-fn team(name: Str, players: List<Text>) -> Text {
-  json.object().put("name", name).put("players", players).finish()
-}
-
-fn length_field(length: Int?) -> Text {
-  if length is some(overs) { ",\"overs_per_innings\":{overs}" } else { "" }
-}
-
-// Each bowler may bowl two overs.
-fn new_match(first: Str, second: Str, umpire: Str, length: Int? = none) -> Text {
-  oaks = team("Oaks of {umpire}", ["Amy", "Bea", "Cat", "Dee"])
-  elms = team("Elms of {umpire}", ["Wes", "Xan", "Yul", "Zed"])
-  officials = "\"first_scorer\":\"{first}\",\"second_scorer\":\"{second}\",\"umpire\":\"{umpire}\""
-  "\{{officials},\"bats_first\":{oaks},\"bats_second\":{elms},\"overs_per_bowler\":2{length_field(length)}}"
-}
-
-// A match, a client for each of its people, and the innings that they're working on.
-data Game {
-  path: Text,
-  organizer: TestClient,
-  first: TestClient,
-  second: TestClient,
-  umpire: TestClient,
-  innings: Int = 1,
-}
-
-fn start_game(club: Str = "club", length: Int? = none) -> Game {
-  (first, second) = (sign_up("{club}-first"), sign_up("{club}-second"))
-  (umpire, organizer) = (sign_up("{club}-umpire"), sign_up(club))
-  made = organizer.post("/matches", new_match(first.name, second.name, umpire.name, length))
-  expect made.status() == 201
-  Game { path: "/matches/{made.text_at("id")}", organizer, first, second, umpire }
-}
-
-fn refusal(reply: Reply) -> Text { "{reply.status()} {reply.text_at("error")}" }
 
 test "a match needs three different officials who have joined" with scenarios {
   with_server(() => {
@@ -189,15 +154,6 @@ test "matches are listed in pages, newest first" with scenarios {
   })
 }
 
-// The address of something in its innings.
-fn Game.at(self, rest: Str) -> Text { "{@path}/innings/{@innings}/{rest}" }
-
-fn ball(runs: Int, bowler: Str = "Wes") -> Text { "\{\"bowler\":\"{bowler}\",\"runs\":{runs}}" }
-
-fn Game.enter(self, scorer: TestClient, number: Int, delivery: Str) -> Reply {
-  scorer.put(@at("entries/{number}"), "\{\"delivery\":{delivery}}")
-}
-
 test "a scorer's entries go in order, may be sent again, and can't be changed" with scenarios {
   with_server(() => {
     game = start_game()
@@ -230,27 +186,6 @@ test "an entry needs a scorer, and a bowler from the fielding team" with scenari
     expect game.first.put("{game.path}/innings/3/entries/1", amy).status() == 404
   })
 }
-
-fn Game.book(self) -> Reply { @organizer.get("{@path}/innings/{@innings}") }
-
-// As in "5/1 (0.3) Amy", for five runs and one wicket after three balls, with Amy on strike.
-fn Game.score(self) -> Text {
-  book = @book()
-  "{book.int_at("total")}/{book.int_at("wickets")} ({book.text_at("overs")}) {book.text_at("striker")}"
-}
-
-fn Game.enter_next(self, scorer: TestClient, deliveries: [Text]) {
-  made = scorer.get(@at("entries")).int_at("entries.size")
-  for index, delivery in deliveries {
-    expect @enter(scorer, made + index + 1, delivery).status() == 201
-  }
-}
-
-fn Game.both_enter(self, deliveries: [Text]) {
-  for scorer in [@first, @second] { @enter_next(scorer, deliveries) }
-}
-
-fn dots(bowler: Str, count: Size = 6) -> List<Text> { List.filled(count, ball(0, bowler)) }
 
 test "a delivery joins the book once both scorers have recorded it" with scenarios {
   with_server(() => {
@@ -285,13 +220,6 @@ test "matching entries that break a bowler's limit wait for the umpire" with sce
     game.both_enter(dots("Wes", 7))
     expect game.score() == "0/0 (1.0) Bea" and game.book().json_at("awaits_umpire") == "true"
   })
-}
-
-fn Game.desk(self) -> Reply { @umpire.get(@at("desk")) }
-
-// `entries` is the part of the ruling that names them, as in `"first":1,"second":1`.
-fn Game.rule(self, entries: Str, delivery: Str) -> Reply {
-  @umpire.post(@at("rulings"), "\{{entries},\"delivery\":{delivery}}")
 }
 
 test "the umpire settles a difference, and the entries behind it follow" with scenarios {
@@ -370,23 +298,6 @@ test "entries after the last wicket wait for the umpire" with scenarios {
     expect game.desk().json_at("difference.problems") == `["after_all_out"]`
   })
 }
-
-fn Game.propose(self, kind: Str, line: Int, delivery: Str = "") -> Reply {
-  rest = if delivery.is_empty() { "" } else { ",\"delivery\":{delivery}" }
-  @first.post(@at("corrections"), "\{\"change\":\{\"type\":\"{kind}\",\"line\":{line}{rest}}}")
-}
-
-fn Game.decide(self, proposed: Reply, approve: Bool) -> Reply {
-  @umpire.post(@at("corrections/{proposed.int_at("id")}/decision"), "\{\"approve\":{approve}}")
-}
-
-fn Game.correct(self, kind: Str, line: Int, delivery: Str = "") -> Reply {
-  decided = @decide(@propose(kind, line, delivery), true)
-  expect decided.status() == 200
-  decided
-}
-
-const wide = `{"bowler":"Wes","illegal":"wide"}`
 
 test "a correction changes nothing until the umpire approves it" with scenarios {
   with_server(() => {
@@ -470,13 +381,6 @@ test "a correction releases entries that were only held because of the mistake" 
   })
 }
 
-fn Game.allow(self, bowler: Str, overs: Int) -> Reply {
-  @organizer.post(
-    @at("allowances"),
-    json.object().put("bowler", bowler).put("overs", overs).finish(),
-  )
-}
-
 test "the organizer sets each bowler's allowance" with scenarios {
   with_server(() => {
     game = start_game()
@@ -503,21 +407,6 @@ test "a correction can put a bowler over their allowance" with scenarios {
       game.correct("replace", game.book().int_at("deliveries.12.line"), ball(0)).json_at("flags")
     expect flags == `[{"problem":"over_allowance","line":14,"bowler":"Wes","over":3}]`
   })
-}
-
-fn count(over: Int, balls: Int) -> Text {
-  json.object().put("over", over).put("balls", balls).finish()
-}
-
-fn Game.recount(self, over: Int, balls: Int) -> Reply {
-  @umpire.post(@at("overs"), count(over, balls))
-}
-
-// Wes bowled five, so Xan's first delivery ends the first over, and his second is held.
-fn short_over_game() -> Game {
-  game = start_game()
-  game.both_enter(dots("Wes", 5) + [ball(4, "Xan"), ball(0, "Xan")])
-  game
 }
 
 test "a five-ball over moves the strike, and releases the entries that it held" with scenarios {
@@ -630,10 +519,6 @@ test "a recount leaves the other innings' overs at six" with scenarios {
   })
 }
 
-fn order(players: List<Text>) -> Text { json.object().put("players", players).finish() }
-
-fn Game.reorder(self, players: List<Text>) -> Reply { @umpire.post(@at("order"), order(players)) }
-
 test "a batter who goes in early gets their own runs, once the umpire says so" with scenarios {
   with_server(() => {
     game = start_game()
@@ -741,52 +626,6 @@ test "the second innings has its own sheets, book, corrections and allowances" w
   })
 }
 
-// README.md's match, with `length` as its overs_per_innings.
-fn short_match(length: Int?) -> Text {
-  (oaks, elms) = (team("Oaks", ["Amy", "Bea", "Cat"]), team("Elms", ["Wes", "Xan", "Yul"]))
-  officials = `"first_scorer":"ann","second_scorer":"bo","umpire":"uma"`
-  limit = length_field(length)
-  "\{{officials},\"bats_first\":{oaks},\"bats_second\":{elms},\"overs_per_bowler\":4{limit}}"
-}
-
-// The Oaks' innings and the Elms'.
-fn start_innings(length: Int?) -> (Game, Game) {
-  (first, second, umpire, organizer) =
-    (sign_up("ann"), sign_up("bo"), sign_up("uma"), sign_up("olga"))
-  made = organizer.post("/matches", short_match(length))
-  expect made.status() == 201
-  oaks = Game { path: "/matches/{made.text_at("id")}", organizer, first, second, umpire }
-  (oaks, Game { ..oaks, innings: 2 })
-}
-
-fn balls(runs: [Int], bowler: Str = "Wes") -> List<Text> { runs.map(it => ball(it, bowler)) }
-fn wicket(bowler: Str) -> Text { "\{\"bowler\":\"{bowler}\",\"out\":\"striker\"}" }
-fn ten_runs() -> List<Text> { balls([4, 6, 0, 0, 0, 0]) }
-
-// As in `10/0 (1.0) overs_limit=1 ended="overs"`, with just the fields that the book has.
-fn Game.standing(self) -> Text {
-  book = @book()
-  var standing = "{book.int_at("total")}/{book.int_at("wickets")} ({book.text_at("overs")})"
-  for field in ["overs_limit", "target", "ended"] {
-    if book.body.contains("\"{field}\":") { standing.add(" {field}={book.json_at(field)}") }
-  }
-
-  standing
-}
-
-fn Game.outcome(self) -> Text { @first.get("{@path}/result").body }
-
-const in_progress = `{"status":"in_progress","provisional":false}`
-
-fn elms_win(wickets: Int, provisional: Bool = false) -> Text {
-  margin = "\"by_wickets\":{wickets},\"provisional\":{provisional}"
-  "\{\"status\":\"won\",\"winner\":\"bats_second\",{margin}}"
-}
-
-fn oaks_win(runs: Int, provisional: Bool = false) -> Text {
-  "\{\"status\":\"won\",\"winner\":\"bats_first\",\"by_runs\":{runs},\"provisional\":{provisional}}"
-}
-
 test "a match may have 1 to 200 overs in each innings, and shows how many" with scenarios {
   with_server(() => {
     length = each(1, 200)
@@ -829,14 +668,6 @@ test "a delivery after the last over waits, and counts only once the end moves" 
     expect oaks.correct("remove", 3).json_at("flags") == "[]"
     expect oaks.standing() == `12/0 (1.0) overs_limit=1 ended="overs"`
   })
-}
-
-// The Oaks make 10, the Elms reach 11, and both scorers then enter a two.
-fn overrun_chase() -> (Game, Game) {
-  (oaks, elms) = start_innings(1)
-  oaks.both_enter(ten_runs())
-  elms.both_enter(balls([6, 4, 1, 2], "Amy"))
-  (oaks, elms)
 }
 
 test "the first innings' end sets a target, and reaching it ends the second" with scenarios {
@@ -958,8 +789,6 @@ test "a target that's back within the same request releases nothing" with scenar
   })
 }
 
-fn Game.revise(self, revision: Str) -> Reply { @umpire.post(@at("revisions"), revision) }
-
 test "the umpire's target stands until a revision without one" with scenarios {
   with_server(() => {
     (oaks, elms) = start_innings(2)
@@ -1045,11 +874,6 @@ test "the umpire's target applies only while the first innings has ended" with s
 
 const six_off_a_no_ball = `{"bowler":"Wes","runs":6,"illegal":"no_ball"}`
 
-fn restart() {
-  scenarios.kill()
-  scenarios.start([])
-}
-
 test "an innings that's closed on a no-ball keeps its runs" with scenarios {
   with_server(() => {
     (oaks, elms) = start_innings(1)
@@ -1128,13 +952,6 @@ test "a target is no longer stale once the first innings' total is back" with sc
     _ = oaks.correct("replace", 1, ball(1))
     expect elms.outcome() == elms_win(2) and elms.desk().json_at("stale_target") == "false"
   })
-}
-
-// The book has a single. In the second of these, it's Bo who proposes corrections.
-fn single_for_both() -> (Game, Game) {
-  (game, _) = start_innings(none)
-  game.both_enter([ball(1)])
-  (game, Game { ..game, first: game.second })
 }
 
 // As in "false true", for each open correction.
@@ -1246,12 +1063,6 @@ test "a chase that was scored first is cut back once the first innings ends" wit
     expect elms.standing() == `12/0 (0.2) overs_limit=1 target=11 ended="target"`
     expect elms.book().text_at("flags.1.problem") == "after_end" and elms.outcome() == elms_win(2)
   })
-}
-
-// As in "5/1 (0.3)".
-fn Game.live(self, reader: TestClient) -> Text {
-  book = reader.get("{@path}/innings/{@innings}")
-  "{book.int_at("live.total")}/{book.int_at("live.wickets")} ({book.text_at("live.overs")})"
 }
 
 test "with no entry waiting, the live score is the book's" with scenarios {
@@ -1404,19 +1215,6 @@ test "a scorer isn't shown an entry that they have none to set beside" with scen
     expect game.first.get(game.at("entries")).int_at("waiting_from") == 2
     expect game.second.get(game.at("entries")).int_at("waiting_from") == 1
   })
-}
-
-// A match that's organized by one of its own scorers. It has a length, and so a result to read.
-fn start_scorers_game(by_first: Bool) -> Game {
-  (first, second, umpire) = (sign_up("club-first"), sign_up("club-second"), sign_up("club-umpire"))
-  organizer = if by_first { first } else { second }
-  made = organizer.post("/matches", new_match(first.name, second.name, umpire.name, length: 20))
-  expect made.status() == 201
-  Game { path: "/matches/{made.text_at("id")}", organizer, first, second, umpire }
-}
-
-fn Game.pages(self) -> List<Text> {
-  ["{@path}/innings/{@innings}", @at("entries"), @at("history"), @at("desk")]
 }
 
 // Sends every kind of entry that adds nothing to the sheet of a scorer who has entered one single.
@@ -1815,27 +1613,6 @@ test "an ordinary write that repeats its idempotency key gets its first reply" w
 
     expect game.score() == "5/0 (0.2) Bea"
   })
-}
-
-// A match that has had every kind of request, and has a difference and a correction open.
-fn busy_game(club: Str) -> Game {
-  game = start_game(club, length: 20)
-  run_out = `{"bowler":"Wes","illegal":"no_ball","byes":1,"out":"non_striker","crossed":true}`
-  game.enter_next(game.first, [run_out, `{"bowler":"Wes","leg_byes":1}`, ball(3)])
-  game.enter_next(game.second, [run_out])
-  four = `{"delivery":{"bowler":"Wes","runs":4},"missed":false}`
-  expect game.second.put(game.at("entries/2"), four).status() == 201
-  expect game.second.put(game.at("entries/3"), `{"missed":true}`).status() == 201
-  expect game.rule(`"first":2,"second":2`, ball(2)).status() == 201
-  _ = game.correct("replace", 1, wide)
-  expect game.propose("insert_before", 2, run_out).status() == 201
-  expect game.allow("Wes", 1).status() == 204
-  expect game.umpire.post(game.at("overs"), `{"over":1,"deliveries":7}`).status() == 200
-  expect game.recount(1, 5).status() == 200
-  expect game.reorder(["Bea", "Amy", "Cat", "Dee"]).status() == 200
-  expect game.revise(`{"overs":12}`).status() == 200
-  expect Game { ..game, innings: 2 }.revise(`{"overs":12,"target":95}`).status() == 200
-  game
 }
 
 test "the match names each person in their own post" with scenarios {
