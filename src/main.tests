@@ -6,9 +6,9 @@ import server/request_search
 import server/scenarios { Reply, TestClient, anonymous, as_user }
 import server/two_worlds
 import ./scenes/helpers {
-  ball, balls, busy_game, count, dots, elms_win, Game, in_progress, new_match, oaks_win, order,
-  overrun_chase, refusal, restart, short_match, short_over_game, sign_up, single_for_both,
-  start_game, start_innings, start_scorers_game, ten_runs, wicket, wide,
+  ball, balls, busy_game, count, dots, elms_win, Game, in_progress, oaks_win, order, overrun_chase,
+  refusal, restart, Setup, short_over_game, sign_up, single_for_both, start_game, ten_runs, wicket,
+  wide,
 }
 
 fn with_server(scenario: fn()) { scenarios.run(main, scenario) }
@@ -16,14 +16,19 @@ fn with_server(scenario: fn()) { scenarios.run(main, scenario) }
 test "a match needs three different officials who have joined" with scenarios {
   with_server(() => {
     ann = sign_up("ann")
-    _ = (sign_up("bo"), sign_up("cy"))
-    expect anonymous().post("/matches", new_match("ann", "bo", "cy")).status() == 401
-    expect ann.post("/matches", new_match("ann", "bo", "nobody")).text_at("field") == "umpire"
-    for (first, second, umpire) in [("bo", "BO", "cy"), ("bo", "cy", "bo"), ("bo", "cy", "cy")] {
-      expect refusal(ann.post("/matches", new_match(first, second, umpire))) == "400 same_official"
+    _ = (sign_up("bo"), sign_up("uma"))
+    expect anonymous().post("/matches", Setup {}.body()).status() == 401
+    expect ann.post("/matches", Setup { umpire: "nobody" }.body()).text_at("field") == "umpire"
+    for (first, second, umpire) in [
+      ("bo", "BO", "uma"),
+      ("bo", "uma", "bo"),
+      ("bo", "uma", "uma"),
+    ] {
+      body = Setup { first, second, umpire }.body()
+      expect refusal(ann.post("/matches", body)) == "400 same_official"
     }
 
-    expect ann.post("/matches", new_match("ann", "bo", "cy")).text_at("organizer") == "ann"
+    expect ann.post("/matches", Setup {}.body()).text_at("organizer") == "ann"
   })
 }
 
@@ -112,8 +117,8 @@ test "whoever has joined can be appointed, by the name that they joined with" (
       return
     }
 
-    (bo, _) = (sign_up("bo"), sign_up("cy"))
-    made = bo.post("/matches", new_match(name, "bo", "cy"))
+    (bo, _) = (sign_up("bo"), sign_up("uma"))
+    made = bo.post("/matches", Setup { first: name }.body())
     expect made.status() == 201
     expect as_user("joiner").with_login(joined).get("/matches").int_at("matches.size") == 1
   })
@@ -122,8 +127,8 @@ test "whoever has joined can be appointed, by the name that they joined with" (
 test "a team needs two or more players, with different names" with scenarios {
   with_server(() => {
     game = start_game()
-    body = new_match(game.first.name, game.second.name, game.umpire.name)
-    for bad in [body.replace("Bea", "Amy"), body.replace(`,"Bea","Cat","Dee"`, "")] {
+    body = Setup {}.body()
+    for bad in [body.replace("Bea", "Amy"), body.replace(`,"Bea","Cat"`, "")] {
       expect game.organizer.post("/matches", bad).text_at("field") == "bats_first.players"
     }
   })
@@ -145,8 +150,7 @@ test "only a match's people can find it" with scenarios {
 test "matches are listed in pages, newest first" with scenarios {
   with_server(() => {
     game = start_game()
-    body = new_match(game.first.name, game.second.name, game.umpire.name)
-    newer = game.umpire.post("/matches", body).text_at("id")
+    newer = game.umpire.post("/matches", Setup {}.body()).text_at("id")
     page = game.umpire.get("/matches?limit=1")
     expect page.text_at("matches.0.id") == newer
     rest = game.umpire.get("/matches?from={page.text_at("next")}")
@@ -292,7 +296,7 @@ test "an over that the umpire lets stand is flagged, and the rest of it follows"
 
 test "entries after the last wicket wait for the umpire" with scenarios {
   with_server(() => {
-    game = start_game()
+    game = start_game(Setup { team_size: 4 })
     game.both_enter(List.filled<Text>(3, `{"bowler":"Wes","out":"striker"}`) + [ball(4)])
     expect game.book().json_at("is_all_out") == "true" and game.book().int_at("total") == 0
     expect game.desk().json_at("difference.problems") == `["after_all_out"]`
@@ -521,7 +525,7 @@ test "a recount leaves the other innings' overs at six" with scenarios {
 
 test "a batter who goes in early gets their own runs, once the umpire says so" with scenarios {
   with_server(() => {
-    game = start_game()
+    game = start_game(Setup { team_size: 4 })
     game.both_enter([wicket("Wes"), ball(6)])
     reply = game.reorder(["Amy", "Bea", "Dee", "Cat"])
     expect reply.status() == 200 and reply.body == `{"flags":[]}`
@@ -553,9 +557,10 @@ test "whenever the umpire gives the true order, the book reads as if it had been
   with_server(() => {
     listed: List<Text> = ["Amy", "Bea", "Cat", "Dee"]
     batted = [0, 1, 2, 3].sorted_by(place => ranks[place]).map(place => listed[place])
-    mended = start_game()
-    body = new_match(mended.first.name, mended.second.name, mended.umpire.name)
-    made = mended.organizer.post("/matches", body.replace(json.encode(listed), json.encode(batted)))
+    setup = Setup { team_size: 4 }
+    mended = start_game(setup)
+    body = setup.body().replace(json.encode(listed), json.encode(batted))
+    made = mended.organizer.post("/matches", body)
     right = Game { ..mended, path: "/matches/{made.text_at("id")}" }
 
     for game in [mended, right] { game.both_enter(earlier.map(delivery_with)) }
@@ -568,7 +573,7 @@ test "whenever the umpire gives the true order, the book reads as if it had been
 
 test "an order needs the umpire, and each of the batting side once" with scenarios {
   with_server(() => {
-    game = start_game()
+    game = start_game(Setup { team_size: 4 })
     fair = order(["Amy", "Bea", "Dee", "Cat"])
     for other in [game.first, game.second, game.organizer] {
       expect refusal(other.post(game.at("order"), fair)) == "403 not_allowed"
@@ -629,18 +634,18 @@ test "the second innings has its own sheets, book, corrections and allowances" w
 test "a match may have 1 to 200 overs in each innings, and shows how many" with scenarios {
   with_server(() => {
     length = each(1, 200)
-    (oaks, elms) = start_innings(length)
+    (oaks, elms) = start_game(Setup { length }).both_innings()
     expect oaks.first.get(oaks.path).int_at("overs_per_innings") == length
     for game in [oaks, elms] { expect game.standing() == "0/0 (0.0) overs_limit={length}" }
     for bad in [0, 201] {
-      expect oaks.organizer.post("/matches", short_match(bad)).status() == 400
+      expect oaks.organizer.post("/matches", Setup { length: bad }.body()).status() == 400
     }
   })
 }
 
 test "a match with no length has no end but the last wicket, and no target" with scenarios {
   with_server(() => {
-    (oaks, elms) = start_innings(none)
+    (oaks, elms) = start_game().both_innings()
     oaks.both_enter([wicket("Wes"), wicket("Wes")])
     elms.both_enter(balls([4, 4], "Amy"))
     expect oaks.standing() == "0/2 (0.2)" and elms.standing() == "8/0 (0.2)"
@@ -655,7 +660,7 @@ test "a match with no length has no end but the last wicket, and no target" with
 
 test "a delivery after the last over waits, and counts only once the end moves" with scenarios {
   with_server(() => {
-    (oaks, _) = start_innings(1)
+    oaks = start_game(Setup { length: 1 })
     oaks.both_enter(ten_runs() + [ball(2)])
     expect oaks.standing() == `10/0 (1.0) overs_limit=1 ended="overs"`
     expect oaks.desk().json_at("difference.problems") == `["after_end"]`
@@ -672,7 +677,7 @@ test "a delivery after the last over waits, and counts only once the end moves" 
 
 test "the first innings' end sets a target, and reaching it ends the second" with scenarios {
   with_server(() => {
-    (oaks, elms) = start_innings(1)
+    (oaks, elms) = start_game(Setup { length: 1 }).both_innings()
     oaks.both_enter(ten_runs()[..5])
     expect oaks.standing() == "10/0 (0.5) overs_limit=1"
     expect elms.standing() == "0/0 (0.0) overs_limit=1" and elms.outcome() == in_progress
@@ -721,7 +726,7 @@ test "a correction to the first innings moves the second's end, either way" with
 
 test "a seventh ball can win the match" with scenarios {
   with_server(() => {
-    (oaks, elms) = start_innings(1)
+    (oaks, elms) = start_game(Setup { length: 1 }).both_innings()
     oaks.both_enter(ten_runs())
     elms.both_enter(balls([6, 4, 0, 0, 0, 0], "Amy"))
     expect elms.standing() == `10/0 (1.0) overs_limit=1 target=11 ended="overs"`
@@ -737,7 +742,7 @@ test "a seventh ball can win the match" with scenarios {
 
 test "a side that's all out short of the target has ended all out" with scenarios {
   with_server(() => {
-    (oaks, elms) = start_innings(1)
+    (oaks, elms) = start_game(Setup { length: 1 }).both_innings()
     oaks.both_enter(ten_runs())
     elms.both_enter([ball(4, "Amy"), wicket("Amy"), wicket("Amy")])
     expect elms.standing() == `4/2 (0.3) overs_limit=1 target=11 ended="all_out"`
@@ -747,7 +752,7 @@ test "a side that's all out short of the target has ended all out" with scenario
 
 test "a side that loses its last wicket to the winning wide has reached the target" with scenarios {
   with_server(() => {
-    (oaks, elms) = start_innings(1)
+    (oaks, elms) = start_game(Setup { length: 1 }).both_innings()
     oaks.both_enter(ten_runs())
     stumped = `{"bowler":"Amy","illegal":"wide","out":"striker"}`
     elms.both_enter([ball(6, "Amy"), ball(4, "Amy"), wicket("Amy"), stumped])
@@ -759,7 +764,7 @@ test "a side that loses its last wicket to the winning wide has reached the targ
 test "while the first innings is open again there's no target, and the chase goes on"
     with scenarios {
   with_server(() => {
-    (oaks, elms) = start_innings(1)
+    (oaks, elms) = start_game(Setup { length: 1 }).both_innings()
     oaks.both_enter(ten_runs())
     elms.both_enter(balls([6, 6], "Amy"))
     expect elms.outcome() == elms_win(2)
@@ -791,7 +796,7 @@ test "a target that's back within the same request releases nothing" with scenar
 
 test "the umpire's target stands until a revision without one" with scenarios {
   with_server(() => {
-    (oaks, elms) = start_innings(2)
+    (oaks, elms) = start_game(Setup { length: 2 }).both_innings()
     oaks.both_enter(ten_runs() + dots("Xan"))
     reply = elms.revise(`{"overs":1,"target":7}`)
     expect reply.status() == 200 and reply.body == `{"flags":[]}`
@@ -813,7 +818,7 @@ test "the umpire's target stands until a revision without one" with scenarios {
 
 test "a revision needs the umpire, and overs and a target that suit the innings" with scenarios {
   with_server(() => {
-    (oaks, elms) = start_innings(2)
+    (oaks, elms) = start_game(Setup { length: 2 }).both_innings()
     for bad in [`{"overs":0}`, `{"overs":3}`, `{"overs":1.5}`, `{"target":5}`, "\{}"] {
       for game in [oaks, elms] { expect game.revise(bad).status() == 400 }
     }
@@ -842,7 +847,7 @@ test "a revision needs the umpire, and overs and a target that suit the innings"
 
 test "cutting the first innings leaves out its later lines, and sets the target" with scenarios {
   with_server(() => {
-    (oaks, elms) = start_innings(2)
+    (oaks, elms) = start_game(Setup { length: 2 }).both_innings()
     oaks.both_enter(ten_runs() + [ball(4, "Xan")])
     reply = oaks.revise(`{"overs":1}`)
     expect reply.status() == 200
@@ -856,7 +861,7 @@ test "cutting the first innings leaves out its later lines, and sets the target"
 
 test "the umpire's target applies only while the first innings has ended" with scenarios {
   with_server(() => {
-    (oaks, elms) = start_innings(2)
+    (oaks, elms) = start_game(Setup { length: 2 }).both_innings()
     expect oaks.revise(`{"overs":1}`).status() == 200
     expect elms.revise(`{"overs":2,"target":5}`).status() == 200
     expect elms.standing() == "0/0 (0.0) overs_limit=2"
@@ -876,7 +881,7 @@ const six_off_a_no_ball = `{"bowler":"Wes","runs":6,"illegal":"no_ball"}`
 
 test "an innings that's closed on a no-ball keeps its runs" with scenarios {
   with_server(() => {
-    (oaks, elms) = start_innings(1)
+    (oaks, elms) = start_game(Setup { length: 1 }).both_innings()
     oaks.both_enter(balls([1, 1, 1, 1, 1, 6]))
     elms.both_enter(balls([1, 1, 1, 1, 1, 1], "Amy"))
     _ = oaks.correct("replace", 6, six_off_a_no_ball)
@@ -897,7 +902,7 @@ test "an innings that's closed on a no-ball keeps its runs" with scenarios {
 
 test "an over that's closed on a no-ball leaves the next to its own bowler" with scenarios {
   with_server(() => {
-    (game, _) = start_innings(none)
+    game = start_game()
     game.both_enter(balls([1, 1, 1, 1, 1, 6]) + dots("Xan"))
     _ = game.correct("replace", 6, six_off_a_no_ball)
     expect game.umpire.post(game.at("overs"), `{"over":1,"deliveries":6}`).body == `{"flags":[]}`
@@ -922,7 +927,7 @@ test "an over that's closed on a no-ball leaves the next to its own bowler" with
 
 // The Elms reach the umpire's target of 7, and the Oaks' 6 is then corrected to 11.
 fn outdated_chase() -> (Game, Game) {
-  (oaks, elms) = start_innings(1)
+  (oaks, elms) = start_game(Setup { length: 1 }).both_innings()
   oaks.both_enter(List.filled(6, ball(1)))
   expect elms.revise(`{"overs":1,"target":7}`).status() == 200
   elms.both_enter(balls([6, 1], "Amy"))
@@ -997,7 +1002,7 @@ test "a skipped delivery that both scorers propose is added once" with scenarios
 test "an optional field that's null counts as left out, and a required one is refused"
     with scenarios {
   with_server(() => {
-    (game, _) = start_innings(none)
+    game = start_game()
     single = `{"bowler":"Wes","runs":1,"byes":null,"leg_byes":null,"crossed":null}`
     expect game.first.put(game.at("entries/1"), "\{\"delivery\":{single},\"missed\":null}").status()
       == 201
@@ -1022,7 +1027,7 @@ test "an optional field that's null counts as left out, and a required one is re
 
 test "only a match's people can read its result" with scenarios {
   with_server(() => {
-    (oaks, _) = start_innings(2)
+    oaks = start_game(Setup { length: 2 })
     path = "{oaks.path}/result"
     for person in [oaks.organizer, oaks.first, oaks.second, oaks.umpire] {
       expect person.get(path).body == in_progress
@@ -1034,7 +1039,7 @@ test "only a match's people can read its result" with scenarios {
 
 test "a result is provisional just while either innings needs the umpire" with scenarios {
   with_server(() => {
-    (oaks, elms) = start_innings(1)
+    (oaks, elms) = start_game(Setup { length: 1 }).both_innings()
     (game, bowler) = if each(false, true) { (oaks, "Wes") } else { (elms, "Amy") }
     provisional = `{"status":"in_progress","provisional":true}`
 
@@ -1054,7 +1059,7 @@ test "a result is provisional just while either innings needs the umpire" with s
 
 test "a chase that was scored first is cut back once the first innings ends" with scenarios {
   with_server(() => {
-    (oaks, elms) = start_innings(1)
+    (oaks, elms) = start_game(Setup { length: 1 }).both_innings()
     elms.both_enter(balls([6, 6], "Amy") + [wicket("Amy"), wicket("Amy")])
     expect elms.standing() == `12/2 (0.4) overs_limit=1 ended="all_out"`
     expect elms.outcome() == in_progress
@@ -1067,7 +1072,7 @@ test "a chase that was scored first is cut back once the first innings ends" wit
 
 test "with no entry waiting, the live score is the book's" with scenarios {
   with_server(() => {
-    (game, _) = start_innings(none)
+    game = start_game()
     expect game.book().json_at("live") == `{"total":0,"wickets":0,"overs":"0.0"}`
     game.both_enter([ball(4)])
     for person in [game.organizer, game.umpire, game.first, game.second] {
@@ -1080,7 +1085,7 @@ test "with no entry waiting, the live score is the book's" with scenarios {
 test "the live score goes on through a difference, by the first sheet if they're level"
     with scenarios {
   with_server(() => {
-    (game, _) = start_innings(none)
+    game = start_game()
     game.enter_next(game.first, balls([1, 4, 6]))
     game.enter_next(game.second, balls([2, 4, 6]))
     expect game.standing() == "0/0 (0.0)" and game.book().json_at("awaits_umpire") == "true"
@@ -1093,7 +1098,7 @@ test "the live score goes on through a difference, by the first sheet if they're
 
 test "the live score uses the sheet with more waiting, and saves nothing" with scenarios {
   with_server(() => {
-    (game, _) = start_innings(none)
+    game = start_game()
     game.enter_next(game.first, [ball(1)])
     game.enter_next(game.second, [ball(2), wide, wicket("Wes")])
     expect game.live(game.organizer) == "3/1 (0.2)"
@@ -1106,7 +1111,7 @@ test "the live score uses the sheet with more waiting, and saves nothing" with s
 
 test "a missed entry counts as waiting, but adds nothing to the live score" with scenarios {
   with_server(() => {
-    (game, _) = start_innings(none)
+    game = start_game()
     game.enter_next(game.first, [ball(4)])
     expect game.first.put(game.at("entries/2"), `{"missed":true}`).status() == 201
     game.enter_next(game.first, [ball(1)])
@@ -1123,7 +1128,7 @@ test "a missed entry counts as waiting, but adds nothing to the live score" with
 
 test "the live score stops at the last over, as the umpire counted it" with scenarios {
   with_server(() => {
-    (oaks, elms) = start_innings(1)
+    (oaks, elms) = start_game(Setup { length: 1 }).both_innings()
     oaks.enter_next(oaks.first, List.filled(7, ball(1)))
     expect oaks.live(oaks.organizer) == "6/0 (1.0)" and oaks.outcome() == in_progress
     for game in [oaks, elms] { expect game.standing() == "0/0 (0.0) overs_limit=1" }
@@ -1138,7 +1143,7 @@ test "the live score stops at the last over, as the umpire counted it" with scen
 
 test "the live score stops at the book's target" with scenarios {
   with_server(() => {
-    (oaks, elms) = start_innings(1)
+    (oaks, elms) = start_game(Setup { length: 1 }).both_innings()
     oaks.both_enter(ten_runs())
     elms.enter_next(elms.second, balls([6, 6, 6], "Amy"))
     expect elms.live(elms.organizer) == "12/0 (0.2)"
@@ -1151,7 +1156,7 @@ test "the live score stops at the book's target" with scenarios {
 
 test "the live score stops at the last wicket" with scenarios {
   with_server(() => {
-    (game, _) = start_innings(none)
+    game = start_game()
     game.enter_next(game.first, [wicket("Wes"), wicket("Wes"), ball(4)])
     expect game.live(game.organizer) == "0/2 (0.2)" and game.book().json_at("is_all_out") == "false"
   })
@@ -1159,7 +1164,7 @@ test "the live score stops at the last wicket" with scenarios {
 
 test "a bowler's limit doesn't hold up the live score, which raises no flag" with scenarios {
   with_server(() => {
-    (game, _) = start_innings(none)
+    game = start_game()
     game.both_enter(List.filled(7, ball(1)))
     expect game.standing() == "6/0 (1.0)" and game.live(game.organizer) == "7/0 (1.1)"
     expect game.book().json_at("flags") == "[]" and game.book().json_at("awaits_umpire") == "true"
@@ -1168,8 +1173,8 @@ test "a bowler's limit doesn't hold up the live score, which raises no flag" wit
 
 test "a scorer's live score comes from their own sheet, even if they organize" with scenarios {
   with_server(() => {
-    (swapped, organizes) = (each(false, true), each(false, true))
-    game = if organizes { start_scorers_game(by_first: swapped) } else { start_game() }
+    swapped = each(false, true)
+    game = start_game(Setup { length: each(none, some(20)), organizer: each("olga", "ann", "bo") })
     (ahead, behind) = if swapped { (game.second, game.first) } else { (game.first, game.second) }
     game.enter_next(ahead, [ball(4)])
     expect game.live(behind) == "0/0 (0.0)"
@@ -1204,12 +1209,12 @@ test "the history keeps both original entries through a ruling and a correction"
 test "a scorer isn't shown an entry that they have none to set beside" with scenarios {
   with_server(() => {
     game = start_game()
-    game.enter_next(game.first, [ball(1, "Zed")])
+    game.enter_next(game.first, [ball(1, "Yul")])
     game.enter_next(game.second, [ball(2)])
     expect game.umpire.post(game.at("rulings"), `{"first":1,"discard":true}`).status() == 201
-    expect not game.second.get(game.at("history")).contains("Zed")
+    expect not game.second.get(game.at("history")).contains("Yul")
     for person in [game.first, game.umpire] {
-      expect person.get(game.at("history")).contains("Zed")
+      expect person.get(game.at("history")).contains("Yul")
     }
 
     expect game.first.get(game.at("entries")).int_at("waiting_from") == 2
@@ -1232,19 +1237,20 @@ fn Game.enter_in_vain(self, scorer: TestClient) {
 // Sends the umpire's requests that two_worlds can't make up by itself.
 fn Game.umpire_in_vain(self, outsider: TestClient) {
   expect outsider.post(@at("overs"), count(1, 5)).status() == 403
-  expect outsider.post(@at("order"), order(["Bea", "Amy", "Cat", "Dee"])).status() == 403
+  expect outsider.post(@at("order"), order(["Bea", "Amy", "Cat"])).status() == 403
 }
 
 // Whom an entry is hidden from: the other scorer, that scorer as the organizer too, or an organizer
 // who doesn't score. The last is shown the live score, so their two worlds have the same one.
 type Outsider = scorer | organizing_scorer | organizer
 
-// A scene with both a fourth person and a scorer's vain entries is more than two_worlds can hold.
-fn Outsider.start_game(self, is_first: Bool) -> Game {
+// A scene with both a fourth person and a scorer's vain entries is more than two_worlds can hold. A
+// match that a scorer organizes has a length, and so a result to read.
+fn Outsider.setup(self, is_first: Bool) -> Setup {
   match self {
-    :scorer => start_scorers_game(by_first: not is_first)
-    :organizing_scorer => start_scorers_game(by_first: is_first)
-    :organizer => start_game()
+    :scorer => Setup { length: 20, organizer: if is_first { "bo" } else { "ann" } }
+    :organizing_scorer => Setup { length: 20, organizer: if is_first { "ann" } else { "bo" } }
+    :organizer => Setup {}
   }
 }
 
@@ -1256,7 +1262,7 @@ test "a scorer can't tell whether the other has made an entry" with scenarios {
   two_worlds.run(
     with_server,
     worlds => {
-      game = who.start_game(is_first: swapped)
+      game = start_game(who.setup(is_first: swapped))
       (ahead, behind) = if swapped { (game.second, game.first) } else { (game.first, game.second) }
       outsider = if who is :organizer { game.organizer } else { behind }
       game.both_enter([ball(1)])
@@ -1288,7 +1294,7 @@ fn hides_differing_entry(who: Outsider, realigns: Bool) {
   two_worlds.run(
     with_server,
     worlds => {
-      game = who.start_game(is_first: true)
+      game = start_game(who.setup(is_first: true))
       outsider = if who is :organizer { game.organizer } else { game.first }
 
       // Only after the ruling does the second sheet have more waiting, and so give the live score.
@@ -1339,14 +1345,14 @@ test "the reply to a new entry doesn't say what the other scorer has entered" wi
 test "organizing the match doesn't show a scorer the other's entry" with scenarios {
   with_server(() => {
     by_first = each(true, false)
-    game = start_scorers_game(by_first)
+    game = start_game(Setup { length: 20, organizer: if by_first { "ann" } else { "bo" } })
     (other, seat) = if by_first { (game.second, "second") } else { (game.first, "first") }
-    game.enter_next(other, [ball(1, "Zed"), ball(2, "Zed")])
+    game.enter_next(other, [ball(1, "Yul"), ball(2, "Yul")])
     game.enter_next(game.organizer, [ball(4)])
     expect game.umpire.post(game.at("rulings"), "\{\"{seat}\":1,\"discard\":true}").status() == 201
     expect refusal(game.organizer.get(game.at("desk"))) == "403 not_allowed"
     for page in ["entries", "history"] {
-      expect not game.organizer.get(game.at(page)).contains("Zed")
+      expect not game.organizer.get(game.at(page)).contains("Yul")
     }
   })
 }
@@ -1361,13 +1367,9 @@ fn Game.give_reason(self, author: TestClient, reason: Str, line: Int = 1) -> Rep
 
 test "a scorer sees only their own reasons, before and after the decision" with scenarios {
   with_server(() => {
-    organizer = each("club", "club-first", "club-second")
-    game = if organizer == "club" {
-      start_game()
-    } else {
-      start_scorers_game(organizer == "club-first")
-    }
-
+    game = start_game(
+      each(Setup {}, Setup { length: 20, organizer: "ann" }, Setup { length: 20, organizer: "bo" })
+    )
     game.both_enter(balls([4, 4, 4]))
     game.enter_next(game.first, [ball(4)])
 
@@ -1383,7 +1385,7 @@ test "a scorer sees only their own reasons, before and after the decision" with 
       shown = reader.get(game.at("history"))
       for at, author in authors {
         event = "history.{at + 3}.event"
-        may_see = reader.name is "club" | "club-umpire" or reader.name == author.name
+        may_see = reader.name is "olga" | "uma" or reader.name == author.name
         expect shown.json_at("{event}.reason") == if may_see { json.quote(reason) } else { "null" }
         expect shown.text_at("{event}.by") == author.name
         expect shown.json_at("{event}.change.delivery") == dot
@@ -1396,7 +1398,7 @@ test "nothing that a scorer is sent depends on someone else's reason" with scena
   set_time_limit(5m)
   by_umpire = each(false, true)
   two_worlds.run(with_server, worlds => {
-    game = start_scorers_game(by_first: false)
+    game = start_game(Setup { length: 20, organizer: "bo" })
     author = if by_umpire { game.umpire } else { game.first }
     game.both_enter([ball(4)])
     proposed = worlds.secretly_either(
@@ -1569,7 +1571,7 @@ fn stored_bytes() -> Int { scenarios.stored_rows().sum(row => row.value.size) }
 
 test "a short request with an idempotency key doesn't store a long reply" with scenarios {
   with_server(() => {
-    game = start_game()
+    game = start_game(Setup { team_size: 4 })
     for bowler in ["Wes", "Xan"] { expect game.allow(bowler, 20).status() == 204 }
     for _ in 0..20 { game.both_enter(dots("Wes") + dots("Xan")) }
 
@@ -1591,9 +1593,7 @@ test "an ordinary write that repeats its idempotency key gets its first reply" w
   with_server(() => {
     game = start_game()
     squad = List.filled_by(30, number => "\"A Player With A Long Name {number}\"").join(",")
-    body = new_match(game.first.name, game.second.name, game.umpire.name)
-      .replace(`"Amy","Bea","Cat","Dee"`, squad)
-      .replace(`"Wes","Xan","Yul","Zed"`, squad)
+    body = Setup {}.body().replace(`"Amy","Bea","Cat"`, squad).replace(`"Wes","Xan","Yul"`, squad)
     organizer = with_key(game.organizer, "same")
     expect organizer.post("/matches", body).text_at("id")
       == organizer.post("/matches", body).text_at("id")
@@ -1619,11 +1619,11 @@ test "the match names each person in their own post" with scenarios {
   with_server(() => {
     game = start_game()
     shown = game.umpire.get(game.path)
-    for post in ["first_scorer", "second_scorer", "umpire"] {
-      expect shown.text_at(post) == "club-{post.trim_suffix("_scorer")}"
+    for (post, name) in [("first_scorer", "ann"), ("second_scorer", "bo"), ("umpire", "uma")] {
+      expect shown.text_at(post) == name
     }
 
-    expect shown.text_at("bats_first.players.0") == "Amy" and shown.int_at("overs_per_bowler") == 2
+    expect shown.text_at("bats_first.players.0") == "Amy" and shown.int_at("overs_per_bowler") == 4
   })
 }
 
@@ -1655,7 +1655,7 @@ test "the desk says which entries differ, and who proposed what and why" with sc
 
     expect desk.int_at("corrections.size") == 1 and desk.int_at("corrections.0.id") == 7
     expect desk.json_at("corrections.0.change") == `{"type":"remove","line":2}`
-    expect desk.text_at("corrections.0.by") == "club-second"
+    expect desk.text_at("corrections.0.by") == "bo"
     expect desk.text_at("corrections.0.reason") == "dead ball"
     expect desk.int_at("corrections.0.current.runs") == 2
   })
@@ -1684,7 +1684,7 @@ test "the history shows each event as it happened, with each scorer's own entry"
     expect shown.json_at("history.4.event") == `{"type":"rejected","correction":4}`
     expect shown.json_at("history.5.event") == `{"type":"granted","bowler":"Xan","overs":3}`
     expect shown.json_at("history.6.event")
-      == `{"type":"proposed","change":{"type":"remove","line":2},"reason":"dead ball","by":"club-second"}`
+      == `{"type":"proposed","change":{"type":"remove","line":2},"reason":"dead ball","by":"bo"}`
   })
 }
 

@@ -14,28 +14,36 @@ pub fn restart() {
 
 pub fn refusal(reply: Reply) -> Text { "{reply.status()} {reply.text_at("error")}" }
 
-fn team(name: Str, players: List<Text>) -> Text {
-  json.object().put("name", name).put("players", players).finish()
+// The match that a scene begins with. Unless it says otherwise, that's the one in README.md, with
+// no length: the Oaks (Amy, Bea, Cat) and the Elms (Wes, Xan, Yul), with four overs for each
+// bowler.
+pub data Setup {
+  length: Int? = none,
+  team_size: Size = 3,  // The fourth players are Dee and Zed.
+  organizer: Text = "olga",
+  first: Text = "ann",
+  second: Text = "bo",
+  umpire: Text = "uma",
+
+  // This is added to the teams' names.
+  club: Text = "",
 }
 
-fn length_field(length: Int?) -> Text {
-  if length is some(overs) { ",\"overs_per_innings\":{overs}" } else { "" }
+fn Setup.team(self, name: Str, players: List<Text>) -> json.Writer {
+  json.object().put("name", "{name}{@club}").put("players", copy players[..@team_size])
 }
 
-// Each bowler may bowl two overs.
-pub fn new_match(first: Str, second: Str, umpire: Str, length: Int? = none) -> Text {
-  oaks = team("Oaks of {umpire}", ["Amy", "Bea", "Cat", "Dee"])
-  elms = team("Elms of {umpire}", ["Wes", "Xan", "Yul", "Zed"])
-  officials = "\"first_scorer\":\"{first}\",\"second_scorer\":\"{second}\",\"umpire\":\"{umpire}\""
-  "\{{officials},\"bats_first\":{oaks},\"bats_second\":{elms},\"overs_per_bowler\":2{length_field(length)}}"
-}
-
-// README.md's match, with `length` as its overs_per_innings.
-pub fn short_match(length: Int?) -> Text {
-  (oaks, elms) = (team("Oaks", ["Amy", "Bea", "Cat"]), team("Elms", ["Wes", "Xan", "Yul"]))
-  officials = `"first_scorer":"ann","second_scorer":"bo","umpire":"uma"`
-  limit = length_field(length)
-  "\{{officials},\"bats_first\":{oaks},\"bats_second\":{elms},\"overs_per_bowler\":4{limit}}"
+// The body of the request that sets it up.
+pub fn Setup.body(self) -> Text {
+  var body = json.object()
+    .put("first_scorer", @first)
+    .put("second_scorer", @second)
+    .put("umpire", @umpire)
+    .object("bats_first", @team("Oaks", ["Amy", "Bea", "Cat", "Dee"]))
+    .object("bats_second", @team("Elms", ["Wes", "Xan", "Yul", "Zed"]))
+    .put("overs_per_bowler", 4)
+  if @length is some(overs) { body = body.put("overs_per_innings", overs) }
+  body.finish()
 }
 
 // A match, a client for each of its people, and the innings that they're working on.
@@ -48,31 +56,19 @@ pub data Game {
   innings: Int = 1,
 }
 
-pub fn start_game(club: Str = "club", length: Int? = none) -> Game {
-  (first, second) = (sign_up("{club}-first"), sign_up("{club}-second"))
-  (umpire, organizer) = (sign_up("{club}-umpire"), sign_up(club))
-  made = organizer.post("/matches", new_match(first.name, second.name, umpire.name, length))
+// Signs its people up, and returns the match at its first innings. The organizer may be a scorer.
+pub fn start_game(setup: Setup = Setup {}) -> Game {
+  (first, second, umpire) = (sign_up(setup.first), sign_up(setup.second), sign_up(setup.umpire))
+  organizer = [first, second].first_where(scorer => scorer.name == setup.organizer)
+    else sign_up(setup.organizer)
+  made = organizer.post("/matches", setup.body())
   expect made.status() == 201
   Game { path: "/matches/{made.text_at("id")}", organizer, first, second, umpire }
 }
 
 // The Oaks' innings and the Elms'.
-pub fn start_innings(length: Int?) -> (Game, Game) {
-  (first, second, umpire, organizer) =
-    (sign_up("ann"), sign_up("bo"), sign_up("uma"), sign_up("olga"))
-  made = organizer.post("/matches", short_match(length))
-  expect made.status() == 201
-  oaks = Game { path: "/matches/{made.text_at("id")}", organizer, first, second, umpire }
-  (oaks, Game { ..oaks, innings: 2 })
-}
-
-// A match that's organized by one of its own scorers. It has a length, and so a result to read.
-pub fn start_scorers_game(by_first: Bool) -> Game {
-  (first, second, umpire) = (sign_up("club-first"), sign_up("club-second"), sign_up("club-umpire"))
-  organizer = if by_first { first } else { second }
-  made = organizer.post("/matches", new_match(first.name, second.name, umpire.name, length: 20))
-  expect made.status() == 201
-  Game { path: "/matches/{made.text_at("id")}", organizer, first, second, umpire }
+pub fn Game.both_innings(self) -> (Game, Game) {
+  (Game { ..self, innings: 1 }, Game { ..self, innings: 2 })
 }
 
 // The address of something in its innings.
@@ -195,7 +191,7 @@ pub fn short_over_game() -> Game {
 
 // The Oaks make 10, the Elms reach 11, and both scorers then enter a two.
 pub fn overrun_chase() -> (Game, Game) {
-  (oaks, elms) = start_innings(1)
+  (oaks, elms) = start_game(Setup { length: 1 }).both_innings()
   oaks.both_enter(ten_runs())
   elms.both_enter(balls([6, 4, 1, 2], "Amy"))
   (oaks, elms)
@@ -203,14 +199,24 @@ pub fn overrun_chase() -> (Game, Game) {
 
 // The book has a single. In the second of these, it's Bo who proposes corrections.
 pub fn single_for_both() -> (Game, Game) {
-  (game, _) = start_innings(none)
+  game = start_game()
   game.both_enter([ball(1)])
   (game, Game { ..game, first: game.second })
 }
 
-// A match that has had every kind of request, and has a difference and a correction open.
+// A match that has had every kind of request, and has a difference and a correction open. The club
+// is in every name, so that a leak from one club to another can be recognized.
 pub fn busy_game(club: Str) -> Game {
-  game = start_game(club, length: 20)
+  game = start_game(Setup {
+    length: 20,
+    team_size: 4,
+    organizer: club,
+    first: "{club}-first",
+    second: "{club}-second",
+    umpire: "{club}-umpire",
+    club: " of {club}",
+  })
+
   run_out = `{"bowler":"Wes","illegal":"no_ball","byes":1,"out":"non_striker","crossed":true}`
   game.enter_next(game.first, [run_out, `{"bowler":"Wes","leg_byes":1}`, ball(3)])
   game.enter_next(game.second, [run_out])
