@@ -7,8 +7,7 @@ import server/scenarios { Reply, TestClient, anonymous, as_user }
 import server/two_worlds
 import ./scenes/helpers {
   ball, balls, busy_game, count, dots, elms_win, Game, in_progress, oaks_win, order, overrun_chase,
-  refusal, restart, Setup, short_over_game, sign_up, single_for_both, start_game, ten_runs, wicket,
-  wide,
+  refusal, restart, Setup, short_over_game, sign_up, start_game, ten_runs, wicket, wide,
 }
 
 fn with_server(scenario: fn()) { scenarios.run(main, scenario) }
@@ -62,8 +61,7 @@ test "with a join code set, only someone who has it can join" with scenarios {
   with_server(() => {
     expect join_as("ann").status() == 200
     since = scenarios.checkpoint()
-    scenarios.kill()
-    scenarios.start(["JOIN_CODE={club_code}"])
+    restart(["JOIN_CODE={club_code}"])
 
     right = json.quote(club_code)
     near_misses: List<Text> = [
@@ -95,8 +93,7 @@ test "with a join code set, only someone who has it can join" with scenarios {
 
 test "with no join code, or an empty one, anyone can join" with scenarios {
   with_server(() => {
-    scenarios.kill()
-    scenarios.start(if each(false, true) { ["JOIN_CODE="] } else { [] })
+    restart(if each(false, true) { ["JOIN_CODE="] } else { [] })
     expect join_as("ann").status() == 200
     expect join_with("bo", `"anything"`).status() == 200 and join_with("cy", "7").status() == 200
   })
@@ -178,34 +175,33 @@ test "a scorer's entries go in order, may be sent again, and can't be changed" w
 
 test "an entry needs a scorer, and a bowler from the fielding team" with scenarios {
   with_server(() => {
-    game = start_game()
-    for other in [game.umpire, game.organizer] {
-      expect refusal(game.enter(other, 1, ball(0))) == "403 not_allowed"
+    (oaks, elms) = start_game().both_innings()
+    for other in [oaks.umpire, oaks.organizer] {
+      expect refusal(oaks.enter(other, 1, ball(0))) == "403 not_allowed"
     }
 
-    expect refusal(game.enter(game.first, 1, ball(0, "Amy"))) == "400 unknown_bowler"
-    expect game.first.put(game.at("entries/1"), "\{}").status() == 400
-    amy = `{"delivery":{"bowler":"Amy"}}`
-    expect game.first.put("{game.path}/innings/2/entries/1", amy).status() == 201
-    expect game.first.put("{game.path}/innings/3/entries/1", amy).status() == 404
+    expect refusal(oaks.enter(oaks.first, 1, ball(0, "Amy"))) == "400 unknown_bowler"
+    expect oaks.first.put(oaks.at("entries/1"), "\{}").status() == 400
+    expect elms.enter(elms.first, 1, ball(0, "Amy")).status() == 201
+    expect Game { ..elms, innings: 3 }.enter(elms.first, 1, ball(0, "Amy")).status() == 404
   })
 }
 
 test "a delivery joins the book once both scorers have recorded it" with scenarios {
   with_server(() => {
-    game = start_game()
-    game.enter_next(game.first, [ball(1), ball(4), `{"bowler":"Wes","illegal":"wide"}`])
-    expect game.score() == "0/0 (0.0) Amy"
-    game.enter_next(game.second, [ball(1), ball(4)])
-    expect game.score() == "5/0 (0.2) Bea"
-    game.enter_next(game.second, [`{"illegal":"wide","byes":0,"bowler":"Wes"}`])
-    expect game.score() == "6/0 (0.2) Bea"
+    (oaks, elms) = start_game().both_innings()
+    oaks.enter_next(oaks.first, [ball(1), ball(4), `{"bowler":"Wes","illegal":"wide"}`])
+    expect oaks.score() == "0/0 (0.0)" and oaks.striker() == "Amy"
+    oaks.enter_next(oaks.second, [ball(1), ball(4)])
+    expect oaks.score() == "5/0 (0.2)" and oaks.striker() == "Bea"
+    oaks.enter_next(oaks.second, [`{"illegal":"wide","byes":0,"bowler":"Wes"}`])
+    expect oaks.score() == "6/0 (0.2)" and oaks.striker() == "Bea"
 
-    book = game.book()
+    book = oaks.book()
     expect book.int_at("batters.1.runs") == 4 and book.int_at("extras.wides") == 1
     expect book.text_at("deliveries.1.striker") == "Bea"
       and book.json_at("awaits_umpire") == "false"
-    expect game.first.get("{game.path}/innings/2").text_at("striker") == "Wes"
+    expect elms.striker() == "Wes"
   })
 }
 
@@ -214,7 +210,9 @@ test "a difference holds up every later delivery" with scenarios {
     game = start_game()
     game.enter_next(game.first, [ball(1), ball(4)])
     game.enter_next(game.second, [ball(2), ball(4)])
-    expect game.score() == "0/0 (0.0) Amy" and game.book().json_at("awaits_umpire") == "true"
+    expect game.score() == "0/0 (0.0)"
+      and game.striker() == "Amy"
+      and game.book().json_at("awaits_umpire") == "true"
   })
 }
 
@@ -222,7 +220,9 @@ test "matching entries that break a bowler's limit wait for the umpire" with sce
   with_server(() => {
     game = start_game()
     game.both_enter(dots("Wes", 7))
-    expect game.score() == "0/0 (1.0) Bea" and game.book().json_at("awaits_umpire") == "true"
+    expect game.score() == "0/0 (1.0)"
+      and game.striker() == "Bea"
+      and game.book().json_at("awaits_umpire") == "true"
   })
 }
 
@@ -243,7 +243,7 @@ test "the umpire settles a difference, and the entries behind it follow" with sc
     expect refusal(game.rule(`"first":1,"second":1`, ball(3, "Amy"))) == "400 unknown_bowler"
     expect game.umpire.post(game.at("rulings"), `{"first":1}`).status() == 400
     expect game.rule(`"first":1,"second":1`, ball(3)).status() == 201
-    expect game.score() == "7/0 (0.2) Bea"
+    expect game.score() == "7/0 (0.2)" and game.striker() == "Bea"
     expect refusal(game.rule(`"first":1,"second":1`, ball(3))) == "409 no_difference"
   })
 }
@@ -254,9 +254,9 @@ test "one ruling realigns the sheets after a skipped entry" with scenarios {
     game.enter_next(game.first, [ball(1), ball(2), ball(4), ball(6)])
     game.enter_next(game.second, [ball(1), ball(4), ball(6)])
     expect game.rule(`"first":2`, ball(2)).status() == 201
-    expect game.score() == "13/0 (0.4) Bea"
+    expect game.score() == "13/0 (0.4)" and game.striker() == "Bea"
     game.both_enter([ball(1)])
-    expect game.score() == "14/0 (0.5) Amy"
+    expect game.score() == "14/0 (0.5)" and game.striker() == "Amy"
   })
 }
 
@@ -266,7 +266,7 @@ test "one ruling realigns the sheets after an entry that was made twice" with sc
     game.enter_next(game.first, [ball(1), ball(4)])
     game.enter_next(game.second, [ball(1), ball(1), ball(4)])
     expect game.umpire.post(game.at("rulings"), `{"second":2,"discard":true}`).status() == 201
-    expect game.score() == "5/0 (0.2) Bea"
+    expect game.score() == "5/0 (0.2)" and game.striker() == "Bea"
   })
 }
 
@@ -278,7 +278,7 @@ test "the umpire can't rule until both have entered, if only to say that they mi
     expect refusal(game.rule(`"first":1`, ball(4))) == "409 no_difference"
     expect game.second.put(game.at("entries/1"), `{"missed":true}`).status() == 201
     expect game.rule(`"first":1,"second":1`, ball(4)).status() == 201
-    expect game.score() == "4/0 (0.1) Amy"
+    expect game.score() == "4/0 (0.1)" and game.striker() == "Amy"
   })
 }
 
@@ -288,7 +288,7 @@ test "an over that the umpire lets stand is flagged, and the rest of it follows"
     game.both_enter(dots("Wes", 12))
     expect game.desk().json_at("difference.problems") == `["two_in_a_row"]`
     expect game.rule(`"first":7,"second":7`, ball(0)).status() == 201
-    expect game.score() == "0/0 (2.0) Amy"
+    expect game.score() == "0/0 (2.0)" and game.striker() == "Amy"
     expect game.desk().json_at("flags")
       == `[{"problem":"two_in_a_row","line":7,"bowler":"Wes","over":2}]`
   })
@@ -307,16 +307,23 @@ test "a correction changes nothing until the umpire approves it" with scenarios 
   with_server(() => {
     game = start_game()
     game.both_enter([ball(1)])
-    (two, four) = (game.propose("replace", 1, ball(2)), game.propose("replace", 1, ball(4)))
+    (two, four) = (
+      game.propose(game.first, "replace", 1, ball(2)),
+      game.propose(game.first, "replace", 1, ball(4)),
+    )
     expect game.desk().int_at("corrections.1.change.delivery.runs") == 4
     expect game.desk().int_at("corrections.1.current.runs") == 1
     for other in [game.first, game.second, game.organizer] {
       expect other.post(game.at("corrections/2/decision"), `{"approve":true}`).status() == 403
     }
 
-    expect game.decide(two, false).status() == 200 and game.score() == "1/0 (0.1) Bea"
+    expect game.decide(two, false).status() == 200
+      and game.score() == "1/0 (0.1)"
+      and game.striker() == "Bea"
     expect refusal(game.decide(two, true)) == "409 already_decided"
-    expect game.decide(four, true).status() == 200 and game.score() == "4/0 (0.1) Amy"
+    expect game.decide(four, true).status() == 200
+      and game.score() == "4/0 (0.1)"
+      and game.striker() == "Amy"
     expect game.desk().int_at("corrections.size") == 0
     expect game.first.get(game.at("entries")).int_at("entries.0.delivery.runs") == 1
   })
@@ -326,13 +333,12 @@ test "a correction needs an official, a line in the book and a fielder" with sce
   with_server(() => {
     game = start_game()
     game.both_enter([ball(1)])
-    removal = `{"change":{"type":"remove","line":1}}`
-    expect game.organizer.post(game.at("corrections"), removal).status() == 403
-    expect refusal(game.propose("insert_before", 2, ball(1))) == "409 no_such_line"
-    expect refusal(game.propose("replace", 1, ball(1, "Amy"))) == "400 unknown_bowler"
+    expect game.propose(game.organizer, "remove", 1).status() == 403
+    expect refusal(game.propose(game.first, "insert_before", 2, ball(1))) == "409 no_such_line"
+    expect refusal(game.propose(game.first, "replace", 1, ball(1, "Amy"))) == "400 unknown_bowler"
     expect game.umpire.post(game.at("corrections/1/decision"), `{"approve":true}`).status() == 404
 
-    overtaken = game.umpire.post(game.at("corrections"), removal)
+    overtaken = game.propose(game.umpire, "remove", 1)
     _ = game.correct("remove", 1)
     expect refusal(game.decide(overtaken, true)) == "409 no_such_line"
     expect game.decide(overtaken, false).status() == 200
@@ -360,7 +366,9 @@ test "a correction that moves the overs flags the limits that this breaks" with 
     wes = `{"problem":"two_in_a_row","line":7,"bowler":"Wes","over":2}`
     xan = `{"problem":"two_in_a_row","line":13,"bowler":"Xan","over":3}`
     expect game.correct("replace", 1, ball(0)).json_at("flags") == "[{wes},{xan}]"
-    expect game.desk().json_at("flags") == "[{wes},{xan}]" and game.score() == "0/0 (2.2) Amy"
+    expect game.desk().json_at("flags") == "[{wes},{xan}]"
+      and game.score() == "0/0 (2.2)"
+      and game.striker() == "Amy"
     expect game.correct("remove", 1).json_at("flags") == "[]"
   })
 }
@@ -370,9 +378,11 @@ test "a delivery that both scorers skipped can be put in its place" with scenari
     game = start_game()
     game.both_enter([ball(2), ball(4)])
     _ = game.correct("insert_before", 2, ball(1))
-    expect game.score() == "7/0 (0.3) Bea" and game.book().int_at("batters.1.runs") == 4
+    expect game.score() == "7/0 (0.3)"
+      and game.striker() == "Bea"
+      and game.book().int_at("batters.1.runs") == 4
     _ = game.correct("replace", game.book().int_at("deliveries.1.line"), ball(0))
-    expect game.score() == "6/0 (0.3) Amy"
+    expect game.score() == "6/0 (0.3)" and game.striker() == "Amy"
   })
 }
 
@@ -381,7 +391,9 @@ test "a correction releases entries that were only held because of the mistake" 
     game = start_game()
     game.both_enter(dots("Wes", 7))
     _ = game.correct("replace", 1, wide)
-    expect game.score() == "1/0 (1.0) Bea" and game.book().json_at("awaits_umpire") == "false"
+    expect game.score() == "1/0 (1.0)"
+      and game.striker() == "Bea"
+      and game.book().json_at("awaits_umpire") == "false"
   })
 }
 
@@ -397,7 +409,9 @@ test "the organizer sets each bowler's allowance" with scenarios {
     game.both_enter(dots("Wes") + dots("Xan") + [ball(4)])
     expect game.desk().json_at("difference.problems") == `["over_allowance"]`
 
-    expect game.allow("Wes", 2).status() == 204 and game.score() == "4/0 (2.1) Amy"
+    expect game.allow("Wes", 2).status() == 204
+      and game.score() == "4/0 (2.1)"
+      and game.striker() == "Amy"
     expect game.allow("Xan", 0).status() == 204 and game.desk().text_at("flags.0.bowler") == "Xan"
   })
 }
@@ -416,14 +430,18 @@ test "a correction can put a bowler over their allowance" with scenarios {
 test "a five-ball over moves the strike, and releases the entries that it held" with scenarios {
   with_server(() => {
     game = short_over_game()
-    expect game.score() == "4/0 (1.0) Bea" and game.book().int_at("batters.0.runs") == 4
+    expect game.score() == "4/0 (1.0)"
+      and game.striker() == "Bea"
+      and game.book().int_at("batters.0.runs") == 4
     expect game.book().json_at("awaits_umpire") == "true"
     sheet = game.first.get(game.at("entries")).json_at("entries")
 
     reply = game.recount(1, 5)
     expect reply.status() == 200 and reply.body == `{"flags":[]}`
     book = game.book()
-    expect game.score() == "4/0 (1.2) Bea" and book.int_at("batters.1.runs") == 4
+    expect game.score() == "4/0 (1.2)"
+      and game.striker() == "Bea"
+      and book.int_at("batters.1.runs") == 4
     expect book.int_at("bowlers.0.overs_used") == 1 and book.int_at("bowlers.1.overs_used") == 1
     expect book.json_at("awaits_umpire") == "false"
     expect game.first.get(game.at("entries")).json_at("entries") == sheet
@@ -436,10 +454,7 @@ test "a count of six undoes a recount, and both outlast a restart" with scenario
     expect game.recount(1, 5).status() == 200
     flags = `[{"problem":"two_in_a_row","line":8,"bowler":"Xan","over":2}]`
     expect game.recount(1, 6).json_at("flags") == flags
-    if each(false, true) {
-      scenarios.kill()
-      scenarios.start([])
-    }
+    if each(false, true) { restart() }
 
     (book, shown) = (game.book(), game.first.get(game.at("history")))
     expect book.text_at("overs") == "1.1" and book.int_at("batters.0.runs") == 4
@@ -453,13 +468,15 @@ test "a finished over can be given a seventh ball" with scenarios {
   with_server(() => {
     game = start_game()
     game.both_enter(dots("Wes"))
-    expect game.score() == "0/0 (1.0) Bea"
-    expect game.recount(1, 7).status() == 200 and game.score() == "0/0 (0.6) Amy"
+    expect game.score() == "0/0 (1.0)" and game.striker() == "Bea"
+    expect game.recount(1, 7).status() == 200
+      and game.score() == "0/0 (0.6)"
+      and game.striker() == "Amy"
 
     game.both_enter([ball(1)])
     book = game.book()
     expect book.int_at("deliveries.6.over") == 1 and book.int_at("deliveries.6.ball") == 7
-    expect game.score() == "1/0 (1.0) Amy"
+    expect game.score() == "1/0 (1.0)" and game.striker() == "Amy"
     expect book.int_at("bowlers.0.legal_balls") == 7 and book.json_at("flags") == "[]"
   })
 }
@@ -470,13 +487,15 @@ test "a count stays with its over's number, whatever is corrected later" with sc
     game.both_enter(dots("Wes") + dots("Xan"))
     expect game.correct("replace", 2, wide).json_at("flags")
       == `[{"problem":"two_in_a_row","line":8,"bowler":"Xan","over":2}]`
-    expect game.score() == "1/0 (1.5) Bea"
-    expect game.recount(1, 5).json_at("flags") == "[]" and game.score() == "1/0 (2.0) Amy"
+    expect game.score() == "1/0 (1.5)" and game.striker() == "Bea"
+    expect game.recount(1, 5).json_at("flags") == "[]"
+      and game.score() == "1/0 (2.0)"
+      and game.striker() == "Amy"
 
     wes = `{"problem":"two_in_a_row","line":6,"bowler":"Wes","over":2}`
     xan = `{"problem":"two_in_a_row","line":12,"bowler":"Xan","over":3}`
     expect game.correct("replace", 2, ball(0)).json_at("flags") == "[{wes},{xan}]"
-    expect game.score() == "0/0 (2.1) Amy"
+    expect game.score() == "0/0 (2.1)" and game.striker() == "Amy"
   })
 }
 
@@ -509,16 +528,11 @@ test "a recount needs the umpire, an over that's been reached, and 1 to 9 balls"
 
 test "a recount leaves the other innings' overs at six" with scenarios {
   with_server(() => {
-    game = start_game()
-    expect game.recount(1, 5).status() == 200
-    second = "{game.path}/innings/2"
-    for at, overs in ["0.1", "0.2", "0.3", "0.4", "0.5", "1.0"] {
-      for scorer in [game.first, game.second] {
-        entered = scorer.put("{second}/entries/{at + 1}", `{"delivery":{"bowler":"Amy"}}`)
-        expect entered.status() == 201
-      }
-
-      expect game.first.get(second).text_at("overs") == overs
+    (oaks, elms) = start_game().both_innings()
+    expect oaks.recount(1, 5).status() == 200
+    for overs in ["0.1", "0.2", "0.3", "0.4", "0.5", "1.0"] {
+      elms.both_enter([ball(0, "Amy")])
+      expect elms.score() == "0/0 ({overs})"
     }
   })
 }
@@ -532,7 +546,7 @@ test "a batter who goes in early gets their own runs, once the umpire says so" w
     if each(false, true) { restart() }
 
     book = game.book()
-    expect game.score() == "6/1 (0.2) Dee"
+    expect game.score() == "6/1 (0.2)" and game.striker() == "Dee"
     expect book.json_at("batters.2") == `{"name":"Dee","runs":6,"balls":1,"is_out":false}`
     expect book.json_at("batters.3") == `{"name":"Cat","runs":0,"balls":0,"is_out":false}`
     expect game.first.get(game.path).json_at("bats_first.players") == `["Amy","Bea","Cat","Dee"]`
@@ -573,61 +587,49 @@ test "whenever the umpire gives the true order, the book reads as if it had been
 
 test "an order needs the umpire, and each of the batting side once" with scenarios {
   with_server(() => {
-    game = start_game(Setup { team_size: 4 })
+    (oaks, elms) = start_game(Setup { team_size: 4 }).both_innings()
     fair = order(["Amy", "Bea", "Dee", "Cat"])
-    for other in [game.first, game.second, game.organizer] {
-      expect refusal(other.post(game.at("order"), fair)) == "403 not_allowed"
+    for other in [oaks.first, oaks.second, oaks.organizer] {
+      expect refusal(other.post(oaks.at("order"), fair)) == "403 not_allowed"
     }
 
-    expect sign_up("stranger").post(game.at("order"), fair).status() == 404
+    expect sign_up("stranger").post(oaks.at("order"), fair).status() == 404
     for bad in ["Amy Bea Dee", "Amy Bea Dee Dee", "Amy Bea Dee Wes", "Amy Bea Dee Cat Wes", ""] {
-      expect game.reorder(bad.words().map(name => "{name}")).status() == 400
+      expect oaks.reorder(bad.words().map(name => "{name}")).status() == 400
     }
 
-    expect game.umpire.post("{game.path}/innings/2/order", fair).status() == 400
-    expect game.umpire.get(game.at("history")).int_at("history.size") == 0
+    expect elms.umpire.post(elms.at("order"), fair).status() == 400
+    expect oaks.umpire.get(oaks.at("history")).int_at("history.size") == 0
   })
 }
 
 test "the second innings has its own sheets, book, corrections and allowances" with scenarios {
   with_server(() => {
-    game = start_game()
-    game.both_enter([ball(4)])
-    first_innings = game.pages().map(page => game.umpire.get(page).body)
+    (oaks, elms) = start_game().both_innings()
+    oaks.both_enter([ball(4)])
+    first_innings = oaks.pages().map(page => oaks.umpire.get(page).body)
 
-    second = "{game.path}/innings/2"
-    for (scorer, number, runs) in [
-      (game.first, 1, 1),
-      (game.second, 1, 1),
-      (game.first, 2, 2),
-      (game.second, 2, 6),
-    ] {
-      entry = "\{\"delivery\":{ball(runs, "Amy")}}"
-      expect scorer.put("{second}/entries/{number}", entry).status() == 201
-    }
+    elms.enter_next(elms.first, balls([1, 2], "Amy"))
+    elms.enter_next(elms.second, balls([1, 6], "Amy"))
+    expect elms.book().int_at("total") == 1
+    expect elms.desk().int_at("second_waiting.0.delivery.runs") == 6
+    expect elms.rule(`"first":2,"second":2`, ball(2, "Amy")).status() == 201
+    expect elms.book().json_at("batters.1") == `{"name":"Xan","runs":2,"balls":1,"is_out":false}`
 
-    expect game.first.get(second).int_at("total") == 1
-    expect game.umpire.get("{second}/desk").int_at("second_waiting.0.delivery.runs") == 6
-    ruling = `{"first":2,"second":2,"delivery":{"bowler":"Amy","runs":2}}`
-    expect game.umpire.post("{second}/rulings", ruling).status() == 201
-    expect game.first.get(second).json_at("batters.1")
-      == `{"name":"Xan","runs":2,"balls":1,"is_out":false}`
+    removal = elms.propose(elms.second, "remove", 1)
+    expect removal.int_at("id") == 3 and elms.decide(removal, true).status() == 200
+    expect elms.allow("Amy", 0).status() == 204
 
-    removal = `{"change":{"type":"remove","line":1}}`
-    expect game.second.post("{second}/corrections", removal).int_at("id") == 3
-    expect game.umpire.post("{second}/corrections/3/decision", `{"approve":true}`).status() == 200
-    expect game.organizer.post("{second}/allowances", `{"bowler":"Amy","overs":0}`).status() == 204
-
-    book = game.first.get(second)
-    expect book.text_at("batting").starts_with("Elms") and book.int_at("batters.0.runs") == 2
+    book = elms.first.get(elms.book_path())
+    expect book.text_at("batting") == "Elms" and book.int_at("batters.0.runs") == 2
     expect book.text_at("striker") == "Wes" and book.text_at("non_striker") == "Xan"
     expect book.json_at("bowlers.0")
       == `{"name":"Amy","allowance":0,"overs_used":1,"legal_balls":1,"runs":2}`
     expect book.json_at("flags")
       == `[{"problem":"over_allowance","line":2,"bowler":"Amy","over":1}]`
-    expect game.first.get("{second}/history").int_at("history.1.event.second.delivery.runs") == 6
-    expect game.first.get("{second}/entries").int_at("waiting_from") == 3
-    expect game.pages().map(page => game.umpire.get(page).body) == first_innings
+    expect elms.first.get(elms.at("history")).int_at("history.1.event.second.delivery.runs") == 6
+    expect elms.first.get(elms.at("entries")).int_at("waiting_from") == 3
+    expect oaks.pages().map(page => oaks.umpire.get(page).body) == first_innings
   })
 }
 
@@ -636,7 +638,7 @@ test "a match may have 1 to 200 overs in each innings, and shows how many" with 
     length = each(1, 200)
     (oaks, elms) = start_game(Setup { length }).both_innings()
     expect oaks.first.get(oaks.path).int_at("overs_per_innings") == length
-    for game in [oaks, elms] { expect game.standing() == "0/0 (0.0) overs_limit={length}" }
+    for game in [oaks, elms] { expect game.score() == "0/0 (0.0) overs_limit={length}" }
     for bad in [0, 201] {
       expect oaks.organizer.post("/matches", Setup { length: bad }.body()).status() == 400
     }
@@ -648,7 +650,7 @@ test "a match with no length has no end but the last wicket, and no target" with
     (oaks, elms) = start_game().both_innings()
     oaks.both_enter([wicket("Wes"), wicket("Wes")])
     elms.both_enter(balls([4, 4], "Amy"))
-    expect oaks.standing() == "0/2 (0.2)" and elms.standing() == "8/0 (0.2)"
+    expect oaks.score() == "0/2 (0.2)" and elms.score() == "8/0 (0.2)"
     for game in [oaks, elms] {
       expect refusal(game.revise(`{"overs":1}`)) == "409 no_overs_limit"
     }
@@ -662,7 +664,7 @@ test "a delivery after the last over waits, and counts only once the end moves" 
   with_server(() => {
     oaks = start_game(Setup { length: 1 })
     oaks.both_enter(ten_runs() + [ball(2)])
-    expect oaks.standing() == `10/0 (1.0) overs_limit=1 ended="overs"`
+    expect oaks.score() == `10/0 (1.0) overs_limit=1 ended="overs"`
     expect oaks.desk().json_at("difference.problems") == `["after_end"]`
 
     expect oaks.rule(`"first":7,"second":7`, ball(2)).status() == 201
@@ -671,7 +673,7 @@ test "a delivery after the last over waits, and counts only once the end moves" 
       == `[{"problem":"after_end","line":7,"bowler":"Wes","over":2}]`
 
     expect oaks.correct("remove", 3).json_at("flags") == "[]"
-    expect oaks.standing() == `12/0 (1.0) overs_limit=1 ended="overs"`
+    expect oaks.score() == `12/0 (1.0) overs_limit=1 ended="overs"`
   })
 }
 
@@ -679,22 +681,22 @@ test "the first innings' end sets a target, and reaching it ends the second" wit
   with_server(() => {
     (oaks, elms) = start_game(Setup { length: 1 }).both_innings()
     oaks.both_enter(ten_runs()[..5])
-    expect oaks.standing() == "10/0 (0.5) overs_limit=1"
-    expect elms.standing() == "0/0 (0.0) overs_limit=1" and elms.outcome() == in_progress
+    expect oaks.score() == "10/0 (0.5) overs_limit=1"
+    expect elms.score() == "0/0 (0.0) overs_limit=1" and elms.outcome() == in_progress
 
     oaks.both_enter([ball(0)])
-    expect oaks.standing() == `10/0 (1.0) overs_limit=1 ended="overs"`
-    expect elms.standing() == "0/0 (0.0) overs_limit=1 target=11" and elms.outcome() == in_progress
+    expect oaks.score() == `10/0 (1.0) overs_limit=1 ended="overs"`
+    expect elms.score() == "0/0 (0.0) overs_limit=1 target=11" and elms.outcome() == in_progress
 
     elms.both_enter(balls([6, 4, 1], "Amy"))
-    expect elms.standing() == `11/0 (0.3) overs_limit=1 target=11 ended="target"`
+    expect elms.score() == `11/0 (0.3) overs_limit=1 target=11 ended="target"`
     expect elms.outcome()
       == `{"status":"won","winner":"bats_second","by_wickets":2,"provisional":false}`
 
     elms.both_enter([ball(2, "Amy")])
     expect elms.outcome() == elms_win(2, provisional: true)
     expect elms.desk().json_at("difference.problems") == `["after_end"]`
-    expect elms.standing() == `11/0 (0.3) overs_limit=1 target=11 ended="target"`
+    expect elms.score() == `11/0 (0.3) overs_limit=1 target=11 ended="target"`
   })
 }
 
@@ -702,19 +704,16 @@ test "a correction to the first innings moves the second's end, either way" with
   with_server(() => {
     (oaks, elms) = overrun_chase()
     _ = oaks.correct("replace", 3, ball(2))
-    expect elms.standing() == `13/0 (0.4) overs_limit=1 target=13 ended="target"`
+    expect elms.score() == `13/0 (0.4) overs_limit=1 target=13 ended="target"`
     expect elms.outcome() == elms_win(2)
 
-    proposed = oaks.propose("replace", 2, ball(0))
+    proposed = oaks.propose(oaks.first, "replace", 2, ball(0))
     expect elms.outcome() == elms_win(2, provisional: true)
     expect oaks.decide(proposed, true).body == `{"flags":[]}`
-    if each(false, true) {
-      scenarios.kill()
-      scenarios.start([])
-    }
+    if each(false, true) { restart() }
 
     book = elms.book()
-    expect elms.standing() == `10/0 (0.2) overs_limit=1 target=7 ended="target"`
+    expect elms.score() == `10/0 (0.2) overs_limit=1 target=7 ended="target"`
     expect elms.outcome() == elms_win(2)
     expect book.int_at("uncounted.size") == 2 and book.int_at("flags.size") == 2
     for at, line in [3, 4] {
@@ -729,13 +728,13 @@ test "a seventh ball can win the match" with scenarios {
     (oaks, elms) = start_game(Setup { length: 1 }).both_innings()
     oaks.both_enter(ten_runs())
     elms.both_enter(balls([6, 4, 0, 0, 0, 0], "Amy"))
-    expect elms.standing() == `10/0 (1.0) overs_limit=1 target=11 ended="overs"`
+    expect elms.score() == `10/0 (1.0) overs_limit=1 target=11 ended="overs"`
     expect elms.outcome() == `{"status":"tied","provisional":false}`
 
     elms.both_enter([ball(1, "Amy")])
     expect elms.book().int_at("total") == 10 and elms.book().json_at("awaits_umpire") == "true"
     expect elms.recount(1, 7).status() == 200
-    expect elms.standing() == `11/0 (1.0) overs_limit=1 target=11 ended="target"`
+    expect elms.score() == `11/0 (1.0) overs_limit=1 target=11 ended="target"`
     expect elms.outcome() == elms_win(2)
   })
 }
@@ -745,7 +744,7 @@ test "a side that's all out short of the target has ended all out" with scenario
     (oaks, elms) = start_game(Setup { length: 1 }).both_innings()
     oaks.both_enter(ten_runs())
     elms.both_enter([ball(4, "Amy"), wicket("Amy"), wicket("Amy")])
-    expect elms.standing() == `4/2 (0.3) overs_limit=1 target=11 ended="all_out"`
+    expect elms.score() == `4/2 (0.3) overs_limit=1 target=11 ended="all_out"`
     expect elms.outcome() == oaks_win(6)
   })
 }
@@ -756,7 +755,7 @@ test "a side that loses its last wicket to the winning wide has reached the targ
     oaks.both_enter(ten_runs())
     stumped = `{"bowler":"Amy","illegal":"wide","out":"striker"}`
     elms.both_enter([ball(6, "Amy"), ball(4, "Amy"), wicket("Amy"), stumped])
-    expect elms.standing() == `11/2 (0.3) overs_limit=1 target=11 ended="target"`
+    expect elms.score() == `11/2 (0.3) overs_limit=1 target=11 ended="target"`
     expect elms.book().json_at("is_all_out") == "true" and elms.outcome() == elms_win(1)
   })
 }
@@ -769,14 +768,14 @@ test "while the first innings is open again there's no target, and the chase goe
     elms.both_enter(balls([6, 6], "Amy"))
     expect elms.outcome() == elms_win(2)
     _ = oaks.correct("replace", 3, wide)
-    expect oaks.standing() == "11/0 (0.5) overs_limit=1"
-    expect elms.standing() == "12/0 (0.2) overs_limit=1" and elms.outcome() == in_progress
+    expect oaks.score() == "11/0 (0.5) overs_limit=1"
+    expect elms.score() == "12/0 (0.2) overs_limit=1" and elms.outcome() == in_progress
 
     elms.both_enter([ball(0, "Amy")])
-    expect elms.standing() == "12/0 (0.3) overs_limit=1"
+    expect elms.score() == "12/0 (0.3) overs_limit=1"
 
     expect oaks.recount(1, 5).body == `{"flags":[]}`
-    expect elms.standing() == `12/0 (0.2) overs_limit=1 target=12 ended="target"`
+    expect elms.score() == `12/0 (0.2) overs_limit=1 target=12 ended="target"`
     expect elms.outcome() == elms_win(2)
     expect elms.book().int_at("uncounted.size") == 1 and elms.book().int_at("uncounted.0.id") == 3
   })
@@ -789,7 +788,7 @@ test "a target that's back within the same request releases nothing" with scenar
     oaks.both_enter([ball(0)])
     before = elms.pages().map(page => elms.umpire.get(page).body)
     _ = oaks.correct("remove", 3)
-    expect oaks.standing() == `10/0 (1.0) overs_limit=1 ended="overs"`
+    expect oaks.score() == `10/0 (1.0) overs_limit=1 ended="overs"`
     expect elms.pages().map(page => elms.umpire.get(page).body) == before
   })
 }
@@ -801,15 +800,15 @@ test "the umpire's target stands until a revision without one" with scenarios {
     reply = elms.revise(`{"overs":1,"target":7}`)
     expect reply.status() == 200 and reply.body == `{"flags":[]}`
     elms.both_enter([ball(4, "Amy")] + dots("Amy", 5))
-    expect elms.standing() == `4/0 (1.0) overs_limit=1 target=7 ended="overs"`
+    expect elms.score() == `4/0 (1.0) overs_limit=1 target=7 ended="overs"`
     expect elms.outcome() == oaks_win(2)
 
     _ = oaks.correct("replace", 3, ball(6))
-    expect elms.standing() == `4/0 (1.0) overs_limit=1 target=7 ended="overs"`
+    expect elms.score() == `4/0 (1.0) overs_limit=1 target=7 ended="overs"`
     expect elms.outcome() == oaks_win(2, provisional: true)
 
     expect elms.revise(`{"overs":2}`).status() == 200
-    expect elms.standing() == "4/0 (1.0) overs_limit=2 target=17" and elms.outcome() == in_progress
+    expect elms.score() == "4/0 (1.0) overs_limit=2 target=17" and elms.outcome() == in_progress
     shown = elms.first.get(elms.at("history"))
     expect shown.json_at("history.0.event") == `{"type":"revised","overs":1,"target":7}`
     expect shown.json_at("history.7.event") == `{"type":"revised","overs":2}`
@@ -852,10 +851,10 @@ test "cutting the first innings leaves out its later lines, and sets the target"
     reply = oaks.revise(`{"overs":1}`)
     expect reply.status() == 200
     expect reply.json_at("flags") == `[{"problem":"after_end","line":7,"bowler":"Xan","over":2}]`
-    expect oaks.standing() == `10/0 (1.0) overs_limit=1 ended="overs"`
+    expect oaks.score() == `10/0 (1.0) overs_limit=1 ended="overs"`
     expect oaks.book().json_at("bowlers.1")
       == `{"name":"Xan","allowance":4,"overs_used":0,"legal_balls":0,"runs":0}`
-    expect elms.standing() == "0/0 (0.0) overs_limit=2 target=11"
+    expect elms.score() == "0/0 (0.0) overs_limit=2 target=11"
   })
 }
 
@@ -864,16 +863,16 @@ test "the umpire's target applies only while the first innings has ended" with s
     (oaks, elms) = start_game(Setup { length: 2 }).both_innings()
     expect oaks.revise(`{"overs":1}`).status() == 200
     expect elms.revise(`{"overs":2,"target":5}`).status() == 200
-    expect elms.standing() == "0/0 (0.0) overs_limit=2"
+    expect elms.score() == "0/0 (0.0) overs_limit=2"
 
     oaks.both_enter(ten_runs() + [ball(4, "Xan")])
     elms.both_enter(balls([6, 1], "Amy"))
-    expect elms.standing() == `6/0 (0.1) overs_limit=2 target=5 ended="target"`
+    expect elms.score() == `6/0 (0.1) overs_limit=2 target=5 ended="target"`
 
     // This releases the entries that were waiting in both innings.
     expect oaks.revise(`{"overs":2}`).status() == 200
-    expect oaks.standing() == "14/0 (1.1) overs_limit=2"
-    expect elms.standing() == "7/0 (0.2) overs_limit=2"
+    expect oaks.score() == "14/0 (1.1) overs_limit=2"
+    expect elms.score() == "7/0 (0.2) overs_limit=2"
   })
 }
 
@@ -885,18 +884,18 @@ test "an innings that's closed on a no-ball keeps its runs" with scenarios {
     oaks.both_enter(balls([1, 1, 1, 1, 1, 6]))
     elms.both_enter(balls([1, 1, 1, 1, 1, 1], "Amy"))
     _ = oaks.correct("replace", 6, six_off_a_no_ball)
-    expect oaks.standing() == "12/0 (0.5) overs_limit=1"
+    expect oaks.score() == "12/0 (0.5) overs_limit=1"
 
     expect oaks.umpire.post(oaks.at("overs"), `{"over":1,"deliveries":6}`).body == `{"flags":[]}`
     if each(false, true) { restart() }
-    expect oaks.standing() == `12/0 (1.0) overs_limit=1 ended="overs"`
+    expect oaks.score() == `12/0 (1.0) overs_limit=1 ended="overs"`
     expect elms.book().int_at("target") == 13 and elms.outcome() == oaks_win(6)
     expect oaks.first.get(oaks.at("history")).json_at("history.8.event")
       == `{"type":"recounted","over":1,"deliveries":6}`
 
     // The latest recount stands, whichever kind it is.
     expect oaks.recount(1, 5).status() == 200
-    expect oaks.standing() == `5/0 (1.0) overs_limit=1 ended="overs"`
+    expect oaks.score() == `5/0 (1.0) overs_limit=1 ended="overs"`
   })
 }
 
@@ -908,12 +907,12 @@ test "an over that's closed on a no-ball leaves the next to its own bowler" with
     expect game.umpire.post(game.at("overs"), `{"over":1,"deliveries":6}`).body == `{"flags":[]}`
 
     book = game.book()
-    expect game.standing() == "12/0 (2.0)" and book.int_at("deliveries.5.over") == 1
+    expect game.score() == "12/0 (2.0)" and book.int_at("deliveries.5.over") == 1
     expect book.int_at("batters.0.runs") == 3 and book.int_at("batters.1.runs") == 8
     for at in 6..12 { expect book.text_at("deliveries.{at}.striker") == "Amy" }
 
     game.both_enter([ball(0)])
-    expect game.standing() == "12/0 (2.1)"
+    expect game.score() == "12/0 (2.1)"
     for bad in [
       `{"over":1}`,
       `{"over":1,"balls":5,"deliveries":6}`,
@@ -969,18 +968,21 @@ fn Game.staleness(self) -> Text {
 
 test "a correction can't undo one that was approved after it was proposed" with scenarios {
   with_server(() => {
-    (ann, bo) = single_for_both()
-    (four, off_xan) = (ann.propose("replace", 1, ball(4)), bo.propose("replace", 1, ball(1, "Xan")))
-    expect ann.staleness() == "false false"
-    expect ann.decide(four, true).status() == 200
+    game = start_game()
+    game.both_enter([ball(1)])
+    four = game.propose(game.first, "replace", 1, ball(4))
+    off_xan = game.propose(game.second, "replace", 1, ball(1, "Xan"))
+    expect game.staleness() == "false false"
+    expect game.decide(four, true).status() == 200
     if each(false, true) { restart() }
 
-    expect refusal(bo.decide(off_xan, true)) == "409 stale_correction"
-    expect ann.staleness() == "true" and ann.book().int_at("total") == 4
-    expect bo.decide(off_xan, false).status() == 200
+    expect refusal(game.decide(off_xan, true)) == "409 stale_correction"
+    expect game.staleness() == "true" and game.book().int_at("total") == 4
+    expect game.decide(off_xan, false).status() == 200
 
-    _ = bo.correct("replace", 1, ball(4, "Xan"))
-    book = ann.book()
+    afresh = game.propose(game.second, "replace", 1, ball(4, "Xan"))
+    expect game.decide(afresh, true).status() == 200
+    book = game.book()
     expect book.int_at("total") == 4 and book.int_at("bowlers.0.runs") == 0
     expect book.int_at("bowlers.1.runs") == 4
   })
@@ -988,14 +990,15 @@ test "a correction can't undo one that was approved after it was proposed" with 
 
 test "a skipped delivery that both scorers propose is added once" with scenarios {
   with_server(() => {
-    (ann, bo) = single_for_both()
-    anns = ann.propose("insert_before", 1, ball(4))
-    bos = bo.propose("insert_before", 1, ball(4))
-    two = ann.propose("replace", 1, ball(2))
-    expect ann.decide(anns, true).status() == 200 and ann.book().int_at("total") == 5
-    expect refusal(ann.decide(bos, true)) == "409 stale_correction"
-      and ann.staleness() == "true false"
-    expect ann.decide(two, true).status() == 200 and ann.standing() == "6/0 (0.2)"
+    game = start_game()
+    game.both_enter([ball(1)])
+    anns = game.propose(game.first, "insert_before", 1, ball(4))
+    bos = game.propose(game.second, "insert_before", 1, ball(4))
+    two = game.propose(game.first, "replace", 1, ball(2))
+    expect game.decide(anns, true).status() == 200 and game.book().int_at("total") == 5
+    expect refusal(game.decide(bos, true)) == "409 stale_correction"
+    expect game.staleness() == "true false"
+    expect game.decide(two, true).status() == 200 and game.score() == "6/0 (0.2)"
   })
 }
 
@@ -1007,7 +1010,7 @@ test "an optional field that's null counts as left out, and a required one is re
     expect game.first.put(game.at("entries/1"), "\{\"delivery\":{single},\"missed\":null}").status()
       == 201
     game.enter_next(game.second, [ball(1)])
-    expect game.standing() == "1/0 (0.1)"
+    expect game.score() == "1/0 (0.1)"
 
     removal = `{"change":{"type":"remove","line":1},"reason":null}`
     expect game.first.post(game.at("corrections"), removal).status() == 201
@@ -1021,7 +1024,7 @@ test "an optional field that's null counts as left out, and a required one is re
     game.enter_next(game.second, [ball(3)])
     expect game.rule(`"first":2,"second":2,"discard":null`, `{"bowler":"Wes","runs":null}`).status()
       == 201
-    expect game.standing() == "1/0 (0.2)"
+    expect game.score() == "1/0 (0.2)"
   })
 }
 
@@ -1051,7 +1054,7 @@ test "a result is provisional just while either innings needs the umpire" with s
     expect game.rule(`"first":1,"second":1`, ball(1, bowler)).status() == 201
     expect game.outcome() == in_progress
 
-    proposed = game.propose("remove", 1)
+    proposed = game.propose(game.first, "remove", 1)
     expect game.outcome() == provisional
     expect game.decide(proposed, false).status() == 200 and game.outcome() == in_progress
   })
@@ -1061,11 +1064,11 @@ test "a chase that was scored first is cut back once the first innings ends" wit
   with_server(() => {
     (oaks, elms) = start_game(Setup { length: 1 }).both_innings()
     elms.both_enter(balls([6, 6], "Amy") + [wicket("Amy"), wicket("Amy")])
-    expect elms.standing() == `12/2 (0.4) overs_limit=1 ended="all_out"`
+    expect elms.score() == `12/2 (0.4) overs_limit=1 ended="all_out"`
     expect elms.outcome() == in_progress
 
     oaks.both_enter(ten_runs())
-    expect elms.standing() == `12/0 (0.2) overs_limit=1 target=11 ended="target"`
+    expect elms.score() == `12/0 (0.2) overs_limit=1 target=11 ended="target"`
     expect elms.book().text_at("flags.1.problem") == "after_end" and elms.outcome() == elms_win(2)
   })
 }
@@ -1076,8 +1079,7 @@ test "with no entry waiting, the live score is the book's" with scenarios {
     expect game.book().json_at("live") == `{"total":0,"wickets":0,"overs":"0.0"}`
     game.both_enter([ball(4)])
     for person in [game.organizer, game.umpire, game.first, game.second] {
-      expect person.get("{game.path}/innings/1").json_at("live")
-        == `{"total":4,"wickets":0,"overs":"0.1"}`
+      expect person.get(game.book_path()).json_at("live") == `{"total":4,"wickets":0,"overs":"0.1"}`
     }
   })
 }
@@ -1088,11 +1090,11 @@ test "the live score goes on through a difference, by the first sheet if they're
     game = start_game()
     game.enter_next(game.first, balls([1, 4, 6]))
     game.enter_next(game.second, balls([2, 4, 6]))
-    expect game.standing() == "0/0 (0.0)" and game.book().json_at("awaits_umpire") == "true"
+    expect game.score() == "0/0 (0.0)" and game.book().json_at("awaits_umpire") == "true"
     for person in [game.organizer, game.umpire] { expect game.live(person) == "11/0 (0.3)" }
 
     expect game.rule(`"first":1,"second":1`, ball(2)).status() == 201
-    expect game.standing() == "12/0 (0.3)" and game.live(game.organizer) == "12/0 (0.3)"
+    expect game.score() == "12/0 (0.3)" and game.live(game.organizer) == "12/0 (0.3)"
   })
 }
 
@@ -1102,8 +1104,7 @@ test "the live score uses the sheet with more waiting, and saves nothing" with s
     game.enter_next(game.first, [ball(1)])
     game.enter_next(game.second, [ball(2), wide, wicket("Wes")])
     expect game.live(game.organizer) == "3/1 (0.2)"
-    scenarios.kill()
-    scenarios.start([])
+    restart()
     expect game.live(game.organizer) == "3/1 (0.2)"
     expect game.organizer.get(game.at("history")).int_at("history.size") == 0
   })
@@ -1131,7 +1132,7 @@ test "the live score stops at the last over, as the umpire counted it" with scen
     (oaks, elms) = start_game(Setup { length: 1 }).both_innings()
     oaks.enter_next(oaks.first, List.filled(7, ball(1)))
     expect oaks.live(oaks.organizer) == "6/0 (1.0)" and oaks.outcome() == in_progress
-    for game in [oaks, elms] { expect game.standing() == "0/0 (0.0) overs_limit=1" }
+    for game in [oaks, elms] { expect game.score() == "0/0 (0.0) overs_limit=1" }
 
     // The first innings' live score sets the second's no target either.
     elms.enter_next(elms.second, balls([6, 6, 6], "Amy"))
@@ -1166,7 +1167,7 @@ test "a bowler's limit doesn't hold up the live score, which raises no flag" wit
   with_server(() => {
     game = start_game()
     game.both_enter(List.filled(7, ball(1)))
-    expect game.standing() == "6/0 (1.0)" and game.live(game.organizer) == "7/0 (1.1)"
+    expect game.score() == "6/0 (1.0)" and game.live(game.organizer) == "7/0 (1.1)"
     expect game.book().json_at("flags") == "[]" and game.book().json_at("awaits_umpire") == "true"
   })
 }
@@ -1359,12 +1360,6 @@ test "organizing the match doesn't show a scorer the other's entry" with scenari
 
 const telltale = "the four was the next ball"
 
-// Proposes that the line was a dot ball.
-fn Game.give_reason(self, author: TestClient, reason: Str, line: Int = 1) -> Reply {
-  change = "\{\"type\":\"replace\",\"line\":{line},\"delivery\":{ball(0)}}"
-  author.post(@at("corrections"), "\{\"change\":{change},\"reason\":{json.quote(reason)}}")
-}
-
 test "a scorer sees only their own reasons, before and after the decision" with scenarios {
   with_server(() => {
     game = start_game(
@@ -1375,7 +1370,8 @@ test "a scorer sees only their own reasons, before and after the decision" with 
 
     // Even that someone gave no reason is hidden.
     (authors, reason) = ([game.first, game.second, game.umpire], each(telltale, ""))
-    proposals = List.filled_by(3, at => game.give_reason(authors[at], reason, line: at + 1))
+    proposals =
+      List.filled_by(3, at => game.propose(authors[at], "replace", at + 1, ball(0), reason))
     if each(none, some(true), some(false)) is some(approve) {
       for proposed in proposals { expect game.decide(proposed, approve).status() == 200 }
     }
@@ -1404,8 +1400,8 @@ test "nothing that a scorer is sent depends on someone else's reason" with scena
     proposed = worlds.secretly_either(
       owner: author,
       outsiders: [game.second],
-      () => game.give_reason(author, telltale),
-      () => game.give_reason(author, ""),
+      () => game.propose(author, "replace", 1, ball(0), telltale),
+      () => game.propose(author, "replace", 1, ball(0), ""),
     )
     for page in game.pages() { _ = game.second.get(page) }
     expect game.second.post(game.at("rulings"), `{"first":2,"discard":true}`).status() == 403
@@ -1454,7 +1450,7 @@ test "when both scorers enter at once, each delivery joins the book once" with s
       })
     })
 
-    expect game.score() == "3/0 (0.2) Bea"
+    expect game.score() == "3/0 (0.2)" and game.striker() == "Bea"
   })
 }
 
@@ -1463,7 +1459,7 @@ test "when two rulings or two approvals race, only one of each succeeds" with sc
     game = start_game()
     game.enter_next(game.first, [ball(2), ball(4), ball(0)])
     game.enter_next(game.second, [ball(2), ball(6), ball(1)])
-    proposed = game.propose("insert_before", 1, ball(1))
+    proposed = game.propose(game.first, "insert_before", 1, ball(1))
     statuses = simulate(only: [], () => tasks.map_index(4, i => {
       if i < 2 {
         game.rule(`"first":2,"second":2`, ball(4)).status()
@@ -1472,17 +1468,21 @@ test "when two rulings or two approvals race, only one of each succeeds" with sc
       }
     }))
 
-    expect statuses.sorted() == [200, 201, 409, 409] and game.score() == "7/0 (0.3) Bea"
+    expect statuses.sorted() == [200, 201, 409, 409]
+      and game.score() == "7/0 (0.3)"
+      and game.striker() == "Bea"
   })
 }
 
 test "when the approvals of two corrections that clash race, only one succeeds" with scenarios {
   with_server(() => {
-    (ann, bo) = single_for_both()
-    proposed = [ann, bo].map(scorer => scorer.propose("insert_before", 1, ball(4)))
+    game = start_game()
+    game.both_enter([ball(1)])
+    proposed =
+      [game.first, game.second].map(scorer => game.propose(scorer, "insert_before", 1, ball(4)))
     statuses =
-      simulate(only: [], () => tasks.map_index(2, who => ann.decide(proposed[who], true).status()))
-    expect statuses.sorted() == [200, 409] and ann.standing() == "5/0 (0.2)"
+      simulate(only: [], () => tasks.map_index(2, who => game.decide(proposed[who], true).status()))
+    expect statuses.sorted() == [200, 409] and game.score() == "5/0 (0.2)"
   })
 }
 
@@ -1495,21 +1495,22 @@ test "a recount that races with both scorers still releases their entries, once"
       game.enter(scorers[who], 8, ball(1, "Xan")).status()
     }))
 
-    expect statuses == [201, 201, 200] and game.score() == "5/0 (1.3) Amy"
+    expect statuses == [201, 201, 200] and game.score() == "5/0 (1.3)" and game.striker() == "Amy"
   })
 }
 
 test "a new target that races with both scorers still releases their entries, once" with scenarios {
   with_server(() => {
     (oaks, elms) = overrun_chase()
-    (scorers, proposed) = ([elms.first, elms.second], oaks.propose("replace", 3, ball(4)))
+    (scorers, proposed) =
+      ([elms.first, elms.second], oaks.propose(oaks.first, "replace", 3, ball(4)))
     statuses = simulate(only: [], () => tasks.map_index(3, who => {
       if who == 2 { return oaks.decide(proposed, true).status() }
       elms.enter(scorers[who], 5, ball(3, "Amy")).status()
     }))
 
     expect statuses == [201, 201, 200] and elms.outcome() == elms_win(2)
-    expect elms.standing() == `16/0 (0.5) overs_limit=1 target=15 ended="target"`
+    expect elms.score() == `16/0 (0.5) overs_limit=1 target=15 ended="target"`
   })
 }
 
@@ -1517,7 +1518,7 @@ test "a new target that races with both scorers still releases their entries, on
 test "whatever fails, the chase follows the first innings as it was saved" with scenarios {
   with_server(() => {
     (oaks, elms) = overrun_chase()
-    proposed = oaks.propose("replace", 3, ball(2))
+    proposed = oaks.propose(oaks.first, "replace", 3, ball(2))
     reply = simulate(() => oaks.decide(proposed, true))
     totals = (oaks.book().int_at("total"), elms.book().int_at("total"))
     expect totals == (12, 13) or (totals == (10, 11) and reply.end is not :status(200))
@@ -1542,24 +1543,19 @@ test "whatever fails, an acknowledged entry is kept and a retry doesn't count it
       expect game.enter(scorer, 1, ball(4)).status() == if kept[who] == 1 { 200 } else { 201 }
     }
 
-    expect game.score() == "4/0 (0.1) Amy"
+    expect game.score() == "4/0 (0.1)" and game.striker() == "Amy"
   })
 }
 
 test "rulings, corrections, allowances, recounts, revisions and orders outlast a power failure"
     with scenarios {
   with_server(() => {
-    game = busy_game("club")
-    pages = [
-      "{game.path}/innings/1",
-      game.at("desk"),
-      game.at("history"),
-      "{game.path}/innings/2/history",
-    ]
-    before = pages.map(page => game.umpire.get(page).body)
+    (oaks, elms) = busy_game("club").both_innings()
+    pages = [oaks.book_path(), oaks.at("desk"), oaks.at("history"), elms.at("history")]
+    before = pages.map(page => oaks.umpire.get(page).body)
     scenarios.power_loss()
     scenarios.start([])
-    expect pages.map(page => game.umpire.get(page).body) == before
+    expect pages.map(page => oaks.umpire.get(page).body) == before
   })
 }
 
@@ -1581,7 +1577,7 @@ test "a short request with an idempotency key doesn't store a long reply" with s
     }
 
     // Every later line is now flagged, and a decision's reply lists them all.
-    (proposed, stored) = (game.propose("remove", 3), stored_bytes())
+    (proposed, stored) = (game.propose(game.first, "remove", 3), stored_bytes())
     keyed = Game { ..game, umpire: with_key(game.umpire, "once") }
     expect keyed.decide(proposed, false).int_at("flags.size") == 237
     expect stored_bytes() - stored < 4_096
@@ -1600,18 +1596,13 @@ test "an ordinary write that repeats its idempotency key gets its first reply" w
 
     // Each member's keys are their own.
     game.both_enter([ball(1)])
-    keyed = Game {
-      ..game,
-      first: with_key(game.first, "same"),
-      umpire: with_key(game.umpire, "same"),
-    }
-
+    keyed = Game { ..game, umpire: with_key(game.umpire, "same") }
     for _ in 0..2 {
-      proposed = keyed.propose("insert_before", 1, ball(4))
+      proposed = game.propose(with_key(game.first, "same"), "insert_before", 1, ball(4))
       expect proposed.int_at("id") == 2 and keyed.decide(proposed, true).body == `{"flags":[]}`
     }
 
-    expect game.score() == "5/0 (0.2) Bea"
+    expect game.score() == "5/0 (0.2)" and game.striker() == "Bea"
   })
 }
 
@@ -1627,8 +1618,8 @@ test "the match names each person in their own post" with scenarios {
   })
 }
 
-// A match with every kind of event, whose sheets have been out of step since its first ruling. The
-// first scorer's fourth entry and the second's third are waiting, and so is correction 7.
+// A match whose sheets have been out of step since its first ruling. The first scorer's fourth
+// entry and the second's third are waiting, and so is correction 7.
 fn realigned_game() -> Game {
   game = start_game()
   game.enter_next(game.first, [ball(1), ball(2), ball(3), ball(4)])
@@ -1637,10 +1628,9 @@ fn realigned_game() -> Game {
   expect game.second.put(game.at("entries/3"), `{"missed":true}`).status() == 201
   expect game.rule(`"first":1`, ball(1)).status() == 201
   expect game.rule(`"first":3,"second":2`, ball(5)).status() == 201
-  expect game.decide(game.propose("remove", 1), false).status() == 200
+  expect game.decide(game.propose(game.first, "remove", 1), false).status() == 200
   expect game.allow("Xan", 3).status() == 204
-  removal = `{"change":{"type":"remove","line":2},"reason":"dead ball"}`
-  expect game.second.post(game.at("corrections"), removal).int_at("id") == 7
+  expect game.propose(game.second, "remove", 2, reason: "dead ball").int_at("id") == 7
   game
 }
 

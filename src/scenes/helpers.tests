@@ -7,9 +7,10 @@ pub fn sign_up(name: Str) -> TestClient {
   as_user(name).with_login(anonymous().post("/join", "name={name}&password={name}+password", :form))
 }
 
-pub fn restart() {
+// Kills the server, and starts it again with these settings.
+pub fn restart(settings: List<Text> = []) {
   scenarios.kill()
-  scenarios.start([])
+  scenarios.start(settings)
 }
 
 pub fn refusal(reply: Reply) -> Text { "{reply.status()} {reply.text_at("error")}" }
@@ -71,11 +72,13 @@ pub fn Game.both_innings(self) -> (Game, Game) {
   (Game { ..self, innings: 1 }, Game { ..self, innings: 2 })
 }
 
+pub fn Game.book_path(self) -> Text { "{@path}/innings/{@innings}" }
+
 // The address of something in its innings.
-pub fn Game.at(self, rest: Str) -> Text { "{@path}/innings/{@innings}/{rest}" }
+pub fn Game.at(self, rest: Str) -> Text { "{@book_path()}/{rest}" }
 
 pub fn Game.pages(self) -> List<Text> {
-  ["{@path}/innings/{@innings}", @at("entries"), @at("history"), @at("desk")]
+  [@book_path(), @at("entries"), @at("history"), @at("desk")]
 }
 
 pub const wide = `{"bowler":"Wes","illegal":"wide"}`
@@ -106,17 +109,27 @@ pub fn Game.rule(self, entries: Str, delivery: Str) -> Reply {
   @umpire.post(@at("rulings"), "\{{entries},\"delivery\":{delivery}}")
 }
 
-pub fn Game.propose(self, kind: Str, line: Int, delivery: Str = "") -> Reply {
-  rest = if delivery.is_empty() { "" } else { ",\"delivery\":{delivery}" }
-  @first.post(@at("corrections"), "\{\"change\":\{\"type\":\"{kind}\",\"line\":{line}{rest}}}")
+pub fn Game.propose(
+  self,
+  author: TestClient,
+  kind: Str,
+  line: Int,
+  delivery: Str? = none,
+  reason: Str? = none,
+) -> Reply {
+  placed = if delivery is some(ball) { ",\"delivery\":{ball}" } else { "" }
+  given = if reason is some(text) { ",\"reason\":{json.quote(text)}" } else { "" }
+  change = "\{\"type\":\"{kind}\",\"line\":{line}{placed}}"
+  author.post(@at("corrections"), "\{\"change\":{change}{given}}")
 }
 
 pub fn Game.decide(self, proposed: Reply, approve: Bool) -> Reply {
   @umpire.post(@at("corrections/{proposed.int_at("id")}/decision"), "\{\"approve\":{approve}}")
 }
 
-pub fn Game.correct(self, kind: Str, line: Int, delivery: Str = "") -> Reply {
-  decided = @decide(@propose(kind, line, delivery), true)
+// The first scorer proposes it, and the umpire approves.
+pub fn Game.correct(self, kind: Str, line: Int, delivery: Str? = none) -> Reply {
+  decided = @decide(@propose(@first, kind, line, delivery), true)
   expect decided.status() == 200
   decided
 }
@@ -143,31 +156,30 @@ pub fn Game.reorder(self, players: List<Text>) -> Reply {
   @umpire.post(@at("order"), order(players))
 }
 
-pub fn Game.book(self) -> Reply { @organizer.get("{@path}/innings/{@innings}") }
+pub fn Game.book(self) -> Reply { @organizer.get(@book_path()) }
+
 pub fn Game.desk(self) -> Reply { @umpire.get(@at("desk")) }
 
-// As in "5/1 (0.3) Amy", for five runs and one wicket after three balls, with Amy on strike.
+// As in "5/1 (0.3)", for five runs and one wicket after three balls. `at` begins each field's path.
+fn score_in(book: Reply, at: Str = "") -> Text {
+  "{book.int_at("{at}total")}/{book.int_at("{at}wickets")} ({book.text_at("{at}overs")})"
+}
+
+// The official score, as in `10/0 (1.0) overs_limit=1 ended="overs"`, with just the fields that the
+// book has.
 pub fn Game.score(self) -> Text {
   book = @book()
-  "{book.int_at("total")}/{book.int_at("wickets")} ({book.text_at("overs")}) {book.text_at("striker")}"
-}
-
-// As in `10/0 (1.0) overs_limit=1 ended="overs"`, with just the fields that the book has.
-pub fn Game.standing(self) -> Text {
-  book = @book()
-  var standing = "{book.int_at("total")}/{book.int_at("wickets")} ({book.text_at("overs")})"
+  var score = score_in(book)
   for field in ["overs_limit", "target", "ended"] {
-    if book.body.contains("\"{field}\":") { standing.add(" {field}={book.json_at(field)}") }
+    if book.body.contains("\"{field}\":") { score.add(" {field}={book.json_at(field)}") }
   }
 
-  standing
+  score
 }
 
-// As in "5/1 (0.3)".
-pub fn Game.live(self, reader: TestClient) -> Text {
-  book = reader.get("{@path}/innings/{@innings}")
-  "{book.int_at("live.total")}/{book.int_at("live.wickets")} ({book.text_at("live.overs")})"
-}
+pub fn Game.live(self, reader: TestClient) -> Text { score_in(reader.get(@book_path()), "live.") }
+
+pub fn Game.striker(self) -> Text { @book().text_at("striker") }
 
 pub fn Game.outcome(self) -> Text { @first.get("{@path}/result").body }
 
@@ -197,13 +209,6 @@ pub fn overrun_chase() -> (Game, Game) {
   (oaks, elms)
 }
 
-// The book has a single. In the second of these, it's Bo who proposes corrections.
-pub fn single_for_both() -> (Game, Game) {
-  game = start_game()
-  game.both_enter([ball(1)])
-  (game, Game { ..game, first: game.second })
-}
-
 // A match that has had every kind of request, and has a difference and a correction open. The club
 // is in every name, so that a leak from one club to another can be recognized.
 pub fn busy_game(club: Str) -> Game {
@@ -225,12 +230,13 @@ pub fn busy_game(club: Str) -> Game {
   expect game.second.put(game.at("entries/3"), `{"missed":true}`).status() == 201
   expect game.rule(`"first":2,"second":2`, ball(2)).status() == 201
   _ = game.correct("replace", 1, wide)
-  expect game.propose("insert_before", 2, run_out).status() == 201
+  expect game.propose(game.first, "insert_before", 2, run_out).status() == 201
   expect game.allow("Wes", 1).status() == 204
   expect game.umpire.post(game.at("overs"), `{"over":1,"deliveries":7}`).status() == 200
   expect game.recount(1, 5).status() == 200
   expect game.reorder(["Bea", "Amy", "Cat", "Dee"]).status() == 200
   expect game.revise(`{"overs":12}`).status() == 200
-  expect Game { ..game, innings: 2 }.revise(`{"overs":12,"target":95}`).status() == 200
+  (_, chase) = game.both_innings()
+  expect chase.revise(`{"overs":12,"target":95}`).status() == 200
   game
 }
