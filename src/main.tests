@@ -10,298 +10,7 @@ import ./scenes/helpers {
   refusal, restart, Setup, short_over_game, sign_up, start_game, ten_runs, wicket, wide,
 }
 
-fn with_server(scenario: fn()) { scenarios.run(main, scenario) }
-
-test "a match needs three different officials who have joined" with scenarios {
-  with_server(() => {
-    ann = sign_up("ann")
-    _ = (sign_up("bo"), sign_up("uma"))
-    expect anonymous().post("/matches", Setup {}.body()).status() == 401
-    expect ann.post("/matches", Setup { umpire: "nobody" }.body()).text_at("field") == "umpire"
-    for (first, second, umpire) in [
-      ("bo", "BO", "uma"),
-      ("bo", "uma", "bo"),
-      ("bo", "uma", "uma"),
-    ] {
-      body = Setup { first, second, umpire }.body()
-      expect refusal(ann.post("/matches", body)) == "400 same_official"
-    }
-
-    expect ann.post("/matches", Setup {}.body()).text_at("organizer") == "ann"
-  })
-}
-
-fn join_as(name: Str) -> Reply {
-  login = json.object().put("name", name).put("password", "a long password")
-  anonymous().post("/join", login.finish())
-}
-
-// Nothing here can confirm that an address is theirs, so they could never be appointed.
-test "nobody can join under an email address" with scenarios {
-  with_server(() => {
-    expect refusal(join_as("ann@club.org")) == "400 bad_name"
-    expect anonymous().post("/login", "name=ann@club.org&password=a+long+password", :form).status()
-      == 401
-  })
-}
-
-const club_code = "oaks-and-elms-2027"
-
-// `code` is JSON.
-fn join_with(name: Str, code: Str) -> Reply {
-  anonymous()
-    .post("/join", "\{\"name\":\"{name}\",\"password\":\"a long password\",\"code\":{code}}")
-}
-
-fn log_in_as(name: Str) -> Reply {
-  anonymous().post("/login", "name={name}&password=a+long+password", :form)
-}
-
-test "with a join code set, only someone who has it can join" with scenarios {
-  with_server(() => {
-    expect join_as("ann").status() == 200
-    since = scenarios.checkpoint()
-    restart(["JOIN_CODE={club_code}"])
-
-    right = json.quote(club_code)
-    near_misses: List<Text> = [
-      "Oaks-and-elms-2027",
-      "oaks-and-elms-202",
-      "{club_code} ",
-      " {club_code}",
-      "{club_code}\u{0}",
-      "",
-    ]
-    wrong = near_misses.map(code => json.quote(code)) + ["null", "true", "2027", "[{right}]"]
-    for name in ["bo", "ann", "bad@name"] {
-      for refused in [join_as(name)] + wrong.map(code => join_with(name, code)) {
-        expect refusal(refused) == "403 bad_code" and not refused.contains("and-elms")
-      }
-    }
-
-    expect log_in_as("bo").status() == 401 and log_in_as("ann").status() == 200
-    expect refusal(join_with("ann", right)) == "409 taken"
-    form = "name=cy&password=a+long+password&code={club_code}"
-    for joined in [join_with("bo", right), anonymous().post("/join", form, :form)] {
-      expect joined.status() == 200 and not joined.contains("and-elms")
-    }
-
-    expect log_in_as("bo").status() == 200
-    expect since.was_logged("/join") and not since.was_logged("and-elms")
-  })
-}
-
-test "with no join code, or an empty one, anyone can join" with scenarios {
-  with_server(() => {
-    restart(if each(false, true) { ["JOIN_CODE="] } else { [] })
-    expect join_as("ann").status() == 200
-    expect join_with("bo", `"anything"`).status() == 200 and join_with("cy", "7").status() == 200
-  })
-}
-
-// Pieces of a name that a lookup might treat differently from a sign-up.
-const name_pieces: List<Text> = ["ann", "ANN", "@", "club.org", " ", "+", "é", "e\u{301}", "İ", "ß"]
-type NamePiece = Int where 0 <= it <= 9
-
-test "whoever has joined can be appointed, by the name that they joined with" (
-  pieces: [NamePiece; 3],
-) with scenarios {
-  with_server(() => {
-    name = pieces.map(piece => name_pieces[piece]).join("")
-    joined = join_as(name)
-    if joined.status() != 200 {
-      expect refusal(joined) == "400 bad_name"
-      return
-    }
-
-    (bo, _) = (sign_up("bo"), sign_up("uma"))
-    made = bo.post("/matches", Setup { first: name }.body())
-    expect made.status() == 201
-    expect as_user("joiner").with_login(joined).get("/matches").int_at("matches.size") == 1
-  })
-}
-
-test "a team needs two or more players, with different names" with scenarios {
-  with_server(() => {
-    game = start_game()
-    body = Setup {}.body()
-    for bad in [body.replace("Bea", "Amy"), body.replace(`,"Bea","Cat"`, "")] {
-      expect game.organizer.post("/matches", bad).text_at("field") == "bats_first.players"
-    }
-  })
-}
-
-test "only a match's people can find it" with scenarios {
-  with_server(() => {
-    (game, stranger) = (start_game(), sign_up("stranger"))
-    for person in [game.organizer, game.first, game.second, game.umpire] {
-      expect person.get(game.path).text_at("bats_second.players.0") == "Wes"
-      expect person.get("/matches").int_at("matches.size") == 1
-    }
-
-    expect stranger.get(game.path).status() == 404
-    expect stranger.get("/matches").int_at("matches.size") == 0
-  })
-}
-
-test "matches are listed in pages, newest first" with scenarios {
-  with_server(() => {
-    game = start_game()
-    newer = game.umpire.post("/matches", Setup {}.body()).text_at("id")
-    page = game.umpire.get("/matches?limit=1")
-    expect page.text_at("matches.0.id") == newer
-    rest = game.umpire.get("/matches?from={page.text_at("next")}")
-    expect rest.int_at("matches.size") == 1 and game.path.ends_with(rest.text_at("matches.0.id"))
-  })
-}
-
-test "a scorer's entries go in order, may be sent again, and can't be changed" with scenarios {
-  with_server(() => {
-    game = start_game()
-    expect game.enter(game.first, 1, ball(4)).status() == 201
-    expect game.enter(game.first, 1, ball(4)).status() == 200
-    expect refusal(game.enter(game.first, 1, ball(6))) == "409 already_entered"
-    for number in [0, 3] {
-      expect refusal(game.enter(game.first, number, ball(1))) == "409 out_of_order"
-    }
-
-    expect game.first.put(game.at("entries/2"), `{"missed":true}`).status() == 201
-
-    sheet = game.first.get(game.at("entries"))
-    expect sheet.int_at("entries.size") == 2 and sheet.int_at("entries.0.delivery.runs") == 4
-    expect game.second.get(game.at("entries")).int_at("entries.size") == 0
-  })
-}
-
-test "an entry needs a scorer, and a bowler from the fielding team" with scenarios {
-  with_server(() => {
-    (oaks, elms) = start_game().both_innings()
-    for other in [oaks.umpire, oaks.organizer] {
-      expect refusal(oaks.enter(other, 1, ball(0))) == "403 not_allowed"
-    }
-
-    expect refusal(oaks.enter(oaks.first, 1, ball(0, "Amy"))) == "400 unknown_bowler"
-    expect oaks.first.put(oaks.at("entries/1"), "\{}").status() == 400
-    expect elms.enter(elms.first, 1, ball(0, "Amy")).status() == 201
-    expect Game { ..elms, innings: 3 }.enter(elms.first, 1, ball(0, "Amy")).status() == 404
-  })
-}
-
-test "a delivery joins the book once both scorers have recorded it" with scenarios {
-  with_server(() => {
-    (oaks, elms) = start_game().both_innings()
-    oaks.enter_next(oaks.first, [ball(1), ball(4), `{"bowler":"Wes","illegal":"wide"}`])
-    expect oaks.score() == "0/0 (0.0)" and oaks.striker() == "Amy"
-    oaks.enter_next(oaks.second, [ball(1), ball(4)])
-    expect oaks.score() == "5/0 (0.2)" and oaks.striker() == "Bea"
-    oaks.enter_next(oaks.second, [`{"illegal":"wide","byes":0,"bowler":"Wes"}`])
-    expect oaks.score() == "6/0 (0.2)" and oaks.striker() == "Bea"
-
-    book = oaks.book()
-    expect book.int_at("batters.1.runs") == 4 and book.int_at("extras.wides") == 1
-    expect book.text_at("deliveries.1.striker") == "Bea"
-      and book.json_at("awaits_umpire") == "false"
-    expect elms.striker() == "Wes"
-  })
-}
-
-test "a difference holds up every later delivery" with scenarios {
-  with_server(() => {
-    game = start_game()
-    game.enter_next(game.first, [ball(1), ball(4)])
-    game.enter_next(game.second, [ball(2), ball(4)])
-    expect game.score() == "0/0 (0.0)"
-      and game.striker() == "Amy"
-      and game.book().json_at("awaits_umpire") == "true"
-  })
-}
-
-test "matching entries that break a bowler's limit wait for the umpire" with scenarios {
-  with_server(() => {
-    game = start_game()
-    game.both_enter(dots("Wes", 7))
-    expect game.score() == "0/0 (1.0)"
-      and game.striker() == "Bea"
-      and game.book().json_at("awaits_umpire") == "true"
-  })
-}
-
-test "the umpire settles a difference, and the entries behind it follow" with scenarios {
-  with_server(() => {
-    game = start_game()
-    game.enter_next(game.first, [ball(1), ball(4)])
-    game.enter_next(game.second, [ball(2), ball(4)])
-    expect game.desk().json_at("difference") == `{"first":1,"second":1,"problems":[]}`
-    expect game.desk().int_at("second_waiting.0.delivery.runs") == 2
-
-    for other in [game.first, game.second, game.organizer] {
-      expect other.get(game.at("desk")).status() == 403
-      expect other.post(game.at("rulings"), `{"first":1,"discard":true}`).status() == 403
-    }
-
-    expect refusal(game.rule(`"first":2,"second":1`, ball(3))) == "409 wrong_entries"
-    expect refusal(game.rule(`"first":1,"second":1`, ball(3, "Amy"))) == "400 unknown_bowler"
-    expect game.umpire.post(game.at("rulings"), `{"first":1}`).status() == 400
-    expect game.rule(`"first":1,"second":1`, ball(3)).status() == 201
-    expect game.score() == "7/0 (0.2)" and game.striker() == "Bea"
-    expect refusal(game.rule(`"first":1,"second":1`, ball(3))) == "409 no_difference"
-  })
-}
-
-test "one ruling realigns the sheets after a skipped entry" with scenarios {
-  with_server(() => {
-    game = start_game()
-    game.enter_next(game.first, [ball(1), ball(2), ball(4), ball(6)])
-    game.enter_next(game.second, [ball(1), ball(4), ball(6)])
-    expect game.rule(`"first":2`, ball(2)).status() == 201
-    expect game.score() == "13/0 (0.4)" and game.striker() == "Bea"
-    game.both_enter([ball(1)])
-    expect game.score() == "14/0 (0.5)" and game.striker() == "Amy"
-  })
-}
-
-test "one ruling realigns the sheets after an entry that was made twice" with scenarios {
-  with_server(() => {
-    game = start_game()
-    game.enter_next(game.first, [ball(1), ball(4)])
-    game.enter_next(game.second, [ball(1), ball(1), ball(4)])
-    expect game.umpire.post(game.at("rulings"), `{"second":2,"discard":true}`).status() == 201
-    expect game.score() == "5/0 (0.2)" and game.striker() == "Bea"
-  })
-}
-
-test "the umpire can't rule until both have entered, if only to say that they missed it"
-    with scenarios {
-  with_server(() => {
-    game = start_game()
-    game.enter_next(game.first, [ball(4)])
-    expect refusal(game.rule(`"first":1`, ball(4))) == "409 no_difference"
-    expect game.second.put(game.at("entries/1"), `{"missed":true}`).status() == 201
-    expect game.rule(`"first":1,"second":1`, ball(4)).status() == 201
-    expect game.score() == "4/0 (0.1)" and game.striker() == "Amy"
-  })
-}
-
-test "an over that the umpire lets stand is flagged, and the rest of it follows" with scenarios {
-  with_server(() => {
-    game = start_game()
-    game.both_enter(dots("Wes", 12))
-    expect game.desk().json_at("difference.problems") == `["two_in_a_row"]`
-    expect game.rule(`"first":7,"second":7`, ball(0)).status() == 201
-    expect game.score() == "0/0 (2.0)" and game.striker() == "Amy"
-    expect game.desk().json_at("flags")
-      == `[{"problem":"two_in_a_row","line":7,"bowler":"Wes","over":2}]`
-  })
-}
-
-test "entries after the last wicket wait for the umpire" with scenarios {
-  with_server(() => {
-    game = start_game(Setup { team_size: 4 })
-    game.both_enter(List.filled<Text>(3, `{"bowler":"Wes","out":"striker"}`) + [ball(4)])
-    expect game.book().json_at("is_all_out") == "true" and game.book().int_at("total") == 0
-    expect game.desk().json_at("difference.problems") == `["after_all_out"]`
-  })
-}
+pub fn with_server(scenario: fn()) { scenarios.run(main, scenario) }
 
 test "a correction changes nothing until the umpire approves it" with scenarios {
   with_server(() => {
@@ -600,48 +309,6 @@ test "an order needs the umpire, and each of the batting side once" with scenari
 
     expect elms.umpire.post(elms.at("order"), fair).status() == 400
     expect oaks.umpire.get(oaks.at("history")).int_at("history.size") == 0
-  })
-}
-
-test "the second innings has its own sheets, book, corrections and allowances" with scenarios {
-  with_server(() => {
-    (oaks, elms) = start_game().both_innings()
-    oaks.both_enter([ball(4)])
-    first_innings = oaks.pages().map(page => oaks.umpire.get(page).body)
-
-    elms.enter_next(elms.first, balls([1, 2], "Amy"))
-    elms.enter_next(elms.second, balls([1, 6], "Amy"))
-    expect elms.book().int_at("total") == 1
-    expect elms.desk().int_at("second_waiting.0.delivery.runs") == 6
-    expect elms.rule(`"first":2,"second":2`, ball(2, "Amy")).status() == 201
-    expect elms.book().json_at("batters.1") == `{"name":"Xan","runs":2,"balls":1,"is_out":false}`
-
-    removal = elms.propose(elms.second, "remove", 1)
-    expect removal.int_at("id") == 3 and elms.decide(removal, true).status() == 200
-    expect elms.allow("Amy", 0).status() == 204
-
-    book = elms.first.get(elms.book_path())
-    expect book.text_at("batting") == "Elms" and book.int_at("batters.0.runs") == 2
-    expect book.text_at("striker") == "Wes" and book.text_at("non_striker") == "Xan"
-    expect book.json_at("bowlers.0")
-      == `{"name":"Amy","allowance":0,"overs_used":1,"legal_balls":1,"runs":2}`
-    expect book.json_at("flags")
-      == `[{"problem":"over_allowance","line":2,"bowler":"Amy","over":1}]`
-    expect elms.first.get(elms.at("history")).int_at("history.1.event.second.delivery.runs") == 6
-    expect elms.first.get(elms.at("entries")).int_at("waiting_from") == 3
-    expect oaks.pages().map(page => oaks.umpire.get(page).body) == first_innings
-  })
-}
-
-test "a match may have 1 to 200 overs in each innings, and shows how many" with scenarios {
-  with_server(() => {
-    length = each(1, 200)
-    (oaks, elms) = start_game(Setup { length }).both_innings()
-    expect oaks.first.get(oaks.path).int_at("overs_per_innings") == length
-    for game in [oaks, elms] { expect game.score() == "0/0 (0.0) overs_limit={length}" }
-    for bad in [0, 201] {
-      expect oaks.organizer.post("/matches", Setup { length: bad }.body()).status() == 400
-    }
   })
 }
 
@@ -999,32 +666,6 @@ test "a skipped delivery that both scorers propose is added once" with scenarios
     expect refusal(game.decide(bos, true)) == "409 stale_correction"
     expect game.staleness() == "true false"
     expect game.decide(two, true).status() == 200 and game.score() == "6/0 (0.2)"
-  })
-}
-
-test "an optional field that's null counts as left out, and a required one is refused"
-    with scenarios {
-  with_server(() => {
-    game = start_game()
-    single = `{"bowler":"Wes","runs":1,"byes":null,"leg_byes":null,"crossed":null}`
-    expect game.first.put(game.at("entries/1"), "\{\"delivery\":{single},\"missed\":null}").status()
-      == 201
-    game.enter_next(game.second, [ball(1)])
-    expect game.score() == "1/0 (0.1)"
-
-    removal = `{"change":{"type":"remove","line":1},"reason":null}`
-    expect game.first.post(game.at("corrections"), removal).status() == 201
-    expect game.desk().json_at("corrections.0.reason") == `""`
-
-    for bad in [`{"bowler":null}`, `{"bowler":"Wes","rnus":null}`] {
-      expect game.enter(game.first, 2, bad).status() == 400
-    }
-
-    game.enter_next(game.first, [ball(2)])
-    game.enter_next(game.second, [ball(3)])
-    expect game.rule(`"first":2,"second":2,"discard":null`, `{"bowler":"Wes","runs":null}`).status()
-      == 201
-    expect game.score() == "1/0 (0.2)"
   })
 }
 
@@ -1603,18 +1244,6 @@ test "an ordinary write that repeats its idempotency key gets its first reply" w
     }
 
     expect game.score() == "5/0 (0.2)" and game.striker() == "Bea"
-  })
-}
-
-test "the match names each person in their own post" with scenarios {
-  with_server(() => {
-    game = start_game()
-    shown = game.umpire.get(game.path)
-    for (post, name) in [("first_scorer", "ann"), ("second_scorer", "bo"), ("umpire", "uma")] {
-      expect shown.text_at(post) == name
-    }
-
-    expect shown.text_at("bats_first.players.0") == "Amy" and shown.int_at("overs_per_bowler") == 4
   })
 }
 
