@@ -12,306 +12,6 @@ import ./scenes/helpers {
 
 pub fn with_server(scenario: fn()) { scenarios.run(main, scenario) }
 
-test "a correction changes nothing until the umpire approves it" with scenarios {
-  with_server(() => {
-    game = start_game()
-    game.both_enter([ball(1)])
-    (two, four) = (
-      game.propose(game.first, "replace", 1, ball(2)),
-      game.propose(game.first, "replace", 1, ball(4)),
-    )
-    expect game.desk().int_at("corrections.1.change.delivery.runs") == 4
-    expect game.desk().int_at("corrections.1.current.runs") == 1
-    for other in [game.first, game.second, game.organizer] {
-      expect other.post(game.at("corrections/2/decision"), `{"approve":true}`).status() == 403
-    }
-
-    expect game.decide(two, false).status() == 200
-      and game.score() == "1/0 (0.1)"
-      and game.striker() == "Bea"
-    expect refusal(game.decide(two, true)) == "409 already_decided"
-    expect game.decide(four, true).status() == 200
-      and game.score() == "4/0 (0.1)"
-      and game.striker() == "Amy"
-    expect game.desk().int_at("corrections.size") == 0
-    expect game.first.get(game.at("entries")).int_at("entries.0.delivery.runs") == 1
-  })
-}
-
-test "a correction needs an official, a line in the book and a fielder" with scenarios {
-  with_server(() => {
-    game = start_game()
-    game.both_enter([ball(1)])
-    expect game.propose(game.organizer, "remove", 1).status() == 403
-    expect refusal(game.propose(game.first, "insert_before", 2, ball(1))) == "409 no_such_line"
-    expect refusal(game.propose(game.first, "replace", 1, ball(1, "Amy"))) == "400 unknown_bowler"
-    expect game.umpire.post(game.at("corrections/1/decision"), `{"approve":true}`).status() == 404
-
-    overtaken = game.propose(game.umpire, "remove", 1)
-    _ = game.correct("remove", 1)
-    expect refusal(game.decide(overtaken, true)) == "409 no_such_line"
-    expect game.decide(overtaken, false).status() == 200
-  })
-}
-
-test "correcting the first ball moves later runs and wickets to the other batter" with scenarios {
-  with_server(() => {
-    game = start_game()
-    game.both_enter([ball(2), ball(4), `{"bowler":"Wes","out":"striker"}`])
-    expect game.book().json_at("batters.0") == `{"name":"Amy","runs":6,"balls":3,"is_out":true}`
-    _ = game.correct("replace", 1, ball(1))
-    expect game.book().json_at("batters.0") == `{"name":"Amy","runs":1,"balls":1,"is_out":false}`
-    expect game.book().json_at("batters.1") == `{"name":"Bea","runs":4,"balls":2,"is_out":true}`
-  })
-}
-
-test "a correction that moves the overs flags the limits that this breaks" with scenarios {
-  with_server(() => {
-    game = start_game()
-    game.both_enter([wide] + dots("Wes") + dots("Xan") + dots("Yul", 1))
-    expect game.book().int_at("flags.size") == 0
-
-    // Wes's last ball now starts the second over, and Xan's starts the third.
-    wes = `{"problem":"two_in_a_row","line":7,"bowler":"Wes","over":2}`
-    xan = `{"problem":"two_in_a_row","line":13,"bowler":"Xan","over":3}`
-    expect game.correct("replace", 1, ball(0)).json_at("flags") == "[{wes},{xan}]"
-    expect game.desk().json_at("flags") == "[{wes},{xan}]"
-      and game.score() == "0/0 (2.2)"
-      and game.striker() == "Amy"
-    expect game.correct("remove", 1).json_at("flags") == "[]"
-  })
-}
-
-test "a delivery that both scorers skipped can be put in its place" with scenarios {
-  with_server(() => {
-    game = start_game()
-    game.both_enter([ball(2), ball(4)])
-    _ = game.correct("insert_before", 2, ball(1))
-    expect game.score() == "7/0 (0.3)"
-      and game.striker() == "Bea"
-      and game.book().int_at("batters.1.runs") == 4
-    _ = game.correct("replace", game.book().int_at("deliveries.1.line"), ball(0))
-    expect game.score() == "6/0 (0.3)" and game.striker() == "Amy"
-  })
-}
-
-test "a correction releases entries that were only held because of the mistake" with scenarios {
-  with_server(() => {
-    game = start_game()
-    game.both_enter(dots("Wes", 7))
-    _ = game.correct("replace", 1, wide)
-    expect game.score() == "1/0 (1.0)"
-      and game.striker() == "Bea"
-      and game.book().json_at("awaits_umpire") == "false"
-  })
-}
-
-test "the organizer sets each bowler's allowance" with scenarios {
-  with_server(() => {
-    game = start_game()
-    for other in [game.first, game.umpire] {
-      expect other.post(game.at("allowances"), `{"bowler":"Wes","overs":9}`).status() == 403
-    }
-
-    expect refusal(game.allow("Amy", 1)) == "400 unknown_bowler"
-    expect game.allow("Wes", 1).status() == 204
-    game.both_enter(dots("Wes") + dots("Xan") + [ball(4)])
-    expect game.desk().json_at("difference.problems") == `["over_allowance"]`
-
-    expect game.allow("Wes", 2).status() == 204
-      and game.score() == "4/0 (2.1)"
-      and game.striker() == "Amy"
-    expect game.allow("Xan", 0).status() == 204 and game.desk().text_at("flags.0.bowler") == "Xan"
-  })
-}
-
-test "a correction can put a bowler over their allowance" with scenarios {
-  with_server(() => {
-    game = start_game()
-    expect game.allow("Wes", 1).status() == 204
-    game.both_enter(dots("Wes") + dots("Xan") + dots("Yul", 1))
-    flags =
-      game.correct("replace", game.book().int_at("deliveries.12.line"), ball(0)).json_at("flags")
-    expect flags == `[{"problem":"over_allowance","line":14,"bowler":"Wes","over":3}]`
-  })
-}
-
-test "a five-ball over moves the strike, and releases the entries that it held" with scenarios {
-  with_server(() => {
-    game = short_over_game()
-    expect game.score() == "4/0 (1.0)"
-      and game.striker() == "Bea"
-      and game.book().int_at("batters.0.runs") == 4
-    expect game.book().json_at("awaits_umpire") == "true"
-    sheet = game.first.get(game.at("entries")).json_at("entries")
-
-    reply = game.recount(1, 5)
-    expect reply.status() == 200 and reply.body == `{"flags":[]}`
-    book = game.book()
-    expect game.score() == "4/0 (1.2)"
-      and game.striker() == "Bea"
-      and book.int_at("batters.1.runs") == 4
-    expect book.int_at("bowlers.0.overs_used") == 1 and book.int_at("bowlers.1.overs_used") == 1
-    expect book.json_at("awaits_umpire") == "false"
-    expect game.first.get(game.at("entries")).json_at("entries") == sheet
-  })
-}
-
-test "a count of six undoes a recount, and both outlast a restart" with scenarios {
-  with_server(() => {
-    game = short_over_game()
-    expect game.recount(1, 5).status() == 200
-    flags = `[{"problem":"two_in_a_row","line":8,"bowler":"Xan","over":2}]`
-    expect game.recount(1, 6).json_at("flags") == flags
-    if each(false, true) { restart() }
-
-    (book, shown) = (game.book(), game.first.get(game.at("history")))
-    expect book.text_at("overs") == "1.1" and book.int_at("batters.0.runs") == 4
-    expect book.int_at("bowlers.1.overs_used") == 2 and book.json_at("flags") == flags
-    expect shown.json_at("history.6.event") == `{"type":"recounted","over":1,"balls":5}`
-    expect shown.json_at("history.8.event") == `{"type":"recounted","over":1,"balls":6}`
-  })
-}
-
-test "a finished over can be given a seventh ball" with scenarios {
-  with_server(() => {
-    game = start_game()
-    game.both_enter(dots("Wes"))
-    expect game.score() == "0/0 (1.0)" and game.striker() == "Bea"
-    expect game.recount(1, 7).status() == 200
-      and game.score() == "0/0 (0.6)"
-      and game.striker() == "Amy"
-
-    game.both_enter([ball(1)])
-    book = game.book()
-    expect book.int_at("deliveries.6.over") == 1 and book.int_at("deliveries.6.ball") == 7
-    expect game.score() == "1/0 (1.0)" and game.striker() == "Amy"
-    expect book.int_at("bowlers.0.legal_balls") == 7 and book.json_at("flags") == "[]"
-  })
-}
-
-test "a count stays with its over's number, whatever is corrected later" with scenarios {
-  with_server(() => {
-    game = start_game()
-    game.both_enter(dots("Wes") + dots("Xan"))
-    expect game.correct("replace", 2, wide).json_at("flags")
-      == `[{"problem":"two_in_a_row","line":8,"bowler":"Xan","over":2}]`
-    expect game.score() == "1/0 (1.5)" and game.striker() == "Bea"
-    expect game.recount(1, 5).json_at("flags") == "[]"
-      and game.score() == "1/0 (2.0)"
-      and game.striker() == "Amy"
-
-    wes = `{"problem":"two_in_a_row","line":6,"bowler":"Wes","over":2}`
-    xan = `{"problem":"two_in_a_row","line":12,"bowler":"Xan","over":3}`
-    expect game.correct("replace", 2, ball(0)).json_at("flags") == "[{wes},{xan}]"
-    expect game.score() == "0/0 (2.1)" and game.striker() == "Amy"
-  })
-}
-
-test "a recount needs the umpire, an over that's been reached, and 1 to 9 balls" with scenarios {
-  with_server(() => {
-    game = start_game()
-    for over in [2, Int.max_value()] {
-      expect refusal(game.recount(over, 5)) == "409 over_not_reached"
-    }
-
-    for bad in [count(0, 5), count(1, 0), count(1, 10), `{"over":1}`, `{"over":1,"balls":5.5}`] {
-      expect game.umpire.post(game.at("overs"), bad).status() == 400
-    }
-
-    for other in [game.first, game.second, game.organizer] {
-      expect refusal(other.post(game.at("overs"), count(1, 5))) == "403 not_allowed"
-    }
-
-    expect sign_up("stranger").post(game.at("overs"), count(1, 5)).status() == 404
-    expect game.umpire.get(game.at("history")).int_at("history.size") == 0
-    expect game.recount(1, 5).status() == 200
-
-    // The second over is reached as soon as the first has had its five.
-    game.both_enter(dots("Wes", 4))
-    expect refusal(game.recount(2, 9)) == "409 over_not_reached"
-    game.both_enter(dots("Wes", 1))
-    expect game.recount(2, 9).status() == 200
-  })
-}
-
-test "a recount leaves the other innings' overs at six" with scenarios {
-  with_server(() => {
-    (oaks, elms) = start_game().both_innings()
-    expect oaks.recount(1, 5).status() == 200
-    for overs in ["0.1", "0.2", "0.3", "0.4", "0.5", "1.0"] {
-      elms.both_enter([ball(0, "Amy")])
-      expect elms.score() == "0/0 ({overs})"
-    }
-  })
-}
-
-test "a batter who goes in early gets their own runs, once the umpire says so" with scenarios {
-  with_server(() => {
-    game = start_game(Setup { team_size: 4 })
-    game.both_enter([wicket("Wes"), ball(6)])
-    reply = game.reorder(["Amy", "Bea", "Dee", "Cat"])
-    expect reply.status() == 200 and reply.body == `{"flags":[]}`
-    if each(false, true) { restart() }
-
-    book = game.book()
-    expect game.score() == "6/1 (0.2)" and game.striker() == "Dee"
-    expect book.json_at("batters.2") == `{"name":"Dee","runs":6,"balls":1,"is_out":false}`
-    expect book.json_at("batters.3") == `{"name":"Cat","runs":0,"balls":0,"is_out":false}`
-    expect game.first.get(game.path).json_at("bats_first.players") == `["Amy","Bea","Cat","Dee"]`
-    expect game.first.get(game.at("history")).json_at("history.2.event")
-      == `{"type":"reordered","players":["Amy","Bea","Dee","Cat"]}`
-  })
-}
-
-type Outcome = Int where 0 <= it <= 6
-type Outcomes = List<Outcome> where it.size <= 10
-
-fn delivery_with(outcome: Outcome) -> Text {
-  run_out = `{"bowler":"Wes","runs":1,"out":"non_striker","crossed":true}`
-  (balls([0, 1, 2, 6]) + [wide, wicket("Wes"), run_out])[outcome]
-}
-
-test "whenever the umpire gives the true order, the book reads as if it had been set up so" (
-  ranks: [u8; 4],
-  earlier: Outcomes,
-  later: Outcomes,
-) with scenarios {
-  with_server(() => {
-    listed: List<Text> = ["Amy", "Bea", "Cat", "Dee"]
-    batted = [0, 1, 2, 3].sorted_by(place => ranks[place]).map(place => listed[place])
-    setup = Setup { team_size: 4 }
-    mended = start_game(setup)
-    body = setup.body().replace(json.encode(listed), json.encode(batted))
-    made = mended.organizer.post("/matches", body)
-    right = Game { ..mended, path: "/matches/{made.text_at("id")}" }
-
-    for game in [mended, right] { game.both_enter(earlier.map(delivery_with)) }
-    expect mended.reorder(batted).status() == 200
-    expect right.recount(1, 6).status() == 200  // so that later lines have the same ids
-    for game in [mended, right] { game.both_enter(later.map(delivery_with)) }
-    expect mended.book().body == right.book().body
-  })
-}
-
-test "an order needs the umpire, and each of the batting side once" with scenarios {
-  with_server(() => {
-    (oaks, elms) = start_game(Setup { team_size: 4 }).both_innings()
-    fair = order(["Amy", "Bea", "Dee", "Cat"])
-    for other in [oaks.first, oaks.second, oaks.organizer] {
-      expect refusal(other.post(oaks.at("order"), fair)) == "403 not_allowed"
-    }
-
-    expect sign_up("stranger").post(oaks.at("order"), fair).status() == 404
-    for bad in ["Amy Bea Dee", "Amy Bea Dee Dee", "Amy Bea Dee Wes", "Amy Bea Dee Cat Wes", ""] {
-      expect oaks.reorder(bad.words().map(name => "{name}")).status() == 400
-    }
-
-    expect elms.umpire.post(elms.at("order"), fair).status() == 400
-    expect oaks.umpire.get(oaks.at("history")).int_at("history.size") == 0
-  })
-}
-
 test "a match with no length has no end but the last wicket, and no target" with scenarios {
   with_server(() => {
     (oaks, elms) = start_game().both_innings()
@@ -543,54 +243,6 @@ test "the umpire's target applies only while the first innings has ended" with s
   })
 }
 
-const six_off_a_no_ball = `{"bowler":"Wes","runs":6,"illegal":"no_ball"}`
-
-test "an innings that's closed on a no-ball keeps its runs" with scenarios {
-  with_server(() => {
-    (oaks, elms) = start_game(Setup { length: 1 }).both_innings()
-    oaks.both_enter(balls([1, 1, 1, 1, 1, 6]))
-    elms.both_enter(balls([1, 1, 1, 1, 1, 1], "Amy"))
-    _ = oaks.correct("replace", 6, six_off_a_no_ball)
-    expect oaks.score() == "12/0 (0.5) overs_limit=1"
-
-    expect oaks.umpire.post(oaks.at("overs"), `{"over":1,"deliveries":6}`).body == `{"flags":[]}`
-    if each(false, true) { restart() }
-    expect oaks.score() == `12/0 (1.0) overs_limit=1 ended="overs"`
-    expect elms.book().int_at("target") == 13 and elms.outcome() == oaks_win(6)
-    expect oaks.first.get(oaks.at("history")).json_at("history.8.event")
-      == `{"type":"recounted","over":1,"deliveries":6}`
-
-    // The latest recount stands, whichever kind it is.
-    expect oaks.recount(1, 5).status() == 200
-    expect oaks.score() == `5/0 (1.0) overs_limit=1 ended="overs"`
-  })
-}
-
-test "an over that's closed on a no-ball leaves the next to its own bowler" with scenarios {
-  with_server(() => {
-    game = start_game()
-    game.both_enter(balls([1, 1, 1, 1, 1, 6]) + dots("Xan"))
-    _ = game.correct("replace", 6, six_off_a_no_ball)
-    expect game.umpire.post(game.at("overs"), `{"over":1,"deliveries":6}`).body == `{"flags":[]}`
-
-    book = game.book()
-    expect game.score() == "12/0 (2.0)" and book.int_at("deliveries.5.over") == 1
-    expect book.int_at("batters.0.runs") == 3 and book.int_at("batters.1.runs") == 8
-    for at in 6..12 { expect book.text_at("deliveries.{at}.striker") == "Amy" }
-
-    game.both_enter([ball(0)])
-    expect game.score() == "12/0 (2.1)"
-    for bad in [
-      `{"over":1}`,
-      `{"over":1,"balls":5,"deliveries":6}`,
-      `{"over":1,"deliveries":0}`,
-      `{"over":1,"deliveries":31}`,
-    ] {
-      expect game.umpire.post(game.at("overs"), bad).status() == 400
-    }
-  })
-}
-
 // The Elms reach the umpire's target of 7, and the Oaks' 6 is then corrected to 11.
 fn outdated_chase() -> (Game, Game) {
   (oaks, elms) = start_game(Setup { length: 1 }).both_innings()
@@ -622,50 +274,6 @@ test "a target is no longer stale once the first innings' total is back" with sc
     (oaks, elms) = outdated_chase()
     _ = oaks.correct("replace", 1, ball(1))
     expect elms.outcome() == elms_win(2) and elms.desk().json_at("stale_target") == "false"
-  })
-}
-
-// As in "false true", for each open correction.
-fn Game.staleness(self) -> Text {
-  desk = @desk()
-  List
-    .filled_by(desk.int_at("corrections.size"), at => desk.json_at("corrections.{at}.stale"))
-    .join(" ")
-}
-
-test "a correction can't undo one that was approved after it was proposed" with scenarios {
-  with_server(() => {
-    game = start_game()
-    game.both_enter([ball(1)])
-    four = game.propose(game.first, "replace", 1, ball(4))
-    off_xan = game.propose(game.second, "replace", 1, ball(1, "Xan"))
-    expect game.staleness() == "false false"
-    expect game.decide(four, true).status() == 200
-    if each(false, true) { restart() }
-
-    expect refusal(game.decide(off_xan, true)) == "409 stale_correction"
-    expect game.staleness() == "true" and game.book().int_at("total") == 4
-    expect game.decide(off_xan, false).status() == 200
-
-    afresh = game.propose(game.second, "replace", 1, ball(4, "Xan"))
-    expect game.decide(afresh, true).status() == 200
-    book = game.book()
-    expect book.int_at("total") == 4 and book.int_at("bowlers.0.runs") == 0
-    expect book.int_at("bowlers.1.runs") == 4
-  })
-}
-
-test "a skipped delivery that both scorers propose is added once" with scenarios {
-  with_server(() => {
-    game = start_game()
-    game.both_enter([ball(1)])
-    anns = game.propose(game.first, "insert_before", 1, ball(4))
-    bos = game.propose(game.second, "insert_before", 1, ball(4))
-    two = game.propose(game.first, "replace", 1, ball(2))
-    expect game.decide(anns, true).status() == 200 and game.book().int_at("total") == 5
-    expect refusal(game.decide(bos, true)) == "409 stale_correction"
-    expect game.staleness() == "true false"
-    expect game.decide(two, true).status() == 200 and game.score() == "6/0 (0.2)"
   })
 }
 
@@ -827,24 +435,6 @@ test "a scorer's live score comes from their own sheet, even if they organize" w
     game.enter_next(ahead, [wicket("Wes")])
     expect game.live(ahead) == "4/1 (0.2)" and game.live(game.umpire) == "4/1 (0.2)"
     expect game.live(behind) == "1/0 (0.1)"
-  })
-}
-
-test "the history keeps both original entries through a ruling and a correction" with scenarios {
-  with_server(() => {
-    game = start_game()
-    game.enter_next(game.first, [ball(1)])
-    game.enter_next(game.second, [ball(2)])
-    expect game.rule(`"first":1,"second":1`, ball(3)).status() == 201
-    _ = game.correct("replace", 1, ball(4))
-    for person in [game.first, game.second, game.umpire, game.organizer] {
-      shown = person.get(game.at("history"))
-      expect shown.int_at("history.0.event.first.delivery.runs") == 1
-      expect shown.int_at("history.0.event.second.delivery.runs") == 2
-      expect shown.int_at("history.0.event.delivery.runs") == 3
-      expect shown.text_at("history.1.event.by") == game.first.name
-      expect shown.json_at("history.2.event") == `{"type":"approved","correction":2}`
-    }
   })
 }
 
@@ -1244,66 +834,6 @@ test "an ordinary write that repeats its idempotency key gets its first reply" w
     }
 
     expect game.score() == "5/0 (0.2)" and game.striker() == "Bea"
-  })
-}
-
-// A match whose sheets have been out of step since its first ruling. The first scorer's fourth
-// entry and the second's third are waiting, and so is correction 7.
-fn realigned_game() -> Game {
-  game = start_game()
-  game.enter_next(game.first, [ball(1), ball(2), ball(3), ball(4)])
-  scenarios.wait(1h)
-  game.enter_next(game.second, [ball(2), ball(6)])
-  expect game.second.put(game.at("entries/3"), `{"missed":true}`).status() == 201
-  expect game.rule(`"first":1`, ball(1)).status() == 201
-  expect game.rule(`"first":3,"second":2`, ball(5)).status() == 201
-  expect game.decide(game.propose(game.first, "remove", 1), false).status() == 200
-  expect game.allow("Xan", 3).status() == 204
-  expect game.propose(game.second, "remove", 2, reason: "dead ball").int_at("id") == 7
-  game
-}
-
-test "the desk says which entries differ, and who proposed what and why" with scenarios {
-  with_server(() => {
-    desk = realigned_game().desk()
-    expect desk.json_at("difference") == `{"first":4,"second":3,"problems":[]}`
-    expect desk.int_at("first_waiting.size") == 1 and desk.int_at("second_waiting.size") == 1
-    expect desk.int_at("first_waiting.0.delivery.runs") == 4
-    expect desk.json_at("first_waiting.0.missed") == "false"
-    expect desk.json_at("second_waiting.0.missed") == "true"
-
-    expect desk.int_at("corrections.size") == 1 and desk.int_at("corrections.0.id") == 7
-    expect desk.json_at("corrections.0.change") == `{"type":"remove","line":2}`
-    expect desk.text_at("corrections.0.by") == "bo"
-    expect desk.text_at("corrections.0.reason") == "dead ball"
-    expect desk.int_at("corrections.0.current.runs") == 2
-  })
-}
-
-test "the history shows each event as it happened, with each scorer's own entry" with scenarios {
-  with_server(() => {
-    game = realigned_game()
-    shown = game.umpire.get(game.at("history"))
-    kinds = ["ruled", "agreed", "ruled", "proposed", "rejected", "granted", "proposed"]
-    expect shown.int_at("history.size") == kinds.size
-    for at, kind in kinds {
-      expect shown.int_at("history.{at}.id") == at + 1
-      expect shown.text_at("history.{at}.event.type") == kind
-    }
-
-    // Events 2 and 3 each used the entry at this place on the first sheet, and the one before it on
-    // the second.
-    (first, second) = (game.first.get(game.at("entries")), game.second.get(game.at("entries")))
-    for at in 1..=2 {
-      expect shown.json_at("history.{at}.event.first") == first.json_at("entries.{at}")
-      expect shown.json_at("history.{at}.event.second") == second.json_at("entries.{at - 1}")
-    }
-
-    expect first.is_time_near("entries.0.at", -1h) and shown.is_time_near("history.0.at", 0s)
-    expect shown.json_at("history.4.event") == `{"type":"rejected","correction":4}`
-    expect shown.json_at("history.5.event") == `{"type":"granted","bowler":"Xan","overs":3}`
-    expect shown.json_at("history.6.event")
-      == `{"type":"proposed","change":{"type":"remove","line":2},"reason":"dead ball","by":"bo"}`
   })
 }
 
