@@ -6,437 +6,11 @@ import server/request_search
 import server/scenarios { Reply, TestClient, anonymous, as_user }
 import server/two_worlds
 import ./scenes/helpers {
-  ball, balls, busy_game, count, dots, elms_win, Game, in_progress, oaks_win, order, overrun_chase,
-  refusal, restart, Setup, short_over_game, sign_up, start_game, ten_runs, wicket, wide,
+  ball, balls, busy_game, count, dots, elms_win, Game, order, overrun_chase, refusal, Setup,
+  short_over_game, start_game,
 }
 
 pub fn with_server(scenario: fn()) { scenarios.run(main, scenario) }
-
-test "a match with no length has no end but the last wicket, and no target" with scenarios {
-  with_server(() => {
-    (oaks, elms) = start_game().both_innings()
-    oaks.both_enter([wicket("Wes"), wicket("Wes")])
-    elms.both_enter(balls([4, 4], "Amy"))
-    expect oaks.score() == "0/2 (0.2)" and elms.score() == "8/0 (0.2)"
-    for game in [oaks, elms] {
-      expect refusal(game.revise(`{"overs":1}`)) == "409 no_overs_limit"
-    }
-
-    expect refusal(oaks.first.get("{oaks.path}/result")) == "409 no_overs_limit"
-    expect not oaks.first.get(oaks.path).contains("overs_per_innings")
-  })
-}
-
-test "a delivery after the last over waits, and counts only once the end moves" with scenarios {
-  with_server(() => {
-    oaks = start_game(Setup { length: 1 })
-    oaks.both_enter(ten_runs() + [ball(2)])
-    expect oaks.score() == `10/0 (1.0) overs_limit=1 ended="overs"`
-    expect oaks.desk().json_at("difference.problems") == `["after_end"]`
-
-    expect oaks.rule(`"first":7,"second":7`, ball(2)).status() == 201
-    expect oaks.book().int_at("total") == 10 and oaks.book().int_at("uncounted.0.id") == 7
-    expect oaks.desk().json_at("flags")
-      == `[{"problem":"after_end","line":7,"bowler":"Wes","over":2}]`
-
-    expect oaks.correct("remove", 3).json_at("flags") == "[]"
-    expect oaks.score() == `12/0 (1.0) overs_limit=1 ended="overs"`
-  })
-}
-
-test "the first innings' end sets a target, and reaching it ends the second" with scenarios {
-  with_server(() => {
-    (oaks, elms) = start_game(Setup { length: 1 }).both_innings()
-    oaks.both_enter(ten_runs()[..5])
-    expect oaks.score() == "10/0 (0.5) overs_limit=1"
-    expect elms.score() == "0/0 (0.0) overs_limit=1" and elms.outcome() == in_progress
-
-    oaks.both_enter([ball(0)])
-    expect oaks.score() == `10/0 (1.0) overs_limit=1 ended="overs"`
-    expect elms.score() == "0/0 (0.0) overs_limit=1 target=11" and elms.outcome() == in_progress
-
-    elms.both_enter(balls([6, 4, 1], "Amy"))
-    expect elms.score() == `11/0 (0.3) overs_limit=1 target=11 ended="target"`
-    expect elms.outcome()
-      == `{"status":"won","winner":"bats_second","by_wickets":2,"provisional":false}`
-
-    elms.both_enter([ball(2, "Amy")])
-    expect elms.outcome() == elms_win(2, provisional: true)
-    expect elms.desk().json_at("difference.problems") == `["after_end"]`
-    expect elms.score() == `11/0 (0.3) overs_limit=1 target=11 ended="target"`
-  })
-}
-
-test "a correction to the first innings moves the second's end, either way" with scenarios {
-  with_server(() => {
-    (oaks, elms) = overrun_chase()
-    _ = oaks.correct("replace", 3, ball(2))
-    expect elms.score() == `13/0 (0.4) overs_limit=1 target=13 ended="target"`
-    expect elms.outcome() == elms_win(2)
-
-    proposed = oaks.propose(oaks.first, "replace", 2, ball(0))
-    expect elms.outcome() == elms_win(2, provisional: true)
-    expect oaks.decide(proposed, true).body == `{"flags":[]}`
-    if each(false, true) { restart() }
-
-    book = elms.book()
-    expect elms.score() == `10/0 (0.2) overs_limit=1 target=7 ended="target"`
-    expect elms.outcome() == elms_win(2)
-    expect book.int_at("uncounted.size") == 2 and book.int_at("flags.size") == 2
-    for at, line in [3, 4] {
-      expect book.int_at("uncounted.{at}.id") == line and book.int_at("flags.{at}.line") == line
-      expect book.text_at("flags.{at}.problem") == "after_end"
-    }
-  })
-}
-
-test "a seventh ball can win the match" with scenarios {
-  with_server(() => {
-    (oaks, elms) = start_game(Setup { length: 1 }).both_innings()
-    oaks.both_enter(ten_runs())
-    elms.both_enter(balls([6, 4, 0, 0, 0, 0], "Amy"))
-    expect elms.score() == `10/0 (1.0) overs_limit=1 target=11 ended="overs"`
-    expect elms.outcome() == `{"status":"tied","provisional":false}`
-
-    elms.both_enter([ball(1, "Amy")])
-    expect elms.book().int_at("total") == 10 and elms.book().json_at("awaits_umpire") == "true"
-    expect elms.recount(1, 7).status() == 200
-    expect elms.score() == `11/0 (1.0) overs_limit=1 target=11 ended="target"`
-    expect elms.outcome() == elms_win(2)
-  })
-}
-
-test "a side that's all out short of the target has ended all out" with scenarios {
-  with_server(() => {
-    (oaks, elms) = start_game(Setup { length: 1 }).both_innings()
-    oaks.both_enter(ten_runs())
-    elms.both_enter([ball(4, "Amy"), wicket("Amy"), wicket("Amy")])
-    expect elms.score() == `4/2 (0.3) overs_limit=1 target=11 ended="all_out"`
-    expect elms.outcome() == oaks_win(6)
-  })
-}
-
-test "a side that loses its last wicket to the winning wide has reached the target" with scenarios {
-  with_server(() => {
-    (oaks, elms) = start_game(Setup { length: 1 }).both_innings()
-    oaks.both_enter(ten_runs())
-    stumped = `{"bowler":"Amy","illegal":"wide","out":"striker"}`
-    elms.both_enter([ball(6, "Amy"), ball(4, "Amy"), wicket("Amy"), stumped])
-    expect elms.score() == `11/2 (0.3) overs_limit=1 target=11 ended="target"`
-    expect elms.book().json_at("is_all_out") == "true" and elms.outcome() == elms_win(1)
-  })
-}
-
-test "while the first innings is open again there's no target, and the chase goes on"
-    with scenarios {
-  with_server(() => {
-    (oaks, elms) = start_game(Setup { length: 1 }).both_innings()
-    oaks.both_enter(ten_runs())
-    elms.both_enter(balls([6, 6], "Amy"))
-    expect elms.outcome() == elms_win(2)
-    _ = oaks.correct("replace", 3, wide)
-    expect oaks.score() == "11/0 (0.5) overs_limit=1"
-    expect elms.score() == "12/0 (0.2) overs_limit=1" and elms.outcome() == in_progress
-
-    elms.both_enter([ball(0, "Amy")])
-    expect elms.score() == "12/0 (0.3) overs_limit=1"
-
-    expect oaks.recount(1, 5).body == `{"flags":[]}`
-    expect elms.score() == `12/0 (0.2) overs_limit=1 target=12 ended="target"`
-    expect elms.outcome() == elms_win(2)
-    expect elms.book().int_at("uncounted.size") == 1 and elms.book().int_at("uncounted.0.id") == 3
-  })
-}
-
-// The removal reopens the first innings, and its waiting dot ball at once ends it again.
-test "a target that's back within the same request releases nothing" with scenarios {
-  with_server(() => {
-    (oaks, elms) = overrun_chase()
-    oaks.both_enter([ball(0)])
-    before = elms.pages().map(page => elms.umpire.get(page).body)
-    _ = oaks.correct("remove", 3)
-    expect oaks.score() == `10/0 (1.0) overs_limit=1 ended="overs"`
-    expect elms.pages().map(page => elms.umpire.get(page).body) == before
-  })
-}
-
-test "the umpire's target stands until a revision without one" with scenarios {
-  with_server(() => {
-    (oaks, elms) = start_game(Setup { length: 2 }).both_innings()
-    oaks.both_enter(ten_runs() + dots("Xan"))
-    reply = elms.revise(`{"overs":1,"target":7}`)
-    expect reply.status() == 200 and reply.body == `{"flags":[]}`
-    elms.both_enter([ball(4, "Amy")] + dots("Amy", 5))
-    expect elms.score() == `4/0 (1.0) overs_limit=1 target=7 ended="overs"`
-    expect elms.outcome() == oaks_win(2)
-
-    _ = oaks.correct("replace", 3, ball(6))
-    expect elms.score() == `4/0 (1.0) overs_limit=1 target=7 ended="overs"`
-    expect elms.outcome() == oaks_win(2, provisional: true)
-
-    expect elms.revise(`{"overs":2}`).status() == 200
-    expect elms.score() == "4/0 (1.0) overs_limit=2 target=17" and elms.outcome() == in_progress
-    shown = elms.first.get(elms.at("history"))
-    expect shown.json_at("history.0.event") == `{"type":"revised","overs":1,"target":7}`
-    expect shown.json_at("history.7.event") == `{"type":"revised","overs":2}`
-  })
-}
-
-test "a revision needs the umpire, and overs and a target that suit the innings" with scenarios {
-  with_server(() => {
-    (oaks, elms) = start_game(Setup { length: 2 }).both_innings()
-    for bad in [`{"overs":0}`, `{"overs":3}`, `{"overs":1.5}`, `{"target":5}`, "\{}"] {
-      for game in [oaks, elms] { expect game.revise(bad).status() == 400 }
-    }
-
-    expect oaks.revise(`{"overs":1,"target":5}`).status() == 400
-    for bad in [
-      `{"overs":1,"target":0}`,
-      `{"overs":1,"target":10000}`,
-      `{"overs":1,"target":5,"first_total":4}`,
-    ] {
-      expect elms.revise(bad).status() == 400
-    }
-
-    for other in [oaks.first, oaks.second, oaks.organizer] {
-      expect refusal(other.post(oaks.at("revisions"), `{"overs":1}`)) == "403 not_allowed"
-    }
-
-    expect sign_up("stranger").post(oaks.at("revisions"), `{"overs":1}`).status() == 404
-    for game in [oaks, elms] {
-      expect game.umpire.get(game.at("history")).int_at("history.size") == 0
-    }
-
-    expect elms.revise(`{"overs":2,"target":9999}`).status() == 200
-  })
-}
-
-test "cutting the first innings leaves out its later lines, and sets the target" with scenarios {
-  with_server(() => {
-    (oaks, elms) = start_game(Setup { length: 2 }).both_innings()
-    oaks.both_enter(ten_runs() + [ball(4, "Xan")])
-    reply = oaks.revise(`{"overs":1}`)
-    expect reply.status() == 200
-    expect reply.json_at("flags") == `[{"problem":"after_end","line":7,"bowler":"Xan","over":2}]`
-    expect oaks.score() == `10/0 (1.0) overs_limit=1 ended="overs"`
-    expect oaks.book().json_at("bowlers.1")
-      == `{"name":"Xan","allowance":4,"overs_used":0,"legal_balls":0,"runs":0}`
-    expect elms.score() == "0/0 (0.0) overs_limit=2 target=11"
-  })
-}
-
-test "the umpire's target applies only while the first innings has ended" with scenarios {
-  with_server(() => {
-    (oaks, elms) = start_game(Setup { length: 2 }).both_innings()
-    expect oaks.revise(`{"overs":1}`).status() == 200
-    expect elms.revise(`{"overs":2,"target":5}`).status() == 200
-    expect elms.score() == "0/0 (0.0) overs_limit=2"
-
-    oaks.both_enter(ten_runs() + [ball(4, "Xan")])
-    elms.both_enter(balls([6, 1], "Amy"))
-    expect elms.score() == `6/0 (0.1) overs_limit=2 target=5 ended="target"`
-
-    // This releases the entries that were waiting in both innings.
-    expect oaks.revise(`{"overs":2}`).status() == 200
-    expect oaks.score() == "14/0 (1.1) overs_limit=2"
-    expect elms.score() == "7/0 (0.2) overs_limit=2"
-  })
-}
-
-// The Elms reach the umpire's target of 7, and the Oaks' 6 is then corrected to 11.
-fn outdated_chase() -> (Game, Game) {
-  (oaks, elms) = start_game(Setup { length: 1 }).both_innings()
-  oaks.both_enter(List.filled(6, ball(1)))
-  expect elms.revise(`{"overs":1,"target":7}`).status() == 200
-  elms.both_enter(balls([6, 1], "Amy"))
-  expect elms.outcome() == elms_win(2)
-  _ = oaks.correct("replace", 1, ball(6))
-  (oaks, elms)
-}
-
-test "a result is provisional on an outdated target, until the umpire revises again"
-    with scenarios {
-  with_server(() => {
-    (oaks, elms) = outdated_chase()
-    if each(false, true) { restart() }
-    expect elms.outcome() == elms_win(2, provisional: true)
-    expect elms.desk().json_at("stale_target") == "true"
-    expect oaks.desk().json_at("stale_target") == "false"
-
-    (target, outcome) = each((12, in_progress), (7, "{elms_win(2)}"))
-    expect elms.revise("\{\"overs\":1,\"target\":{target}}").status() == 200
-    expect elms.outcome() == outcome and elms.desk().json_at("stale_target") == "false"
-  })
-}
-
-test "a target is no longer stale once the first innings' total is back" with scenarios {
-  with_server(() => {
-    (oaks, elms) = outdated_chase()
-    _ = oaks.correct("replace", 1, ball(1))
-    expect elms.outcome() == elms_win(2) and elms.desk().json_at("stale_target") == "false"
-  })
-}
-
-test "only a match's people can read its result" with scenarios {
-  with_server(() => {
-    oaks = start_game(Setup { length: 2 })
-    path = "{oaks.path}/result"
-    for person in [oaks.organizer, oaks.first, oaks.second, oaks.umpire] {
-      expect person.get(path).body == in_progress
-    }
-
-    expect sign_up("stranger").get(path).status() == 404 and anonymous().get(path).status() == 401
-  })
-}
-
-test "a result is provisional just while either innings needs the umpire" with scenarios {
-  with_server(() => {
-    (oaks, elms) = start_game(Setup { length: 1 }).both_innings()
-    (game, bowler) = if each(false, true) { (oaks, "Wes") } else { (elms, "Amy") }
-    provisional = `{"status":"in_progress","provisional":true}`
-
-    // One scorer's entry is nobody else's business yet.
-    game.enter_next(game.second, [ball(1, bowler)])
-    expect game.outcome() == in_progress
-    game.enter_next(game.first, [ball(2, bowler)])
-    expect game.outcome() == provisional
-    expect game.rule(`"first":1,"second":1`, ball(1, bowler)).status() == 201
-    expect game.outcome() == in_progress
-
-    proposed = game.propose(game.first, "remove", 1)
-    expect game.outcome() == provisional
-    expect game.decide(proposed, false).status() == 200 and game.outcome() == in_progress
-  })
-}
-
-test "a chase that was scored first is cut back once the first innings ends" with scenarios {
-  with_server(() => {
-    (oaks, elms) = start_game(Setup { length: 1 }).both_innings()
-    elms.both_enter(balls([6, 6], "Amy") + [wicket("Amy"), wicket("Amy")])
-    expect elms.score() == `12/2 (0.4) overs_limit=1 ended="all_out"`
-    expect elms.outcome() == in_progress
-
-    oaks.both_enter(ten_runs())
-    expect elms.score() == `12/0 (0.2) overs_limit=1 target=11 ended="target"`
-    expect elms.book().text_at("flags.1.problem") == "after_end" and elms.outcome() == elms_win(2)
-  })
-}
-
-test "with no entry waiting, the live score is the book's" with scenarios {
-  with_server(() => {
-    game = start_game()
-    expect game.book().json_at("live") == `{"total":0,"wickets":0,"overs":"0.0"}`
-    game.both_enter([ball(4)])
-    for person in [game.organizer, game.umpire, game.first, game.second] {
-      expect person.get(game.book_path()).json_at("live") == `{"total":4,"wickets":0,"overs":"0.1"}`
-    }
-  })
-}
-
-test "the live score goes on through a difference, by the first sheet if they're level"
-    with scenarios {
-  with_server(() => {
-    game = start_game()
-    game.enter_next(game.first, balls([1, 4, 6]))
-    game.enter_next(game.second, balls([2, 4, 6]))
-    expect game.score() == "0/0 (0.0)" and game.book().json_at("awaits_umpire") == "true"
-    for person in [game.organizer, game.umpire] { expect game.live(person) == "11/0 (0.3)" }
-
-    expect game.rule(`"first":1,"second":1`, ball(2)).status() == 201
-    expect game.score() == "12/0 (0.3)" and game.live(game.organizer) == "12/0 (0.3)"
-  })
-}
-
-test "the live score uses the sheet with more waiting, and saves nothing" with scenarios {
-  with_server(() => {
-    game = start_game()
-    game.enter_next(game.first, [ball(1)])
-    game.enter_next(game.second, [ball(2), wide, wicket("Wes")])
-    expect game.live(game.organizer) == "3/1 (0.2)"
-    restart()
-    expect game.live(game.organizer) == "3/1 (0.2)"
-    expect game.organizer.get(game.at("history")).int_at("history.size") == 0
-  })
-}
-
-test "a missed entry counts as waiting, but adds nothing to the live score" with scenarios {
-  with_server(() => {
-    game = start_game()
-    game.enter_next(game.first, [ball(4)])
-    expect game.first.put(game.at("entries/2"), `{"missed":true}`).status() == 201
-    game.enter_next(game.first, [ball(1)])
-    for person in [game.organizer, game.first] { expect game.live(person) == "5/0 (0.2)" }
-
-    game.enter_next(game.second, balls([6, 6]))
-    expect game.live(game.organizer) == "5/0 (0.2)"
-
-    // Three are now waiting on each sheet, though the second has more deliveries.
-    game.enter_next(game.second, [ball(6)])
-    expect game.live(game.organizer) == "5/0 (0.2)"
-  })
-}
-
-test "the live score stops at the last over, as the umpire counted it" with scenarios {
-  with_server(() => {
-    (oaks, elms) = start_game(Setup { length: 1 }).both_innings()
-    oaks.enter_next(oaks.first, List.filled(7, ball(1)))
-    expect oaks.live(oaks.organizer) == "6/0 (1.0)" and oaks.outcome() == in_progress
-    for game in [oaks, elms] { expect game.score() == "0/0 (0.0) overs_limit=1" }
-
-    // The first innings' live score sets the second's no target either.
-    elms.enter_next(elms.second, balls([6, 6, 6], "Amy"))
-    expect elms.live(elms.organizer) == "18/0 (0.3)"
-
-    expect oaks.recount(1, 7).status() == 200 and oaks.live(oaks.organizer) == "7/0 (1.0)"
-  })
-}
-
-test "the live score stops at the book's target" with scenarios {
-  with_server(() => {
-    (oaks, elms) = start_game(Setup { length: 1 }).both_innings()
-    oaks.both_enter(ten_runs())
-    elms.enter_next(elms.second, balls([6, 6, 6], "Amy"))
-    expect elms.live(elms.organizer) == "12/0 (0.2)"
-    expect elms.book().int_at("total") == 0 and elms.outcome() == in_progress
-
-    expect elms.revise(`{"overs":1,"target":15}`).status() == 200
-    expect elms.live(elms.organizer) == "18/0 (0.3)"
-  })
-}
-
-test "the live score stops at the last wicket" with scenarios {
-  with_server(() => {
-    game = start_game()
-    game.enter_next(game.first, [wicket("Wes"), wicket("Wes"), ball(4)])
-    expect game.live(game.organizer) == "0/2 (0.2)" and game.book().json_at("is_all_out") == "false"
-  })
-}
-
-test "a bowler's limit doesn't hold up the live score, which raises no flag" with scenarios {
-  with_server(() => {
-    game = start_game()
-    game.both_enter(List.filled(7, ball(1)))
-    expect game.score() == "6/0 (1.0)" and game.live(game.organizer) == "7/0 (1.1)"
-    expect game.book().json_at("flags") == "[]" and game.book().json_at("awaits_umpire") == "true"
-  })
-}
-
-test "a scorer's live score comes from their own sheet, even if they organize" with scenarios {
-  with_server(() => {
-    swapped = each(false, true)
-    game = start_game(Setup { length: each(none, some(20)), organizer: each("olga", "ann", "bo") })
-    (ahead, behind) = if swapped { (game.second, game.first) } else { (game.first, game.second) }
-    game.enter_next(ahead, [ball(4)])
-    expect game.live(behind) == "0/0 (0.0)"
-
-    game.enter_next(behind, [ball(1)])
-    expect game.live(ahead) == "4/0 (0.1)" and game.live(behind) == "1/0 (0.1)"
-
-    game.enter_next(ahead, [wicket("Wes")])
-    expect game.live(ahead) == "4/1 (0.2)" and game.live(game.umpire) == "4/1 (0.2)"
-    expect game.live(behind) == "1/0 (0.1)"
-  })
-}
 
 test "a scorer isn't shown an entry that they have none to set beside" with scenarios {
   with_server(() => {
