@@ -1,6 +1,6 @@
-// Joining and signing in.
+// Joining, signing in, and how long a token lasts.
 import json
-import server/scenarios { Reply, anonymous, as_user }
+import server/scenarios { Reply, TestClient, anonymous, as_user }
 import ../main { with_server }
 import ./helpers { refusal, restart, Setup, sign_up }
 
@@ -89,5 +89,45 @@ test "whoever has joined can be appointed, by the name that they joined with" (
     made = bo.post("/matches", Setup { first: name }.body())
     expect made.status() == 201
     expect as_user("joiner").with_login(joined).get("/matches").int_at("matches.size") == 1
+  })
+}
+
+fn with_new_token(name: Str) -> TestClient { as_user(name).with_login(log_in_as(name)) }
+
+fn is_signed_in(client: TestClient) -> Bool {
+  status = client.get("/matches").status()
+  expect status is 200 | 401
+  status == 200
+}
+
+test "logging out ends just the token that was sent" {
+  with_server(() => {
+    (first, second) = (as_user("bo").with_login(join_as("bo")), with_new_token("bo"))
+    expect second.post("/logout", "").status() == 204
+    expect not is_signed_in(second) and is_signed_in(first)
+  })
+}
+
+test "a token ends 30 days after signing in, even if it's in use" {
+  with_server(() => {
+    bo = as_user("bo").with_login(join_as("bo"))
+    scenarios.wait(24h * 30 - 1h)
+    expect is_signed_in(bo)
+    scenarios.wait(2h)
+    expect not is_signed_in(bo) and is_signed_in(with_new_token("bo"))
+  })
+}
+
+test "a member with over 20 tokens loses the least recently used" {
+  with_server(() => {
+    var tokens: List<TestClient> = [as_user("bo").with_login(join_as("bo"))]
+    for _ in 1..20 {
+      scenarios.wait(2h)
+      tokens.push(with_new_token("bo"))
+    }
+
+    expect is_signed_in(tokens[0])
+    tokens.push(with_new_token("bo"))
+    for at, token in tokens { expect is_signed_in(token) == (at != 1) }
   })
 }

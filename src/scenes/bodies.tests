@@ -1,7 +1,7 @@
 // How a request's body is read. src/requests.tests tries null in every field.
 import server/scenarios
 import ../main { with_server }
-import ./helpers { ball, start_game }
+import ./helpers { ball, order, refusal, sign_up, start_game, wide }
 
 with scenarios
 
@@ -27,5 +27,41 @@ test "an optional field that's null counts as left out, and a required one is re
     expect game.rule(`"first":2,"second":2,"discard":null`, `{"bowler":"Wes","runs":null}`).status()
       == 201
     expect game.score() == "1/0 (0.2)"
+  })
+}
+
+test "a delivery that can't happen is refused with its field, and the rule that it breaks" {
+  with_server(() => {
+    game = start_game()
+    two_kinds = `{"bowler":"Wes","runs":1,"byes":1}`
+    for (bad, rule) in [
+      (two_kinds, "can have only one of runs, byes and leg_byes"),
+      (`{"bowler":"Wes","illegal":"wide","runs":1}`, "a wide can have only byes"),
+      (`{"bowler":"Wes","crossed":true}`, "crossed needs a batter who is out"),
+    ] {
+      refused = game.enter(game.first, 1, bad)
+      expect refused.status() == 400 and refused.text_at("field") == "delivery"
+      expect refused.text_at("message") == "delivery: {rule}"
+    }
+
+    game.both_enter([ball(1)])
+    replacement = game.propose(game.first, "replace", 1, two_kinds)
+    expect replacement.status() == 400 and replacement.text_at("field") == "change.delivery"
+    expect game.propose(game.first, "remove", 1, "null").status() == 400
+  })
+}
+
+test "a body that no match allows is refused first, then the caller, and then what this one doesn't" {
+  with_server(() => {
+    (game, stranger) = (start_game(), sign_up("stranger"))
+    expect refusal(stranger.post(game.at("order"), order(["Amy"]))) == "400 bad_request"
+    fielders = order(["Wes", "Xan", "Yul"])
+    expect stranger.post(game.at("order"), fielders).status() == 404
+    expect game.first.post(game.at("order"), fielders).status() == 403
+    expect refusal(game.umpire.post(game.at("order"), fielders)) == "400 wrong_players"
+
+    expect game.first.post(game.at("revisions"), `{"overs":0}`).status() == 400
+    expect game.first.post(game.at("revisions"), `{"overs":1}`).status() == 403
+    expect refusal(game.revise(`{"overs":1}`)) == "409 no_overs_limit"
   })
 }

@@ -149,7 +149,12 @@ pub fn Game.recount(self, over: Int, balls: Int) -> Reply {
   @umpire.post(@at("overs"), count(over, balls))
 }
 
+pub fn Game.recount_deliveries(self, over: Int, deliveries: Int) -> Reply {
+  @umpire.post(@at("overs"), json.object().put("over", over).put("deliveries", deliveries).finish())
+}
+
 pub fn Game.revise(self, revision: Str) -> Reply { @umpire.post(@at("revisions"), revision) }
+
 pub fn order(players: List<Text>) -> Text { json.object().put("players", players).finish() }
 
 pub fn Game.reorder(self, players: List<Text>) -> Reply {
@@ -232,7 +237,7 @@ pub fn busy_game(club: Str) -> Game {
   _ = game.correct("replace", 1, wide)
   expect game.propose(game.first, "insert_before", 2, run_out).status() == 201
   expect game.allow("Wes", 1).status() == 204
-  expect game.umpire.post(game.at("overs"), `{"over":1,"deliveries":7}`).status() == 200
+  expect game.recount_deliveries(1, 7).status() == 200
   expect game.recount(1, 5).status() == 200
   expect game.reorder(["Bea", "Amy", "Cat", "Dee"]).status() == 200
   expect game.revise(`{"overs":12}`).status() == 200

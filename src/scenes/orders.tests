@@ -3,7 +3,8 @@ import json
 import server/scenarios
 import ../main { with_server }
 import ./helpers {
-  ball, balls, Game, order, refusal, restart, Setup, sign_up, start_game, wicket, wide,
+  ball, balls, elms_win, Game, order, refusal, restart, Setup, sign_up, start_game, ten_runs,
+  wicket, wide,
 }
 
 with scenarios
@@ -71,5 +72,21 @@ test "an order needs the umpire, and each of the batting side once" {
 
     expect elms.umpire.post(elms.at("order"), fair).status() == 400
     expect oaks.umpire.get(oaks.at("history")).int_at("history.size") == 0
+  })
+}
+
+test "a new order after the match moves runs and wickets, and leaves the result" {
+  with_server(() => {
+    (oaks, elms) = start_game(Setup { length: 1 }).both_innings()
+    oaks.both_enter(ten_runs())
+    elms.both_enter([wicket("Amy")] + balls([6, 6], "Amy"))
+    expect elms.book().json_at("batters.0") == `{"name":"Wes","runs":0,"balls":1,"is_out":true}`
+    expect elms.book().json_at("batters.2") == `{"name":"Yul","runs":12,"balls":2,"is_out":false}`
+    expect elms.outcome() == elms_win(1)
+
+    expect elms.reorder(["Yul", "Xan", "Wes"]).body == `{"flags":[]}`
+    expect elms.book().json_at("batters.0") == `{"name":"Yul","runs":0,"balls":1,"is_out":true}`
+    expect elms.book().json_at("batters.2") == `{"name":"Wes","runs":12,"balls":2,"is_out":false}`
+    expect elms.outcome() == elms_win(1)
   })
 }

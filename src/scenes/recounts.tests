@@ -128,7 +128,7 @@ test "an innings that's closed on a no-ball keeps its runs" {
     _ = oaks.correct("replace", 6, six_off_a_no_ball)
     expect oaks.score() == "12/0 (0.5) overs_limit=1"
 
-    expect oaks.umpire.post(oaks.at("overs"), `{"over":1,"deliveries":6}`).body == `{"flags":[]}`
+    expect oaks.recount_deliveries(1, 6).body == `{"flags":[]}`
     if each(false, true) { restart() }
     expect oaks.score() == `12/0 (1.0) overs_limit=1 ended="overs"`
     expect elms.book().int_at("target") == 13 and elms.outcome() == oaks_win(6)
@@ -146,7 +146,7 @@ test "an over that's closed on a no-ball leaves the next to its own bowler" {
     game = start_game()
     game.both_enter(balls([1, 1, 1, 1, 1, 6]) + dots("Xan"))
     _ = game.correct("replace", 6, six_off_a_no_ball)
-    expect game.umpire.post(game.at("overs"), `{"over":1,"deliveries":6}`).body == `{"flags":[]}`
+    expect game.recount_deliveries(1, 6).body == `{"flags":[]}`
 
     book = game.book()
     expect game.score() == "12/0 (2.0)" and book.int_at("deliveries.5.over") == 1
@@ -163,5 +163,20 @@ test "an over that's closed on a no-ball leaves the next to its own bowler" {
     ] {
       expect game.umpire.post(game.at("overs"), bad).status() == 400
     }
+  })
+}
+
+test "a count of deliveries has to be given again once a correction removes one of them" {
+  with_server(() => {
+    game = start_game()
+    game.both_enter(dots("Wes", 5) + [wide])
+    expect game.recount_deliveries(1, 6).status() == 200
+    game.both_enter(dots("Xan", 2))
+    expect game.score() == "1/0 (1.2)"
+
+    expect game.correct("remove", 1).json_at("flags")
+      == `[{"problem":"two_in_a_row","line":9,"bowler":"Xan","over":2}]`
+    expect game.score() == "1/0 (1.1)"
+    expect game.recount_deliveries(1, 5).json_at("flags") == "[]" and game.score() == "1/0 (1.2)"
   })
 }

@@ -123,3 +123,20 @@ test "a target is no longer stale once the first innings' total is back" {
     expect elms.outcome() == elms_win(2) and elms.desk().json_at("stale_target") == "false"
   })
 }
+
+test "a target that's set before the first innings ends is stale once its total moves" {
+  with_server(() => {
+    (oaks, elms) = start_game(Setup { length: 1 }).both_innings()
+    oaks.both_enter([ball(4)])
+    expect elms.revise(`{"overs":1,"target":9}`).status() == 200
+    expect elms.desk().json_at("stale_target") == "false"
+
+    oaks.both_enter([ball(1)])
+    expect elms.desk().json_at("stale_target") == "true"
+    expect elms.score() == "0/0 (0.0) overs_limit=1"
+    expect elms.outcome() == `{"status":"in_progress","provisional":true}`
+
+    expect elms.revise(`{"overs":1}`).status() == 200
+    expect elms.desk().json_at("stale_target") == "false" and elms.outcome() == in_progress
+  })
+}
