@@ -1,58 +1,17 @@
-// The official book of one innings. It isn't stored, but is built from the innings' history, which
-// is a list of events that only ever grows.
-import json { Json }
+// The official book of one innings. It isn't stored, but is built from the innings' history.
 import ./bowling { Flag, Problem }
-import ./correction { Change, clash, corrected, Kind }
+import ./correction { Change, Kind }
 import ./delivery { Delivery }
-import ./fixture { Allowance, Fixture, Innings, Name, OversLimit, Person, Players }
+import ./events { Agreement, Event, Proposal, Ruling }
+import ./fixture { Allowance, Fixture, Innings, Name, OversLimit, Players }
+import ./history_laws {
+  allowance_after, is_approved_since, lines_after, order_after, recounts_in, revisions_in,
+  target_after, total_after,
+}
 import ./laws { counted_in, ending_after, has_problem, total_of }
 import ./recount { Recount }
 import ./scorecard { Line, Scorecard }
 import ./terms { Revision, Terms }
-
-// An entry from each scorer's sheet, by its number, and the delivery that both recorded.
-pub data Agreement { first: Int, second: Int, delivery: Delivery }
-
-// How the umpire settled a difference. `first` and `second` are the entries that this uses up. If
-// one is none, that scorer has no entry for this delivery, and theirs is kept for the next, which
-// realigns the sheets. `delivery` is none if the entries were for a delivery that wasn't bowled.
-pub data Ruling { first: Int?, second: Int?, delivery: Delivery? }
-
-pub type Reason = Text where it.size <= 500
-pub data Proposal { change: Change, reason: Reason, by: Person }
-
-// The organizer's allowance for one bowler, in place of the match's usual one.
-pub data Grant is Json { bowler: Name, overs: Allowance }
-
-// The umpire's word that the side batted in this order.
-pub data Order is Json { players: Players }
-
-// `approved` and `rejected` have the number of a `proposed` event.
-pub type Event =
-  | agreed(Agreement)
-  | ruled(Ruling)
-  | proposed(Proposal)
-  | approved(Int)
-  | rejected(Int)
-  | granted(Grant)
-  | recounted(Recount)
-  | revised(Revision)
-  | reordered(Order)
-
-// The numbers of the first and the second scorer's entries that it uses up.
-pub fn Event.entries_used(self) -> (Int?, Int?) {
-  match self {
-    :agreed(agreement) => (agreement.first, agreement.second)
-    :ruled(ruling) => (ruling.first, ruling.second)
-    :proposed(_)
-      | :approved(_)
-      | :rejected(_)
-      | :granted(_)
-      | :recounted(_)
-      | :revised(_)
-      | :reordered(_) => (none, none)
-  }
-}
 
 pub type Book {
   pub readonly batters: Players,  // in the latest order
@@ -109,87 +68,6 @@ pub type Book {
     (@last_approvals.get(change.subject()) is some(latest) and latest > number)
       == is_approved_since(@events, number, change)
   }
-
-// The lines of a book with this history. Only an agreement, a ruling that names a delivery, or an
-// approval changes them.
-pub spec fn lines_after(events: [Event]) -> [Line] {
-  last = events.last() else return []
-  earlier = events[..events.size - 1]
-  lines = lines_after(earlier)
-  id = min(events.size, Int.max_value())
-  match last {
-    :agreed(Agreement { delivery, .. }) | :ruled(Ruling { delivery: some(delivery), .. }) =>
-      lines + [Line { id, delivery }]
-    :approved(number) => match earlier.get(number - 1) {
-      some(:proposed(proposal)) => corrected(lines, proposal.change, id)
-      else => lines
-    }
-    :ruled(_)
-      | :proposed(_)
-      | :rejected(_)
-      | :granted(_)
-      | :recounted(_)
-      | :revised(_)
-      | :reordered(_) => lines
-  }
-}
-
-// The recounts in this history, oldest first. No other event adds one, or takes one back.
-pub spec fn recounts_in(events: [Event]) -> [Recount] {
-  last = events.last() else return []
-  earlier = recounts_in(events[..events.size - 1])
-  if last is :recounted(count) { earlier + [count] } else { earlier }
-}
-
-// The same for its revisions.
-pub spec fn revisions_in(events: [Event]) -> [Revision] {
-  last = events.last() else return []
-  earlier = revisions_in(events[..events.size - 1])
-  if last is :revised(revision) { earlier + [revision] } else { earlier }
-}
-
-// Whether a correction of the same type and line as this change was approved after that event.
-pub spec fn is_approved_since(events: [Event], number: Int, change: Change) -> Bool {
-  last = events.last() else return false
-  if events.size <= number { return false }
-  earlier = events[..events.size - 1]
-  is_approved_since(earlier, number, change)
-    or (last is :approved(decided)
-      and earlier.get(decided - 1) is some(:proposed(other))
-      and clash(other.change, change))
-}
-
-// A bowler's allowance in a book with this history, where `usual` is what they started with.
-pub spec fn allowance_after(events: [Event], bowler: Name, usual: Allowance?) -> Allowance? {
-  last = events.last() else return usual
-  if last is :granted(grant) and grant.bowler == bowler { return grant.overs }
-  allowance_after(events[..events.size - 1], bowler, usual)
-}
-
-// The batting order in a book with this history, where `listed` is the one that was set up.
-pub spec fn order_after(events: [Event], listed: Players) -> Players {
-  last = events.last() else return listed
-  if last is :reordered(order) { return order.players }
-  order_after(events[..events.size - 1], listed)
-}
-
-// The first innings' total and the usual target, if that innings has this history.
-pub spec fn total_after(events: [Event], of: Fixture) -> Int {
-  team_size = of.bats_first.players.size
-  total_of(counted_in(lines_after(events), recounts_in(events), team_size, first_terms(events, of)))
-}
-
-pub spec fn target_after(events: [Event], of: Fixture) -> Int? {
-  (recounts, team_size) = (recounts_in(events), of.bats_first.players.size)
-  terms = first_terms(events, of)
-  counted = counted_in(lines_after(events), recounts, team_size, terms)
-  if ending_after(counted, recounts, team_size, terms) is none { return none }
-  total_of(counted) + 1
-}
-
-spec fn first_terms(events: [Event], of: Fixture) -> Terms {
-  Terms { overs_limit: revisions_in(events).last()?.overs else of.overs_per_innings }
-}
 
 // Whether it has the batters, length, target and allowances that the match and the histories give.
 pub spec fn Book.is_for(self, of: Fixture, innings: Innings) -> Bool {
@@ -329,7 +207,7 @@ pub fn Book.apply(edit self, event: Event) {
 }
 
 // Whether a correction that clashes with this one was approved after it was proposed as that event.
-pub fn Book.is_stale(self, number: Int, change: Change) -> Bool {
+pub fn Book.is_stale_correction(self, number: Int, change: Change) -> Bool {
   claim result == is_approved_since(@events, number, change)
 
   @last_approvals.get(change.subject()) is some(latest) and latest > number

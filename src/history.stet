@@ -290,7 +290,7 @@ pub fn State.decide(
   // Another correction may have removed the line, or done this one's job, since it was proposed.
   if approves {
     check_line(current, proposal.change)
-    if current.is_stale(number, proposal.change) {
+    if current.is_stale_correction(number, proposal.change) {
       fail error.conflict(
         "another correction to that line has been approved since",
         "stale_correction",

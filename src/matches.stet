@@ -4,7 +4,7 @@ import json { Json }
 import server/http { Created, Request, Response, SignedIn }
 import server/saved_state { Tx }
 import server/verbs { Verbs }
-import ./book { Grant }
+import ./events { Grant }
 import ./fixture { Allowance, Fixture, Innings, OversLimit, Person, Team }
 import ./state { database, State }
 

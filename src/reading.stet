@@ -4,10 +4,10 @@ import json { Json }
 import server/http { Request, SignedIn }
 import server/verbs { Verbs }
 import ./batting { Batter, Extras }
-import ./book { Event, Grant, Order, Proposal, Reason }
 import ./bowling { Flag }
 import ./correction { Change }
 import ./delivery { Delivery }
+import ./events { Event, Grant, Order, Proposal, Reason }
 import ./fixture { Innings }
 import ./laws { ending_after, ends_after, total_of, wickets_in }
 import ./recount { Recount }

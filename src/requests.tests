@@ -1,6 +1,6 @@
 // Draws each kind of request body, with every field that its type has, and puts null in each.
 import json { Json }
-import ./book { Grant, Order }
+import ./events { Grant, Order }
 import ./matches { NewMatch }
 import ./recount { Recount }
 import ./scoring { NewEntry }

@@ -7,10 +7,12 @@ import json { Json }
 import server/http { Response }
 import server/saved_state { Tx }
 import server/store
-import ./book { Agreement, Book, Event, Grant, is_approved_since, Order, Proposal, Reason, Ruling }
+import ./book { Book }
 import ./correction { Change }
 import ./delivery { Delivery }
+import ./events { Agreement, Event, Grant, Order, Proposal, Reason, Ruling }
 import ./fixture { Fixture, Innings, Name, OversLimit }
+import ./history_laws { is_approved_since }
 import ./laws { counted_in, extended, over_after, total_of }
 import ./matches as match_routes
 import ./reading

@@ -4,10 +4,11 @@
 import json { Json }
 import server/http { Created, Request, Response, SignedIn }
 import server/verbs { Verbs }
-import ./book { Book, Order, Reason, Ruling }
-import ./correction { Change, SentChange }
+import ./book { Book }
 import ./bowling { Flag, Problem }
+import ./correction { Change, SentChange }
 import ./delivery { Delivery, SentDelivery }
+import ./events { Order, Reason, Ruling }
 import ./fixture { Innings }
 import ./recount { Recount }
 import ./scorecard { Scorecard }
@@ -44,7 +45,7 @@ fn open_corrections(current: Book) -> List<OpenCorrection> {
     reason: proposal.reason,
     by: proposal.by.name,
     current: current.line(proposal.change.line())?.delivery,
-    stale: current.is_stale(id, proposal.change),
+    stale: current.is_stale_correction(id, proposal.change),
   })
 
   open.sorted_by(each => each.id)
