@@ -13,24 +13,28 @@ import ./recount { Recount }
 import ./scorecard { Line, Scorecard }
 import ./terms { Revision, Terms }
 
+// What a chase knows of the first innings. None of the chase's own events changes it.
+pub data FirstInnings {
+  total: Int,
+  usual_target: Int?,  // one more than the total, while that innings has ended
+
+  // The history that those come from.
+  events: ProofOnly<List<Event>>,
+}
+
+pub spec fn FirstInnings.is_for(self, of: Fixture) -> Bool {
+  @total == total_after(@events, of) and @usual_target == target_after(@events, of)
+}
+
 pub type Book {
-  pub readonly batters: Players,  // in the latest order
-  pub readonly order_count: Int = 0,
-  pub readonly allowances: Map<Text, Allowance>,
-  pub readonly grant_count: Int = 0,
-  pub readonly overs_per_innings: OversLimit?,
-
-  // In a chase, the first innings' total, and one more than that while that innings has ended.
-  pub readonly first_total: Int = 0,
-  pub readonly usual_target: Int? = none,
-
-  // All of the umpire's recounts and revisions, oldest first.
-  pub readonly recounts: List<Recount> = [],
-  pub readonly revisions: List<Revision> = [],
-
-  // A line's id is the number of the event that added it.
+  // What a replay reads. A line's id is the number of the event that added it.
   pub readonly lines: List<Line> = [],
-  pub readonly last_event: Int = 0,
+  pub readonly batters: Players,  // in the latest order
+  pub readonly allowances: Map<Text, Allowance>,
+  pub readonly overs_per_innings: OversLimit?,
+  pub readonly first_innings: FirstInnings? = none,  // in a chase
+  pub readonly recounts: List<Recount> = [],         // all of them, oldest first
+  pub readonly revisions: List<Revision> = [],       // likewise
 
   // The entry on each sheet that's compared next.
   pub readonly next_first: Int = 1,
@@ -42,16 +46,17 @@ pub type Book {
   // The number of the latest approval, for each type of correction to each line.
   pub readonly last_approvals: Map<(Kind, Int), Int> = Map(),
 
-  // How many each member has proposed in all.
+  // These are kept for the limits on an innings. Proposals are counted for each member.
   pub readonly proposal_counts: Map<Text, Int> = Map(),
+  pub readonly grant_count: Int = 0,
+  pub readonly order_count: Int = 0,
 
   // The history that it was built from. Event number n is `events[n - 1]`.
   pub readonly events: ProofOnly<List<Event>> = proof_only([]),
-
-  // In a chase, the first innings' history, which the target comes from.
-  pub readonly chased_events: ProofOnly<List<Event>> = proof_only([]),
+  pub readonly last_event: Int = 0,
 }
-  claim @last_event == @events.size and @chased_events.size <= Int.max_value()
+  claim @last_event == @events.size
+  claim if @first_innings is some(first) { first.events.size <= Int.max_value() }
 
   // The lines, recounts and revisions are just what the history says, however the book was reached.
   claim @lines == lines_after(@events)
@@ -77,9 +82,8 @@ pub spec fn Book.is_for(self, of: Fixture, innings: Innings) -> Bool {
   @batters == order_after(@events, batting.players)
     and @batters.size == batting.players.size
     and @overs_per_innings == of.overs_per_innings
-    and @first_total == (if of.is_chase(innings) { total_after(@chased_events, of) } else { 0 })
-    and @usual_target
-      == (if of.is_chase(innings) { target_after(@chased_events, of) } else { none })
+    and (@first_innings is not none) == of.is_chase(innings)
+    and (if @first_innings is some(first) { first.is_for(of) })
     and every name: Name {
       @allowances.get(name) == allowance_after(
         @events,
@@ -89,25 +93,38 @@ pub spec fn Book.is_for(self, of: Fixture, innings: Innings) -> Bool {
     }
 }
 
-pub fn Book.new(of: Fixture, innings: Innings) -> Book {
+// An innings' book before any of its events.
+pub fn Book.new(of: Fixture, innings: Innings, take first_innings: FirstInnings? = none) -> Book {
+  proved require (first_innings is not none) == of.is_chase(innings)
+  proved require if first_innings is some(first) {
+    first.is_for(of) and first.events.size <= Int.max_value()
+  }
+
   claim result.events.is_empty() and result.is_for(of, innings)
   claim result.next_first == 1 and result.next_second == 1
+  claim identical(result.first_innings, old first_innings)
 
   var allowances = Map<Text, Allowance>()
   for name in of.fielding(innings).players { allowances[name] = of.overs_per_bowler }
-  Book { batters: of.batting(innings).players, allowances, overs_per_innings: of.overs_per_innings }
+  Book {
+    batters: of.batting(innings).players,
+    allowances,
+    overs_per_innings: of.overs_per_innings,
+    first_innings,
+  }
 }
 
-// The second innings' book before any of its events, where `first` is the first innings' book.
-pub fn Book.chasing(of: Fixture, first: Book) -> Book {
-  proved require of.is_chase(2) and first.is_for(of, 1)
-  claim result.events.is_empty() and result.is_for(of, 2) and result.chased_events == first.events
-  claim result.next_first == 1 and result.next_second == 1
+// What a chase knows of this book, which is the first innings'.
+pub fn Book.as_first_innings(self) -> FirstInnings {
+  claim result.events == @events and result.total == total_of(@counted())
+  claim every of: Fixture {
+    if @is_for(of, 1) { result.is_for(of) }
+  }
 
-  card = first.scorecard()
-  first_total = card.batting.total
-  usual_target = if card.ending() is none { none } else { some(first_total + 1) }
-  Book { ..Book(of, 2), first_total, usual_target, chased_events: first.events }
+  card = @scorecard()
+  total = card.batting.total
+  usual_target = if card.ending() is none { none } else { some(total + 1) }
+  FirstInnings { total, usual_target, events: @events }
 }
 
 pub fn Book.apply(edit self, event: Event) {
@@ -115,8 +132,7 @@ pub fn Book.apply(edit self, event: Event) {
   claim @batters == if event is :reordered(order) { order.players } else { old @batters }
   claim @batters.size == old @batters.size
   claim @overs_per_innings == old @overs_per_innings
-  claim @first_total == old @first_total
-  claim @usual_target == old @usual_target and @chased_events == old @chased_events
+  claim identical(@first_innings, old @first_innings)
 
   // An agreement adds its delivery to the end.
   claim if event is :agreed(agreement) {
@@ -224,14 +240,15 @@ pub fn Book.terms(self) -> Terms {
   latest = @revisions.last()
   Terms {
     overs_limit: latest?.overs else @overs_per_innings,
-    target: @usual_target.map(usual => latest?.target else usual),
+    target: (@first_innings?.usual_target).map(usual => latest?.target else usual),
   }
 }
 
 // Whether the umpire's target was set when the first innings had another total.
 pub fn Book.has_stale_target(self) -> Bool {
   latest = @revisions.last() else return false
-  latest.target is not none and latest.first_total is some(then) and then != @first_total
+  first = @first_innings else return false
+  latest.target is not none and latest.first_total is some(then) and then != first.total
 }
 
 // The lines up to the innings' end.

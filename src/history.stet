@@ -21,12 +21,12 @@ spec fn State.has_book(self, viewer: Viewer, innings: Innings, current: Book) ->
   @has_history(viewer.match_id, innings, current.events)
     and current.is_for(viewer.fixture, innings)
     and @has_places(viewer.match_id, innings, current)
-    and @has_target(viewer, innings, current)
+    and @has_first_innings(viewer.match_id, current)
 }
 
-// Whether a chase's target comes from the first innings as it's stored now.
-spec fn State.has_target(self, viewer: Viewer, innings: Innings, current: Book) -> Bool {
-  if viewer.fixture.is_chase(innings) { @has_history(viewer.match_id, 1, current.chased_events) }
+// Whether what a chase knows of the first innings comes from that innings as it's stored now.
+spec fn State.has_first_innings(self, id: Text, current: Book) -> Bool {
+  if current.first_innings is some(first) { @has_history(id, 1, first.events) }
 }
 
 // Whether the book is at the entry on each sheet that follows the last one used.
@@ -49,22 +49,22 @@ pub fn State.book(self, viewer: Viewer, innings: Innings) -> Book {
 pub fn State.chase(self, viewer: Viewer, first: Book) -> Book {
   proved require viewer.fixture.is_chase(2) and @has_book(viewer, 1, first)
   claim @has_book(viewer, 2, result) and result.chases(first)
-  claim result.first_total == total_of(first.counted())
+  claim result.first_innings is some(known) and known.total == total_of(first.counted())
 
-  @with_history(viewer, 2, Book.chasing(viewer.fixture, first))
+  @with_history(viewer, 2, Book(viewer.fixture, 2, first.as_first_innings()))
 }
 
 // Applies all of an innings' events to its empty book.
 fn State.with_history(self, viewer: Viewer, innings: Innings, take empty: Book) -> Book {
   proved require empty.events.is_empty() and empty.next_first == 1 and empty.next_second == 1
-  proved require empty.is_for(viewer.fixture, innings) and @has_target(viewer, innings, empty)
-  claim @has_book(viewer, innings, result) and result.usual_target == (old empty).usual_target
-  claim result.first_total == (old empty).first_total
+  proved require empty.is_for(viewer.fixture, innings)
+    and @has_first_innings(viewer.match_id, empty)
+  claim @has_book(viewer, innings, result)
+  claim identical(result.first_innings, (old empty).first_innings)
 
   var built = empty
   for row in @history.all().under((viewer.match_id, innings)) {
-    invariant @has_target(viewer, innings, built) and built.usual_target == (old empty).usual_target
-    invariant built.first_total == (old empty).first_total
+    invariant identical(built.first_innings, (old empty).first_innings)
     invariant built.is_for(viewer.fixture, innings) and @has_places(viewer.match_id, innings, built)
     invariant every at, applied in built.events {
       @history.row((viewer.match_id, innings, at + 1))?.event == some(applied)
@@ -447,7 +447,7 @@ pub fn State.revise(
     fail error.conflict("this innings has been revised too often", "too_many_revisions")
   }
 
-  first_total = if revision.target is none { none } else { some(current.first_total) }
+  first_total = if revision.target is none { none } else { current.first_innings?.total }
   @record(viewer, innings, edit current, :revised(Revision { ..revision, first_total }), now)
   @catch_up(viewer, innings, edit current, now)
   current

@@ -60,8 +60,8 @@ proof fn any_copy_is_caught_up(
   claim state.is_caught_up(viewer, innings, other)
 
   prove one.events == other.events
-  if viewer.fixture.is_chase(innings) {
-    same_history(state, viewer.match_id, 1, one.chased_events, other.chased_events)
+  if one.first_innings is some(first) and other.first_innings is some(also_first) {
+    same_history(state, viewer.match_id, 1, first.events, also_first.events)
   }
 
   prove one.terms() == other.terms()
