@@ -1,4 +1,4 @@
-// Each scorer's own sheet of entries for an innings. No other file shows them to anyone.
+// Each scorer's own sheet of entries for an innings: adding to it, and who may read it.
 part of state
 
 const max_entries = 3_000  // on one sheet. The longest innings in a Test match had about 2,000.
@@ -64,72 +64,6 @@ pub fn State.waiting_entries(
     @sheet_from(viewer.match_id, innings, first_scorer.id, current.next_first),
     @sheet_from(viewer.match_id, innings, second_scorer.id, current.next_second),
   )
-}
-
-// The score that the book would show with one sheet's waiting entries added. `card` is its replay.
-pub fn State.live_score(
-  self,
-  viewer: Viewer,
-  innings: Innings,
-  current: Book,
-  card: Scorecard,
-) -> Score {
-  proved require current.is_shown_by(card)
-  claim if @live_entries(viewer, innings, current) returns waiting {
-    result.is_after(
-      counted_in(
-        extended(current.lines, waiting.filter_map(entry => entry.delivery)),
-        current.recounts,
-        current.batters.size,
-        current.terms(),
-      ),
-      current.recounts,
-    )
-  }
-
-  claim if @has_none_waiting(viewer, innings, current) or current.has_ended() {
-    result == Score {
-      total: card.batting.total,
-      wickets: card.batting.wickets,
-      overs: card.batting.overs(),
-    }
-  }
-
-  card.score_with(@live_entries(viewer, innings, current).filter_map(entry => entry.delivery))
-}
-
-pub spec fn State.has_none_waiting(self, viewer: Viewer, innings: Innings, current: Book) -> Bool {
-  Fixture { first_scorer, second_scorer, .. } = viewer.fixture
-  not @has_entries(viewer.match_id, innings, first_scorer.id, current.next_first, 1)
-    and not @has_entries(viewer.match_id, innings, second_scorer.id, current.next_second, 1)
-}
-
-// The waiting entries of the sheet that has more, or else the first. A scorer always gets their
-// own, since the score would give the other's away, or at least that they had been made.
-fn State.live_entries(self, viewer: Viewer, innings: Innings, current: Book) -> List<Numbered> {
-  spec id = viewer.match_id
-  spec one = viewer.fixture.first_scorer.id
-  spec other = viewer.fixture.second_scorer.id
-  spec is_firsts = @has_sheet_from(id, innings, one, current.next_first, result)
-  spec is_seconds = @has_sheet_from(id, innings, other, current.next_second, result)
-  claim if viewer.user == one {
-    is_firsts
-  } else if viewer.user == other {
-    is_seconds
-  } else {
-    (is_firsts and not @has_entries(id, innings, other, current.next_second, result.size + 1))
-      or (is_seconds and not @has_entries(id, innings, one, current.next_first, result.size))
-  }
-
-  Fixture { first_scorer, second_scorer, .. } = viewer.fixture
-  if viewer.fixture.is_scorer(viewer.user) {
-    next = if viewer.user == first_scorer.id { current.next_first } else { current.next_second }
-    return @sheet_from(viewer.match_id, innings, viewer.user, next)
-  }
-
-  first = @sheet_from(viewer.match_id, innings, first_scorer.id, current.next_first)
-  second = @sheet_from(viewer.match_id, innings, second_scorer.id, current.next_second)
-  if second.size > first.size { second } else { first }
 }
 
 // The first and the second scorer's entries that an event of the history used up. A scorer is shown
@@ -273,96 +207,4 @@ pub fn State.add_entry(
   var current = @book(viewer, innings)
   @catch_up(viewer, innings, edit current, entry.at)
   true
-}
-
-// The two entries that are compared next, once both have been made.
-fn State.next_pair(self, viewer: Viewer, innings: Innings, current: Book) -> (Entry, Entry)? {
-  claim match (
-    @entries.row((viewer.match_id, innings, viewer.fixture.first_scorer.id, current.next_first)),
-    @entries.row((viewer.match_id, innings, viewer.fixture.second_scorer.id, current.next_second)),
-  ) {
-    (some(first), some(second)) => result == some((first, second))
-    else => result is none
-  }
-
-  Fixture { first_scorer, second_scorer, .. } = viewer.fixture
-  first = try @entries.get((viewer.match_id, innings, first_scorer.id, current.next_first))
-  second = try @entries.get((viewer.match_id, innings, second_scorer.id, current.next_second))
-  (first, second)
-}
-
-// Whether the book has taken all that it should. If the two entries that are compared next have the
-// same delivery, they're only waiting because it would be flagged.
-spec fn State.is_caught_up(self, viewer: Viewer, innings: Innings, current: Book) -> Bool {
-  first =
-    @entries.row((viewer.match_id, innings, viewer.fixture.first_scorer.id, current.next_first))
-  second =
-    @entries.row((viewer.match_id, innings, viewer.fixture.second_scorer.id, current.next_second))
-  if first?.delivery is some(ball) and second?.delivery == some(ball) {
-    current.would_flag(ball)
-  } else {
-    true
-  }
-}
-
-// Whether the second innings has caught up too, if a change to this one could move its target.
-spec fn State.chase_has_followed(self, viewer: Viewer, innings: Innings) -> Bool {
-  if innings == 1 and viewer.fixture.is_chase(2) {
-    every chase: Book {
-      if @has_book(viewer, 2, chase) { @is_caught_up(viewer, 2, chase) }
-    }
-  }
-}
-
-// Every change that could release an entry ends with this. One to the first innings can move the
-// target, so the second follows, but only once the first has taken all its own entries.
-fn State.catch_up(edit self, viewer: Viewer, innings: Innings, edit current: Book, now: Moment) {
-  proved require @admits(viewer) and @has_book(viewer, innings, current)
-  claim @continues(old self, viewer.user) and @has_book(viewer, innings, current)
-  claim @is_caught_up(viewer, innings, current) and @chase_has_followed(viewer, innings)
-
-  @book_matching_entries(viewer, innings, edit current, now)
-  if innings == 1 and viewer.fixture.is_chase(2) {
-    var chase = @chase(viewer, current)
-    spec before = self
-    @book_matching_entries(viewer, 2, edit chase, now)
-    proof same_events_use_the_same(before, self, viewer.match_id, 1, current.last_event)
-  }
-}
-
-// Moves matching entries into the book, until a sheet runs out or a pair needs the umpire.
-fn State.book_matching_entries(
-  edit self,
-  viewer: Viewer,
-  innings: Innings,
-  edit current: Book,
-  now: Moment,
-) {
-  proved require @admits(viewer) and @has_book(viewer, innings, current)
-  claim @continues(old self, viewer.user) and @has_book(viewer, innings, current)
-  claim @is_caught_up(viewer, innings, current)
-  claim @keeps_other_innings(old self, viewer.match_id, innings)
-
-  if @next_pair(viewer, innings, current) is none { return }  // which saves a replay
-
-  var card = current.scorecard()
-  loop {
-    // The stored history, the book and the card move on together, one agreement at a time.
-    invariant @continues(old self, viewer.user) and @has_book(viewer, innings, current)
-    invariant current.is_shown_by(card)
-    invariant @keeps_other_innings(old self, viewer.match_id, innings)
-
-    (first, second) = @next_pair(viewer, innings, current) else return
-    ball = first.delivery else return
-    if second.delivery != some(ball) or not card.problems_with(ball).is_empty() { return }
-
-    agreement = Agreement { first: current.next_first, second: current.next_second, delivery: ball }
-    @record(viewer, innings, edit current, :agreed(agreement), now)
-    card.play(Line { id: current.last_event, delivery: ball })
-  }
-}
-
-// A pair that didn't join the book by itself is the umpire's to settle.
-pub fn State.awaits_umpire(self, viewer: Viewer, innings: Innings, current: Book) -> Bool {
-  @next_pair(viewer, innings, current) is not none
 }

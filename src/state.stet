@@ -1,6 +1,6 @@
 // The stored data, and the rules that every change to it follows. The tables are private, so
 // other modules reach them only through a Viewer (access.stet).
-part access, history, privacy, sheets, state_lemmas, turns
+part access, agreeing, commands, history, live_score, privacy, sheets, state_lemmas, turns
 
 import error
 import json { Json }
