@@ -7,7 +7,7 @@ part of state
 fn State.catch_up(edit self, viewer: Viewer, innings: Innings, edit current: Book, now: Moment) {
   proved require @admits(viewer) and @has_book(viewer, innings, current)
   claim @continues(old self, viewer.user) and @has_book(viewer, innings, current)
-  claim @is_caught_up(viewer, innings, current) and @chase_has_followed(viewer, innings)
+  claim @has_caught_up(viewer, innings)
 
   @book_matching_entries(viewer, innings, edit current, now)
   if innings == 1 and viewer.fixture.is_chase(2) {
@@ -15,6 +15,9 @@ fn State.catch_up(edit self, viewer: Viewer, innings: Innings, edit current: Boo
     spec before = self
     @book_matching_entries(viewer, 2, edit chase, now)
     proof same_events_use_the_same(before, self, viewer.match_id, 1, current.last_event)
+
+    // What the second innings took leaves the first as it was.
+    prove @has_book(viewer, 1, current) and @is_caught_up(viewer, 1, current)
   }
 }
 
@@ -85,11 +88,14 @@ spec fn State.is_caught_up(self, viewer: Viewer, innings: Innings, current: Book
   }
 }
 
-// Whether the second innings has caught up too, if a change to this one could move its target.
-spec fn State.chase_has_followed(self, viewer: Viewer, innings: Innings) -> Bool {
-  if innings == 1 and viewer.fixture.is_chase(2) {
-    every chase: Book {
-      if @has_book(viewer, 2, chase) { @is_caught_up(viewer, 2, chase) }
+// Whether that's so of this innings as it's stored, and of the second if this one sets its target.
+spec fn State.has_caught_up(self, viewer: Viewer, innings: Innings) -> Bool {
+  (every current: Book {
+    if @has_book(viewer, innings, current) { @is_caught_up(viewer, innings, current) }
+  })
+    and if innings == 1 and viewer.fixture.is_chase(2) {
+      every chase: Book {
+        if @has_book(viewer, 2, chase) { @is_caught_up(viewer, 2, chase) }
+      }
     }
-  }
 }

@@ -7,6 +7,31 @@ const max_recounts = 500   // in one innings
 const max_revisions = 500  // in one innings
 const max_orders = 500     // in one innings
 
+// What a command that can release entries promises. It kept the store's rules, the first event that
+// it added is this one, and the books then took all the matching entries that they should.
+spec fn State.carried_out(
+  self,
+  before: State,
+  viewer: Viewer,
+  innings: Innings,
+  event: Event,
+) -> Bool {
+  @continues(before, viewer.user)
+    and (every number: Int {
+      if before.is_next_event(viewer.match_id, innings, number) {
+        @history.row((viewer.match_id, innings, number))?.event == some(event)
+      }
+    })
+    and @has_caught_up(viewer, innings)
+}
+
+// Whether the innings' next event would have this number.
+spec fn State.is_next_event(self, id: Text, innings: Innings, number: Int) -> Bool {
+  1 <= number <= Int.max_value()
+    and @history.row((id, innings, number)) is none
+    and (number == 1 or @history.row((id, innings, number - 1)) is not none)
+}
+
 // Settles the difference that's holding up the book, and returns the ruling's number.
 pub fn State.settle(
   edit self,
@@ -16,11 +41,7 @@ pub fn State.settle(
   now: Moment,
 ) -> Int {
   proved require @admits(viewer) and (ruling.first is not none or ruling.second is not none)
-  claim if succeeds { @continues(old self, viewer.user) }
-  claim if succeeds and @book(viewer, innings) returns built {
-    @is_caught_up(viewer, innings, built) and @chase_has_followed(viewer, innings)
-  }
-
+  claim if succeeds { @carried_out(old self, viewer, innings, :ruled(ruling)) }
   claim if succeeds {
     @history.row((viewer.match_id, innings, result))?.event == some(:ruled(ruling))
   }
@@ -95,18 +116,9 @@ pub fn State.decide(
   now: Moment,
 ) -> Book {
   proved require @admits(viewer)
-  claim if succeeds { @continues(old self, viewer.user) }
-  claim if succeeds {
-    @has_book(viewer, innings, result)
-      and @is_caught_up(viewer, innings, result)
-      and @chase_has_followed(viewer, innings)
-  }
-
-  // The first new event is the decision that the umpire made.
-  claim if succeeds and (old self).book(viewer, innings) returns earlier {
-    @history.row((viewer.match_id, innings, earlier.last_event + 1))?.event
-      == some(if approves { Event.approved(number) } else { Event.rejected(number) })
-  }
+  spec decision = if approves { Event.approved(number) } else { Event.rejected(number) }
+  claim if succeeds { @carried_out(old self, viewer, innings, decision) }
+  claim if succeeds { @has_book(viewer, innings, result) }
 
   viewer.permit(:adjudicate)
   if @history.get((viewer.match_id, innings, number))?.event is not some(:proposed(_)) {
@@ -135,12 +147,6 @@ pub fn State.decide(
     if approves { :approved(number) } else { :rejected(number) },
     now,
   )
-
-  // The decision has the next number.
-  prove if (old self).book(viewer, innings) returns earlier {
-    earlier.last_event + 1 == current.last_event
-  }
-
   @catch_up(viewer, innings, edit current, now)
   current
 }
@@ -148,15 +154,7 @@ pub fn State.decide(
 // The allowance applies to the whole innings, including the overs that have been bowled.
 pub fn State.set_allowance(edit self, viewer: Viewer, innings: Innings, grant: Grant, now: Moment) {
   proved require @admits(viewer)
-  claim if succeeds { @continues(old self, viewer.user) }
-  claim if succeeds and @book(viewer, innings) returns built {
-    @is_caught_up(viewer, innings, built) and @chase_has_followed(viewer, innings)
-  }
-
-  // The first new event is the allowance that the organizer set.
-  claim if succeeds and (old self).book(viewer, innings) returns earlier {
-    @history.row((viewer.match_id, innings, earlier.last_event + 1))?.event == some(:granted(grant))
-  }
+  claim if succeeds { @carried_out(old self, viewer, innings, :granted(grant)) }
 
   viewer.permit(:organize)
   viewer.check_bowler(innings, grant.bowler)
@@ -179,18 +177,8 @@ pub fn State.recount_over(
   now: Moment,
 ) -> Book {
   proved require @admits(viewer)
-  claim if succeeds { @continues(old self, viewer.user) }
-  claim if succeeds {
-    @has_book(viewer, innings, result)
-      and @is_caught_up(viewer, innings, result)
-      and @chase_has_followed(viewer, innings)
-  }
-
-  // The first new event is the count that the umpire gave.
-  claim if succeeds and (old self).book(viewer, innings) returns earlier {
-    @history.row((viewer.match_id, innings, earlier.last_event + 1))?.event
-      == some(:recounted(count))
-  }
+  claim if succeeds { @carried_out(old self, viewer, innings, :recounted(count)) }
+  claim if succeeds { @has_book(viewer, innings, result) }
 
   // It's accepted just when it's the umpire's, its over has been reached, and there's room for it.
   claim if (old self).book(viewer, innings) returns earlier {
@@ -213,12 +201,6 @@ pub fn State.recount_over(
   }
 
   @record(viewer, innings, edit current, :recounted(count), now)
-
-  // The recount has the next number.
-  prove if (old self).book(viewer, innings) returns earlier {
-    earlier.last_event + 1 == current.last_event
-  }
-
   @catch_up(viewer, innings, edit current, now)
   current
 }
@@ -232,24 +214,18 @@ pub fn State.revise(
   now: Moment,
 ) -> Book {
   proved require @admits(viewer)
-  claim if succeeds { @continues(old self, viewer.user) }
-  claim if succeeds {
-    @has_book(viewer, innings, result)
-      and @is_caught_up(viewer, innings, result)
-      and @chase_has_followed(viewer, innings)
-  }
+  claim if succeeds { @has_book(viewer, innings, result) }
 
-  // The first new event is the revision that the umpire sent. A target has the first innings'
-  // total.
-  claim if succeeds
-      and (old self).book(viewer, innings) returns earlier
-      and (old self).book(viewer, 1) returns first {
-    @history.row((viewer.match_id, innings, earlier.last_event + 1))?.event is some(:revised(saved))
-      and saved.overs == revision.overs
-      and saved.target == revision.target
-      and if revision.target is not none {
-        saved.first_total is some(total) and total == total_of(first.counted())
-      }
+  // It's saved as the umpire sent it. A target also has the first innings' total.
+  claim if succeeds and (old self).book(viewer, 1) returns first {
+    any saved: Revision {
+      @carried_out(old self, viewer, innings, :revised(saved))
+        and saved.overs == revision.overs
+        and saved.target == revision.target
+        and if revision.target is not none {
+          saved.first_total is some(total) and total == total_of(first.counted())
+        }
+    }
   }
 
   // It's accepted just when it's the umpire's, it suits the innings, and there's room for it.

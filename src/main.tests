@@ -8,7 +8,7 @@ import ./scenes/helpers { busy_game }
 pub fn with_server(scenario: fn()) { scenarios.run(main, scenario) }
 
 // Before you add a route to this list, give it a function in privacy.stet. If it can release
-// waiting entries, also claim `is_caught_up` of its change, as `State.set_allowance` does.
+// waiting entries, also claim `carried_out` of its command, as `State.set_allowance` does.
 test "no route under an innings is added without its proofs" with scenarios {
   with_server(() => {
     routes = scenarios.served_routes().filter_map(((method, path)) => {

@@ -180,9 +180,7 @@ pub fn State.add_entry(
   }
 
   // Matching entries join the book in the same change.
-  claim if succeeds and result and @book(viewer, innings) returns built {
-    @is_caught_up(viewer, innings, built) and @chase_has_followed(viewer, innings)
-  }
+  claim if succeeds and result { @has_caught_up(viewer, innings) }
 
   viewer.permit(:score)
   if entry.delivery is some(ball) { viewer.check_bowler(innings, ball.bowler) }
