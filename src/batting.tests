@@ -71,20 +71,3 @@ test "the next batter takes the place of the one who is out" {
   expect ends([Delivery { ..bowled, crossed: true }]) == "Bea Cat"
   expect not after([bowled, bowled]).is_all_out() and after([bowled, bowled, bowled]).is_all_out()
 }
-
-test "a delivery that can't happen isn't read" {
-  rest = each(
-    `"runs":1,"byes":1`,
-    `"illegal":"wide","runs":1`,
-    `"illegal":"wide","leg_byes":1`,
-    `"crossed":true`,
-    `"runs":-1`,
-  )
-  written = "\{\"bowler\":\"Wes\",{rest}}"
-  expect json.try_decode<Delivery>(written) is none
-  expect json.try_decode<delivery.SentDelivery>(written) is none
-}
-
-test "any delivery can be sent, and is read as it was written" (ball: Delivery) {
-  expect json.decode<delivery.SentDelivery>(json.encode(ball)).with_defaults() == ball
-}

@@ -1,6 +1,6 @@
 // A change to a delivery that's already in the book.
 import json { Json }
-import ./delivery { Delivery, SentDelivery }
+import ./delivery { Delivery }
 import ./scorecard { Line }
 
 pub data Placed { line: Int, delivery: Delivery }
@@ -76,21 +76,4 @@ pub fn Change.apply_to(self, edit lines: List<Line>, new_id: Int) {
     :insert_before(placed) => lines.insert(at, Line { id: new_id, delivery: placed.delivery })
     :remove(_) => _ = lines.remove(at)
   }
-}
-
-// A change in a request.
-pub type SentChange = replace(SentPlaced) | insert_before(SentPlaced) | remove(Removal)
-pub SentChange is Json { tag = :member("type") }
-pub data SentPlaced { line: Int, delivery: SentDelivery }
-
-pub fn SentChange.with_defaults(self) -> Change {
-  match self {
-    :replace(sent) => :replace(sent.with_defaults())
-    :insert_before(sent) => :insert_before(sent.with_defaults())
-    :remove(removal) => :remove(removal)
-  }
-}
-
-fn SentPlaced.with_defaults(self) -> Placed {
-  Placed { line: @line, delivery: @delivery.with_defaults() }
 }

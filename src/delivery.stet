@@ -21,12 +21,22 @@ pub data Delivery {
   // The batters had passed each other on a run that the dismissal cut short.
   crossed: Bool = false,
 }
-  where max(runs, max(byes, leg_byes)) == runs + byes + leg_byes,
-    "can have only one of runs, byes and leg_byes",
-    illegal != some(:wide) or runs + leg_byes == 0, "a wide can have only byes",
-    out is not none or not crossed, "crossed needs a batter who is out"
+  where has_one_kind_of_runs(runs, byes, leg_byes)
+    and has_only_byes_if_wide(illegal, runs, leg_byes)
+    and has_wicket_if_crossed(out, crossed)
 
 pub Delivery is Json
+
+// Its three rules, which a request's SentDelivery is held to as well.
+pub fn has_one_kind_of_runs(runs: Runs, byes: Runs, leg_byes: Runs) -> Bool {
+  max(runs, max(byes, leg_byes)) == runs + byes + leg_byes
+}
+
+pub fn has_only_byes_if_wide(illegal: Illegal?, runs: Runs, leg_byes: Runs) -> Bool {
+  illegal != some(:wide) or runs + leg_byes == 0
+}
+
+pub fn has_wicket_if_crossed(out: End?, crossed: Bool) -> Bool { out is not none or not crossed }
 
 pub fn Delivery.is_legal(self) -> Bool { @illegal is none }
 
@@ -37,34 +47,4 @@ pub fn Delivery.runs_run(self) -> Int { @runs + @byes + @leg_byes }
 // All that it adds to the team's total.
 pub fn Delivery.total(self) -> Int {
   @runs_run() + if @is_legal() { 0 } else { 1 }
-}
-
-// A delivery in a request, where a field can be null only if its type is optional. It has the same
-// rules as Delivery, so that a refusal says which was broken.
-pub data SentDelivery is Json {
-  bowler: Name,
-  illegal: Illegal?,
-  runs: Runs?,
-  byes: Runs?,
-  leg_byes: Runs?,
-  out: End?,
-  crossed: Bool?,
-}
-  where [runs, byes, leg_byes].count(kind => (kind else 0) > 0) <= 1,
-    "can have only one of runs, byes and leg_byes",
-    illegal != some(:wide) or (runs else 0) + (leg_byes else 0) == 0, "a wide can have only byes",
-    out is not none or crossed != some(true), "crossed needs a batter who is out"
-
-pub fn SentDelivery.with_defaults(self) -> Delivery {
-  claim never panics  // So those rules let in nothing that Delivery's refuse.
-
-  Delivery {
-    bowler: @bowler,
-    illegal: @illegal,
-    runs: @runs else 0,
-    byes: @byes else 0,
-    leg_byes: @leg_byes else 0,
-    out: @out,
-    crossed: @crossed else false,
-  }
 }

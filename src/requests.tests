@@ -1,11 +1,27 @@
-// Draws each kind of request body, with every field that its type has, and puts null in each.
-import json { Json }
+// How a request's body is read.
 import ./events { Grant, Order }
 import ./matches { NewMatch }
 import ./recount { Recount }
 import ./scoring { NewEntry }
 import ./terms { Revision }
 import ./umpiring { Decision, NewCorrection, NewRuling }
+
+test "a delivery that can't happen isn't read" {
+  rest = each(
+    `"runs":1,"byes":1`,
+    `"illegal":"wide","runs":1`,
+    `"illegal":"wide","leg_byes":1`,
+    `"crossed":true`,
+    `"runs":-1`,
+  )
+  written = "\{\"bowler\":\"Wes\",{rest}}"
+  expect json.try_decode<Delivery>(written) is none
+  expect json.try_decode<SentDelivery>(written) is none
+}
+
+test "any delivery can be sent, and is read as it was written" (ball: Delivery) {
+  expect json.decode<SentDelivery>(json.encode(ball)).with_defaults() == ball
+}
 
 // The path to each field, at any depth.
 fn fields_in(node: json.Node) -> List<List<Text>> {
@@ -25,6 +41,8 @@ fn read_as<T: Json + Owned>(body: json.Tree) -> T? {
   json.decode_strict<T>(body.json()) catch _ { return none }
 }
 
+// The tests below draw each kind of body with every field that its type has, and this puts null in
+// each of those.
 fn null_is_left_out<T: Json + Owned + Equal>(request: T) {
   whole = json.parse(json.encode(request)).tree()
   expect read_as<T>(whole) is not none

@@ -2,8 +2,8 @@
 import json { Json }
 import server/http { Request, Response, SignedIn }
 import server/verbs { Verbs }
-import ./delivery { SentDelivery }
 import ./fixture { Innings }
+import ./requests { SentDelivery }
 import ./state { database, Entry, Numbered, State }
 
 pub fn add_routes(edit router: http.Router<Text>) {

@@ -6,11 +6,12 @@ import server/http { Created, Request, Response, SignedIn }
 import server/verbs { Verbs }
 import ./book { Book }
 import ./bowling { Flag, Problem }
-import ./correction { Change, SentChange }
-import ./delivery { Delivery, SentDelivery }
+import ./correction { Change }
+import ./delivery { Delivery }
 import ./events { Order, Reason, Ruling }
 import ./fixture { Innings }
 import ./recount { Recount }
+import ./requests { SentChange, SentDelivery }
 import ./scorecard { Scorecard }
 import ./state { database, Numbered, State }
 import ./terms { Revision }
