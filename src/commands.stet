@@ -210,7 +210,7 @@ pub fn State.revise(
   edit self,
   viewer: Viewer,
   innings: Innings,
-  revision: Revision,
+  revision: SentRevision,
   now: Moment,
 ) -> Book {
   proved require @admits(viewer)
@@ -254,7 +254,8 @@ pub fn State.revise(
   }
 
   first_total = if revision.target is none { none } else { current.first_innings?.total }
-  @record(viewer, innings, edit current, :revised(Revision { ..revision, first_total }), now)
+  stamped = Revision { overs: revision.overs, target: revision.target, first_total }
+  @record(viewer, innings, edit current, :revised(stamped), now)
   @catch_up(viewer, innings, edit current, now)
   current
 }

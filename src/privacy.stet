@@ -188,7 +188,7 @@ pub fn recounting_hides_entries(trial: Trial, count: Recount, now: Moment) -> Pr
   )
 }
 
-pub fn revising_hides_entries(trial: Trial, revision: Revision, now: Moment) -> ProofOnly<Bool>
+pub fn revising_hides_entries(trial: Trial, revision: SentRevision, now: Moment) -> ProofOnly<Bool>
     fails nothing {
   proved require trial.hides_difference()
   claim result

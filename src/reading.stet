@@ -11,6 +11,7 @@ import ./events { Event, Grant, Order, Proposal, Reason }
 import ./fixture { Innings }
 import ./laws { ending_after, ends_after, total_of, wickets_in }
 import ./recount { Recount }
+import ./requests { SentRevision }
 import ./scorecard { Line, Played, Score }
 import ./state { database, Numbered, State, Viewer }
 import ./terms { Ending, Revision }
@@ -172,7 +173,7 @@ type EventView =
   | rejected(Decided)
   | granted(Grant)
   | recounted(Recount)
-  | revised(Revision)
+  | revised(SentRevision)
   | reordered(Order)
 
 EventView is Json { tag = :member("type") }
@@ -205,7 +206,7 @@ fn event_view(viewer: Viewer, event: Event, first: Numbered?, second: Numbered?)
     :rejected(number) => :rejected(Decided { correction: number })
     :granted(grant) => :granted(grant)
     :recounted(count) => :recounted(count)
-    :revised(revision) => :revised(revision)
+    :revised(revision) => :revised(SentRevision(revision))
     :reordered(order) => :reordered(order)
   }
 }

@@ -11,18 +11,22 @@ pub type DeliveryCount = Int where 1 <= it <= 30
 // An over ends after that many legal `balls`, or that many `deliveries`, legal or not.
 pub type OverLength = balls(BallCount) | deliveries(DeliveryCount)
 
-// The umpire's word that this over has that length.
+// The umpire's word that this over has that length. Requests, the history and saved rows all have
+// it as two optional fields, and older rows have only `balls`. Code reads it by `length`.
 pub data Recount is Json {
   over: OverNumber,
   balls: BallCount? = none,
   deliveries: DeliveryCount? = none,
 } where (balls is none) != (deliveries is none), "needs either balls or deliveries"
 
+fn Recount.length(self) -> OverLength {
+  if @deliveries is some(all) { return :deliveries(all) }
+  :balls(@balls else panic("a recount has balls or deliveries"))
+}
+
 // `recounts` are oldest first, and the latest for an over stands.
 pub fn over_length(recounts: [Recount], over: Int) -> OverLength {
   claim result == length_of(over, recounts)
 
-  latest = recounts.last_where(count => count.over == over)
-  if latest?.deliveries is some(all) { return :deliveries(all) }
-  :balls(latest?.balls else usual_balls)
+  recounts.last_where(count => count.over == over)?.length() else :balls(usual_balls)
 }

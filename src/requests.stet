@@ -4,7 +4,8 @@ import ./correction { Change, Placed, Removal }
 import ./delivery {
   Delivery, End, has_one_kind_of_runs, has_only_byes_if_wide, has_wicket_if_crossed, Illegal, Runs,
 }
-import ./fixture { Name }
+import ./fixture { Name, OversLimit }
+import ./terms { RevisedTarget, Revision }
 
 // In a request, null counts as left out, and only an optional field can be null. Delivery's can't
 // be optional, since a 0 and a none would then be two ways to write one delivery.
@@ -51,4 +52,12 @@ pub fn SentChange.with_defaults(self) -> Change {
 
 fn SentPlaced.with_defaults(self) -> Placed {
   Placed { line: @line, delivery: @delivery.with_defaults() }
+}
+
+// A Revision without its `first_total`, which the service adds and no caller may set or see. The
+// history shows a revision in this shape too.
+pub data SentRevision is Json { overs: OversLimit, target: RevisedTarget? = none }
+
+pub fn SentRevision.new(saved: Revision) -> SentRevision {
+  SentRevision { overs: saved.overs, target: saved.target }
 }

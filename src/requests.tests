@@ -3,7 +3,6 @@ import ./events { Grant, Order }
 import ./matches { NewMatch }
 import ./recount { Recount }
 import ./scoring { NewEntry }
-import ./terms { Revision }
 import ./umpiring { Decision, NewCorrection, NewRuling }
 
 test "a delivery that can't happen isn't read" {
@@ -61,5 +60,5 @@ test "in a correction, null is as good as left out" (new: NewCorrection) { null_
 test "in a decision, null is as good as left out" (new: Decision) { null_is_left_out(new) }
 test "in an allowance, null is as good as left out" (new: Grant) { null_is_left_out(new) }
 test "in a recount, null is as good as left out" (new: Recount) { null_is_left_out(new) }
-test "in a revision, null is as good as left out" (new: Revision) { null_is_left_out(new) }
+test "in a revision, null is as good as left out" (new: SentRevision) { null_is_left_out(new) }
 test "in an order, null is as good as left out" (new: Order) { null_is_left_out(new) }

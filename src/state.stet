@@ -17,6 +17,7 @@ import ./laws { counted_in, extended, over_after, total_of }
 import ./matches as match_routes
 import ./reading
 import ./recount { Recount }
+import ./requests { SentRevision }
 import ./scorecard { Line, Score, Scorecard }
 import ./scoring
 import ./terms { Revision }

@@ -285,7 +285,7 @@ test "only the umpire can revise an innings" {
 test "each innings can have 500 revisions" {
   var state = State {}
   state.add_match("m", Fixture { ..sample_fixture(), overs_per_innings: 1 })
-  (umpire, revision) = (state.umpire(), Revision { overs: 1 })
+  (umpire, revision) = (state.umpire(), SentRevision { overs: 1 })
   for _ in 0..500 { _ = state.revise(umpire, 1, revision, Moment.epoch()) }
   expect state.revise(umpire, 1, revision, Moment.epoch()) fails error.Error {
     status: 409,
@@ -293,7 +293,7 @@ test "each innings can have 500 revisions" {
     ..,
   }
 
-  expect state.revise(umpire, 2, revision, Moment.epoch()).revisions == [revision]
+  expect state.revise(umpire, 2, revision, Moment.epoch()).revisions == [Revision { overs: 1 }]
 }
 
 test "only the umpire can give an order, and only of the batting side" {
@@ -503,7 +503,7 @@ fn Twin.recount(edit self, edit state: State, pick: u8, length: recount.OverLeng
 }
 
 fn Twin.revise(edit self, edit state: State, overs: FewOvers, target: LowTarget?) {
-  (revision, now) = (Revision { overs, target }, Moment.epoch())
+  (revision, now) = (SentRevision { overs, target }, Moment.epoch())
   length = @length else {
     expect state.revise(state.umpire(), @innings, revision, now) fails error.Error {
       status: 409,

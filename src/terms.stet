@@ -1,6 +1,4 @@
 // What ends an innings. In a match with no length, only the last wicket does.
-import json { Json }
-import server/store
 import ./fixture { OversLimit }
 
 pub data Terms { overs_limit: OversLimit? = none, target: Int? = none }
@@ -11,6 +9,7 @@ pub type Ending = target | all_out | overs
 pub type RevisedTarget = Int where 1 <= it <= 9_999
 
 // The umpire's new terms for an innings, as after rain. With no `target`, the usual one applies.
+// This is what's saved, and a caller sends and sees a SentRevision.
 pub data Revision {
   overs: OversLimit,
   target: RevisedTarget? = none,
@@ -18,7 +17,3 @@ pub data Revision {
   // The first innings' total when the target was set. Revisions from older releases have none.
   first_total: Int? = none,
 }
-
-// The total is saved, but nobody sends it or is shown it.
-pub Revision is Json { skip first_total }
-pub Revision is store.Row

@@ -11,10 +11,9 @@ import ./delivery { Delivery }
 import ./events { Order, Reason, Ruling }
 import ./fixture { Innings }
 import ./recount { Recount }
-import ./requests { SentChange, SentDelivery }
+import ./requests { SentChange, SentDelivery, SentRevision }
 import ./scorecard { Scorecard }
 import ./state { database, Numbered, State }
-import ./terms { Revision }
 
 pub fn add_routes(edit router: http.Router<Text>) {
   router.read("GET /matches/:id/innings/:innings/desk", show_desk)
@@ -239,7 +238,7 @@ fn revise(
   request: Request,
   id: Str,
   innings: Innings,
-  revision: Revision,
+  revision: SentRevision,
 ) -> Response {
   database.write(
     request,
@@ -253,7 +252,7 @@ pub fn revise_as(
   user: Str,
   id: Str,
   innings: Innings,
-  revision: Revision,
+  revision: SentRevision,
   now: Moment,
 ) -> Response {
   revised = state.revise(state.viewer(user, id), innings, revision, now)
