@@ -10,6 +10,7 @@ import server/http
 import server/members
 import server/saved_state
 import ./accounts
+import ./allowances
 import ./matches
 import ./reading
 import ./scoring
@@ -19,6 +20,7 @@ import ./umpiring
 fn add_routes(edit router: http.Router<Text>) {
   accounts.add_routes(edit router)
   matches.add_routes(edit router)
+  allowances.add_routes(edit router)
   scoring.add_routes(edit router)
   reading.add_routes(edit router)
   umpiring.add_routes(edit router)

@@ -4,15 +4,13 @@ import json { Json }
 import server/http { Created, Request, Response, SignedIn }
 import server/saved_state { Tx }
 import server/verbs { Verbs }
-import ./events { Grant }
-import ./fixture { Allowance, Fixture, Innings, OversLimit, Person, Team }
-import ./state { database, State }
+import ./fixture { Allowance, Fixture, OversLimit, Person, Team }
+import ./state { database }
 
 pub fn add_routes(edit router: http.Router<Text>) {
   router.write("POST /matches", create)
   router.read("GET /matches", list)
   router.read("GET /matches/:id", show)
-  router.write("POST /matches/:id/innings/:innings/allowances", set_allowance)
 }
 
 // The officials are given by the names that they sign in with.
@@ -94,30 +92,4 @@ fn list(caller: SignedIn<Text>, request: Request, wanted: Wanted) -> MatchList {
 
 fn show(caller: SignedIn<Text>, request: Request, id: Str) -> MatchView {
   database.read(request, state => view_of(id, state.viewer(caller.id, id).fixture))
-}
-
-fn set_allowance(
-  caller: SignedIn<Text>,
-  request: Request,
-  id: Str,
-  innings: Innings,
-  grant: Grant,
-) -> Response {
-  database.write(
-    request,
-    caller,
-    (state, tx) => set_allowance_as(edit state, tx.user_id, id, innings, grant, tx.now),
-  )
-}
-
-pub fn set_allowance_as(
-  edit state: State,
-  user: Str,
-  id: Str,
-  innings: Innings,
-  grant: Grant,
-  now: Moment,
-) -> Response {
-  state.set_allowance(state.viewer(user, id), innings, grant, now)
-  http.empty(204)
 }

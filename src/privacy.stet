@@ -1,5 +1,6 @@
 // Proves that no reply depends on an entry that its caller may not see. Nothing calls this code. It
 // makes the same request in two states that differ only in such entries, and compares the outcomes.
+// A handler needs the real store, so this calls its twin, whose name ends in `_as` or `_for`.
 part of state
 
 // A user's request about one innings, and two states to make it in.
@@ -167,7 +168,7 @@ pub fn granting_hides_entries(trial: Trial, grant: Grant, now: Moment) -> ProofO
   claim result
 
   trial.writes_alike(
-    state => match_routes.set_allowance_as(
+    state => allowances.set_allowance_as(
       edit state,
       trial.user,
       trial.id,

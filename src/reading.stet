@@ -1,5 +1,5 @@
 // The routes by which any of a match's people read its official books, how they came to be, and
-// its result.
+// its result. Each handler has a twin for privacy.stet, as umpiring.stet explains.
 import json { Json }
 import server/http { Request, SignedIn }
 import server/verbs { Verbs }

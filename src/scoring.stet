@@ -1,4 +1,5 @@
-// The routes by which a scorer keeps their sheet.
+// The routes by which a scorer keeps their sheet. Each handler has a twin for privacy.stet, as
+// umpiring.stet explains.
 import json { Json }
 import server/http { Request, Response, SignedIn }
 import server/verbs { Verbs }

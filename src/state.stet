@@ -7,6 +7,7 @@ import json { Json }
 import server/http { Response }
 import server/saved_state { Tx }
 import server/store
+import ./allowances
 import ./book { Book }
 import ./correction { Change }
 import ./delivery { Delivery }
@@ -14,7 +15,6 @@ import ./events { Agreement, Event, Grant, Order, Proposal, Reason, Ruling }
 import ./fixture { Fixture, Innings, Name, OversLimit }
 import ./history_laws { is_approved_since }
 import ./laws { counted_in, extended, over_after, total_of }
-import ./matches as match_routes
 import ./reading
 import ./recount { Recount }
 import ./requests { SentRevision }

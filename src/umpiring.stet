@@ -1,6 +1,10 @@
 // The routes by which the umpire sees what needs a decision, settles differences, decides
 // corrections, recounts overs, revises an innings and gives its batting order, and the one by which
 // any official proposes a correction.
+//
+// Each handler only opens the store, and leaves the work to a twin whose name ends in `_as` for a
+// write or `_for` for a read. A twin takes a plain State, so privacy.stet can call it on two of
+// them, and prove that the reply hides the scorers' entries. Don't fold one into its handler.
 import json { Json }
 import server/http { Created, Request, Response, SignedIn }
 import server/verbs { Verbs }
@@ -178,6 +182,9 @@ fn Flagged.new(replayed: Scorecard) -> Flagged {
   Flagged { flags: replayed.flags() }
 }
 
+// The reply to a decision, a recount, a revision or an order, which left the book like this.
+fn flags_reply(changed: Book) -> Response { http.json_of(200, Flagged(changed.scorecard())) }
+
 fn decide(
   caller: SignedIn<Text>,
   request: Request,
@@ -202,9 +209,7 @@ pub fn decide_as(
   decision: Decision,
   now: Moment,
 ) -> Response {
-  viewer = state.viewer(user, id)
-  decided = state.decide(viewer, innings, number, decision.approve, now)
-  http.json_of(200, Flagged(decided.scorecard()))
+  flags_reply(state.decide(state.viewer(user, id), innings, number, decision.approve, now))
 }
 
 fn recount_over(
@@ -229,8 +234,7 @@ pub fn recount_over_as(
   count: Recount,
   now: Moment,
 ) -> Response {
-  recounted = state.recount_over(state.viewer(user, id), innings, count, now)
-  http.json_of(200, Flagged(recounted.scorecard()))
+  flags_reply(state.recount_over(state.viewer(user, id), innings, count, now))
 }
 
 fn revise(
@@ -255,8 +259,7 @@ pub fn revise_as(
   revision: SentRevision,
   now: Moment,
 ) -> Response {
-  revised = state.revise(state.viewer(user, id), innings, revision, now)
-  http.json_of(200, Flagged(revised.scorecard()))
+  flags_reply(state.revise(state.viewer(user, id), innings, revision, now))
 }
 
 fn reorder(
@@ -281,6 +284,5 @@ pub fn reorder_as(
   order: Order,
   now: Moment,
 ) -> Response {
-  reordered = state.reorder(state.viewer(user, id), innings, order, now)
-  http.json_of(200, Flagged(reordered.scorecard()))
+  flags_reply(state.reorder(state.viewer(user, id), innings, order, now))
 }
