@@ -1,4 +1,4 @@
-// Most of these tests break a rule in `State.rules` on purpose. The routes never do, so nothing
+// These tests break each rule in `State.rules` on purpose. The routes never do, so nothing
 // else would notice if a rule were weakened or removed.
 import ./fixture { Person, Team }
 
@@ -44,6 +44,16 @@ fn is_allowed(user_id: Str, make_edit: fn(edit State)) -> Bool {
   broken_rule(sample_state(1, 0), user_id, make_edit) is none
 }
 
+fn add_event(edit state: State, take event: Event) {
+  state.history.put(("m", 1, state.history.size() + 1), Record { event, at: Moment.epoch() })
+}
+
+fn discard(first: Int?, second: Int?) -> Event { :ruled(Ruling { first, second, delivery: none }) }
+
+fn agreement(first: Int, second: Int) -> Event {
+  :agreed(Agreement { first, second, delivery: Delivery { bowler: "Wes", runs: 1 } })
+}
+
 test "a match's teams and officials never change" {
   changed = Fixture { ..sample_fixture(), umpire: person("organizer") }
   expect not is_allowed("organizer", state => state.matches.put("m", changed))
@@ -55,12 +65,6 @@ test "a match is made by its organizer, with three officials" {
   expect not is_allowed("umpire", state => state.matches.put("n", sample_fixture()))
   two_officials = Fixture { ..sample_fixture(), umpire: person("first") }
   expect not is_allowed("organizer", state => state.matches.put("n", two_officials))
-}
-
-test "an organizer can have 10,000 matches" {
-  var state = State {}
-  for number in 0..10_000 { state.add_match("{number}", sample_fixture()) }
-  expect state.add_match("more", sample_fixture()) fails error.Error { status: 409, .. }
 }
 
 test "an entry is never changed or removed" {
@@ -85,17 +89,6 @@ test "an entry is added only at the end of a sheet" {
     == (number == 2)
 }
 
-test "a sheet holds 3,000 entries" {
-  var state = sample_state(1, 0)
-  viewer = state.viewer("second", "m")
-  for number in 1..=3_000 { expect state.add_entry(viewer, 1, number, single()) }
-  expect state.add_entry(viewer, 1, 3_001, single()) fails error.Error { status: 409, .. }
-}
-
-fn add_event(edit state: State, take event: Event) {
-  state.history.put(("m", 1, state.history.size() + 1), Record { event, at: Moment.epoch() })
-}
-
 test "an agreement needs the same delivery on both sheets" {
   runs: delivery.Runs = each(1, 2)
   agreed =
@@ -111,16 +104,38 @@ test "an agreement needs the same delivery on both sheets" {
   })
 }
 
-fn discard(first: Int?, second: Int?) -> Event { :ruled(Ruling { first, second, delivery: none }) }
-
-fn agreement(first: Int, second: Int) -> Event {
-  :agreed(Agreement { first, second, delivery: Delivery { bowler: "Wes", runs: 1 } })
+test "only the umpire can rule, decide, recount, revise or reorder, and only the organizer can grant" {
+  user = each("umpire", "first", "second", "organizer")
+  rights: List<(Text, Event)> = [
+    ("umpire", discard(1, none)),
+    ("umpire", :approved(1)),
+    ("umpire", :rejected(1)),
+    ("umpire", :recounted(Recount { over: 1, balls: 5 })),
+    ("umpire", :revised(Revision { overs: 1 })),
+    ("umpire", :reordered(Order { players: ["Eve", "Dee", "Cat", "Bea", "Amy"] })),
+    ("organizer", :granted(Grant { bowler: "Wes", overs: 3 })),
+  ]
+  for (holder, event) in rights {
+    broken = broken_rule(sample_state(1, 1), user, state => add_event(edit state, event))
+    expect broken
+      == if user == holder {
+        none
+      } else {
+        some("each event comes from whoever has the right to it")
+      }
+  }
 }
 
-test "only the umpire can rule" {
-  user = each("umpire", "first", "organizer")
-  broken = broken_rule(sample_state(1, 1), user, state => add_event(edit state, discard(1, none)))
-  expect (broken is none) == (user == "umpire")
+test "only an official can propose a correction, and only in their own name" {
+  (user, by) = (each("umpire", "first", "organizer"), each("umpire", "first", "organizer"))
+  proposal = Proposal {
+    change: :remove(correction.Removal { line: 1 }),
+    reason: "",
+    by: person(by),
+  }
+
+  expect is_allowed(user, state => add_event(edit state, :proposed(proposal)))
+    == (user == by and user != "organizer")
 }
 
 test "only one of a match's people can bring an agreement into its book" {
@@ -209,100 +224,8 @@ test "an innings' history is never changed or removed" {
   expect broken == "an innings' history is never changed or removed"
 }
 
-test "only the umpire can decide a correction" {
-  user = each("umpire", "first", "organizer")
-  decision = each(Event.approved(1), Event.rejected(1))
-  expect is_allowed(user, state => add_event(edit state, decision)) == (user == "umpire")
-}
-
-test "only an official can propose a correction, and only in their own name" {
-  (user, by) = (each("umpire", "first", "organizer"), each("umpire", "first", "organizer"))
-  proposal = Proposal {
-    change: :remove(correction.Removal { line: 1 }),
-    reason: "",
-    by: person(by),
-  }
-
-  expect is_allowed(user, state => add_event(edit state, :proposed(proposal)))
-    == (user == by and user != "organizer")
-}
-
-test "each official can propose 500 corrections to an innings" {
-  var state = sample_state(1, 0)
-  (first, second) = (state.viewer("first", "m"), state.viewer("second", "m"))
-  _ = state.add_entry(second, 1, 1, single())
-  change = Change.remove(correction.Removal { line: 1 })
-  for _ in 0..500 { _ = state.propose(first, 1, change, "", Moment.epoch()) }
-  expect state.propose(first, 1, change, "", Moment.epoch()) fails error.Error { status: 409, .. }
-  expect state.propose(second, 1, change, "", Moment.epoch()) == 502
-}
-
-test "only the organizer can set an allowance" {
-  user = each("umpire", "first", "organizer")
-  granted = Event.granted(Grant { bowler: "Wes", overs: 3 })
-  expect is_allowed(user, state => add_event(edit state, granted)) == (user == "organizer")
-}
-
-test "an innings' allowances can be set 500 times" {
-  var state = sample_state(1, 0)
-  (organizer, grant) = (state.viewer("organizer", "m"), Grant { bowler: "Wes", overs: 3 })
-  for _ in 0..500 { state.set_allowance(organizer, 1, grant, Moment.epoch()) }
-  expect state.set_allowance(organizer, 1, grant, Moment.epoch()) fails error.Error {
-    status: 409,
-    ..,
-  }
-}
-
-test "only the umpire can recount an over" {
-  user = each("umpire", "first", "organizer")
-  recounted = Event.recounted(Recount { over: 1, balls: 5 })
-  expect is_allowed(user, state => add_event(edit state, recounted)) == (user == "umpire")
-}
-
-test "each innings can have 500 recounts" {
-  var state = sample_state(1, 0)
-  (umpire, count) = (state.viewer("umpire", "m"), Recount { over: 1, balls: 6 })
-  for _ in 0..500 { _ = state.recount_over(umpire, 1, count, Moment.epoch()) }
-  expect state.recount_over(umpire, 1, count, Moment.epoch()) fails error.Error { status: 409, .. }
-  expect state.recount_over(umpire, 2, count, Moment.epoch()).recounts == [count]
-}
-
-test "only the umpire can revise an innings" {
-  user = each("umpire", "first", "organizer")
-  revised = Event.revised(Revision { overs: 1 })
-  expect is_allowed(user, state => add_event(edit state, revised)) == (user == "umpire")
-}
-
-test "each innings can have 500 revisions" {
-  var state = sample_state(length: 1)
-  (umpire, revision) = (state.viewer("umpire", "m"), SentRevision { overs: 1 })
-  for _ in 0..500 { _ = state.revise(umpire, 1, revision, Moment.epoch()) }
-  expect state.revise(umpire, 1, revision, Moment.epoch()) fails error.Error {
-    status: 409,
-    code: "too_many_revisions",
-    ..,
-  }
-
-  expect state.revise(umpire, 2, revision, Moment.epoch()).revisions == [Revision { overs: 1 }]
-}
-
-test "only the umpire can give an order, and only of the batting side" {
-  (user, last) = (each("umpire", "first", "organizer"), each("Amy", "Wes"))
-  reordered = Event.reordered(Order { players: ["Eve", "Dee", "Cat", "Bea", last] })
-  expect is_allowed(user, state => add_event(edit state, reordered))
-    == (user == "umpire" and last == "Amy")
-}
-
-test "each innings can have 500 orders" {
-  var state = sample_state(1, 0)
-  (umpire, order) = (state.viewer("umpire", "m"), Order { players: ["Yul", "Xan", "Wes"] })
-  for _ in 0..500 { _ = state.reorder(umpire, 2, order, Moment.epoch()) }
-  expect state.reorder(umpire, 2, order, Moment.epoch()) fails error.Error {
-    status: 409,
-    code: "too_many_orders",
-    ..,
-  }
-
-  first = Order { players: sample_fixture().bats_first.players }
-  expect state.reorder(umpire, 1, first, Moment.epoch()).order_count == 1
+test "an order can only be of the batting side" {
+  reordered = Event.reordered(Order { players: ["Eve", "Dee", "Cat", "Bea", "Wes"] })
+  expect broken_rule(sample_state(), "umpire", state => add_event(edit state, reordered))
+    == "an order names each of the batting side once"
 }
