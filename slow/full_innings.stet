@@ -3,7 +3,7 @@
 // reads it all back.
 import exec
 import json
-import /test/driver { join, largest_match, player, rotated_order, send, start }
+import /test/driver { Game, player, rotated_order, send, start, start_game }
 
 const deliveries = 3_000
 const proposals_each = 500
@@ -17,9 +17,10 @@ fn delivery(over: Int, runs: Int) -> json.Writer {
 
 fn main() {
   var server = start()
-  officials = [join("first"), join("second"), join("umpire")]
+  game = start_game(length: none)
+  id = game.id
+  officials = [take game.first, take game.second, take game.umpire]
   [first, second, umpire] = officials
-  id = send(umpire, "POST", "/matches", largest_match().finish()).at("id").text()
 
   // The scorers differ on the first delivery, so one ruling lets all of the others into the book.
   for index in 0..deliveries {

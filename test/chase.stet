@@ -3,37 +3,21 @@
 // each innings. Then it kills the server, reads the result, and makes a target stale.
 import exec
 import json
-import ./driver { join, largest_match, player, rotated_order, send, start }
+import ./driver { Game, overs, player, rotated_order, send, start, start_game, wides_per_over }
 
-const overs = 200
-const wides_per_over = 9
-const per_over = wides_per_over + 6  // which fills a sheet
 const revisions = 500
 const orders = 500
-
-fn entry(index: Int) -> Text {
-  var delivery = json.object().put("bowler", player(index / per_over % 30))
-  if index % per_over < wides_per_over { delivery = delivery.put("illegal", "wide") }
-  json.object().object("delivery", delivery).finish()
-}
 
 fn revision(length: Int) -> Text { json.object().put("overs", length).finish() }
 
 fn main() {
   var server = start()
-  [first, second, umpire] = [join("first"), join("second"), join("umpire")]
-  fixture = largest_match().put("overs_per_innings", overs).finish()
-  id = send(umpire, "POST", "/matches", fixture).at("id").text()
+  game = start_game(length: overs)
+  Game { id, first, umpire, .. } = game
 
   // The first innings is cut to one over, so both end early, and their other entries wait.
   _ = send(umpire, "POST", "/matches/{id}/innings/1/revisions", revision(1))
-  for innings in 1..=2 {
-    for index in 0..overs * per_over {
-      for scorer in [first, second] {
-        _ = send(scorer, "PUT", "/matches/{id}/innings/{innings}/entries/{index + 1}", entry(index))
-      }
-    }
-  }
+  for innings in 1..=2 { game.fill_sheets(innings) }
 
   early = json.parse(first.get("/matches/{id}/result").body)
   if early.at("by_wickets").int() != 29 or not early.at("provisional").bool() {
